@@ -1,0 +1,43 @@
+# Notes
+
+## Open questions for the owner
+The brief is silent on these. Each line says what the app does today.
+
+- **Who checks that someone is a teacher, or uses a building?** Nobody does. People say so themselves, and anyone with an email address can join. An admin can correct a group or disable a second account. To admit only people whom the campus knows, turn off `anyone_may_join`.
+- **What if someone who is drawn never answers?** Each question sets a time to answer. After that, silence counts as declining.
+- **What settles a tie?** Nothing. It's published as a tie.
+- **How many have to vote?** One vote is enough for a decision. The result says how many of the seats voted.
+- **Can a question be called off after the draw?** No, since a manager could then discard a panel that they disliked. They can post the same choice again, but the first panel and its decision stay public.
+- **Can an offensive reason be taken down?** No. Reasons are published as they were written.
+
+## Rules that must always hold
+
+### Who may see and do what
+- **A visitor** sees every question, its panel's makeup and empty seats, the drawn order by ticket number, and in the end the decision with its reasons. They change nothing.
+- **A member** is a student, a teacher or one of the staff. They volunteer for questions about the buildings that they use. If they're drawn, they accept or decline, and then vote and give their reasons.
+- **A facilities manager** lists buildings and posts questions. They can edit or withdraw only their own, and only before the draw. They can't volunteer, and see no more of a panel than a visitor does.
+- **An admin** can do what a manager can. They also invite people, give roles, correct groups and disable accounts. A manager can do none of that, since it would let them knock someone off a panel.
+
+### The draw
+- Each question gets one random ordering of its volunteers. Nobody can redraw it, edit it or remove it.
+- Nobody can find out the ordering before the draw.
+- The draw never happens before its published time, and nobody joins or leaves it after that time.
+- Once anyone has volunteered, the question, its options and its seats stay as they are, and its dates can only move later.
+- The manager who posted a question is never in its draw.
+
+### The seats
+- A group never holds more seats than were set for it.
+- A declined seat goes to the next person from the same group. Nobody is skipped.
+- A seat stays empty only if its group has nobody left, and it never goes to another group.
+- Nobody holds two seats on a panel, and nobody who has passed is asked again.
+- Nobody accepts or declines for someone else.
+
+### The vote
+- Only someone who has accepted a seat can vote. They vote once, in time, and with a reason.
+- A vote is never changed or removed.
+- Nobody sees another person's vote until the panel has finished.
+- The decision is the option with more votes than any other.
+- A finished panel never changes.
+- Names of volunteers and panelists aren't shown to visitors or managers.
+
+## Other rules that a user would notice
