@@ -1,0 +1,30 @@
+// The campus's buildings. Managers keep the list, and anyone can read it.
+import calls
+import unicode
+import server/backend { Tx, User }
+import ./access
+import ./state { BuildingName, State }
+
+pub data Building { key id: Text, name: Text }
+
+export query list(_user: User?, db: State) -> List<Building> by anyone {
+  buildings = db.buildings.all().map(row => Building { id: row.key(), name: row.value() })
+  buildings.sorted_by(building => name_key(building.name))
+}
+
+export mutation add(user: User, edit db: State, edit tx: Tx, name: BuildingName) {
+  access.check_manager(user)
+  if db.buildings.all().values().any(other => name_key(other) == name_key(name)) {
+    fail calls.invalid("That building is already listed.", field: "name")
+  }
+
+  db.buildings.insert(tx.new_id(), name)
+}
+
+export mutation remove(user: User, edit db: State, id: Text) {
+  access.check_manager(user)
+  db.buildings.remove(id)
+}
+
+// Two names are the same if they differ only in case or spacing.
+fn name_key(name: Str) -> Text { unicode.name_key(name.words().list().join(" ")) }

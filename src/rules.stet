@@ -1,0 +1,29 @@
+// The rules about saved data. They run after every change, whichever mutation, job or sign-up made
+// it, and if one is broken, nothing is saved. Each `proved require` has `stet prove` show that no
+// change can break the rule above it. state.tests tries to break each one.
+part of state
+
+pub State is saved_state.Stored {
+  keeps_members = true
+  keeps_jobs = true
+
+  // Managers are below this on purpose. Disabling an account would knock its owner off a panel.
+  staff_role = Role.admin.rank()
+
+  fn rules(before: State, after: State, edit tx: saved_state.Tx) {
+    // A new table won't compile until it's listed here.
+    State { names: _, buildings: _ } = after
+
+    directory_rules(before, after, edit tx)
+  }
+}
+
+fn directory_rules(before: State, after: State, edit tx: saved_state.Tx) {
+  is_admin = tx.role >= Role.admin.rank()
+  only_own_name = after.names.all_changes(before.names, (id, _, _) => id == tx.user_id or is_admin)
+  tx.guard_rule("only an admin can set someone else's name", only_own_name)
+
+  is_manager = tx.role >= Role.manager.rank()
+  only_managers = after.buildings.all_changes(before.buildings, (_, _, _) => is_manager)
+  tx.guard_rule("only a manager can change the list of buildings", only_managers)
+}
