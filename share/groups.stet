@@ -1,0 +1,21 @@
+// The three groups that a panel is drawn from, and how many seats each gets.
+
+pub table Group | label: Str | plural: Str | one: Str | many: Str {
+  student | "Student" | "Students" | "student" | "students"
+  teacher | "Teacher" | "Teachers" | "teacher" | "teachers"
+  staff | "Staff" | "Staff" | "staff member" | "staff members"
+}
+
+pub type SeatCount = Int where 0 <= it <= 12, "Choose a number from 0 to 12."
+
+pub data Seats { students: SeatCount, teachers: SeatCount, staff: SeatCount }
+
+pub fn Seats.for_group(self, group: Group) -> SeatCount {
+  match group {
+    :student => @students
+    :teacher => @teachers
+    :staff => @staff
+  }
+}
+
+pub fn Seats.total(self) -> Int { @students + @teachers + @staff }
