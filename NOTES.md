@@ -41,3 +41,4 @@ The brief is silent on these. Each line says what the app does today.
 - Names of volunteers and panelists aren't shown to visitors or managers.
 
 ## Other rules that a user would notice
+- A member chooses their group once. After that, only an admin can change it.

@@ -11,6 +11,7 @@
 .brand { font-family: var(--font-heading); font-size: 1.25rem }
 .brand svg { color: var(--primary-text) }
 .account-link { display: flex; align-items: center; gap: 0.5rem; color: inherit; text-decoration: none }
+.columns.top { align-items: start }
 .short { max-width: 36rem }
 
 .sign-in { width: 100%; max-width: 24rem; margin-inline: auto }

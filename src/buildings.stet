@@ -23,6 +23,7 @@ export mutation add(user: User, edit db: State, edit tx: Tx, name: BuildingName)
 
 export mutation remove(user: User, edit db: State, id: Text) {
   access.check_manager(user)
+  for key in db.building_users.all().under(id).keys() { db.building_users.remove(key) }
   db.buildings.remove(id)
 }
 

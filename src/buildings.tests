@@ -1,8 +1,16 @@
 import test_tabs { css }
-import server/scenarios { anonymous }
-import ./account { joined }
+import server/scenarios
+import ./account { joined, signed_in }
 import ./main { play }
 import ./people { invited }
+
+// Has the admin add a building, and returns its id.
+pub fn added_building(name: Str) -> Text {
+  admin = signed_in("admin")
+  admin.send(Server.buildings.add(name))
+  copy (admin.send(Server.buildings.list()).first_where(it => it.name == name)
+    else panic("not listed")).id
+}
 
 test "a manager lists buildings, each once, and removes one" with scenarios, test_tabs {
   play(() => {
@@ -22,9 +30,8 @@ test "a manager lists buildings, each once, and removes one" with scenarios, tes
 
 test "a member can't change the list" with scenarios {
   play(() => {
-    invited("mo", :manager).0.send(Server.buildings.add("Gym"))
-    (ann, gym) = (joined("ann"), copy anonymous().send(Server.buildings.list())[0])
+    (ann, gym) = (joined("ann"), added_building("Gym"))
     expect ann.send(Server.buildings.add("Pool")) fails e and e.kind is :forbidden
-    expect ann.send(Server.buildings.remove(gym.id)) fails e and e.kind is :forbidden
+    expect ann.send(Server.buildings.remove(gym)) fails e and e.kind is :forbidden
   })
 }

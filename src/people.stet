@@ -3,9 +3,11 @@
 //
 // Nothing here sets a password or an address, since whoever can do that can sign in as anyone, and
 // read what's private to them. People choose their own passwords, by a link that's mailed to them.
+import calls
 import server/backend { After, Staff, Tx }
 import server/members
 import server/password_reset
+import ../share/groups { Group }
 import ./account
 import ./account { UserName }
 import ./account_mail
@@ -30,6 +32,7 @@ pub data Person {
   name: Text,
   email: Text,
   role: Role,
+  group: Group?,
   is_invited: Bool,
   is_disabled: Bool,
   may_change: Bool,
@@ -41,6 +44,7 @@ export query list(staff: Staff) -> List<Person> {
     name: account.name_of(database.state(), member.id),
     email: member.name,
     role: roles.with_rank(member.role),
+    group: database.state().groups.get(member.id),
     is_invited: member.invited,
     is_disabled: member.disabled,
     may_change: member.id != staff.id,
@@ -69,10 +73,16 @@ Invitation is backend.Change {
 export mutation withdraw(staff: Staff, edit db: State, edit tx: Tx, id: Text) {
   members.withdraw_invitation(edit tx, id, members.as_staff(staff), database)
   db.names.remove(id)
+  db.groups.remove(id)
 }
 
 export mutation set_role(staff: Staff, edit _db: State, edit tx: Tx, id: Text, role: Role) {
   members.set_role(edit tx, id, role.rank(), members.as_staff(staff), database)
+}
+
+export mutation set_group(_: Staff, edit db: State, id: Text, group: Group) {
+  if not db.names.has(id) { fail calls.not_found("That account is gone.") }
+  db.groups.put(id, group)
 }
 
 // For someone who has left. They're signed out and can't sign in, and their rows stay.

@@ -1,4 +1,4 @@
-import test_tabs { open_tab }
+import test_tabs { css }
 import server/scenarios { TestClient, anonymous, checkpoint }
 import ./account { mailed_code, signed_in }
 import ./main { play }
@@ -24,6 +24,7 @@ test "an admin invites a manager, demotes them, and disables them" with scenario
   play(() => {
     (office, since) = (signed_in("admin").open_tab("/account"), checkpoint())
     office.click("People")
+    office.click("Invite someone")
     office.type("Their name", "ann")
     office.type("Their email", "ann@example.com")
     office.type("Their role", "manager")
@@ -32,9 +33,10 @@ test "an admin invites a manager, demotes them, and disables them" with scenario
 
     ann = signed_in("ann")
     ann.send(Server.buildings.add("Gym"))
-    office.click("Make ann@example.com member")
+    office.click("Change ann@example.com")
+    office.click(css("dialog button", text: "Member"))
     expect ann.send(Server.buildings.add("Pool")) fails e and e.kind is :forbidden
-    office.click("Disable ann@example.com")
+    office.click("Disable account")
     expect ann.send(Server.buildings.add("Pool")) fails e and e.kind is :signed_out
   })
 }

@@ -12,7 +12,7 @@ pub State is saved_state.Stored {
 
   fn rules(before: State, after: State, edit tx: saved_state.Tx) {
     // A new table won't compile until it's listed here.
-    State { names: _, buildings: _ } = after
+    State { names: _, groups: _, buildings: _, building_users: _ } = after
 
     directory_rules(before, after, edit tx)
   }
@@ -22,6 +22,18 @@ fn directory_rules(before: State, after: State, edit tx: saved_state.Tx) {
   is_admin = tx.role >= Role.admin.rank()
   only_own_name = after.names.all_changes(before.names, (id, _, _) => id == tx.user_id or is_admin)
   tx.guard_rule("only an admin can set someone else's name", only_own_name)
+
+  is_chosen_once = after.groups.all_changes(before.groups, (id, old_group, _) => {
+    is_admin or (id == tx.user_id and old_group is none)
+  })
+
+  tx.guard_rule("only an admin can change a group once it's chosen", is_chosen_once)
+
+  only_own_buildings = after.building_users.all_changes(before.building_users, (key, _, _) => {
+    key.1 == tx.user_id or not after.buildings.has(key.0)
+  })
+
+  tx.guard_rule("each member says which buildings they use", only_own_buildings)
 
   is_manager = tx.role >= Role.manager.rank()
   only_managers = after.buildings.all_changes(before.buildings, (_, _, _) => is_manager)

@@ -5,6 +5,7 @@ part rules
 import server/members
 import server/saved_state
 import server/store
+import ../share/groups { Group }
 import ./roles { Role }
 
 // A form shows the message that follows each `where`.
@@ -16,7 +17,11 @@ pub type BuildingName = Text
 
 pub type State {
   pub names: store.Table<Text, UserName> = store.Table(),          // by member
+  pub groups: store.Table<Text, Group> = store.Table(),            // by member
   pub buildings: store.Table<Text, BuildingName> = store.Table(),  // by id
+
+  // By building and member. The row is when they said that they use it.
+  pub building_users: store.Table<(Text, Text), Moment> = store.Table(),
 }
 
 pub State is store.Tables

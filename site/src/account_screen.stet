@@ -1,14 +1,27 @@
 // A user's own account.
 import ../../src/account
+import ../../src/buildings
+import ../../src/profile
 import ./layout { Field, Shell }
+import ./profile_forms { ProfileCard }
 
 view AccountScreen() at "/account" in Shell {
-  var is_changed = false
+  live mine = await Server.profile.mine()
+  live listed = await Server.buildings.list()
 
   <title>"Your account"</title>
   <h1>"Your account"</h1>
+  <div class="columns top">
+    <ProfileCard mine={@mine} listed={@listed}/>
+    <PasswordForm/>
+  </div>
+}
+
+view PasswordForm() {
+  var is_changed = false
+
   <form
-    class="card short"
+    class="card"
     on.submit={
       @is_changed = false
       await Server.account.change_password(form)
@@ -16,6 +29,7 @@ view AccountScreen() at "/account" in Shell {
       @is_changed = true
     }
   >
+    <h2>"Your password"</h2>
     <Field
       label="Current password"
       name="old_password"
@@ -30,7 +44,7 @@ view AccountScreen() at "/account" in Shell {
       required
       autocomplete="new-password"
     />
-    <button class="primary">"Change password"</button>
+    <button>"Change password"</button>
     <p role="status">
       if @is_changed { "Your password has been changed." }
     </p>

@@ -1,72 +1,138 @@
 // The admins' list of accounts. For anyone else the query is refused, and they get the error page.
+import fields
+import extra/data_table { DataTable }
+import widgets/dialog
+import ../../share/groups { Group }
 import ../../src/people { Person }
 import ../../src/roles { Role }
 import ./layout { Field, Shell }
 
-view PeopleScreen() at "/people" in Shell {
-  live everyone = await Server.people.list()
+data PersonRow { id: Text, name: Text, email: Text, group: Text, role: Text, status: Text }
+PersonRow is fields.Fields
 
-  <title>"People"</title>
-  <h1>"People"</h1>
-  <ul class="list">
-    for person in @everyone { <PersonRow person={person}/> }
-  </ul>
-  <h2>"Invite someone"</h2>
-  <form
-    class="card"
-    on.submit={
-      await Server.people.invite(form)
-      form.reset()
-    }
-  >
-    <Field label="Their name" name="name" required autocomplete="off"/>
-    <Field label="Their email" name="email" type="email" required autocomplete="off"/>
-    <label>
-      "Their role"
-      <select name="role">
-        for role in Role.all key role {
-          <option value={role}>{role.name}</option>
-        }
-      </select>
-    </label>
-    <p class="muted">"An admin can demote or disable any other admin, including you."</p>
-    <button class="primary">"Invite"</button>
-  </form>
+fn row_of(person: Person) -> PersonRow {
+  PersonRow {
+    id: person.id,
+    name: person.name,
+    email: person.email,
+    group: person.group?.label else "Not chosen",
+    role: role_label(person.role),
+    status: if person.is_disabled {
+      "Disabled"
+    } else if person.is_invited {
+      "Invited"
+    } else {
+      "Active"
+    },
+  }
 }
 
-view PersonRow(person: Person) {
-  <li tabindex="-1">
-    <div>
-      "{person.name} ({person.email})"
-      <small>
-        {person.role.name}
-        if person.is_invited { ", invited" }
-      </small>
-    </div>
-    if person.may_change {
-      for role in Role.all.filter(it => it != person.role) key role {
-        <button
-          aria-label="Make {person.email} {role.name}"
-          on.click={await Server.people.set_role(person.id, role)}
-        >
-          "Make {role.name}"
+table role_label(role: Role) -> Str {
+  :member  => "Member"
+  :manager => "Facilities manager"
+  :admin   => "Admin"
+}
+
+view PeopleScreen() at "/people" in Shell {
+  live everyone = await Server.people.list()
+  live columns = [
+    data_table.column("name", "Name"),
+    data_table.column("email", "Email"),
+    data_table.column("group", "Group", filter: true),
+    data_table.column("role", "Role", filter: true),
+    data_table.column("status", "Status"),
+    data_table.actions_column("Change", width: 110),
+  ]
+  live table =
+    data_table.table(@everyone.map(row_of), row => row.id, @columns, default_sort: "name")
+  var open_id: Text? = none
+  var is_inviting = false
+
+  <title>"People"</title>
+  <header>
+    <h1>"People"</h1>
+    <button class="primary" on.click={@is_inviting = true}>"Invite someone"</button>
+  </header>
+  <DataTable table={@table} label="People">
+    view cell(row, field) {
+      if field == "actions" {
+        <button class="small" aria-label="Change {row.email}" on.click={@open_id = row.id}>
+          "Change"
         </button>
-      }
-      verb = if person.is_disabled { "Enable" } else { "Disable" }
-      <button
-        aria-label="{verb} {person.email}"
-        on.click={await Server.people.set_disabled(person.id, not person.is_disabled)}
-      >
-        {verb}
-      </button>
-      if person.is_invited {
-        <button
-          aria-label="Delete {person.email}"
-          on.click={await Server.people.withdraw(person.id)}
-        >
-          "Delete"
-        </button>
+      } else {
+        "{@table.cell_text(row, field)}"
       }
     }
-  </li>
+  </DataTable>
+  if @is_inviting { <InviteDialog on.close={@is_inviting = false}/> }
+  if @everyone.first_where(person => person.id == @open_id) is some(person) {
+    <PersonDialog person={person} on.close={@open_id = none}/>
+  }
+}
+
+view InviteDialog(on.close) {
+  <dialog.Dialog aria-label="Invitation" on.close={on.close()}>
+    <form
+      on.submit={
+        await Server.people.invite(form)
+        await on.close()
+      }
+    >
+      <h2>"Invite someone"</h2>
+      <Field label="Their name" name="name" required autocomplete="off"/>
+      <Field label="Their email" name="email" type="email" required autocomplete="off"/>
+      <label>
+        "Their role"
+        <select name="role">
+          for role in Role.all { <option value={role}>{role_label(role)}</option> }
+        </select>
+      </label>
+      <p class="muted">"An admin can demote or disable any other admin, including you."</p>
+      <footer>
+        <button type="button" on.click={on.close()}>"Cancel"</button>
+        <button class="primary">"Invite"</button>
+      </footer>
+    </form>
+  </dialog.Dialog>
+}
+
+view PersonDialog(person: Person, on.close) {
+  <dialog.Dialog aria-label="Change {person.name}" on.close={on.close()}>
+    <div class="stack">
+      <hgroup><h2>{person.name}</h2><p>{person.email}</p></hgroup>
+      <div class="segmented" role="group" aria-label="Their group">
+        for group in Group.all {
+          <button
+            aria-pressed={person.group == group}
+            on.click={await Server.people.set_group(person.id, group)}
+          >
+            {group.label}
+          </button>
+        }
+      </div>
+      if person.may_change {
+        <div class="segmented" role="group" aria-label="Their role">
+          for role in Role.all {
+            <button
+              aria-pressed={person.role == role}
+              on.click={await Server.people.set_role(person.id, role)}
+            >
+              {role_label(role)}
+            </button>
+          }
+        </div>
+      }
+      <div class="row">
+        if person.may_change {
+          <button on.click={await Server.people.set_disabled(person.id, not person.is_disabled)}>
+            if person.is_disabled { "Enable account" } else { "Disable account" }
+          </button>
+        }
+        if person.is_invited {
+          <button on.click={await Server.people.withdraw(person.id)}>"Delete invitation"</button>
+        }
+        <button class="primary end" on.click={on.close()}>"Done"</button>
+      </div>
+    </div>
+  </dialog.Dialog>
 }
