@@ -13,6 +13,7 @@ test "each route keeps users apart" with scenarios {
     :shared("/_calls/account/join"),
     :shared("/_calls/reset/*"),
     :shared("/_calls/buildings/list"),
+    :shared("/_calls/questions/*"),
     :shared_input("/_calls/profile/set_building", "building_id"),
   ])
 }
@@ -42,7 +43,9 @@ fn set_up_users(name: Str) -> Customer {
   Customer {
     people: [user],
     staff: [copy admin, copy manager],
-    staff_only: ["/_calls/people/*", "/_calls/buildings/add", "/_calls/buildings/remove"],
+    staff_only: [
+      "/_calls/people/*", "/_calls/manage/*", "/_calls/buildings/add", "/_calls/buildings/remove",
+    ],
     refused: [(signed_out, "/_calls/account/change_password"), (manager, "/_calls/people/*")],
     leavers: [(leaver, admin.new_call(Server.people.set_disabled(leaver_id, true)))],
   }

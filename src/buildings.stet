@@ -23,6 +23,10 @@ export mutation add(user: User, edit db: State, edit tx: Tx, name: BuildingName)
 
 export mutation remove(user: User, edit db: State, id: Text) {
   access.check_manager(user)
+  if db.questions.count_by(it => it.building, id) > 0 {
+    fail calls.invalid("There's a question about that building, so it has to stay listed.")
+  }
+
   for key in db.building_users.all().under(id).keys() { db.building_users.remove(key) }
   db.buildings.remove(id)
 }

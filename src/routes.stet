@@ -4,8 +4,10 @@ import server/http
 import ./account
 import ./account_mail
 import ./buildings
+import ./manage
 import ./people
 import ./profile
+import ./questions
 import ./reset
 import ./state { database }
 
@@ -20,8 +22,10 @@ pub fn config() -> http.Config {
 pub fn add(edit router: backend.Router) {
   account.add_routes(edit router)
   buildings.add_routes(edit router)
+  manage.add_routes(edit router)
   people.add_routes(edit router)
   profile.add_routes(edit router)
+  questions.add_routes(edit router)
   reset.add_routes(edit router)
   backend.add_sign_out(edit router, database)
   router.background(() => account_mail.send_codes(database))

@@ -12,9 +12,10 @@ pub State is saved_state.Stored {
 
   fn rules(before: State, after: State, edit tx: saved_state.Tx) {
     // A new table won't compile until it's listed here.
-    State { names: _, groups: _, buildings: _, building_users: _ } = after
+    State { names: _, groups: _, buildings: _, building_users: _, questions: _, seeds: _ } = after
 
     directory_rules(before, after, edit tx)
+    question_rules(before, after, edit tx)
   }
 }
 
@@ -38,4 +39,37 @@ fn directory_rules(before: State, after: State, edit tx: saved_state.Tx) {
   is_manager = tx.role >= Role.manager.rank()
   only_managers = after.buildings.all_changes(before.buildings, (_, _, _) => is_manager)
   tx.guard_rule("only a manager can change the list of buildings", only_managers)
+}
+
+fn question_rules(before: State, after: State, edit tx: saved_state.Tx) {
+  is_manager = tx.role >= Role.manager.rank()
+  only_own_terms = after.questions.all_changes(before.questions, (_, old_row, new_row) => {
+    now = new_row else return false
+    was = old_row else return is_manager and now.manager_id == tx.user_id
+    now.manager_id == was.manager_id
+      and (now.terms == was.terms or (was.manager_id == tx.user_id and was.is_open(tx.now)))
+  })
+
+  tx.guard_rule("only its manager can edit a question, and only before the draw", only_own_terms)
+
+  keeps_seed = after.seeds.all_old_rows(before.seeds, _ => false)
+    and after.questions.all_changes(
+      before.questions,
+      (_, was, now) => was is none or now?.seal == was?.seal,
+    )
+  kept_seed = tx.keeps_rule("a question's seed and seal never change", keeps_seed)
+  proved require kept_seed
+
+  is_in_order = after.questions.all_changes(before.questions, (_, old_row, new_row) => {
+    was = old_row else return new_row?.stage == :volunteering
+    match (was.stage, new_row?.stage) {
+      (:volunteering, some(:volunteering | :sitting)) => true
+      (:volunteering, some(:withdrawn(_, _))) =>
+        was.is_open(tx.now) and was.manager_id == tx.user_id
+      (:sitting, some(:sitting | :finished(_))) => true
+      else => new_row == was
+    }
+  })
+
+  tx.guard_rule("a question only moves forward, and never changes once it has ended", is_in_order)
 }

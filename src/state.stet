@@ -3,9 +3,11 @@
 part rules
 
 import server/members
+import server/private_rows { Private }
 import server/saved_state
 import server/store
 import ../share/groups { Group }
+import ./question { Question }
 import ./roles { Role }
 
 // A form shows the message that follows each `where`.
@@ -22,9 +24,32 @@ pub type State {
 
   // By building and member. The row is when they said that they use it.
   pub building_users: store.Table<(Text, Text), Moment> = store.Table(),
+
+  // by id
+  pub questions: store.Table<Text, Question, store.InMemory, QuestionIndexes> = store.Table(),
+
+  // By question. Anyone who read a seed before its draw could work out which tickets will win.
+  pub seeds: store.Table<Text, Private<Text>> = store.Table(),
 }
 
 pub State is store.Tables
+
+pub data QuestionIndexes {
+  building: store.Index<Text>,
+  current: store.Index<Moment>,  // by when it was posted
+  ended: store.Index<Moment>,
+}
+
+pub QuestionIndexes is store.Indexes<Text, Question> {
+  fn add_keys(edit self, _id: Text, question: Question) {
+    @building.add(question.terms.building_id)
+    if question.ended_at() is some(at) { @ended.add(at) } else { @current.add(question.posted_at) }
+  }
+}
+
+pub fn State.building_of(self, question: Question) -> Text {
+  @buildings.get(question.terms.building_id) else panic("a question's building stays listed")
+}
 
 pub const database = saved_state.Database<State>.new()
 

@@ -1,0 +1,45 @@
+// The people and the question that most scenes begin with.
+import server/scenarios { TestClient, anonymous, day, now }
+import ../share/groups { Seats }
+import ../share/terms { Option, Terms }
+import ./buildings { added_building }
+import ./manage
+import ./people { invited }
+import ./questions { Report }
+
+// Mo has posted the question `id`, about the library.
+pub data Campus { mo: TestClient, library: Text, id: Text }
+
+// A scene starts just after this.
+pub const monday = Moment.epoch() + 1_803_891_600s
+
+// The draw is on Tuesday morning, there are 12 hours to answer, and voting ends on Friday morning.
+pub fn library_terms(
+  building_id: Str,
+  students: Int = 2,
+  teachers: Int = 1,
+  staff: Int = 1,
+) -> Terms {
+  Terms {
+    building_id,
+    title: "How should the roof be replaced?",
+    options: [
+      Option { title: "Close for a month" },
+      Option { title: "Work nights" },
+      Option { title: "Wait for summer" },
+    ],
+    seats: Seats { students, teachers, staff },
+    draw_at: monday + day,
+    reply_hours: 12,
+    decide_by: monday + day * 4,
+  }
+}
+
+pub fn Campus.new(students: Int = 2, teachers: Int = 1, staff: Int = 1) -> Campus {
+  ((mo, _), library) = (invited("mo", :manager), added_building("Library"))
+  id = mo.send(Server.manage.post(library_terms(library, students, teachers, staff)))
+  Campus { mo, library, id }
+}
+
+// What a visitor is told.
+pub fn Campus.report(self) -> Report { anonymous().send(Server.questions.get(@id)) }

@@ -1,0 +1,117 @@
+// What a facilities manager does with a question: post it, and edit or withdraw it before the draw.
+import calls { Edit }
+import codec
+import unicode
+import server/backend { After, Tx, User }
+import server/private_rows { Private }
+import ../share/lottery
+import ../share/terms { max_options, min_options, Reason, Terms }
+import ./access
+import ./question { Question }
+import ./state { State }
+
+// A question can't be withdrawn after its draw, so a mistyped year would leave it open for good.
+const longest_wait = 24h * 366
+
+// Returns the question's id. A transaction can't make a random seed, so that's done first.
+export mutation post(user: User, terms: Terms) -> After<Posting, Text> {
+  access.check_manager(user)
+  After(Posting { terms, seed: codec.hex(Random.bytes(32)) })
+}
+
+data Posting { terms: Terms, seed: Text }
+
+Posting is backend.Change {
+  fn save(self, user: User, edit db: State, edit tx: Tx) -> Text {
+    access.check_manager(user)
+    check_terms(db, @terms, tx.now)
+    id = tx.new_id()
+    db.seeds.insert(id, Private(id, @seed))
+    db.questions.insert(id, Question {
+      manager_id: tx.user_id,
+      posted_at: tx.now,
+      terms: @terms,
+      seal: lottery.seal_of(@seed),
+    })
+
+    id
+  }
+}
+
+export query terms_to_edit(user: User, db: State, id: Text) -> Terms {
+  access.own_question(db, user, id).terms
+}
+
+export mutation update(
+  user: User,
+  edit db: State,
+  edit tx: Tx,
+  id: Text,
+  change: Edit<Terms>,
+) -> Terms {
+  var saved = open_question(db, user, id, tx.now)
+  typed = change.over(saved.terms)
+  check_terms(db, typed, tx.now)
+  saved.terms = typed
+  db.questions.put(id, saved)
+  typed
+}
+
+export mutation withdraw(user: User, edit db: State, edit tx: Tx, id: Text, reason: Reason) {
+  var saved = open_question(db, user, id, tx.now)
+  saved.stage = :withdrawn(tx.now, reason)
+  db.questions.put(id, saved)
+}
+
+fn open_question(db: State, user: User, id: Str, now: Moment) -> Question {
+  saved = access.own_question(db, user, id)
+  if saved.stage is :withdrawn(_, _) { fail calls.invalid("This question has been withdrawn.") }
+  if not saved.is_open(now) {
+    fail calls.invalid("The panel has been drawn, so the question is out of your hands.")
+  }
+
+  saved
+}
+
+fn check_terms(db: State, terms: Terms, now: Moment) {
+  if not db.buildings.has(terms.building_id) {
+    fail calls.invalid("Choose a building from the list.", field: "building_id")
+  }
+
+  check_options(terms)
+  if terms.seats.total() == 0 {
+    fail calls.invalid("A panel needs at least one seat.", field: "seats.students")
+  }
+
+  check_dates(terms, now)
+}
+
+fn check_options(terms: Terms) {
+  if not (min_options <= terms.options.size <= max_options) {
+    fail calls.invalid("Give the panel {min_options} to {max_options} options.")
+  }
+
+  var titles = Set<Text>()
+  for i, option in terms.options {
+    if not titles.add(unicode.name_key(option.title)) {
+      fail calls.invalid("Another option has this title.", field: "options[{i}].title")
+    }
+  }
+}
+
+fn check_dates(terms: Terms, now: Moment) {
+  if terms.draw_at <= now {
+    fail calls.invalid("That time has already passed.", field: "draw_at")
+  }
+
+  if terms.decide_by > now + longest_wait {
+    fail calls.invalid("Choose a time within the next year.", field: "decide_by")
+  }
+
+  if terms.decide_by < terms.draw_at + terms.reply_time() {
+    fail calls.invalid(
+      "Leave the panel at least its time to answer after the draw.",
+      field: "decide_by",
+    )
+  }
+}

@@ -1,0 +1,93 @@
+import server/scenarios { anonymous, day, wait }
+import ../share/terms { Option }
+import ./account { joined }
+import ./campus { Campus, library_terms, monday }
+import ./main { play }
+import ./people { invited }
+import ./questions
+import ./buildings
+
+with scenarios
+
+test "a visitor can read what a manager has posted and edited" {
+  play(() => {
+    campus = Campus()
+    posted = library_terms(campus.library)
+    edited = Terms { ..posted, title: "What about the roof?" }
+    _ = campus.mo.send(Server.manage.update(campus.id, Edit.of(posted, edited)))
+    report = campus.report()
+    expect report.terms == edited and report.building == "Library" and report.manager == "mo"
+    expect anonymous().send(Server.questions.current()) == [report]
+  })
+}
+
+test "each mistake in a question is explained" {
+  play(() => {
+    campus = Campus()
+    good = library_terms(campus.library)
+    mistakes = [
+      (Terms { ..good, building_id: "moon" }, "Choose a building from the list."),
+      (Terms { ..good, options: [Option { title: "Close" }] }, "Give the panel 2 to 6 options."),
+      (
+        Terms { ..good, options: List.filled_by(7, i => Option { title: "Plan {i}" }) },
+        "Give the panel 2 to 6 options.",
+      ),
+      (
+        Terms { ..good, options: [Option { title: "Close" }, Option { title: "close " }] },
+        "Another option has this title.",
+      ),
+      (library_terms(campus.library, 0, 0, 0), "A panel needs at least one seat."),
+      (Terms { ..good, draw_at: monday }, "That time has already passed."),
+      (Terms { ..good, decide_by: monday + day * 400 }, "Choose a time within the next year."),
+      (
+        Terms { ..good, decide_by: good.draw_at + 11h },
+        "Leave the panel at least its time to answer after the draw.",
+      ),
+    ]
+
+    for (terms, message) in mistakes {
+      expect campus.mo.send(Server.manage.post(terms)) fails e and e.message == message
+      expect campus.mo.send(Server.manage.update(campus.id, Edit.of(good, terms))) fails e
+        and e.message == message
+    }
+  })
+}
+
+test "a member can't post, and only its own manager can touch a question" {
+  play(() => {
+    (campus, ann) = (Campus(), joined("ann"))
+    terms = library_terms(campus.library)
+    expect ann.send(Server.manage.post(terms)) fails e and e.kind is :forbidden
+    for other in [ann, invited("max", :manager).0] {
+      expect other.send(Server.manage.terms_to_edit(campus.id)) fails e and e.kind is :forbidden
+      expect other.send(Server.manage.update(campus.id, Edit.of(terms, terms))) fails e
+        and e.kind is :forbidden
+      expect other.send(Server.manage.withdraw(campus.id, "No need.")) fails e
+        and e.kind is :forbidden
+    }
+  })
+}
+
+test "a question can't be edited or withdrawn once it's time for the draw" {
+  play(() => {
+    campus = Campus()
+    posted = library_terms(campus.library)
+    wait(day)
+    postponing = Edit.of(posted, Terms { ..posted, draw_at: monday + day * 2 })
+    expect campus.mo.send(Server.manage.update(campus.id, postponing)) fails e
+      and e.message.contains("out of your hands")
+    expect campus.mo.send(Server.manage.withdraw(campus.id, "No need.")) fails e
+      and e.message.contains("out of your hands")
+  })
+}
+
+test "a withdrawn question stays public, and keeps its building listed" {
+  play(() => {
+    campus = Campus()
+    campus.mo.send(Server.manage.withdraw(campus.id, "It was only a gutter."))
+    expect campus.report().stage is :withdrawn(_, "It was only a gutter.")
+    expect anonymous().send(Server.questions.current()).is_empty()
+    expect campus.mo.send(Server.buildings.remove(campus.library)) fails e
+      and e.message.contains("has to stay")
+  })
+}

@@ -1,0 +1,36 @@
+// What anyone can read about the questions, whether or not they're signed in.
+import server/backend { User }
+import ../share/terms { Terms }
+import ./access
+import ./account
+import ./question { Question, Stage }
+import ./state { State }
+
+pub data Report {
+  key id: Text,
+  terms: Terms,
+  building: Text,
+  manager: Text,
+  posted_at: Moment,
+  stage: Stage,
+}
+
+export query get(_user: User?, db: State, id: Text) -> Report by anyone {
+  report(db, id, access.question(db, id))
+}
+
+// The questions that are taking volunteers or have a panel sitting, newest first.
+export query current(_user: User?, db: State) -> List<Report> by anyone {
+  db.questions.all_by(it => it.current).reversed().map(row => report(db, row.key(), row.value()))
+}
+
+fn report(db: State, id: Str, saved: Question) -> Report {
+  Report {
+    id,
+    terms: saved.terms,
+    building: db.building_of(saved),
+    manager: account.name_of(db, saved.manager_id),
+    posted_at: saved.posted_at,
+    stage: saved.stage,
+  }
+}
