@@ -12,6 +12,14 @@
 .brand svg { color: var(--primary-text) }
 .account-link { display: flex; align-items: center; gap: 0.5rem; color: inherit; text-decoration: none }
 .columns.top { align-items: start }
+.prose { white-space: pre-line; overflow-wrap: anywhere }
+.terms { max-width: 48rem }
+.question { display: grid; grid-template-columns: minmax(0, 1fr) 22rem; gap: 2rem; align-items: start }
+
+@media (max-width: 56rem) {
+  .question { grid-template-columns: minmax(0, 1fr) }
+}
+
 .short { max-width: 36rem }
 
 .sign-in { width: 100%; max-width: 24rem; margin-inline: auto }

@@ -7,7 +7,9 @@ import ./state { BuildingName, State }
 
 pub data Building { key id: Text, name: Text }
 
-export query list(_user: User?, db: State) -> List<Building> by anyone {
+export query list(_user: User?, db: State) -> List<Building> by anyone { by_name(db) }
+
+pub fn by_name(db: State) -> List<Building> {
   buildings = db.buildings.all().map(row => Building { id: row.key(), name: row.value() })
   buildings.sorted_by(building => name_key(building.name))
 }

@@ -7,6 +7,8 @@ import server/private_rows { Private }
 import ../share/lottery
 import ../share/terms { max_options, min_options, Reason, Terms }
 import ./access
+import ./buildings
+import ./buildings { Building }
 import ./question { Question }
 import ./state { State }
 
@@ -36,6 +38,12 @@ Posting is backend.Change {
 
     id
   }
+}
+
+// The form awaits this, so that only a manager is shown it.
+export query buildings_to_choose(user: User, db: State) -> List<Building> {
+  access.check_manager(user)
+  buildings.by_name(db)
 }
 
 export query terms_to_edit(user: User, db: State, id: Text) -> Terms {

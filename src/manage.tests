@@ -1,6 +1,9 @@
+import test_tabs { css }
 import server/scenarios { anonymous, day, wait }
+import ../share/groups { Seats }
 import ../share/terms { Option }
 import ./account { joined }
+import ./buildings { added_building }
 import ./campus { Campus, library_terms, monday }
 import ./main { play }
 import ./people { invited }
@@ -89,5 +92,61 @@ test "a withdrawn question stays public, and keeps its building listed" {
     expect anonymous().send(Server.questions.current()).is_empty()
     expect campus.mo.send(Server.buildings.remove(campus.library)) fails e
       and e.message.contains("has to stay")
+  })
+}
+
+// ## Through the page
+
+test "a manager posts a question once, whatever the network does" with test_tabs {
+  play(() => {
+    (_, (mo, _)) = (added_building("Gym"), invited("mo", :manager))
+    tab = mo.open_tab("/new")
+    tab.type("Building", "Gym")
+    tab.type("Question", "When should the floor be relaid?")
+    tab.click("Add an option")
+    for (label, title) in [("Option A", "In May"), ("Option B", "Never"), ("Option C", "In June")] {
+      tab.type(label, title)
+    }
+
+    tab.click("Remove option B")
+    tab.type("Teachers", "1")
+    tab.set_network(each(:ok, :lost_reply(1), :lost_request(1)))
+    tab.click("Post the question")
+    wait(45s)
+    expect tab.texts(css(".option h3")) == ["In May", "In June"]
+    expect tab.texts(css(".steps small"))
+      == ["Until Mar 8, 2027, 10:00 AM", "Drawn by lot at that time", "By Mar 15, 2027, 10:00 AM"]
+    posted = anonymous().send(Server.questions.current())
+    expect posted.map(it => it.terms.seats) == [Seats { students: 3, teachers: 1, staff: 2 }]
+  })
+}
+
+test "a date that has passed is explained, and what was typed stays" with test_tabs {
+  play(() => {
+    campus = Campus()
+    tab = campus.mo.open_tab("/questions/{campus.id}")
+    tab.click("Edit")
+    tab.type("Question", "What about the roof?")
+    tab.type("The draw", "2027-02-28T12:00")
+    tab.click("Save")
+    expect tab.is_visible("That time has already passed.")
+    tab.type("The draw", "2027-03-03T12:00")
+    tab.click("Save")
+    expect tab.texts(css("h1")) == ["What about the roof?"]
+      and tab.is_visible("Until Mar 3, 2027, 12:00 PM")
+  })
+}
+
+test "a visitor has no buttons, and sees a withdrawal as it happens" with test_tabs {
+  play(() => {
+    campus = Campus()
+    (tab, visitor) =
+      (campus.mo.open_tab("/questions/{campus.id}"), anonymous().open_tab("/questions/{campus.id}"))
+    expect not visitor.is_visible("Withdraw") and not visitor.is_visible("Edit")
+    tab.click("Withdraw")
+    tab.type("Your reason", "It was only a gutter.")
+    tab.click("Withdraw it")
+    wait(5s)
+    expect visitor.has_text(css(".alert"), "It was only a gutter.") and not tab.is_visible("Edit")
   })
 }

@@ -13,18 +13,22 @@ pub data Report {
   manager: Text,
   posted_at: Moment,
   stage: Stage,
+  may_edit: Bool,
 }
 
-export query get(_user: User?, db: State, id: Text) -> Report by anyone {
-  report(db, id, access.question(db, id))
+export query get(user: User?, db: State, id: Text) -> Report by anyone {
+  report(db, user, id, access.question(db, id))
 }
 
 // The questions that are taking volunteers or have a panel sitting, newest first.
-export query current(_user: User?, db: State) -> List<Report> by anyone {
-  db.questions.all_by(it => it.current).reversed().map(row => report(db, row.key(), row.value()))
+export query current(user: User?, db: State) -> List<Report> by anyone {
+  db.questions
+    .all_by(it => it.current)
+    .reversed()
+    .map(row => report(db, user, row.key(), row.value()))
 }
 
-fn report(db: State, id: Str, saved: Question) -> Report {
+fn report(db: State, user: User?, id: Str, saved: Question) -> Report {
   Report {
     id,
     terms: saved.terms,
@@ -32,5 +36,6 @@ fn report(db: State, id: Str, saved: Question) -> Report {
     manager: account.name_of(db, saved.manager_id),
     posted_at: saved.posted_at,
     stage: saved.stage,
+    may_edit: saved.stage is :volunteering and user is some(member) and access.owns(member, saved),
   }
 }

@@ -6,8 +6,10 @@ import ./buildings_screen
 import ./home_screen
 import ./layout { Frame, Layout }
 import ./people_screen
+import ./question_screen
 import ./reset_screens
 import ./sign_in { SignInForm }
+import ./terms_screens
 import ../../src/account
 
 const config = site.Config {}

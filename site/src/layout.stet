@@ -37,6 +37,7 @@ pub view Frame(me: Me?, children: view()) {
       <nav>
         <a href="/" aria-current={current("/")}><Icon name={icons.scale}/>"Questions"</a>
         if me?.is_manager == true {
+          <a href="/new" aria-current={current("/new")}><Icon name={icons.plus}/>"Post"</a>
           <a href="/buildings" aria-current={current("/buildings")}>
             <Icon name={icons.landmark}/>"Buildings"
           </a>

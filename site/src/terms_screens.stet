@@ -1,0 +1,80 @@
+// Where a manager writes a question, or edits one.
+import editing { Draft }
+import router
+import ../../share/groups { Seats }
+import ../../share/terms { Terms }
+import ../../src/buildings
+import ../../src/manage
+import ./layout { Shell }
+import ./terms_fields { ChoiceFields, DateFields, OptionFields, SeatFields }
+
+view NewQuestionScreen() at "/new" in Shell {
+  live listed = await Server.manage.buildings_to_choose()
+  var opened_at = Clock.now()
+  var draft = Draft<Terms>.blank().preset((edit new) => suggest(edit new, @opened_at))
+
+  <title>"Post a question"</title>
+  <hgroup>
+    <h1>"Post a question"</h1>
+    <p>
+      "Once anyone has volunteered, you can only move its dates later. After the draw, it's out of your hands."
+    </p>
+  </hgroup>
+  if @listed.is_empty() {
+    <p class="empty">
+      <span>"First " <a href="/buildings">"add the building"</a> " that it's about."</span>
+    </p>
+  } else {
+    <form
+      class="terms"
+      edits={edit @draft}
+      key={1}
+      on.submit={
+        id = await Server.manage.post(form)
+        router.push("/questions/{id}")
+      }
+    >
+      <ChoiceFields terms={edit @draft} listed={@listed}/>
+      <OptionFields options={edit @draft.options}/>
+      <SeatFields terms={edit @draft}/>
+      <DateFields terms={edit @draft}/>
+      <footer><button class="primary">"Post the question"</button></footer>
+    </form>
+  }
+}
+
+// Suggests a week to volunteer, and a week to decide.
+fn suggest(edit draft: Draft<Terms>, now: Moment) {
+  next_hour = now + Duration.from_ms(1h.ms() - now.ms().floor_mod(1h.ms()))
+  for _ in 0..2 { _ = draft.options.add() }
+  draft.seats.set(Seats { students: 3, teachers: 2, staff: 2 })
+  draft.draw_at.set(next_hour + 24h * 7)
+  draft.decide_by.set(next_hour + 24h * 14)
+}
+
+view EditQuestionScreen(id: Text) at "/questions/{id}/edit" in Shell {
+  live saved = await Server.manage.terms_to_edit(id)
+  live listed = await Server.manage.buildings_to_choose()
+  var draft = Draft.of(@saved)
+
+  <title>"Edit the question"</title>
+  <h1>"Edit the question"</h1>
+  <form
+    class="terms"
+    edits={edit @draft}
+    key={id}
+    on.submit={
+      await Server.manage.update(id, form)
+      router.push("/questions/{id}")
+    }
+  >
+    <ChoiceFields terms={edit @draft} listed={@listed}/>
+    <OptionFields options={edit @draft.options}/>
+    <SeatFields terms={edit @draft}/>
+    <DateFields terms={edit @draft}/>
+    <footer>
+      <button type="button" on.click={router.push("/questions/{id}")}>"Cancel"</button>
+      <button class="primary">"Save"</button>
+    </footer>
+  </form>
+}
