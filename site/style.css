@@ -13,6 +13,7 @@
 .account-link { display: flex; align-items: center; gap: 0.5rem; color: inherit; text-decoration: none }
 .columns.top { align-items: start }
 .prose { white-space: pre-line; overflow-wrap: anywhere }
+.own-part { border-color: var(--ring); background: var(--selected) }
 .terms { max-width: 48rem }
 .question { display: grid; grid-template-columns: minmax(0, 1fr) 22rem; gap: 2rem; align-items: start }
 

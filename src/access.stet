@@ -33,3 +33,20 @@ pub fn own_question(db: State, user: User, id: Str) -> Question {
 
   saved
 }
+
+// Why someone may not volunteer.
+pub table Obstacle | message: Str {
+  is_manager       | "Facilities managers can't volunteer, since they hand these choices over."
+  needs_group      | "First say which group you're in."
+  has_no_seats     | "This panel has no seats for your group."
+  needs_building   | "Only people who use this building can volunteer."
+}
+
+// The page is sent this answer too, so it offers only what the server would allow.
+pub fn obstacle(db: State, user: User, saved: Question) -> Obstacle? {
+  if is_manager(user) or saved.manager_id == user.id { return :is_manager }
+  group = db.groups.get(user.id) else return :needs_group
+  if saved.terms.seats.for_group(group) == 0 { return :has_no_seats }
+  if not db.building_users.has((saved.terms.building_id, user.id)) { return :needs_building }
+  none
+}

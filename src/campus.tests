@@ -1,11 +1,16 @@
 // The people and the question that most scenes begin with.
+import calls { ExportCall, Seen }
 import server/scenarios { TestClient, anonymous, day, now }
-import ../share/groups { Seats }
+import ../share/groups { Group, Seats }
 import ../share/terms { Option, Terms }
+import ./account { joined }
 import ./buildings { added_building }
 import ./manage
+import ./parts { OwnPart }
 import ./people { invited }
 import ./questions { Report }
+import ./profile
+import ./volunteering
 
 // Mo has posted the question `id`, about the library.
 pub data Campus { mo: TestClient, library: Text, id: Text }
@@ -43,3 +48,27 @@ pub fn Campus.new(students: Int = 2, teachers: Int = 1, staff: Int = 1) -> Campu
 
 // What a visitor is told.
 pub fn Campus.report(self) -> Report { anonymous().send(Server.questions.get(@id)) }
+
+// For students, teachers and staff.
+pub fn Campus.volunteer_counts(self) -> List<Int> { @report().makeup.map(it => it.volunteers) }
+
+pub fn Campus.part_of(self, member: TestClient) -> OwnPart {
+  member.send(Server.parts.in_question(@id))
+}
+
+pub fn Campus.library_user(self, name: Str, group: Group) -> TestClient {
+  member = joined(name)
+  member.send(Server.profile.choose_group(group))
+  member.send(Server.profile.set_building(@library, true))
+  member
+}
+
+pub fn Campus.entering(self) -> ExportCall<()> {
+  Server.volunteering.enter(@id, Seen.of(@report().terms))
+}
+
+pub fn Campus.volunteer(self, name: Str, group: Group) -> TestClient {
+  member = @library_user(name, group)
+  member.send(@entering())
+  member
+}

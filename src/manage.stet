@@ -2,7 +2,7 @@
 import calls { Edit }
 import codec
 import unicode
-import server/backend { After, Tx, User }
+import server/backend { After, Now, Tx, User }
 import server/private_rows { Private }
 import ../share/lottery
 import ../share/terms { max_options, min_options, Reason, Terms }
@@ -46,8 +46,12 @@ export query buildings_to_choose(user: User, db: State) -> List<Building> {
   buildings.by_name(db)
 }
 
-export query terms_to_edit(user: User, db: State, id: Text) -> Terms {
-  access.own_question(db, user, id).terms
+// `is_locked` says that only its dates can change.
+pub data Editable { terms: Terms, is_locked: Bool }
+
+export query to_edit(user: User, db: State, now: Now, id: Text) -> Editable {
+  saved = open_question(db, user, id, now)
+  Editable { terms: saved.terms, is_locked: saved.tickets_issued > 0 }
 }
 
 export mutation update(
@@ -59,6 +63,12 @@ export mutation update(
 ) -> Terms {
   var saved = open_question(db, user, id, tx.now)
   typed = change.over(saved.terms)
+  if saved.tickets_issued > 0 and not typed.only_postpones(saved.terms) {
+    fail calls.invalid(
+      "People have volunteered for this question, so you can only move its dates later."
+    )
+  }
+
   check_terms(db, typed, tx.now)
   saved.terms = typed
   db.questions.put(id, saved)

@@ -62,7 +62,7 @@ test "a member can't post, and only its own manager can touch a question" {
     terms = library_terms(campus.library)
     expect ann.send(Server.manage.post(terms)) fails e and e.kind is :forbidden
     for other in [ann, invited("max", :manager).0] {
-      expect other.send(Server.manage.terms_to_edit(campus.id)) fails e and e.kind is :forbidden
+      expect other.send(Server.manage.to_edit(campus.id)) fails e and e.kind is :forbidden
       expect other.send(Server.manage.update(campus.id, Edit.of(terms, terms))) fails e
         and e.kind is :forbidden
       expect other.send(Server.manage.withdraw(campus.id, "No need.")) fails e

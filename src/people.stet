@@ -14,6 +14,7 @@ import ./account_mail
 import ./roles
 import ./roles { Role }
 import ./state { database, State }
+import ./volunteering
 
 // If the role went to whoever joined first, a stranger could take over a new server. If no admin
 // can sign in, a new ADMIN_EMAIL adds another, who can then disable the old ones.
@@ -76,25 +77,28 @@ export mutation withdraw(staff: Staff, edit db: State, edit tx: Tx, id: Text) {
   db.groups.remove(id)
 }
 
-export mutation set_role(staff: Staff, edit _db: State, edit tx: Tx, id: Text, role: Role) {
+export mutation set_role(staff: Staff, edit db: State, edit tx: Tx, id: Text, role: Role) {
   members.set_role(edit tx, id, role.rank(), members.as_staff(staff), database)
+  if role is not :member { volunteering.drop_open_tickets(edit db, id, tx.now) }
 }
 
-export mutation set_group(_: Staff, edit db: State, id: Text, group: Group) {
+export mutation set_group(_: Staff, edit db: State, edit tx: Tx, id: Text, group: Group) {
   if not db.names.has(id) { fail calls.not_found("That account is gone.") }
   db.groups.put(id, group)
+  volunteering.regroup_open_tickets(edit db, id, group, tx.now)
 }
 
-// For someone who has left. They're signed out and can't sign in, and their rows stay.
+// For someone who has left. They're signed out and can't sign in, and they leave any draw to come.
 export mutation set_disabled(
   staff: Staff,
-  edit _db: State,
+  edit db: State,
   edit tx: Tx,
   id: Text,
   is_disabled: Bool,
 ) {
   if is_disabled {
     members.disable(edit tx, id, members.as_staff(staff), database)
+    volunteering.drop_open_tickets(edit db, id, tx.now)
   } else {
     members.enable(edit tx, id, members.as_staff(staff), database)
   }

@@ -14,6 +14,7 @@ pub data Question {
   terms: Terms,
   seal: Text,
   stage: Stage = :volunteering,
+  tickets_issued: Int = 0,
   panel: Panel = Panel {},
 }
 

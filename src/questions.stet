@@ -1,10 +1,14 @@
 // What anyone can read about the questions, whether or not they're signed in.
 import server/backend { User }
+import ../share/groups { Group }
 import ../share/terms { Terms }
 import ./access
 import ./account
 import ./question { Question, Stage }
 import ./state { State }
+
+// How one group stands in a question.
+pub data Makeup { key group: Group, seats: Int, volunteers: Int }
 
 pub data Report {
   key id: Text,
@@ -13,6 +17,7 @@ pub data Report {
   manager: Text,
   posted_at: Moment,
   stage: Stage,
+  makeup: List<Makeup>,
   may_edit: Bool,
 }
 
@@ -36,6 +41,15 @@ fn report(db: State, user: User?, id: Str, saved: Question) -> Report {
     manager: account.name_of(db, saved.manager_id),
     posted_at: saved.posted_at,
     stage: saved.stage,
+    makeup: Group.all.map(group => makeup_of(db, id, saved, group)),
     may_edit: saved.stage is :volunteering and user is some(member) and access.owns(member, saved),
+  }
+}
+
+fn makeup_of(db: State, id: Str, saved: Question, group: Group) -> Makeup {
+  Makeup {
+    group,
+    seats: saved.terms.seats.for_group(group),
+    volunteers: db.tickets.count_by(it => it.group, (id, group.name)),
   }
 }

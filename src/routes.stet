@@ -5,11 +5,13 @@ import ./account
 import ./account_mail
 import ./buildings
 import ./manage
+import ./parts
 import ./people
 import ./profile
 import ./questions
 import ./reset
 import ./state { database }
+import ./volunteering
 
 // To keep one user from filling the server, add `calls_per_tenant` (`stet doc OVERLOAD`).
 pub fn config() -> http.Config {
@@ -23,10 +25,12 @@ pub fn add(edit router: backend.Router) {
   account.add_routes(edit router)
   buildings.add_routes(edit router)
   manage.add_routes(edit router)
+  parts.add_routes(edit router)
   people.add_routes(edit router)
   profile.add_routes(edit router)
   questions.add_routes(edit router)
   reset.add_routes(edit router)
+  volunteering.add_routes(edit router)
   backend.add_sign_out(edit router, database)
   router.background(() => account_mail.send_codes(database))
   router.background(() => account_mail.send_links(database))

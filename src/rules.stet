@@ -12,10 +12,19 @@ pub State is saved_state.Stored {
 
   fn rules(before: State, after: State, edit tx: saved_state.Tx) {
     // A new table won't compile until it's listed here.
-    State { names: _, groups: _, buildings: _, building_users: _, questions: _, seeds: _ } = after
+    State {
+      names: _,
+      groups: _,
+      buildings: _,
+      building_users: _,
+      questions: _,
+      tickets: _,
+      seeds: _,
+    } = after
 
     directory_rules(before, after, edit tx)
     question_rules(before, after, edit tx)
+    ticket_rules(before, after, edit tx)
   }
 }
 
@@ -52,6 +61,13 @@ fn question_rules(before: State, after: State, edit tx: saved_state.Tx) {
 
   tx.guard_rule("only its manager can edit a question, and only before the draw", only_own_terms)
 
+  keeps_promise = after.questions.all_changes(before.questions, (_, old_row, new_row) => {
+    (some(was), some(now)) = (old_row, new_row) else return true
+    was.tickets_issued == 0 or now.terms.only_postpones(was.terms)
+  })
+
+  tx.guard_rule("once anyone has volunteered, a question can only be postponed", keeps_promise)
+
   keeps_seed = after.seeds.all_old_rows(before.seeds, _ => false)
     and after.questions.all_changes(
       before.questions,
@@ -72,4 +88,26 @@ fn question_rules(before: State, after: State, edit tx: saved_state.Tx) {
   })
 
   tx.guard_rule("a question only moves forward, and never changes once it has ended", is_in_order)
+}
+
+fn ticket_rules(before: State, after: State, edit tx: saved_state.Tx) {
+  is_in_time =
+    after.tickets.all_changes(before.tickets, (key, _, _) => before.takes_volunteers(key.0, tx.now))
+  tx.guard_rule("nobody joins or leaves a draw after its time", is_in_time)
+
+  is_admin = tx.role >= Role.admin.rank()
+  is_own_choice = after.tickets.all_changes(before.tickets, (key, was, _) => {
+    key.1 == tx.user_id or (is_admin and was is not none)
+  })
+
+  tx.guard_rule("nobody volunteers someone else", is_own_choice)
+
+  is_eligible = after.tickets.all_changes(before.tickets, (key, _, new_row) => {
+    ticket = new_row else return true
+    ticket.member_id == key.1
+      and after.groups.get(key.1) == ticket.group
+      and after.questions.get(key.0)?.manager_id != key.1
+  })
+
+  tx.guard_rule("a ticket is in its owner's group, and isn't the manager's", is_eligible)
 }

@@ -7,6 +7,7 @@ import server/private_rows { Private }
 import server/saved_state
 import server/store
 import ../share/groups { Group }
+import ./panel { Ticket }
 import ./question { Question }
 import ./roles { Role }
 
@@ -28,6 +29,9 @@ pub type State {
   // by id
   pub questions: store.Table<Text, Question, store.InMemory, QuestionIndexes> = store.Table(),
 
+  // By question and member, so nobody can have two tickets in one draw.
+  pub tickets: store.Table<(Text, Text), Ticket, store.InMemory, TicketIndexes> = store.Table(),
+
   // By question. Anyone who read a seed before its draw could work out which tickets will win.
   pub seeds: store.Table<Text, Private<Text>> = store.Table(),
 }
@@ -45,6 +49,22 @@ pub QuestionIndexes is store.Indexes<Text, Question> {
     @building.add(question.terms.building_id)
     if question.ended_at() is some(at) { @ended.add(at) } else { @current.add(question.posted_at) }
   }
+}
+
+pub data TicketIndexes {
+  member: store.Index<Text>,
+  group: store.Index<(Text, Text)>,  // by question and the group's name
+}
+
+pub TicketIndexes is store.Indexes<(Text, Text), Ticket> {
+  fn add_keys(edit self, key: (Text, Text), ticket: Ticket) {
+    @member.add(ticket.member_id)
+    @group.add((key.0, ticket.group.name))
+  }
+}
+
+pub fn State.takes_volunteers(self, question_id: Str, now: Moment) -> Bool {
+  @questions.get(question_id) is some(question) and question.is_open(now)
 }
 
 pub fn State.building_of(self, question: Question) -> Text {

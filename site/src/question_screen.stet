@@ -6,10 +6,13 @@ import ../../src/manage
 import ../../src/questions { Report }
 import ./layout { Shell }
 import ./options { OptionList }
+import ./own_part { OwnPartCard }
 import ./progress { Progress }
+import ../../src/parts
 
 view QuestionScreen(id: Text) at "/questions/{id}" in Shell {
   live report = await Server.questions.get(id)
+  live own = await Server.parts.in_question(id)
 
   <title>{@report.terms.title}</title>
   <header>
@@ -24,6 +27,7 @@ view QuestionScreen(id: Text) at "/questions/{id}" in Shell {
   <Progress report={@report}/>
   <div class="question">
     <div class="stack">
+      <OwnPartCard report={@report} own={@own}/>
       if not @report.terms.background.is_blank() {
         <h2>"Background"</h2>
         <p class="prose">{@report.terms.background}</p>

@@ -5,12 +5,14 @@ import ../../share/joining { anyone_may_join }
 import ../../src/account
 import ./layout { Field, Shell }
 
-// Once the person has signed in, this sends them on to the first screen.
-view SignInScreen() at "/sign-in" in Shell {
+// Once the person has signed in, this sends them back to their question, or to the first screen.
+view SignInScreen(question: Text? = none) at "/sign-in" in Shell {
   live me = await Server.account.me()
 
   task move_on {
-    if @me is not none { router.replace("/") }
+    if @me is not none {
+      router.replace(if question is some(id) { "/questions/{id}" } else { "/" })
+    }
   }
 
   <title>"Sign in"</title>

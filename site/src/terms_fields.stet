@@ -87,12 +87,18 @@ pub view SeatFields(edit terms: Draft<Terms>) {
   </div>
 }
 
-pub view DateFields(edit terms: Draft<Terms>) {
+pub view DateFields(edit terms: Draft<Terms>, is_locked: Bool = false) {
   <div class="card stack">
     <h2>"The dates"</h2>
     <div class="three-fields dates">
       <Field label="The draw" type="datetime-local" value={edit @terms.draw_at} required/>
-      <Field label="Hours to answer" type="number" value={edit @terms.reply_hours} required/>
+      <Field
+        label="Hours to answer"
+        type="number"
+        value={edit @terms.reply_hours}
+        disabled={is_locked}
+        required
+      />
       <Field label="Voting ends" type="datetime-local" value={edit @terms.decide_by} required/>
     </div>
     <p class="muted">

@@ -53,9 +53,16 @@ fn suggest(edit draft: Draft<Terms>, now: Moment) {
 }
 
 view EditQuestionScreen(id: Text) at "/questions/{id}/edit" in Shell {
-  live saved = await Server.manage.terms_to_edit(id)
+  live saved = await Server.manage.to_edit(id)
   live listed = await Server.manage.buildings_to_choose()
-  var draft = Draft.of(@saved)
+  var draft = Draft.of(@saved.terms)
+
+  // If the first volunteer comes while this is open, what was typed in the hidden fields has to go.
+  task drop_locked_edits {
+    restart on @saved.is_locked
+
+    if @saved.is_locked { @draft.set(@saved.terms) }
+  }
 
   <title>"Edit the question"</title>
   <h1>"Edit the question"</h1>
@@ -68,10 +75,16 @@ view EditQuestionScreen(id: Text) at "/questions/{id}/edit" in Shell {
       router.push("/questions/{id}")
     }
   >
-    <ChoiceFields terms={edit @draft} listed={@listed}/>
-    <OptionFields options={edit @draft.options}/>
-    <SeatFields terms={edit @draft}/>
-    <DateFields terms={edit @draft}/>
+    if @saved.is_locked {
+      <p class="alert">
+        "People have volunteered for “{@saved.terms.title}”, so you can only move its dates later."
+      </p>
+    } else {
+      <ChoiceFields terms={edit @draft} listed={@listed}/>
+      <OptionFields options={edit @draft.options}/>
+      <SeatFields terms={edit @draft}/>
+    }
+    <DateFields terms={edit @draft} is_locked={@saved.is_locked}/>
     <footer>
       <button type="button" on.click={router.push("/questions/{id}")}>"Cancel"</button>
       <button class="primary">"Save"</button>

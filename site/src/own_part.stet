@@ -1,0 +1,78 @@
+// The card that tells someone where they stand in a question, and what they can do next.
+import calls
+import icons { Icon }
+import ../../src/access { Obstacle }
+import ../../src/parts { OwnPart }
+import ../../src/profile
+import ../../src/questions { Report }
+import ../../src/volunteering
+import ./profile_forms { GroupForm }
+import ./words { when }
+
+pub view OwnPartCard(report: Report, own: OwnPart) {
+  live decision = calls.deciding_on(report.terms)
+
+  match own.part {
+    :visitor if report.stage is :volunteering => <PartCard title="Do you use {report.building}?">
+      <p>"Then you can volunteer for the panel that decides this."</p>
+      <div>
+        <a class="button primary" href="/sign-in?question={report.id}">"Sign in to volunteer"</a>
+      </div>
+    </PartCard>
+    :visitor | :bystander => {}
+    :barred(obstacle) => <ObstacleCard report={report} obstacle={obstacle}/>
+    :may_volunteer => <PartCard title="Put your name in the draw">
+      <p>
+        "If you're drawn, you'll have {report.terms.reply_hours.with_noun("hour", "hours")} to accept or decline. Then you read the options, vote, and say why."
+      </p>
+      <div>
+        <button
+          class="primary"
+          on.click={await Server.volunteering.enter(report.id, @decision.seen)}
+        >
+          "Volunteer"
+        </button>
+      </div>
+    </PartCard>
+    :volunteered => <PartCard title="You're in the draw" ticket={own.ticket}>
+      <p>"It takes place on {when(report.terms.draw_at)}."</p>
+      <div>
+        <button on.click={await Server.volunteering.leave(report.id)}>"Take my name out"</button>
+      </div>
+    </PartCard>
+  }
+}
+
+// Where the member can clear an obstacle themselves, this lets them do it on the spot.
+view ObstacleCard(report: Report, obstacle: Obstacle) {
+  match obstacle {
+    :is_manager => {}
+    :needs_group => <PartCard title="Before you volunteer"><GroupForm/></PartCard>
+    :needs_building => <PartCard title="Do you use {report.building}?">
+      <p>"Only the people who study or work there can volunteer."</p>
+      <div>
+        <button
+          class="primary"
+          on.click={await Server.profile.set_building(report.terms.building_id, true)}
+        >
+          "Yes, I use it"
+        </button>
+      </div>
+    </PartCard>
+    :has_no_seats => <PartCard title="This one is for others">
+      <p>"This panel has no seats for your group."</p>
+    </PartCard>
+  }
+}
+
+view PartCard(title: Str, ticket: Int? = none, children: view()) {
+  <aside class="card stack own-part" aria-label="Your part">
+    <div class="row">
+      <h2>{title}</h2>
+      if ticket is some(number) {
+        <span class="badge end"><Icon name={icons.ticket}/>"Ticket {number}"</span>
+      }
+    </div>
+    children()
+  </aside>
+}
