@@ -2,6 +2,7 @@
 // themselves.
 import calls
 import server/backend { User }
+import server/private_rows
 import ./question { Question }
 import ./roles { Role }
 import ./state { State }
@@ -49,4 +50,15 @@ pub fn obstacle(db: State, user: User, saved: Question) -> Obstacle? {
   if saved.terms.seats.for_group(group) == 0 { return :has_no_seats }
   if not db.building_users.has((saved.terms.building_id, user.id)) { return :needs_building }
   none
+}
+
+// This is the only way to a seed, so not even the server's own code sees one early.
+pub fn seed_for_draw(db: State, id: Str, now: Moment) -> Text? {
+  claim if result is not none {
+    db.questions.row(id) is some(saved) and now >= saved.terms.draw_at
+  }
+
+  if now < (try db.questions.get(id)).terms.draw_at { return none }
+  sealed = try db.seeds.get(id)
+  copy try sealed.read(private_rows.read_as(id))
 }

@@ -5,7 +5,9 @@ import ../share/groups { Group, Seats }
 import ../share/terms { Option, Terms }
 import ./account { joined }
 import ./buildings { added_building }
+import ./draws { Record }
 import ./manage
+import ./panel { Standing }
 import ./parts { OwnPart }
 import ./people { invited }
 import ./questions { Report }
@@ -71,4 +73,32 @@ pub fn Campus.volunteer(self, name: Str, group: Group) -> TestClient {
   member = @library_user(name, group)
   member.send(@entering())
   member
+}
+
+// Has this many of each group volunteer, and returns them in the order of their tickets. They're
+// named student1, teacher1 and so on.
+pub fn Campus.volunteers(self, students: Int, teachers: Int, staff: Int) -> List<TestClient> {
+  var everyone = List<TestClient>()
+  for (group, count) in [
+    (Group.student, students),
+    (Group.teacher, teachers),
+    (Group.staff, staff),
+  ] {
+    for n in 1..=count { everyone.push(@volunteer("{group.name}{n}", group)) }
+  }
+
+  everyone
+}
+
+pub fn Campus.record(self) -> Record { anonymous().send(Server.draws.record(@id)) }
+
+// A group's standings, in the order that it was drawn.
+pub fn Campus.standings(self, group: Group) -> List<Standing?> {
+  places = @record().drawn?.places else []
+  places.filter(place => place.group == group).map(place => place.standing)
+}
+
+// Each group's seats that are taken, on offer and empty.
+pub fn Campus.seat_counts(self) -> List<(Int, Int, Int)> {
+  @report().makeup.map(it => (it.seated, it.invited, it.empty))
 }

@@ -29,6 +29,14 @@ pub fn Panel.seats_held(self, group: Group) -> Int {
   @offers.count(offer => offer.group == group and offer.holds_seat())
 }
 
+pub fn Panel.count_with(self, group: Group, standing: Standing) -> Int {
+  @offers.count(offer => offer.group == group and offer.standing == standing)
+}
+
+pub fn Panel.first_reply_due(self) -> Moment? {
+  @offers.filter(offer => offer.standing is :invited).map(offer => offer.reply_by).min()
+}
+
 // Offers each free seat to the first person of its group in `line` who hasn't been asked yet. The
 // same call makes the first panel and replaces someone who has passed.
 pub fn Panel.fill(edit self, line: [Ticket], seats: Seats, reply_by: Moment) {
@@ -77,7 +85,7 @@ spec fn Panel.is_in_turn(self, line: [Ticket], offer: Offer) -> Bool {
 // Records one person's answer. It doesn't pass their seat on.
 pub fn Panel.set_standing(edit self, member_id: Str, standing: Standing) {
   for edit offer in @offers {
-    if offer.member_id == member_id { offer.standing = standing }
+    if offer.member_id == member_id and offer.holds_seat() { offer.standing = standing }
   }
 }
 

@@ -1,6 +1,6 @@
 // A question as it's saved, and the stages that it goes through.
 import ../share/terms { Reason, Terms }
-import ./panel { Panel }
+import ./panel { Panel, Ticket }
 
 pub type Stage =
   | volunteering
@@ -18,6 +18,9 @@ pub data Question {
   panel: Panel = Panel {},
 }
 
+// The one ordering of a question's volunteers, and the seed that it came from.
+pub data Draw { seed: Text, line: List<Ticket>, at: Moment }
+
 // This goes by the clock as well as the stage, since the draw itself may run a little late.
 pub fn Question.is_open(self, now: Moment) -> Bool {
   @stage is :volunteering and now < @terms.draw_at
@@ -27,5 +30,14 @@ pub fn Question.ended_at(self) -> Moment? {
   match @stage {
     :volunteering | :sitting => none
     :finished(at) | :withdrawn(at, _) => at
+  }
+}
+
+// When something next has to happen without anyone's asking.
+pub fn Question.next_deadline(self) -> Moment? {
+  match @stage {
+    :volunteering => @terms.draw_at
+    :sitting => @panel.first_reply_due() else @terms.decide_by
+    :finished(_) | :withdrawn(_, _) => none
   }
 }

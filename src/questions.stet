@@ -7,8 +7,17 @@ import ./account
 import ./question { Question, Stage }
 import ./state { State }
 
-// How one group stands in a question.
-pub data Makeup { key group: Group, seats: Int, volunteers: Int }
+// How one group stands in a question. Its seats are `seated`, `invited` or `empty`. `passed` counts
+// the people who declined or didn't answer.
+pub data Makeup {
+  key group: Group,
+  seats: Int,
+  volunteers: Int,
+  seated: Int,
+  invited: Int,
+  empty: Int,
+  passed: Int,
+}
 
 pub data Report {
   key id: Text,
@@ -47,9 +56,14 @@ fn report(db: State, user: User?, id: Str, saved: Question) -> Report {
 }
 
 fn makeup_of(db: State, id: Str, saved: Question, group: Group) -> Makeup {
+  (panel, seats) = (saved.panel, saved.terms.seats.for_group(group))
   Makeup {
     group,
-    seats: saved.terms.seats.for_group(group),
+    seats,
     volunteers: db.tickets.count_by(it => it.group, (id, group.name)),
+    seated: panel.count_with(group, :seated),
+    invited: panel.count_with(group, :invited),
+    empty: seats - panel.seats_held(group),
+    passed: panel.count_with(group, :declined) + panel.count_with(group, :lapsed),
   }
 }

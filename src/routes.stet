@@ -1,12 +1,15 @@
 // The server's routes.
 import server/backend
 import server/http
+import server/jobs
 import ./account
 import ./account_mail
 import ./buildings
+import ./draws
 import ./manage
 import ./parts
 import ./people
+import ./proceedings
 import ./profile
 import ./questions
 import ./reset
@@ -24,6 +27,7 @@ pub fn config() -> http.Config {
 pub fn add(edit router: backend.Router) {
   account.add_routes(edit router)
   buildings.add_routes(edit router)
+  draws.add_routes(edit router)
   manage.add_routes(edit router)
   parts.add_routes(edit router)
   people.add_routes(edit router)
@@ -32,6 +36,9 @@ pub fn add(edit router: backend.Router) {
   reset.add_routes(edit router)
   volunteering.add_routes(edit router)
   backend.add_sign_out(edit router, database)
+  router.background(
+    () => jobs.when_due(database, db => db.questions.times(it => it.due), proceedings.advance)
+  )
   router.background(() => account_mail.send_codes(database))
   router.background(() => account_mail.send_links(database))
 }

@@ -20,11 +20,14 @@ pub State is saved_state.Stored {
       questions: _,
       tickets: _,
       seeds: _,
+      draws: _,
     } = after
 
     directory_rules(before, after, edit tx)
     question_rules(before, after, edit tx)
     ticket_rules(before, after, edit tx)
+    draw_rules(before, after, edit tx)
+    seat_rules(before, after, edit tx)
   }
 }
 
@@ -76,10 +79,11 @@ fn question_rules(before: State, after: State, edit tx: saved_state.Tx) {
   kept_seed = tx.keeps_rule("a question's seed and seal never change", keeps_seed)
   proved require kept_seed
 
-  is_in_order = after.questions.all_changes(before.questions, (_, old_row, new_row) => {
+  is_in_order = after.questions.all_changes(before.questions, (id, old_row, new_row) => {
     was = old_row else return new_row?.stage == :volunteering
     match (was.stage, new_row?.stage) {
-      (:volunteering, some(:volunteering | :sitting)) => true
+      (:volunteering, some(:volunteering)) => true
+      (:volunteering, some(:sitting | :finished(_))) => after.draws.has(id)
       (:volunteering, some(:withdrawn(_, _))) =>
         was.is_open(tx.now) and was.manager_id == tx.user_id
       (:sitting, some(:sitting | :finished(_))) => true
@@ -110,4 +114,71 @@ fn ticket_rules(before: State, after: State, edit tx: saved_state.Tx) {
   })
 
   tx.guard_rule("a ticket is in its owner's group, and isn't the manager's", is_eligible)
+}
+
+fn draw_rules(before: State, after: State, edit tx: saved_state.Tx) {
+  is_final = after.draws.all_old_rows(before.draws, _ => false)
+  kept_final = tx.keeps_rule("a draw is never redrawn, edited or removed", is_final)
+  proved require kept_final
+
+  is_on_time = after.draws.all_changes(before.draws, (id, _, _) => {
+    before.questions.get(id) is some(saved)
+      and saved.stage is :volunteering
+      and tx.now >= saved.terms.draw_at
+  })
+
+  kept_on_time = tx.keeps_rule("a draw is never made early", is_on_time)
+  proved require kept_on_time
+
+  is_true = after.draws.all_changes(before.draws, (id, _, new_row) => {
+    (some(draw), some(saved)) = (new_row, before.questions.get(id)) else return false
+    draw.line.size == before.tickets.count_under(id)
+      and draw.line.all(ticket => before.tickets.get((id, ticket.member_id)) == ticket)
+      and lottery.is_true_order(saved.seal, draw.seed, draw.line.map(ticket => ticket.number))
+  })
+
+  tx.guard_rule("a draw has every ticket, in the order of the sealed seed", is_true)
+}
+
+fn seat_rules(before: State, after: State, edit tx: saved_state.Tx) {
+  one_each = every_panel(before, after, (was, now, _) => fairness.asks_nobody_twice(was, now.panel))
+  kept_one_each = tx.keeps_rule("nobody holds two seats", one_each)
+  proved require kept_one_each
+
+  within_seats = every_panel(
+    before,
+    after,
+    (was, now, _) => fairness.keeps_to_seats(was, now.panel, now.terms.seats),
+  )
+  kept_within_seats = tx.keeps_rule("a group never holds more than its seats", within_seats)
+  proved require kept_within_seats
+
+  in_turn =
+    every_panel(before, after, (was, now, line) => fairness.skips_nobody(was, now.panel, line))
+  kept_in_turn = tx.keeps_rule("a seat goes to the next person of its group", in_turn)
+  proved require kept_in_turn
+
+  is_filled = every_panel(before, after, (_, now, line) => {
+    now.stage is :volunteering | :withdrawn(_, _)
+      or tx.now >= now.terms.decide_by
+      or fairness.wastes_no_seat(now.panel, line, now.terms.seats)
+  })
+
+  kept_filled = tx.keeps_rule("a seat stays empty only if its group has nobody left", is_filled)
+  proved require kept_filled
+
+  own_answers = every_panel(
+    before,
+    after,
+    (was, now, _) => fairness.has_own_answers(was, now.panel, tx.user_id, tx.now),
+  )
+  tx.guard_rule("nobody accepts or declines for someone else", own_answers)
+}
+
+// Gives `rule` each question that has changed: its panel as it was, itself, and its drawn line.
+fn every_panel(before: State, after: State, rule: fn(Panel, Question, [Ticket]) -> Bool) -> Bool {
+  after.questions.all_changes(before.questions, (id, old_row, new_row) => {
+    now = new_row else return false
+    rule(old_row?.panel else Panel {}, now, after.draws.get(id)?.line else [])
+  })
 }

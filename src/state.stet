@@ -7,8 +7,10 @@ import server/private_rows { Private }
 import server/saved_state
 import server/store
 import ../share/groups { Group }
-import ./panel { Ticket }
-import ./question { Question }
+import ../share/lottery
+import ./fairness
+import ./panel { Panel, Ticket }
+import ./question { Draw, Question }
 import ./roles { Role }
 
 // A form shows the message that follows each `where`.
@@ -34,6 +36,7 @@ pub type State {
 
   // By question. Anyone who read a seed before its draw could work out which tickets will win.
   pub seeds: store.Table<Text, Private<Text>> = store.Table(),
+  pub draws: store.Table<Text, Draw> = store.Table(),  // by question
 }
 
 pub State is store.Tables
@@ -42,11 +45,13 @@ pub data QuestionIndexes {
   building: store.Index<Text>,
   current: store.Index<Moment>,  // by when it was posted
   ended: store.Index<Moment>,
+  due: store.Due,
 }
 
 pub QuestionIndexes is store.Indexes<Text, Question> {
   fn add_keys(edit self, _id: Text, question: Question) {
     @building.add(question.terms.building_id)
+    @due.add(question.next_deadline())
     if question.ended_at() is some(at) { @ended.add(at) } else { @current.add(question.posted_at) }
   }
 }

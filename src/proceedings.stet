@@ -1,0 +1,44 @@
+// Moves a question along: makes its draw, passes seats on, and closes its panel. Nothing here is
+// exported, so nobody can ask for a draw. It happens when the published time comes.
+import server/saved_state { Tx }
+import ../share/lottery
+import ./access
+import ./question { Draw, Question }
+import ./state { State }
+
+// The server runs this whenever a question's next deadline comes.
+pub fn advance(edit db: State, edit tx: Tx, id: Str) {
+  var saved = db.questions.get(id) else panic("a row that's due is there")
+  if saved.stage is :volunteering and access.seed_for_draw(db, id, tx.now) is some(seed) {
+    tickets = db.tickets.all().under(id).values()
+    db.draws.insert(id, Draw {
+      seed,
+      line: lottery.order(seed, tickets, ticket => ticket.number),
+      at: tx.now,
+    })
+
+    saved.stage = :sitting
+  }
+
+  if saved.stage is :sitting { settle(edit db, edit tx, id, saved) }
+}
+
+// Saves a question whose panel is sitting, once any free seats have been offered. It closes the
+// panel if time is up, or if there's nobody left to wait for.
+pub fn settle(edit db: State, edit tx: Tx, id: Str, take saved: Question) {
+  draw = db.draws.get(id) else panic("a panel only sits after its draw")
+  terms = saved.terms
+  has_time = tx.now < terms.decide_by
+  saved.panel.lapse_overdue(tx.now)
+  if has_time {
+    saved.panel.fill(
+      draw.line,
+      terms.seats,
+      reply_by: min(tx.now + terms.reply_time(), terms.decide_by),
+    )
+  }
+
+  is_awaited = saved.panel.offers.any(offer => offer.holds_seat())
+  if not (has_time and is_awaited) { saved.stage = :finished(tx.now) }
+  db.questions.put(id, saved)
+}
