@@ -13,6 +13,10 @@
 .account-link { display: flex; align-items: center; gap: 0.5rem; color: inherit; text-decoration: none }
 .columns.top { align-items: start }
 .prose { white-space: pre-line; overflow-wrap: anywhere }
+.group-student { --group: light-dark(#c4572b, #f0875a) }
+.group-teacher { --group: light-dark(#27618f, #6fb0e3) }
+.group-staff { --group: light-dark(#6b7d22, #b4c95f) }
+
 .own-part { border-color: var(--ring); background: var(--selected) }
 .terms { max-width: 48rem }
 .question { display: grid; grid-template-columns: minmax(0, 1fr) 22rem; gap: 2rem; align-items: start }

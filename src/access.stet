@@ -3,6 +3,7 @@
 import calls
 import server/backend { User }
 import server/private_rows
+import ./panel { Offer }
 import ./question { Question }
 import ./roles { Role }
 import ./state { State }
@@ -50,6 +51,23 @@ pub fn obstacle(db: State, user: User, saved: Question) -> Obstacle? {
   if saved.terms.seats.for_group(group) == 0 { return :has_no_seats }
   if not db.building_users.has((saved.terms.building_id, user.id)) { return :needs_building }
   none
+}
+
+// Returns the seat that the user holds or has been offered. It goes by the clock, so a deadline
+// holds even if the server hasn't yet acted on it.
+pub fn held_seat(user: User, saved: Question, now: Moment) -> Offer {
+  offer = saved.panel.offer_to(user.id)
+    else fail calls.forbidden("You haven't been offered a seat on this panel.")
+  if offer.standing is :declined { fail calls.forbidden("You gave up this seat.") }
+  if offer.standing is :lapsed or (offer.standing is :invited and now >= offer.reply_by) {
+    fail calls.forbidden("Your time to answer has run out.")
+  }
+
+  if saved.stage is not :sitting or now >= saved.terms.decide_by {
+    fail calls.forbidden("This panel has finished.")
+  }
+
+  offer
 }
 
 // This is the only way to a seed, so not even the server's own code sees one early.

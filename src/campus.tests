@@ -1,5 +1,6 @@
 // The people and the question that most scenes begin with.
 import calls { ExportCall, Seen }
+import test_tabs { BrowserTab }
 import server/scenarios { TestClient, anonymous, day, now }
 import ../share/groups { Group, Seats }
 import ../share/terms { Option, Terms }
@@ -102,3 +103,11 @@ pub fn Campus.standings(self, group: Group) -> List<Standing?> {
 pub fn Campus.seat_counts(self) -> List<(Int, Int, Int)> {
   @report().makeup.map(it => (it.seated, it.invited, it.empty))
 }
+
+// Picks a group out of what `volunteers` returned, in the order that it was drawn.
+pub fn Campus.in_line(self, everyone: [TestClient], group: Group) -> List<TestClient> {
+  places = @record().drawn?.places else []
+  places.filter(place => place.group == group).map(place => copy everyone[place.ticket - 1])
+}
+
+pub fn Campus.tab_of(self, person: TestClient) -> BrowserTab { person.open_tab("/questions/{@id}") }

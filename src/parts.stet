@@ -2,15 +2,22 @@
 import server/backend { User }
 import ./access
 import ./access { Obstacle }
+import ./panel { Offer, Ticket }
 import ./question { Question }
 import ./state { State }
 
 pub type Part =
   | visitor
-  | bystander  // Volunteering is over, and they have no ticket.
+  | bystander  // They weren't in the draw, or it was called off.
   | barred(Obstacle)
   | may_volunteer
   | volunteered
+  | waiting(ahead: Int)  // That many others of their group would be asked first.
+  | invited(reply_by: Moment)
+  | seated
+  | declined
+  | lapsed
+  | not_drawn
 
 pub data OwnPart { part: Part, ticket: Int? = none }
 
@@ -21,11 +28,33 @@ export query in_question(user: User?, db: State, id: Text) -> OwnPart by anyone 
 }
 
 fn part_in(db: State, user: User, id: Str, saved: Question) -> Part {
-  if saved.stage is not :volunteering { return :bystander }
-  if db.tickets.has((id, user.id)) { return :volunteered }
-  if access.obstacle(db, user, saved) is some(obstacle) {
-    :barred(obstacle)
-  } else {
-    :may_volunteer
+  if saved.panel.offer_to(user.id) is some(offer) { return part_on_panel(offer) }
+  match (saved.stage, db.tickets.get((id, user.id))) {
+    (:volunteering, none) => if access.obstacle(db, user, saved) is some(obstacle) {
+      :barred(obstacle)
+    } else {
+      :may_volunteer
+    }
+    (:volunteering, some(_)) => :volunteered
+    (:sitting, some(ticket)) => :waiting(count_ahead(db, id, saved, ticket))
+    (:finished(_), some(_)) => :not_drawn
+    else => :bystander
   }
+}
+
+fn part_on_panel(offer: Offer) -> Part {
+  match offer.standing {
+    :invited => :invited(offer.reply_by)
+    :seated => :seated
+    :declined => :declined
+    :lapsed => :lapsed
+  }
+}
+
+fn count_ahead(db: State, id: Str, saved: Question, own: Ticket) -> Int {
+  line = db.draws.get(id)?.line else panic("a panel only sits after its draw")
+  place = line.find(own) else panic("every ticket is in the draw")
+  line[..place].count(
+    other => other.group == own.group and not saved.panel.has_asked(other.member_id)
+  )
 }

@@ -13,6 +13,7 @@ import ./proceedings
 import ./profile
 import ./questions
 import ./reset
+import ./seats
 import ./state { database }
 import ./volunteering
 
@@ -34,6 +35,7 @@ pub fn add(edit router: backend.Router) {
   profile.add_routes(edit router)
   questions.add_routes(edit router)
   reset.add_routes(edit router)
+  seats.add_routes(edit router)
   volunteering.add_routes(edit router)
   backend.add_sign_out(edit router, database)
   router.background(

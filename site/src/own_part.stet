@@ -1,6 +1,7 @@
 // The card that tells someone where they stand in a question, and what they can do next.
 import calls
 import icons { Icon }
+import widgets/dialog
 import ../../src/access { Obstacle }
 import ../../src/parts { OwnPart }
 import ../../src/profile
@@ -8,6 +9,7 @@ import ../../src/questions { Report }
 import ../../src/volunteering
 import ./profile_forms { GroupForm }
 import ./words { when }
+import ../../src/seats
 
 pub view OwnPartCard(report: Report, own: OwnPart) {
   live decision = calls.deciding_on(report.terms)
@@ -40,7 +42,58 @@ pub view OwnPartCard(report: Report, own: OwnPart) {
         <button on.click={await Server.volunteering.leave(report.id)}>"Take my name out"</button>
       </div>
     </PartCard>
+    :waiting(ahead) => <PartCard title="You're in reserve" ticket={own.ticket}>
+      <p>"{ahead_text(ahead)} If a seat comes free, it's offered in the drawn order."</p>
+    </PartCard>
+    :invited(reply_by) => <PartCard title="You've been drawn" ticket={own.ticket}>
+      <p>
+        "Will you sit on this panel? Answer by {when(reply_by)}, or the seat passes down the line."
+      </p>
+      <div class="row">
+        <button class="primary" on.click={await Server.seats.accept(report.id)}>
+          "Accept the seat"
+        </button>
+        <DeclineButton id={report.id} label="Decline"/>
+      </div>
+    </PartCard>
+    :seated => <PartCard title="You're on the panel" ticket={own.ticket}>
+      <div><DeclineButton id={report.id} label="Step down"/></div>
+    </PartCard>
+    :declined => <PartCard title="You gave up your seat" ticket={own.ticket}>
+      <p>"Thank you for letting us know."</p>
+    </PartCard>
+    :lapsed => <PartCard title="Your invitation ran out" ticket={own.ticket}>
+      <p>"You were drawn, but didn't answer in time."</p>
+    </PartCard>
+    :not_drawn => <PartCard title="Your turn didn't come" ticket={own.ticket}>
+      <p>"Thank you for volunteering. Every question has a fresh draw."</p>
+    </PartCard>
   }
+}
+
+table ahead_text(ahead: Int) -> Text {
+  0    => "You're next in line."
+  1    => "1 person from your group is ahead of you."
+  else => "{ahead} people from your group are ahead of you."
+}
+
+view DeclineButton(id: Text, label: Str) {
+  <button
+    type="button"
+    on.click={
+      detail = "It goes to the next person from your group, or stays empty if there's none. You can't get it back."
+      if await dialog.confirm(
+        "Give up your seat?",
+        detail: detail,
+        accept: "Give up the seat",
+        is_destructive: true,
+      ) {
+        await Server.seats.decline(id)
+      }
+    }
+  >
+    {label}
+  </button>
 }
 
 // Where the member can clear an obstacle themselves, this lets them do it on the spot.

@@ -7,6 +7,7 @@ import ../../src/questions { Report }
 import ./layout { Shell }
 import ./options { OptionList }
 import ./own_part { OwnPartCard }
+import ./panel_card { PanelCard }
 import ./progress { Progress }
 import ../../src/parts
 
@@ -34,6 +35,7 @@ view QuestionScreen(id: Text) at "/questions/{id}" in Shell {
       }
       <OptionList report={@report}/>
     </div>
+    <PanelCard report={@report}/>
   </div>
 }
 

@@ -1,0 +1,38 @@
+// A panel's makeup: a picture of its seats around a table, and the same in words.
+import ../../src/questions { Makeup, Report }
+import ./round_table { RoundTable }
+
+pub view PanelCard(report: Report) {
+  live is_drawn = report.stage is :sitting | :finished(_)
+
+  <aside class="card stack" aria-label="The panel">
+    <h2>"The panel"</h2>
+    <RoundTable makeup={report.makeup} is_drawn={@is_drawn}/>
+    <ul class="makeup">
+      for row in report.makeup if row.seats > 0 {
+        <li class="group-{row.group.name}">
+          <strong>{row.group.plural}</strong>
+          <span>
+            {if @is_drawn { seats_text(row) } else { row.seats.with_noun("seat", "seats") }}
+          </span>
+          <small>{volunteers_text(row)}</small>
+        </li>
+      }
+    </ul>
+    if @is_drawn and report.makeup.any(row => row.empty > 0) {
+      <p class="muted">"A seat stays empty if nobody from its group is left to take it in time."</p>
+    }
+  </aside>
+}
+
+fn seats_text(row: Makeup) -> Text {
+  var text = "{row.seated} of {row.seats} seated"
+  if row.invited > 0 { text += ", {row.invited} invited" }
+  if row.empty > 0 { text += ", {row.empty} empty" }
+  text
+}
+
+fn volunteers_text(row: Makeup) -> Text {
+  volunteers = row.volunteers.with_noun("volunteer", "volunteers")
+  if row.passed == 0 { volunteers } else { "{volunteers}, {row.passed} passed up a seat" }
+}
