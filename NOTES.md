@@ -50,3 +50,5 @@ The brief is silent on these. Each line says what the app does today.
 - Someone who has accepted can step down until they vote. That counts as declining.
 - An invitation ends when voting does, if that's sooner than the time to answer.
 - If the server is down at a deadline, it catches up when it starts. The ordering is the same either way.
+- A panelist can vote as soon as they've accepted. The panel finishes when every seat has voted or is empty, or else when voting ends.
+- Reasons are published under the option that they were given for, with no name or group. Whoever runs the server can still find out who voted for what, and a small or unanimous panel gives it away.

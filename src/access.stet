@@ -7,6 +7,7 @@ import ./panel { Offer }
 import ./question { Question }
 import ./roles { Role }
 import ./state { State }
+import ./tally { Ballot }
 
 pub fn is_manager(user: User) -> Bool { user.role >= Role.manager.rank() }
 pub fn is_admin(user: User) -> Bool { user.role >= Role.admin.rank() }
@@ -79,4 +80,21 @@ pub fn seed_for_draw(db: State, id: Str, now: Moment) -> Text? {
   if now < (try db.questions.get(id)).terms.draw_at { return none }
   sealed = try db.seeds.get(id)
   copy try sealed.read(private_rows.read_as(id))
+}
+
+pub fn own_ballot(db: State, user: User, id: Str) -> Ballot? {
+  claim if result is not none { db.ballots.row((id, user.id))?.owner == user.id }
+
+  sealed = try db.ballots.get((id, user.id))
+  copy try sealed.read(private_rows.read_as(user.id))
+}
+
+// Returns a question's ballots without their voters, or none if its panel hasn't finished.
+pub fn published_ballots(db: State, id: Str) -> List<Ballot>? {
+  claim (result is not none)
+    == (db.questions.row(id) is some(saved) and saved.stage is :finished(_))
+
+  if (try db.questions.get(id)).stage is not :finished(_) { return none }
+  sealed_ballots = db.ballots.all().under(id).values()
+  sealed_ballots.filter_map(sealed => copy try sealed.read(private_rows.read_as(sealed.owner)))
 }

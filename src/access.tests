@@ -14,7 +14,10 @@ test "each route keeps users apart" with scenarios {
     :shared("/_calls/reset/*"),
     :shared("/_calls/buildings/list"),
     :shared("/_calls/questions/* /_calls/draws/*"),
-    :shared_input("/_calls/parts/in_question /_calls/volunteering/* /_calls/seats/*", "id"),
+    :shared_input(
+      "/_calls/parts/in_question /_calls/volunteering/* /_calls/seats/* /_calls/votes/*",
+      "id",
+    ),
     :shared_input("/_calls/profile/set_building", "building_id"),
   ])
 }

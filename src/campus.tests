@@ -1,7 +1,7 @@
 // The people and the question that most scenes begin with.
 import calls { ExportCall, Seen }
 import test_tabs { BrowserTab }
-import server/scenarios { TestClient, anonymous, day, now }
+import server/scenarios { TestClient, anonymous, day, wait }
 import ../share/groups { Group, Seats }
 import ../share/terms { Option, Terms }
 import ./account { joined }
@@ -14,6 +14,7 @@ import ./people { invited }
 import ./questions { Report }
 import ./profile
 import ./volunteering
+import ./seats
 
 // Mo has posted the question `id`, about the library.
 pub data Campus { mo: TestClient, library: Text, id: Text }
@@ -111,3 +112,11 @@ pub fn Campus.in_line(self, everyone: [TestClient], group: Group) -> List<TestCl
 }
 
 pub fn Campus.tab_of(self, person: TestClient) -> BrowserTab { person.open_tab("/questions/{@id}") }
+
+// Has no more people volunteer than there are seats, waits for the draw, and has them all accept.
+pub fn Campus.seated(self, students: Int, teachers: Int) -> List<TestClient> {
+  everyone = @volunteers(students, teachers, staff: 0)
+  wait(day)
+  for member in everyone { member.send(Server.seats.accept(@id)) }
+  everyone
+}

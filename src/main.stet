@@ -18,7 +18,11 @@ import ./routes
 import ./state { database }
 
 // Only these can look inside a private row.
-claim never uses private_rows.read_as except [access.seed_for_draw]
+claim never uses private_rows.read_as except [
+  access.seed_for_draw,
+  access.own_ballot,
+  access.published_ballots,
+]
 
 fn main() {
   system.private_file_modes()  // so that this machine's other users can't read what it saves

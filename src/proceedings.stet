@@ -38,7 +38,9 @@ pub fn settle(edit db: State, edit tx: Tx, id: Str, take saved: Question) {
     )
   }
 
-  is_awaited = saved.panel.offers.any(offer => offer.holds_seat())
+  is_awaited = saved.panel.offers.any(
+    offer => offer.holds_seat() and not db.ballots.has((id, offer.member_id))
+  )
   if not (has_time and is_awaited) { saved.stage = :finished(tx.now) }
   db.questions.put(id, saved)
 }

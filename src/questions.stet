@@ -6,6 +6,8 @@ import ./access
 import ./account
 import ./question { Question, Stage }
 import ./state { State }
+import ./votes
+import ./votes { Verdict }
 
 // How one group stands in a question. Its seats are `seated`, `invited` or `empty`. `passed` counts
 // the people who declined or didn't answer.
@@ -27,6 +29,8 @@ pub data Report {
   posted_at: Moment,
   stage: Stage,
   makeup: List<Makeup>,
+  votes_cast: Int,
+  verdict: Verdict?,
   may_edit: Bool,
 }
 
@@ -51,6 +55,8 @@ fn report(db: State, user: User?, id: Str, saved: Question) -> Report {
     posted_at: saved.posted_at,
     stage: saved.stage,
     makeup: Group.all.map(group => makeup_of(db, id, saved, group)),
+    votes_cast: db.ballots.count_under(id),
+    verdict: votes.verdict(db, id, saved.terms.options.size),
     may_edit: saved.stage is :volunteering and user is some(member) and access.owns(member, saved),
   }
 }

@@ -16,6 +16,7 @@ import ./reset
 import ./seats
 import ./state { database }
 import ./volunteering
+import ./votes
 
 // To keep one user from filling the server, add `calls_per_tenant` (`stet doc OVERLOAD`).
 pub fn config() -> http.Config {
@@ -37,6 +38,7 @@ pub fn add(edit router: backend.Router) {
   reset.add_routes(edit router)
   seats.add_routes(edit router)
   volunteering.add_routes(edit router)
+  votes.add_routes(edit router)
   backend.add_sign_out(edit router, database)
   router.background(
     () => jobs.when_due(database, db => db.questions.times(it => it.due), proceedings.advance)

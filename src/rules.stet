@@ -21,6 +21,7 @@ pub State is saved_state.Stored {
       tickets: _,
       seeds: _,
       draws: _,
+      ballots: _,
     } = after
 
     directory_rules(before, after, edit tx)
@@ -28,6 +29,7 @@ pub State is saved_state.Stored {
     ticket_rules(before, after, edit tx)
     draw_rules(before, after, edit tx)
     seat_rules(before, after, edit tx)
+    vote_rules(before, after, edit tx)
   }
 }
 
@@ -181,4 +183,32 @@ fn every_panel(before: State, after: State, rule: fn(Panel, Question, [Ticket]) 
     now = new_row else return false
     rule(old_row?.panel else Panel {}, now, after.draws.get(id)?.line else [])
   })
+}
+
+fn vote_rules(before: State, after: State, edit tx: saved_state.Tx) {
+  is_final = after.ballots.all_old_rows(before.ballots, _ => false)
+  kept_final = tx.keeps_rule("a vote is never changed or removed", is_final)
+  proved require kept_final
+
+  is_entitled = after.ballots.all_changes(before.ballots, (key, _, ballot) => {
+    saved = before.questions.get(key.0) else return false
+    key.1 == tx.user_id
+      and ballot?.owner == tx.user_id
+      and saved.panel.offer_to(tx.user_id)?.standing == :seated
+      and saved.stage is :sitting
+      and tx.now < saved.terms.decide_by
+  })
+
+  kept_entitled =
+    tx.keeps_rule("only someone in a seat votes, for themselves and in time", is_entitled)
+  proved require kept_entitled
+
+  voters_stay = after.questions.all_changes(before.questions, (id, _, saved) => {
+    after.ballots.all()
+      .under(id)
+      .keys()
+      .all(key => saved?.panel.offer_to(key.1)?.standing == :seated)
+  })
+
+  tx.guard_rule("a seat that has voted isn't passed on", voters_stay)
 }

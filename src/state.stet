@@ -12,6 +12,7 @@ import ./fairness
 import ./panel { Panel, Ticket }
 import ./question { Draw, Question }
 import ./roles { Role }
+import ./tally { Ballot }
 
 // A form shows the message that follows each `where`.
 pub type UserName = Text
@@ -37,6 +38,9 @@ pub type State {
   // By question. Anyone who read a seed before its draw could work out which tickets will win.
   pub seeds: store.Table<Text, Private<Text>> = store.Table(),
   pub draws: store.Table<Text, Draw> = store.Table(),  // by question
+
+  // By question and member, so nobody can vote twice.
+  pub ballots: store.Table<(Text, Text), Private<Ballot>> = store.Table(),
 }
 
 pub State is store.Tables

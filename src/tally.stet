@@ -1,0 +1,43 @@
+// Counting a panel's votes.
+import ../share/terms { Reason }
+
+// `option` is a position in the question's options.
+pub data Ballot { option: Int, reason: Reason }
+
+pub type Outcome = chosen(option: Int) | tied(options: List<Int>) | no_votes
+
+pub fn outcome(option_count: Size, ballots: [Ballot]) -> Outcome {
+  // An option is chosen if, and only if, it has votes, and more of them than any other.
+  claim every option in 0..option_count {
+    (result == :chosen(option))
+      == (votes_for(ballots, option) > 0 and every other in 0..option_count {
+        other == option or votes_for(ballots, other) < votes_for(ballots, option)
+      })
+  }
+
+  // Nothing is chosen that wasn't on offer, and no vote is passed off as silence.
+  claim if result is :chosen(option) { 0 <= option < option_count }
+  claim (result is :no_votes) == every option in 0..option_count { votes_for(ballots, option) == 0 }
+
+  var most = 0, leaders = List<Int>()
+  for option in 0..option_count {
+    votes = ballots.count(ballot => ballot.option == option)
+    if votes > most {
+      (most, leaders) = (votes, [option])
+    } else if votes == most {
+      leaders.push(option)
+    }
+  }
+
+  if most == 0 {
+    :no_votes
+  } else if leaders.size == 1 {
+    :chosen(leaders[0])
+  } else {
+    :tied(leaders)
+  }
+}
+
+spec fn votes_for(ballots: [Ballot], option: Int) -> Int {
+  ballots.count(ballot => ballot.option == option)
+}
