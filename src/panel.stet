@@ -82,16 +82,31 @@ spec fn Panel.is_in_turn(self, line: [Ticket], offer: Offer) -> Bool {
   }
 }
 
-// Records one person's answer. It doesn't pass their seat on.
+// Records the answer of someone who holds a seat. It doesn't pass their seat on.
 pub fn Panel.set_standing(edit self, member_id: Str, standing: Standing) {
-  for edit offer in @offers {
-    if offer.member_id == member_id and offer.holds_seat() { offer.standing = standing }
+  claim every group: Group { @seats_held(group) <= (old self).seats_held(group) }
+
+  if @offers.find_where(offer => offer.member_id == member_id) is some(i)
+      and @offers[i].holds_seat() {
+    @offers[i].standing = standing
   }
 }
 
 // Ends the invitations whose time is up. It doesn't pass their seats on.
 pub fn Panel.lapse_overdue(edit self, now: Moment) {
-  for edit offer in @offers {
-    if offer.standing is :invited and offer.reply_by <= now { offer.standing = :lapsed }
+  claim @offers.size == old @offers.size
+  claim every i, was in old @offers {
+    is_overdue = was.standing is :invited and was.reply_by <= now
+    @offers[i] == if is_overdue { Offer { ..was, standing: :lapsed } } else { was }
+  }
+
+  claim every group: Group { @seats_held(group) <= (old self).seats_held(group) }
+
+  for i in 0..@offers.size {
+    invariant every group: Group { @seats_held(group) <= (old self).seats_held(group) }
+
+    if @offers[i].standing is :invited and @offers[i].reply_by <= now {
+      @offers[i].standing = :lapsed
+    }
   }
 }

@@ -14,7 +14,7 @@ pub data Question {
   terms: Terms,
   seal: Text,
   stage: Stage = :volunteering,
-  tickets_issued: Int = 0,
+  tickets_issued: Size = 0,
   panel: Panel = Panel {},
 }
 

@@ -7,9 +7,8 @@ import server/private_rows { Private }
 import server/saved_state
 import server/store
 import ../share/groups { Group }
-import ../share/lottery
-import ./fairness
-import ./panel { Panel, Ticket }
+import ./conditions
+import ./panel { Ticket }
 import ./question { Draw, Question }
 import ./roles { Role }
 import ./tally { Ballot }

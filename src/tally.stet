@@ -19,23 +19,15 @@ pub fn outcome(option_count: Size, ballots: [Ballot]) -> Outcome {
   claim if result is :chosen(option) { 0 <= option < option_count }
   claim (result is :no_votes) == every option in 0..option_count { votes_for(ballots, option) == 0 }
 
-  var most = 0, leaders = List<Int>()
-  for option in 0..option_count {
-    votes = ballots.count(ballot => ballot.option == option)
-    if votes > most {
-      (most, leaders) = (votes, [option])
-    } else if votes == most {
-      leaders.push(option)
-    }
-  }
-
-  if most == 0 {
-    :no_votes
-  } else if leaders.size == 1 {
-    :chosen(leaders[0])
-  } else {
-    :tied(leaders)
-  }
+  counts = List.filled_by(option_count, option => ballots.count(ballot => ballot.option == option))
+  most = counts.max() else 0
+  if most == 0 { return :no_votes }
+  first = counts.find(most) else panic("the most is one of the counts")
+  last = counts.find_last_where(count => count == most) else panic("the most is one of the counts")
+  prove votes_for(ballots, first) == most and votes_for(ballots, last) == most
+  prove every option in 0..option_count { votes_for(ballots, option) <= most }
+  if first == last { return :chosen(first) }
+  :tied(List.filled_by(option_count, option => option).filter(option => counts[option] == most))
 }
 
 spec fn votes_for(ballots: [Ballot], option: Int) -> Int {

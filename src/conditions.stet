@@ -1,0 +1,195 @@
+// What each rule in rules.stet asks of a change. They look only at the rows that it touched, each
+// of which is none before it's added and after it's removed.
+import server/saved_state { Tx }
+import ../share/lottery
+import ../share/terms { Terms }
+import ./fairness
+import ./panel { Panel, Ticket }
+import ./question { Question }
+import ./roles { Role }
+import ./state { State }
+
+fn is_by(tx: Tx, least: Role) -> Bool { tx.role >= least.rank() }
+
+// ## People and buildings
+
+pub fn own_names(before: State, after: State, tx: Tx) -> Bool {
+  after.names.all_changes(before.names, (id, _, _) => id == tx.user_id or is_by(tx, :admin))
+}
+
+pub fn groups_chosen_once(before: State, after: State, tx: Tx) -> Bool {
+  after.groups.all_changes(
+    before.groups,
+    (id, was, _) => is_by(tx, :admin) or (id == tx.user_id and was is none),
+  )
+}
+
+pub fn buildings_by_managers(before: State, after: State, tx: Tx) -> Bool {
+  after.buildings.all_changes(before.buildings, (_, _, _) => is_by(tx, :manager))
+}
+
+pub fn own_building_use(before: State, after: State, tx: Tx) -> Bool {
+  after.building_users.all_changes(before.building_users, (key, _, _) => {
+    key.1 == tx.user_id or not after.buildings.has(key.0)
+  })
+}
+
+// ## Questions
+
+pub fn own_terms(before: State, after: State, tx: Tx) -> Bool {
+  after.questions.all_changes(before.questions, (_, old_row, new_row) => {
+    now = new_row else return false
+    was = old_row else return is_by(tx, :manager) and now.manager_id == tx.user_id
+    now.manager_id == was.manager_id
+      and (now.terms == was.terms or (was.manager_id == tx.user_id and was.is_open(tx.now)))
+  })
+}
+
+pub fn terms_locked(before: State, after: State) -> Bool {
+  after.questions.all_changes(before.questions, (_, old_row, new_row) => {
+    (some(was), some(now)) = (old_row, new_row) else return true
+    was.tickets_issued == 0 or is_postponement(was.terms, now.terms)
+  })
+}
+
+fn is_postponement(was: Terms, now: Terms) -> Bool {
+  Terms { building_id, title, background, options, seats, draw_at, reply_hours, decide_by } = now
+  building_id == was.building_id
+    and title == was.title
+    and background == was.background
+    and options == was.options
+    and seats == was.seats
+    and reply_hours == was.reply_hours
+    and draw_at >= was.draw_at
+    and decide_by >= was.decide_by
+}
+
+pub fn seeds_fixed(before: State, after: State) -> Bool {
+  after.seeds.all_old_rows(before.seeds, _ => false)
+    and after.questions.all_changes(
+      before.questions,
+      (_, was, now) => was is none or now?.seal == was?.seal,
+    )
+}
+
+pub fn stages_in_order(before: State, after: State, tx: Tx) -> Bool {
+  after.questions.all_changes(before.questions, (id, old_row, new_row) => {
+    was = old_row else return new_row?.stage == :volunteering
+    match (was.stage, new_row?.stage) {
+      (:volunteering, some(:volunteering)) => true
+      (:volunteering, some(:sitting | :finished(_))) => after.draws.has(id)
+      (:volunteering, some(:withdrawn(_, _))) =>
+        was.is_open(tx.now) and was.manager_id == tx.user_id
+      (:sitting, some(:sitting | :finished(_))) => true
+      else => new_row == was
+    }
+  })
+}
+
+// ## Tickets and draws
+
+pub fn tickets_in_time(before: State, after: State, tx: Tx) -> Bool {
+  after.tickets.all_changes(before.tickets, (key, _, _) => before.takes_volunteers(key.0, tx.now))
+}
+
+pub fn own_tickets(before: State, after: State, tx: Tx) -> Bool {
+  after.tickets.all_changes(
+    before.tickets,
+    (key, was, _) => key.1 == tx.user_id or (is_by(tx, :admin) and was is not none),
+  )
+}
+
+pub fn tickets_eligible(before: State, after: State) -> Bool {
+  after.tickets.all_changes(before.tickets, (key, _, new_row) => {
+    ticket = new_row else return true
+    ticket.member_id == key.1
+      and after.groups.get(key.1) == ticket.group
+      and after.questions.get(key.0)?.manager_id != key.1
+  })
+}
+
+pub fn draws_final(before: State, after: State) -> Bool {
+  after.draws.all_old_rows(before.draws, _ => false)
+}
+
+pub fn draws_on_time(before: State, after: State, tx: Tx) -> Bool {
+  after.draws.all_changes(before.draws, (id, _, _) => {
+    saved = before.questions.get(id) else return false
+    saved.stage is :volunteering and tx.now >= saved.terms.draw_at
+  })
+}
+
+pub fn draws_true(before: State, after: State) -> Bool {
+  after.draws.all_changes(before.draws, (id, _, new_row) => {
+    (some(draw), some(saved)) = (new_row, before.questions.get(id)) else return false
+    draw.line.size == before.tickets.count_under(id)
+      and draw.line.all(ticket => before.tickets.get((id, ticket.member_id)) == ticket)
+      and lottery.is_true_order(saved.seal, draw.seed, draw.line.map(ticket => ticket.number))
+  })
+}
+
+// ## Seats
+
+pub fn one_seat_each(before: State, after: State) -> Bool {
+  every_panel(before, after, (was, now, _) => fairness.asks_nobody_twice(was, now.panel))
+}
+
+pub fn within_seats(before: State, after: State) -> Bool {
+  every_panel(
+    before,
+    after,
+    (was, now, _) => fairness.keeps_to_seats(was, now.panel, now.terms.seats),
+  )
+}
+
+pub fn seats_in_turn(before: State, after: State) -> Bool {
+  every_panel(before, after, (was, now, line) => fairness.skips_nobody(was, now.panel, line))
+}
+
+pub fn seats_filled(before: State, after: State, tx: Tx) -> Bool {
+  every_panel(before, after, (_, now, line) => {
+    now.stage is :volunteering | :withdrawn(_, _)
+      or tx.now >= now.terms.decide_by
+      or fairness.wastes_no_seat(now.panel, line, now.terms.seats)
+  })
+}
+
+pub fn own_answers(before: State, after: State, tx: Tx) -> Bool {
+  every_panel(
+    before,
+    after,
+    (was, now, _) => fairness.has_own_answers(was, now.panel, tx.user_id, tx.now),
+  )
+}
+
+// Gives `rule` each question that has changed: its panel as it was, itself, and its drawn line.
+fn every_panel(before: State, after: State, rule: fn(Panel, Question, [Ticket]) -> Bool) -> Bool {
+  after.questions.all_changes(before.questions, (id, old_row, new_row) => {
+    now = new_row else return false
+    rule(old_row?.panel else Panel {}, now, after.draws.get(id)?.line else [])
+  })
+}
+
+// ## Votes
+
+pub fn votes_final(before: State, after: State) -> Bool {
+  after.ballots.all_old_rows(before.ballots, _ => false)
+}
+
+pub fn voters_entitled(before: State, after: State, tx: Tx) -> Bool {
+  after.ballots.all_changes(before.ballots, (key, _, ballot) => {
+    saved = before.questions.get(key.0) else return false
+    key.1 == tx.user_id
+      and ballot?.owner == tx.user_id
+      and saved.panel.offer_to(tx.user_id)?.standing == :seated
+      and saved.stage is :sitting
+      and tx.now < saved.terms.decide_by
+  })
+}
+
+pub fn voters_stay(before: State, after: State) -> Bool {
+  after.questions.all_changes(before.questions, (id, _, saved) => {
+    keys = after.ballots.all().under(id).keys()
+    keys.all(key => saved?.panel.offer_to(key.1)?.standing == :seated)
+  })
+}
