@@ -1,40 +1,191 @@
 // These tests break each rule in rules.stet on purpose. The mutations never do, so nothing else
 // would notice if a rule were weakened or removed.
+import ../share/lottery
+import ./campus { library_terms, monday }
+import ./panel { Offer, Panel, Standing }
+import ./question { Stage }
 
-// Returns the name of the rule that the edit breaks, or none if it's allowed.
-fn broken_by(user_id: Str, role: Role = :member, make_edit: fn(edit State)) -> Text? {
-  var before = State {}
-  before.groups.put("ann", :student)
-  before.buildings.put("library", "Library")
-  var after = copy before, tx = saved_state.fake_tx(user_id, Moment.epoch(), role.rank())
+const tuesday = monday + 24h
+
+// Ann, Bo, Cy and Di are students with tickets 1 to 4 for Mo's two questions, each of which has two
+// seats. "open" is taking volunteers until Tuesday. "drawn" has its panel, where Ann is seated and
+// has voted, and Bo is invited.
+fn sample() -> State {
+  var db = State {}
+  db.buildings.put("library", "Library")
+  terms = library_terms("library", students: 2, teachers: 0, staff: 0)
+  open = Question {
+    manager_id: "mo",
+    posted_at: monday,
+    terms,
+    seal: lottery.seal_of("acorn"),
+    tickets_issued: 4,
+  }
+
+  panel = Panel { offers: [offer("ann", :seated), offer("bo", :invited)] }
+  db.questions.put("drawn", Question { ..open, stage: :sitting, panel })
+  db.questions.put("open", open)
+  db.seeds.put("open", Private("open", Text("acorn")))
+  db.draws.put("drawn", Draw { seed: "acorn", line: tickets(), at: tuesday })
+  vote(edit db, "ann")
+  for ticket in tickets() {
+    db.groups.put(ticket.member_id, :student)
+    db.tickets.put(("open", ticket.member_id), ticket)
+  }
+
+  db
+}
+
+fn tickets() -> List<Ticket> {
+  [ticket(1, "ann"), ticket(2, "bo"), ticket(3, "cy"), ticket(4, "di")]
+}
+
+fn ticket(number: Int, member_id: Str) -> Ticket { Ticket { number, member_id, group: :student } }
+
+fn offer(member_id: Str, standing: Standing) -> Offer {
+  Offer { member_id, group: :student, standing, reply_by: tuesday + 12h }
+}
+
+fn vote(edit db: State, member_id: Str, option: Int = 0) {
+  db.ballots.put(("drawn", member_id), Private(member_id, Ballot { option, reason: "Why not?" }))
+}
+
+fn change(edit db: State, id: Str, make_edit: fn(edit Question)) {
+  _ = db.questions.update(id, make_edit)
+}
+
+// Returns the name of the first rule that the edit breaks, or "" if it's allowed.
+fn broken_by(
+  user_id: Str,
+  role: Role = :member,
+  at: Moment = monday,
+  make_edit: fn(edit State),
+) -> Text {
+  before = sample()
+  var after = copy before, tx = saved_state.fake_tx(user_id, at, role.rank())
   make_edit(edit after)
   saved_state.run_rules(before, after, edit tx)
-  tx.broken_rule.map(rule => "{rule.text()}")
+  tx.broken_rule.map(rule => "{rule.text()}") else ""
+}
+
+// The same, for an edit that leaves the panel of "drawn" with these offers.
+fn broken_by_offers(user_id: Str, offers: List<Offer>, at: Moment = tuesday) -> Text {
+  broken_by(user_id, at: at, db => change(edit db, "drawn", it => { it.panel.offers = offers }))
 }
 
 test "only an admin can set someone else's name" {
-  expect broken_by("ann", db => db.names.put("ann", "Ann")) is none
-  expect broken_by("bo", :admin, db => db.names.put("ann", "Ann")) is none
-  expect broken_by("bo", :manager, db => db.names.put("ann", "Ann"))
-    == "only an admin can set someone else's name"
-}
-
-test "only a manager can change the list of buildings" {
-  expect broken_by("mo", :manager, db => db.buildings.put("gym", "Gym")) is none
-  expect broken_by("ann", db => db.buildings.put("gym", "Gym"))
-    == "only a manager can change the list of buildings"
+  expect broken_by("ann", db => db.names.put("ann", "Ann")) == ""
+  expect broken_by("al", :admin, db => db.names.put("ann", "Ann")) == ""
+  expect broken_by("mo", :manager, db => db.names.put("ann", "Ann")).contains("someone else's name")
 }
 
 test "only an admin can change a group once it's chosen" {
-  rule = "only an admin can change a group once it's chosen"
-  expect broken_by("bo", db => db.groups.put("bo", :staff)) is none
-  expect broken_by("al", :admin, db => db.groups.put("ann", :staff)) is none
-  expect broken_by("ann", db => db.groups.put("ann", :staff)) == rule
-  expect broken_by("mo", :manager, db => db.groups.put("bo", :staff)) == rule
+  expect broken_by("ed", db => db.groups.put("ed", :staff)) == ""
+  expect broken_by("al", :admin, db => db.groups.put("ann", :staff)) == ""
+  expect broken_by("ann", db => db.groups.put("ann", :staff)).contains("change a group")
+  expect broken_by("mo", :manager, db => db.groups.put("ed", :staff)).contains("change a group")
 }
 
-test "each member says which buildings they use" {
-  expect broken_by("bo", db => db.building_users.put(("library", "bo"), Moment.epoch())) is none
-  expect broken_by("mo", :manager, db => db.building_users.put(("library", "bo"), Moment.epoch()))
-    == "each member says which buildings they use"
+test "managers list the buildings, and members say which they use" {
+  expect broken_by("mo", :manager, db => db.buildings.put("gym", "Gym")) == ""
+  expect broken_by("ann", db => db.buildings.put("gym", "Gym")).contains("list of buildings")
+  expect broken_by("bo", db => db.building_users.put(("library", "bo"), monday)) == ""
+  expect broken_by("mo", :manager, db => db.building_users.put(("library", "bo"), monday))
+    .contains("which buildings")
+}
+
+test "only its manager can edit a question, before the draw, and then only to postpone it" {
+  expect broken_by("mo", :manager, db => change(edit db, "open", it => { it.terms.draw_at += 1h }))
+    == ""
+  expect broken_by("max", :manager, db => change(edit db, "open", it => { it.terms.draw_at += 1h }))
+    .contains("only its manager")
+  expect broken_by("mo", :manager, tuesday, db => change(edit db, "open", it => {
+    it.terms.draw_at += 1h
+  })).contains("only its manager")
+
+  expect broken_by("mo", :manager, db => db.questions.remove("open")).contains("only its manager")
+  expect broken_by("mo", :manager, db => change(edit db, "open", it => { it.terms.draw_at -= 1h }))
+    .contains("postponed")
+  expect broken_by("mo", :manager, db => change(edit db, "open", it => it.terms.options.swap(0, 1)))
+    .contains("postponed")
+}
+
+test "a question keeps its seed, and its panel can't be called off or sent back" {
+  expect broken_by("mo", :manager, db => db.seeds.put("open", Private("open", Text("olive"))))
+    .contains("seed and seal")
+  expect broken_by("mo", :manager, db => change(edit db, "open", it => { it.seal = "" }))
+    .contains("seed and seal")
+  stage: Stage = each(:volunteering, :withdrawn(tuesday, "I don't like them."))
+  expect broken_by("mo", :manager, db => change(edit db, "drawn", it => { it.stage = stage }))
+    .contains("moves forward")
+}
+
+test "people enter and leave a draw for themselves, in their own group, and in time" {
+  expect broken_by("ann", db => db.tickets.remove(("open", "ann"))) == ""
+  expect broken_by("ann", at: tuesday, db => db.tickets.remove(("open", "ann")))
+    .contains("after its time")
+  expect broken_by("mo", :manager, db => db.tickets.remove(("open", "ann")))
+    .contains("someone else")
+  expect broken_by("al", :admin, db => db.tickets.put(("open", "ed"), ticket(5, "ed")))
+    .contains("someone else")
+  expect broken_by("ann", db => db.tickets.put(("open", "ann"), Ticket {
+    ..ticket(1, "ann"),
+    group: :teacher,
+  })).contains("owner's group")
+
+  expect broken_by("mo", db => {
+    db.groups.put("mo", :student)
+    db.tickets.put(("open", "mo"), ticket(5, "mo"))
+  }).contains("isn't the manager's")
+}
+
+test "a draw is made once, on time, from the sealed seed and every ticket" {
+  fair = Draw {
+    seed: "acorn",
+    line: lottery.order("acorn", tickets(), it => it.number),
+    at: tuesday,
+  }
+
+  expect broken_by("", at: tuesday, db => db.draws.put("open", fair)) == ""
+  expect broken_by("", at: tuesday - 1ms, db => db.draws.put("open", fair)).contains("early")
+  expect broken_by("mo", :admin, tuesday, db => db.draws.put("drawn", fair))
+    .contains("never redrawn")
+  expect broken_by("mo", :admin, tuesday, db => db.draws.remove("drawn")).contains("never redrawn")
+
+  rigged = each(
+    Draw { ..fair, line: fair.line.reversed() },
+    Draw { ..fair, line: copy fair.line[1..] },
+    Draw { ..fair, seed: "olive", line: lottery.order("olive", tickets(), it => it.number) },
+  )
+  expect broken_by("", at: tuesday, db => db.draws.put("open", rigged)).contains("sealed seed")
+}
+
+test "a declined seat goes to the next in line, and to nobody else" {
+  (ann, bo) = (offer("ann", :seated), offer("bo", :declined))
+  expect broken_by_offers("bo", [ann, bo, offer("cy", :invited)]) == ""
+  expect broken_by_offers("bo", [ann, bo, offer("ann", :invited)]).contains("two seats")
+  expect broken_by_offers("bo", [ann, offer("cy", :invited)]).contains("two seats")
+  expect broken_by_offers("bo", [ann, bo, offer("cy", :invited), offer("di", :invited)])
+    .contains("more than its seats")
+  expect broken_by_offers("bo", [ann, bo, offer(each("di", "zed"), :invited)])
+    .contains("next person")
+  expect broken_by_offers("bo", [ann, bo]).contains("stays empty")
+}
+
+test "nobody answers for someone else, or ends their invitation early" {
+  (ann, cy) = (offer("ann", :seated), offer("cy", :invited))
+  expect broken_by_offers("mo", [ann, offer("bo", :declined), cy]).contains("for someone else")
+  expect broken_by_offers("mo", [ann, offer("bo", :seated)]).contains("for someone else")
+  expect broken_by_offers("", [ann, offer("bo", :lapsed), cy]).contains("for someone else")
+  expect broken_by_offers("", [ann, offer("bo", :lapsed), cy], at: tuesday + 12h) == ""
+}
+
+test "a vote needs a seat, is final, and keeps that seat" {
+  expect broken_by("ann", at: tuesday, db => vote(edit db, "ann", 1)).contains("never changed")
+  voter = each("bo", "cy")
+  expect broken_by(voter, at: tuesday, db => vote(edit db, voter)).contains("in a seat")
+  expect broken_by("ann", at: tuesday, db => vote(edit db, voter)).contains("in a seat")
+  expect broken_by_offers("ann", [
+    offer("ann", :declined), offer("bo", :invited), offer("cy", :invited),
+  ]).contains("has voted")
 }
