@@ -17,6 +17,7 @@
 .group-teacher { --group: light-dark(#27618f, #6fb0e3) }
 .group-staff { --group: light-dark(#6b7d22, #b4c95f) }
 
+.eyebrow { display: flex; align-items: center; gap: 0.4rem; font-size: 0.8rem; font-weight: 600; letter-spacing: 0.06em; text-transform: uppercase }
 .own-part { border-color: var(--ring); background: var(--selected) }
 .terms { max-width: 48rem }
 .question { display: grid; grid-template-columns: minmax(0, 1fr) 22rem; gap: 2rem; align-items: start }

@@ -15,6 +15,8 @@ pub type Part =
   | waiting(ahead: Int)  // That many others of their group would be asked first.
   | invited(reply_by: Moment)
   | seated
+  | voted(option: Int, reason: Text)
+  | missed_vote
   | declined
   | lapsed
   | not_drawn
@@ -28,7 +30,8 @@ export query in_question(user: User?, db: State, id: Text) -> OwnPart by anyone 
 }
 
 fn part_in(db: State, user: User, id: Str, saved: Question) -> Part {
-  if saved.panel.offer_to(user.id) is some(offer) { return part_on_panel(offer) }
+  if access.own_ballot(db, user, id) is some(ballot) { return :voted(ballot.option, ballot.reason) }
+  if saved.panel.offer_to(user.id) is some(offer) { return part_on_panel(saved, offer) }
   match (saved.stage, db.tickets.get((id, user.id))) {
     (:volunteering, none) => if access.obstacle(db, user, saved) is some(obstacle) {
       :barred(obstacle)
@@ -42,10 +45,10 @@ fn part_in(db: State, user: User, id: Str, saved: Question) -> Part {
   }
 }
 
-fn part_on_panel(offer: Offer) -> Part {
+fn part_on_panel(saved: Question, offer: Offer) -> Part {
   match offer.standing {
     :invited => :invited(offer.reply_by)
-    :seated => :seated
+    :seated => if saved.stage is :sitting { :seated } else { :missed_vote }
     :declined => :declined
     :lapsed => :lapsed
   }

@@ -1,5 +1,6 @@
 import tasks
-import server/scenarios { day, wait }
+import test_tabs { css }
+import server/scenarios { anonymous, day, wait }
 import ./account { joined }
 import ./campus { Campus }
 import ./main { play }
@@ -100,5 +101,74 @@ test "someone who votes and steps down at once does only one of them" {
     expect replies.count(reply => reply.status() == 200) == 1
     report = campus.report()
     expect report.votes_cast + report.makeup[0].passed == 1
+  })
+}
+
+// ## Through the page
+
+test "a panelist gives a reason and confirms, and their vote counts once" with test_tabs {
+  play(() => {
+    campus = Campus()
+    tab = campus.tab_of(campus.seated(students: 2, teachers: 0)[0])
+    tab.click("B. Work nights")
+    tab.type("Your reason", " ")
+    tab.click("Vote")
+    expect tab.is_visible("Give a reason, in up to 2,000 characters.")
+    tab.type("Your reason", "We study by day.")
+    tab.click("Vote")
+    tab.click("Cancel")
+    expect campus.report().votes_cast == 0
+
+    tab.click("Vote")
+    tab.set_network(each(:ok, :lost_reply(1)), only: "/_calls/votes/cast", optional: true)
+    tab.click("Cast my vote")
+    wait(45s)
+    expect tab.is_visible("You voted for “Work nights”") and tab.is_visible("We study by day.")
+    expect tab.is_visible("1 of 4 seats voted so far") and not tab.is_visible("Step down")
+  })
+}
+
+test "a visitor sees the decision, and each option's votes and reasons" with test_tabs {
+  play(() => {
+    campus = Campus(students: 3, teachers: 2, staff: 1)
+    panel = campus.seated(students: 3, teachers: 2)
+    for i, (option, reason) in [(1, "Exams."), (0, "Cost."), (1, "Dust."), (1, "Noise.")] {
+      panel[i].send(Server.votes.cast(campus.id, option, reason))
+    }
+
+    wait(day * 3)
+    tab = campus.tab_of(anonymous())
+    expect tab.texts(css(".decision h2")) == ["Work nights"]
+      and tab.texts(css(".is-chosen h3")) == ["Work nights"]
+    expect tab.texts(css(".turnout")) == ["4 of 6 seats voted"]
+    expect tab.texts(css(".votes strong")) == ["1 vote", "3 votes", "0 votes"]
+    expect tab.texts(css("blockquote")) == ["Cost.", "Dust.", "Exams.", "Noise."]
+    expect tab.attribute(css(".is-chosen .bar div"), "style") is some(style)
+      and style.contains("75%")
+    expect campus.tab_of(panel[4]).is_visible("You had a seat, but didn't vote in time.")
+  })
+}
+
+test "a tie is shown as no decision" with test_tabs {
+  play(() => {
+    campus = Campus()
+    for i, member in campus.seated(students: 2, teachers: 0) {
+      member.send(Server.votes.cast(campus.id, i * 2, "Mine is best."))
+    }
+
+    tab = campus.tab_of(anonymous())
+    expect tab.texts(css(".decision h2"))
+      == ["Tied between “Close for a month” and “Wait for summer”"]
+    expect tab.is_visible("No decision") and tab.count(css(".is-chosen")) == 0
+  })
+}
+
+test "a panel with no votes says so" with test_tabs {
+  play(() => {
+    campus = Campus()
+    wait(day)
+    tab = campus.tab_of(anonymous())
+    expect tab.texts(css(".decision h2")) == ["Nobody voted"]
+      and tab.is_visible("0 of 4 seats voted")
   })
 }

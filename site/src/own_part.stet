@@ -7,6 +7,7 @@ import ../../src/parts { OwnPart }
 import ../../src/profile
 import ../../src/questions { Report }
 import ../../src/volunteering
+import ./ballot_form { BallotForm }
 import ./profile_forms { GroupForm }
 import ./words { when }
 import ../../src/seats
@@ -57,7 +58,20 @@ pub view OwnPartCard(report: Report, own: OwnPart) {
       </div>
     </PartCard>
     :seated => <PartCard title="You're on the panel" ticket={own.ticket}>
-      <div><DeclineButton id={report.id} label="Step down"/></div>
+      <p>"Read the options below, and vote by {when(report.terms.decide_by)}."</p>
+      <BallotForm report={report}><DeclineButton id={report.id} label="Step down"/></BallotForm>
+    </PartCard>
+    :voted(option, reason) => <PartCard
+      title="You voted for “{report.terms.options[option].title}”"
+      ticket={own.ticket}
+    >
+      <blockquote class="prose">{reason}</blockquote>
+      if report.verdict is none {
+        <p>"Nobody else sees your vote until the panel has finished."</p>
+      }
+    </PartCard>
+    :missed_vote => <PartCard title="Voting has ended" ticket={own.ticket}>
+      <p>"You had a seat, but didn't vote in time."</p>
     </PartCard>
     :declined => <PartCard title="You gave up your seat" ticket={own.ticket}>
       <p>"Thank you for letting us know."</p>

@@ -1,6 +1,6 @@
 // How far a question has come, with its dates.
 import ../../src/questions { Report }
-import ./words { when }
+import ./words { turnout_text, when }
 
 pub view Progress(report: Report) {
   (draw_at, decide_by) = (when(report.terms.draw_at), when(report.terms.decide_by))
@@ -12,7 +12,7 @@ pub view Progress(report: Report) {
     />
     :sitting => <Steps
       reached={1}
-      notes={["Closed {draw_at}", "Accepting seats and voting", "By {decide_by}"]}
+      notes={["Closed {draw_at}", "{turnout_text(report)} so far", "By {decide_by}"]}
     />
     :finished(at) => <Steps
       reached={2}

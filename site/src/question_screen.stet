@@ -5,7 +5,7 @@ import widgets/dialog
 import ../../src/manage
 import ../../src/questions { Report }
 import ./layout { Shell }
-import ./options { OptionList }
+import ./options { Decision, OptionList }
 import ./own_part { OwnPartCard }
 import ./panel_card { PanelCard }
 import ./progress { Progress }
@@ -28,6 +28,7 @@ view QuestionScreen(id: Text) at "/questions/{id}" in Shell {
   <Progress report={@report}/>
   <div class="question">
     <div class="stack">
+      if @report.verdict is some(verdict) { <Decision report={@report} verdict={verdict}/> }
       <OwnPartCard report={@report} own={@own}/>
       if not @report.terms.background.is_blank() {
         <h2>"Background"</h2>

@@ -1,6 +1,9 @@
 // Wording that several screens share.
 import locale
+import ../../share/terms { Terms }
 import ../../src/question { Stage }
+import ../../src/questions { Report }
+import ../../src/tally { Outcome }
 
 // Options are lettered from A.
 pub fn letter(option: Int) -> Text { "{Char(u8(65 + option))}" }
@@ -12,4 +15,18 @@ pub table stage_label(stage: Stage) -> Str {
   :sitting         => "Panel sitting"
   :finished(_)     => "Finished"
   :withdrawn(_, _) => "Withdrawn"
+}
+
+pub fn outcome_text(terms: Terms, outcome: Outcome) -> Text {
+  match outcome {
+    :chosen(option) => terms.options[option].title
+    :tied(options) =>
+      "Tied between {locale.list(options.map(option => "“{terms.options[option].title}”"))}"
+    :no_votes => "Nobody voted"
+  }
+}
+
+pub fn turnout_text(report: Report) -> Text {
+  seats = report.makeup.sum(row => row.seats).with_noun("seat", "seats")
+  "{report.votes_cast} of {seats} voted"
 }
