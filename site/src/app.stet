@@ -3,6 +3,7 @@ import calls { CallError }
 import site
 import ./account_screen
 import ./buildings_screen
+import ./draw_screen
 import ./home_screen
 import ./layout { Frame, Layout }
 import ./people_screen

@@ -22,6 +22,9 @@ pub view PanelCard(report: Report) {
     if @is_drawn and report.makeup.any(row => row.empty > 0) {
       <p class="muted">"A seat stays empty if nobody from its group is left to take it in time."</p>
     }
+    <a href="/questions/{report.id}/draw">
+      if @is_drawn { "See the drawn order" } else { "How the draw is kept fair" }
+    </a>
   </aside>
 }
 

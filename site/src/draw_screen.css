@@ -1,0 +1,2 @@
+.method { display: grid; gap: 0.5rem; max-width: 46rem }
+dd code { overflow-wrap: anywhere }
