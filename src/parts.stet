@@ -29,6 +29,17 @@ export query in_question(user: User?, db: State, id: Text) -> OwnPart by anyone 
   OwnPart { part: part_in(db, member, id, saved), ticket: db.tickets.get((id, member.id))?.number }
 }
 
+// The user's part in each question that hasn't ended, by its id. A visitor has none.
+export query in_current(user: User?, db: State) -> Map<Text, Part> by anyone {
+  var parts = Map<Text, Part>()
+  member = user else return parts
+  for row in db.questions.all_by(it => it.current) {
+    parts[row.key()] = part_in(db, member, row.key(), row.value())
+  }
+
+  parts
+}
+
 fn part_in(db: State, user: User, id: Str, saved: Question) -> Part {
   if access.own_ballot(db, user, id) is some(ballot) { return :voted(ballot.option, ballot.reason) }
   if saved.panel.offer_to(user.id) is some(offer) { return part_on_panel(saved, offer) }

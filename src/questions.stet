@@ -46,6 +46,43 @@ export query current(user: User?, db: State) -> List<Report> by anyone {
     .map(row => report(db, user, row.key(), row.value()))
 }
 
+export query recently_ended(user: User?, db: State) -> List<Report> by anyone {
+  newest = db.questions.all_by(it => it.ended).reversed().limit(4)
+  newest.map(row => report(db, user, row.key(), row.value()))
+}
+
+// A question that has ended, in one line.
+pub data Ending {
+  id: Text,
+  title: Text,
+  building: Text,
+  result: Text,
+  votes: Int,
+  seats: Int,
+  ended_at: Moment,
+}
+
+export query archive(_user: User?, db: State) -> List<Ending> by anyone {
+  db.questions.all_by(it => it.ended).map(row => ending(db, row.key(), row.value()))
+}
+
+fn ending(db: State, id: Str, saved: Question) -> Ending {
+  Ending {
+    id,
+    title: saved.terms.title,
+    building: db.building_of(saved),
+    result: match votes.verdict(db, id, saved.terms.options.size)?.outcome {
+      some(:chosen(option)) => saved.terms.options[option].title
+      some(:tied(_)) => "Tied"
+      some(:no_votes) => "Nobody voted"
+      none => "Withdrawn"
+    },
+    votes: db.ballots.count_under(id),
+    seats: saved.terms.seats.total(),
+    ended_at: saved.ended_at() else panic("only a question that has ended is in that index"),
+  }
+}
+
 fn report(db: State, user: User?, id: Str, saved: Question) -> Report {
   Report {
     id,

@@ -2,6 +2,7 @@
 import calls { CallError }
 import site
 import ./account_screen
+import ./archive_screen
 import ./buildings_screen
 import ./draw_screen
 import ./home_screen

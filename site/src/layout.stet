@@ -36,6 +36,9 @@ pub view Frame(me: Me?, children: view()) {
       <a class="brand" href="/"><Icon name={icons.dices}/>"Common Lot"</a>
       <nav>
         <a href="/" aria-current={current("/")}><Icon name={icons.scale}/>"Questions"</a>
+        <a href="/decisions" aria-current={current("/decisions")}>
+          <Icon name={icons.scroll_text}/>"Decisions"
+        </a>
         if me?.is_manager == true {
           <a href="/new" aria-current={current("/new")}><Icon name={icons.plus}/>"Post"</a>
           <a href="/buildings" aria-current={current("/buildings")}>

@@ -1,7 +1,6 @@
 // Wording that several screens share.
 import locale
 import ../../share/terms { Terms }
-import ../../src/question { Stage }
 import ../../src/questions { Report }
 import ../../src/tally { Outcome }
 
@@ -9,13 +8,6 @@ import ../../src/tally { Outcome }
 pub fn letter(option: Int) -> Text { "{Char(u8(65 + option))}" }
 
 pub fn when(at: Moment) -> Text { locale.date_time(at) }
-
-pub table stage_label(stage: Stage) -> Str {
-  :volunteering    => "Taking volunteers"
-  :sitting         => "Panel sitting"
-  :finished(_)     => "Finished"
-  :withdrawn(_, _) => "Withdrawn"
-}
 
 pub fn outcome_text(terms: Terms, outcome: Outcome) -> Text {
   match outcome {

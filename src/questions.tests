@@ -1,0 +1,91 @@
+import test_tabs { css }
+import server/scenarios { anonymous, day, wait }
+import ./campus { Campus, library_terms, monday }
+import ./main { play }
+import ./manage
+import ./seats
+
+with scenarios, test_tabs
+
+// Posts another question about the library, whose draw is this many days from Monday.
+fn post_another(campus: Campus, title: Str, days: Int) -> Text {
+  draw_at = monday + day * days
+  campus.mo.send(Server.manage.post(Terms {
+    ..library_terms(campus.library),
+    title,
+    draw_at,
+    decide_by: draw_at + day,
+  }))
+}
+
+fn titles_under(heading: Str) -> Text { css("section[aria-label=\"{heading}\"] h3") }
+
+test "a new server's screens say that there's nothing yet" {
+  play(() => {
+    tab = anonymous().open_tab("/")
+    expect tab.is_visible("No question is taking volunteers right now.")
+    tab.click("Decisions")
+    expect tab.has_text(css("main"), "No question has ended yet.")
+    tab.visit("/questions/nothing")
+    expect tab.is_visible("There's no such question.")
+  })
+}
+
+test "the first screen sorts questions by stage, with the nearest draw first" {
+  play(() => {
+    campus = Campus()
+    (_, _) = (post_another(campus, "Lifts?", 5), post_another(campus, "Boiler?", 9))
+    campus.mo.send(Server.manage.withdraw(post_another(campus, "Gutter?", 3), "It's mended."))
+    panel = campus.seated(students: 2, teachers: 1)
+    panel[0].send(Server.votes.cast(campus.id, 0, "Cost."))
+    tab = panel[0].open_tab("/")
+    expect tab.texts(titles_under("Taking volunteers")) == ["Lifts?", "Boiler?"]
+    expect tab.texts(titles_under("Panels sitting")) == ["How should the roof be replaced?"]
+    expect tab.texts(titles_under("Recently ended")) == ["Gutter?"]
+    expect tab.texts(css(".question-card .muted")) == [
+      "0 volunteers · draw on Mar 6, 2027, 9:00 AM",
+      "0 volunteers · draw on Mar 10, 2027, 9:00 AM",
+      "1 of 4 seats voted · ends Mar 5, 2027, 9:00 AM",
+      "Withdrawn on Mar 1, 2027, 9:00 AM",
+    ]
+    expect tab.texts(css(".question-card .badge"))
+      == ["You can volunteer", "You can volunteer", "You've voted"]
+  })
+}
+
+test "the first screen reminds someone until they've answered and voted" {
+  play(() => {
+    campus = Campus()
+    everyone = campus.volunteers(students: 1, teachers: 2, staff: 0)
+    early = everyone[0].open_tab("/")
+    expect early.has_text(css(".question-card"), "3 volunteers")
+      and early.is_visible("You're in the draw")
+    early.close()
+
+    wait(day)
+    tab = everyone[0].open_tab("/")
+    expect tab.texts(css(".reminder p")) == ["You've been drawn. Answer by Mar 2, 2027, 9:00 PM."]
+    everyone[0].send(Server.seats.accept(campus.id))
+    wait(5s)
+    expect tab.texts(css(".reminder p")) == ["Your vote is due by Mar 5, 2027, 9:00 AM."]
+    everyone[0].send(Server.votes.cast(campus.id, 0, "Cost."))
+    wait(5s)
+    expect tab.count(css(".reminder")) == 0
+  })
+}
+
+test "the list of decisions has every ending, newest first" {
+  play(() => {
+    campus = Campus()
+    (_, _) = (post_another(campus, "Lifts?", 2), post_another(campus, "Boiler?", 9))
+    campus.mo.send(Server.manage.withdraw(post_another(campus, "Gutter?", 3), "It's mended."))
+    campus.seated(students: 2, teachers: 0)[0].send(Server.votes.cast(campus.id, 1, "Exams."))
+    wait(day * 3)
+    tab = anonymous().open_tab("/decisions")
+    expect tab.texts(css("tbody td")).chunks(5).map(cells => cells.join(" | ")) == [
+      "How should the roof be replaced? | Library | Work nights | 1 of 4 | Mar 5, 2027",
+      "Lifts? | Library | Nobody voted | 0 of 4 | Mar 3, 2027",
+      "Gutter? | Library | Withdrawn | 0 of 4 | Mar 1, 2027",
+    ]
+  })
+}
