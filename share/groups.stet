@@ -1,9 +1,9 @@
 // The three groups that a panel is drawn from, and how many seats each gets.
 
-pub table Group | label: Str | plural: Str | one: Str       | many: Str {
-  student       | "Student"  | "Students"  | "student"      | "students"
-  teacher       | "Teacher"  | "Teachers"  | "teacher"      | "teachers"
-  staff         | "Staff"    | "Staff"     | "staff member" | "staff members"
+pub table Group | label: Str | plural: Str | one: Str {
+  student       | "Student"  | "Students"  | "student"
+  teacher       | "Teacher"  | "Teachers"  | "teacher"
+  staff         | "Staff"    | "Staff"     | "staff member"
 }
 
 pub type SeatCount = Int where 0 <= it <= 12, "Choose a number from 0 to 12."

@@ -31,7 +31,7 @@ test "the page shows the seal beforehand, and then the seed and the order"
     expect tab.texts(css("tbody td:nth-child(1)")) == ["1", "2", "3", "4"]
     expect tab.texts(css("tbody td:nth-child(2)"))
       == ["{order[0]}", "{order[1]}", "{order[2]}", "Yours: {order[3]}"]
-    expect tab.texts(css("tbody .status")) == ["Declined", "Seated", "Invited", "In reserve"]
+    expect tab.texts(css("tbody .status")) == ["Declined", "Seated", "Invited", "Not asked"]
   })
 }
 

@@ -86,7 +86,7 @@ table standing_label(standing: Standing?) -> Str {
   some(:invited)  => "Invited"
   some(:declined) => "Declined"
   some(:lapsed)   => "Didn't answer"
-  none            => "In reserve"
+  none            => "Not asked"
 }
 
 view OrderTable(places: List<Place>, own_ticket: Int?) {

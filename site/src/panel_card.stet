@@ -8,6 +8,13 @@ pub view PanelCard(report: Report) {
   <aside class="card stack" aria-label="The panel">
     <h2>"The panel"</h2>
     <RoundTable makeup={report.makeup} is_drawn={@is_drawn}/>
+    if @is_drawn {
+      <p class="key" aria-hidden="true">
+        <span class="seated">"Seated"</span> if report.stage is :sitting {
+          <span class="invited">"Invited"</span>
+        } <span>"Empty"</span>
+      </p>
+    }
     <ul class="makeup">
       for row in report.makeup if row.seats > 0 {
         <li class="group-{row.group.name}">

@@ -100,6 +100,7 @@ view PersonDialog(person: Person, on.close) {
   <dialog.Dialog aria-label="Change {person.name}" on.close={on.close()}>
     <div class="stack">
       <hgroup><h2>{person.name}</h2><p>{person.email}</p></hgroup>
+      <small class="muted">"Group"</small>
       <div class="segmented" role="group" aria-label="Their group">
         for group in Group.all {
           <button
@@ -111,6 +112,7 @@ view PersonDialog(person: Person, on.close) {
         }
       </div>
       if person.may_change {
+        <small class="muted">"Role"</small>
         <div class="segmented" role="group" aria-label="Their role">
           for role in Role.all {
             <button
@@ -122,6 +124,9 @@ view PersonDialog(person: Person, on.close) {
           }
         </div>
       }
+      <p class="muted">
+        "Promoting or disabling someone takes them out of any draw that's still to come."
+      </p>
       <div class="row">
         if person.may_change {
           <button on.click={await Server.people.set_disabled(person.id, not person.is_disabled)}>

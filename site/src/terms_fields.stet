@@ -42,7 +42,12 @@ pub view OptionFields(edit options: Draft<List<Option>>) {
     <h2>"The options"</h2>
     for i, _ in @options key i {
       <div class="option-fields">
-        <Field label="Option {letter(i)}" value={edit @options[i].title} required/>
+        <Field
+          label="Option {letter(i)}"
+          value={edit @options[i].title}
+          placeholder="In a few words"
+          required
+        />
         if @options.size > min_options {
           <button
             type="button"

@@ -1,0 +1,1 @@
+dialog small { margin-bottom: -0.75rem }
