@@ -9,6 +9,7 @@ import ../share/terms { max_options, min_options, Reason, Terms }
 import ./access
 import ./buildings
 import ./buildings { Building }
+import ./notices
 import ./question { Question }
 import ./state { State }
 
@@ -36,6 +37,8 @@ Posting is backend.Change {
       seal: lottery.seal_of(@seed),
     })
 
+    user_ids = db.building_users.all().under(@terms.building_id).keys().map(key => copy key.1)
+    notices.queue(edit tx, :posted, id, user_ids)
     id
   }
 }
@@ -79,6 +82,7 @@ export mutation withdraw(user: User, edit db: State, edit tx: Tx, id: Text, reas
   var saved = open_question(db, user, id, tx.now)
   saved.stage = :withdrawn(tx.now, reason)
   db.questions.put(id, saved)
+  notices.queue(edit tx, :ended, id, notices.volunteer_ids(db, id))
 }
 
 fn open_question(db: State, user: User, id: Str, now: Moment) -> Question {

@@ -3,6 +3,7 @@
 import server/saved_state { Tx }
 import ../share/lottery
 import ./access
+import ./notices
 import ./question { Draw, Question }
 import ./state { State }
 
@@ -29,6 +30,7 @@ pub fn settle(edit db: State, edit tx: Tx, id: Str, take saved: Question) {
   draw = db.draws.get(id) else panic("a panel only sits after its draw")
   terms = saved.terms
   has_time = tx.now < terms.decide_by
+  asked_before = saved.panel.offers.size
   saved.panel.lapse_overdue(tx.now)
   if has_time {
     saved.panel.fill(
@@ -38,9 +40,19 @@ pub fn settle(edit db: State, edit tx: Tx, id: Str, take saved: Question) {
     )
   }
 
+  notices.queue(
+    edit tx,
+    :drawn,
+    id,
+    saved.panel.offers[asked_before..].map(offer => copy offer.member_id),
+  )
   is_awaited = saved.panel.offers.any(
     offer => offer.holds_seat() and not db.ballots.has((id, offer.member_id))
   )
-  if not (has_time and is_awaited) { saved.stage = :finished(tx.now) }
+  if not (has_time and is_awaited) {
+    saved.stage = :finished(tx.now)
+    notices.queue(edit tx, :ended, id, notices.volunteer_ids(db, id) + [saved.manager_id])
+  }
+
   db.questions.put(id, saved)
 }

@@ -7,6 +7,7 @@ import ./account_mail
 import ./buildings
 import ./draws
 import ./manage
+import ./notices
 import ./parts
 import ./people
 import ./proceedings
@@ -43,6 +44,7 @@ pub fn add(edit router: backend.Router) {
   router.background(
     () => jobs.when_due(database, db => db.questions.times(it => it.due), proceedings.advance)
   )
+  router.background(() => notices.send_all())
   router.background(() => account_mail.send_codes(database))
   router.background(() => account_mail.send_links(database))
 }

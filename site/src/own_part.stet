@@ -38,13 +38,15 @@ pub view OwnPartCard(report: Report, own: OwnPart) {
       </div>
     </PartCard>
     :volunteered => <PartCard title="You're in the draw" ticket={own.ticket}>
-      <p>"It takes place on {when(report.terms.draw_at)}."</p>
+      <p>"It takes place on {when(report.terms.draw_at)}. We'll email you if you're drawn."</p>
       <div>
         <button on.click={await Server.volunteering.leave(report.id)}>"Take my name out"</button>
       </div>
     </PartCard>
     :waiting(ahead) => <PartCard title="You're in reserve" ticket={own.ticket}>
-      <p>"{ahead_text(ahead)} If a seat comes free, it's offered in the drawn order."</p>
+      <p>
+        "{ahead_text(ahead)} If a seat comes free, it's offered in the drawn order, and we'll email you."
+      </p>
     </PartCard>
     :invited(reply_by) => <PartCard title="You've been drawn" ticket={own.ticket}>
       <p>

@@ -35,6 +35,9 @@ pub view ProfileCard(mine: Profile, listed: List<Building>) {
       }
       if listed.is_empty() { <p class="muted">"No buildings are listed yet."</p> }
     </fieldset>
+    <p class="muted">
+      "You can volunteer for questions about these, and we'll email you when one is posted."
+    </p>
   </div>
 }
 

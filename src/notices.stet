@@ -1,0 +1,89 @@
+// Mail that tells people when a question needs them, or has ended. A notice is queued in the change
+// that causes it, so a crash can't lose it.
+import error
+import json { Json }
+import smtp
+import server/jobs
+import server/mail
+import server/saved_state { Tx }
+import ./mail_settings
+import ./question { Question }
+import ./state { database, State }
+
+pub type Occasion = posted | drawn | ended
+Occasion is Json { is_saved = true }
+
+data Notice { occasion: Occasion, question_id: Text, member_id: Text }
+Notice is Json { is_saved = true }
+
+data Notices {}
+
+Notices is jobs.Queue {
+  name = "notices"
+  Value = Notice
+}
+
+// Each occasion's mail takes turns with the others', so an invitation doesn't wait behind a
+// mailing.
+pub fn queue(edit tx: Tx, occasion: Occasion, question_id: Str, member_ids: [Text]) {
+  for member_id in member_ids {
+    Notices {}.add(edit tx, occasion.name, Notice { occasion, question_id, member_id })
+  }
+}
+
+pub fn volunteer_ids(db: State, question_id: Str) -> List<Text> {
+  db.tickets.all().under(question_id).keys().map(key => copy key.1)
+}
+
+// Sends notices until the server stops. account_mail.stet logs what's wrong with the settings.
+pub fn send_all() {
+  mailer = mail_settings.mailer() catch _ { return }
+  site_url = mail_settings.site_url() catch _ { return }
+  Notices {}.run_calls(database, :one_peer, job => send(mailer, site_url, job.value))
+}
+
+fn send(mailer: mail_settings.Mailer, site_url: Href, notice: Notice) {
+  member = database.members().get(notice.member_id) else return
+  saved = database.state().questions.get(notice.question_id) else return
+  if member.disabled or not is_still_true(notice, saved) { return }
+
+  address =
+    smtp.Address.parse_international(member.name) else fail jobs.give_up(error.other("bad address"))
+  link: Href = "{site_url}/questions/{notice.question_id}"
+  (headline, text) = wording(notice, saved)
+  message = smtp.Mail {
+    sender: smtp.Mailbox { name: "Common Lot", address: mailer.sender },
+    to: [smtp.Mailbox { name: "", address }],
+    subject: headline,
+    text: "{saved.terms.title}\n\n{text}\n\n{link}\n",
+  }
+
+  with mail.Transport = mailer.relay { jobs.require_sent(mail.try_send("", message)) }
+}
+
+// A notice may have waited through an outage.
+fn is_still_true(notice: Notice, saved: Question) -> Bool {
+  match notice.occasion {
+    :posted => saved.stage is :volunteering
+    :drawn => saved.panel.offer_to(notice.member_id)?.standing == :invited
+    :ended => true
+  }
+}
+
+// The server doesn't know the reader's time zone, so deadlines are left to the page.
+fn wording(notice: Notice, saved: Question) -> (Text, Text) {
+  match (notice.occasion, saved.stage) {
+    (:posted, _) => (
+      "A panel needs volunteers",
+      "This is about a building that you use. Put your name in before the draw, and you may be one of those who decide.",
+    )
+    (:drawn, _) => (
+      "You've been drawn for a panel",
+      "Please accept or decline your seat soon. You have {saved.terms.reply_hours.with_noun("hour", "hours")} at most, and the page gives your deadline.",
+    )
+    (:ended, :withdrawn(_, reason)) =>
+      ("A question has been withdrawn", "There will be no draw. The manager's reason: {reason}")
+    (:ended, _) =>
+      ("A panel has finished", "The result is now public, with any reasons that the panel gave.")
+  }
+}

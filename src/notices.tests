@@ -1,0 +1,57 @@
+import server/scenarios { Checkpoint, checkpoint, day, kill, start, wait }
+import ./account { joined }
+import ./campus { Campus, library_terms }
+import ./main { play }
+import ./manage
+import ./seats
+import ./votes
+
+with scenarios
+
+// The subjects of the mail that someone has been sent.
+fn subjects(name: Str, since: Checkpoint) -> List<Text> {
+  wait(30s)
+  since.outgoing_calls("MAIL {name}@example.com").map(call => call.header("subject"))
+}
+
+test "a new question is mailed to the people who use its building, with a link" {
+  play(() => {
+    campus = Campus()
+    (_, _, since) = (campus.library_user("ann", :student), joined("bo"), checkpoint())
+    id = campus.mo.send(Server.manage.post(library_terms(campus.library)))
+    expect subjects("ann", since) == ["A panel needs volunteers"]
+      and subjects("bo", since).is_empty()
+    expect since.outgoing_calls("MAIL ann@example.com")[0]
+      .contains("https://app.example/questions/{id}")
+  })
+}
+
+test "each person is told when their turn comes, and everyone when the panel has finished" {
+  play(() => {
+    campus = Campus(students: 1, teachers: 0, staff: 0)
+    (everyone, since) = (campus.volunteers(students: 3, teachers: 0, staff: 0), checkpoint())
+    wait(day)
+    line = campus.in_line(everyone, :student)
+    names = line.map(member => "student{campus.part_of(member).ticket else 0}")
+    (drawn, finished) = ("You've been drawn for a panel", "A panel has finished")
+    expect subjects(names[0], since) == [drawn] and subjects(names[1], since).is_empty()
+
+    line[0].send(Server.seats.decline(campus.id))
+    expect subjects(names[1], since) == [drawn]
+    line[1].send(Server.seats.accept(campus.id))
+    line[1].send(Server.votes.cast(campus.id, 0, "Cost."))
+    expect subjects(names[1], since) == [drawn, finished]
+    expect subjects(names[2], since) == [finished] and subjects("mo", since) == [finished]
+  })
+}
+
+test "volunteers hear of a withdrawal, even if the server is killed just after it" {
+  play(() => {
+    campus = Campus()
+    (_, since) = (campus.volunteer("ann", :student), checkpoint())
+    campus.mo.send(Server.manage.withdraw(campus.id, "It was only a gutter."))
+    kill()
+    start([])
+    expect subjects("ann", since).has("A question has been withdrawn")
+  })
+}
