@@ -38,7 +38,7 @@ The brief is silent on these. Each line says what the app does today.
 - Nobody sees another person's vote until the panel has finished.
 - The decision is the option with more votes than any other.
 - A finished panel never changes.
-- Names of volunteers and panelists aren't shown to visitors or managers.
+- Names of volunteers and panelists aren't shown to visitors or managers. Only those seated on a panel see each other's names, and its discussion.
 
 ## Other rules that a user would notice
 - A member chooses their group once. After that, only an admin can change it.
@@ -53,3 +53,4 @@ The brief is silent on these. Each line says what the app does today.
 - A panelist can vote as soon as they've accepted. The panel finishes when every seat has voted or is empty, or else when voting ends.
 - Reasons are published under the option that they were given for, with no name or group. Whoever runs the server can still find out who voted for what, and a small or unanimous panel gives it away.
 - People are emailed when a question is posted about a building that they use, when they're offered a seat, and when a question that they volunteered for ends. Its manager is emailed when the panel finishes.
+- A panelist can write up to 100 messages in the discussion, and can't edit them. Someone who steps down can no longer read it, though their messages stay.

@@ -4,7 +4,7 @@ import calls
 import server/backend { User }
 import server/private_rows
 import ./panel { Offer }
-import ./question { Question }
+import ./question { Question, Remark }
 import ./roles { Role }
 import ./state { State }
 import ./tally { Ballot }
@@ -97,4 +97,16 @@ pub fn published_ballots(db: State, id: Str) -> List<Ballot>? {
   if (try db.questions.get(id)).stage is not :finished(_) { return none }
   sealed_ballots = db.ballots.all().under(id).values()
   sealed_ballots.filter_map(sealed => copy try sealed.read(private_rows.read_as(sealed.owner)))
+}
+
+// Returns a panel's discussion, oldest first, or none if the user isn't seated on it.
+pub fn remarks(db: State, user: User, id: Str) -> List<Remark>? {
+  claim if result is not none {
+    db.questions.row(id) is some(saved)
+      and saved.panel.offers.any(offer => offer.member_id == user.id and offer.standing is :seated)
+  }
+
+  if db.questions.get(id)?.panel.offer_to(user.id)?.standing != :seated { return none }
+  reader = private_rows.read_as(id)
+  db.remarks.all().under(id).values().filter_map(sealed => copy try sealed.read(reader))
 }

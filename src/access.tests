@@ -15,7 +15,7 @@ test "each route keeps users apart" with scenarios {
     :shared("/_calls/buildings/list"),
     :shared("/_calls/questions/* /_calls/draws/*"),
     :shared_input(
-      "/_calls/parts/in_question /_calls/volunteering/* /_calls/seats/* /_calls/votes/*",
+      "/_calls/parts/in_question /_calls/volunteering/* /_calls/room/* /_calls/seats/* /_calls/votes/*",
       "id",
     ),
     :shared_input("/_calls/profile/set_building", "building_id"),

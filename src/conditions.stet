@@ -170,7 +170,7 @@ fn every_panel(before: State, after: State, rule: fn(Panel, Question, [Ticket]) 
   })
 }
 
-// ## Votes
+// ## Votes and remarks
 
 pub fn votes_final(before: State, after: State) -> Bool {
   after.ballots.all_old_rows(before.ballots, _ => false)
@@ -191,5 +191,14 @@ pub fn voters_stay(before: State, after: State) -> Bool {
   after.questions.all_changes(before.questions, (id, _, saved) => {
     keys = after.ballots.all().under(id).keys()
     keys.all(key => saved?.panel.offer_to(key.1)?.standing == :seated)
+  })
+}
+
+pub fn remarks_by_panel(before: State, after: State, tx: Tx) -> Bool {
+  after.remarks.all_changes(before.remarks, (key, was, _) => {
+    saved = before.questions.get(key.0) else return false
+    was is none
+      and saved.stage is :sitting
+      and saved.panel.offer_to(tx.user_id)?.standing == :seated
   })
 }

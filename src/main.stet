@@ -22,6 +22,7 @@ claim never uses private_rows.read_as except [
   access.seed_for_draw,
   access.own_ballot,
   access.published_ballots,
+  access.remarks,
 ]
 
 fn main() {

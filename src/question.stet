@@ -21,6 +21,12 @@ pub data Question {
 // The one ordering of a question's volunteers, and the seed that it came from.
 pub data Draw { seed: Text, line: List<Ticket>, at: Moment }
 
+pub type RemarkText = Text
+  where not it.is_blank() and it.char_count() <= 2_000, "Write a message of up to 2,000 characters."
+
+// Something that one panelist has said to the others.
+pub data Remark { author_id: Text, text: RemarkText, at: Moment }
+
 // This goes by the clock as well as the stage, since the draw itself may run a little late.
 pub fn Question.is_open(self, now: Moment) -> Bool {
   @stage is :volunteering and now < @terms.draw_at

@@ -22,6 +22,7 @@ pub State is saved_state.Stored {
       seeds: _,
       draws: _,
       ballots: _,
+      remarks: _,
     } = after
 
     // ## People and buildings
@@ -131,7 +132,7 @@ pub State is saved_state.Stored {
     )
     proved require own_answers
 
-    // ## Votes
+    // ## Votes and remarks
 
     votes_final =
       tx.keeps_rule("a vote is never changed or removed", conditions.votes_final(before, after))
@@ -144,5 +145,10 @@ pub State is saved_state.Stored {
     proved require voters_entitled
 
     tx.guard_rule("a seat that has voted isn't passed on", conditions.voters_stay(before, after))
+
+    tx.guard_rule(
+      "only a sitting panel adds to its discussion, and nobody edits it",
+      conditions.remarks_by_panel(before, after, tx),
+    )
   }
 }

@@ -9,7 +9,7 @@ import server/store
 import ../share/groups { Group }
 import ./conditions
 import ./panel { Ticket }
-import ./question { Draw, Question }
+import ./question { Draw, Question, Remark }
 import ./roles { Role }
 import ./tally { Ballot }
 
@@ -40,6 +40,9 @@ pub type State {
 
   // By question and member, so nobody can vote twice.
   pub ballots: store.Table<(Text, Text), Private<Ballot>> = store.Table(),
+
+  // By question and id. Their owner is the question.
+  pub remarks: store.Table<(Text, Text), Private<Remark>> = store.Table(),
 }
 
 pub State is store.Tables

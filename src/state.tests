@@ -189,3 +189,10 @@ test "a vote needs a seat, is final, and keeps that seat" {
     offer("ann", :declined), offer("bo", :invited), offer("cy", :invited),
   ]).contains("has voted")
 }
+
+test "only a sitting panel adds to its discussion" {
+  remark = Private("drawn", Remark { author_id: "ann", text: "Nights!", at: tuesday })
+  expect broken_by("ann", db => db.remarks.put(("drawn", "1"), remark)) == ""
+  expect broken_by(each("bo", "mo"), db => db.remarks.put(("drawn", "1"), remark))
+    .contains("discussion")
+}

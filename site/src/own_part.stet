@@ -50,7 +50,7 @@ pub view OwnPartCard(report: Report, own: OwnPart) {
     </PartCard>
     :invited(reply_by) => <PartCard title="You've been drawn" ticket={own.ticket}>
       <p>
-        "Will you sit on this panel? Answer by {when(reply_by)}, or the seat passes down the line."
+        "Will you sit on this panel? Answer by {when(reply_by)}, or the seat passes down the line. If you accept, the others on the panel will see your name."
       </p>
       <div class="row">
         <button class="primary" on.click={await Server.seats.accept(report.id)}>
@@ -60,7 +60,9 @@ pub view OwnPartCard(report: Report, own: OwnPart) {
       </div>
     </PartCard>
     :seated => <PartCard title="You're on the panel" ticket={own.ticket}>
-      <p>"Read the options below, and vote by {when(report.terms.decide_by)}."</p>
+      <p>
+        "Read the options below, talk them over with the others, and vote by {when(report.terms.decide_by)}."
+      </p>
       <BallotForm report={report}><DeclineButton id={report.id} label="Step down"/></BallotForm>
     </PartCard>
     :voted(option, reason) => <PartCard

@@ -8,12 +8,15 @@ import ./layout { Shell }
 import ./options { Decision, OptionList }
 import ./own_part { OwnPartCard }
 import ./panel_card { PanelCard }
+import ./panel_room { PanelRoom }
 import ./progress { Progress }
 import ../../src/parts
+import ../../src/room
 
 view QuestionScreen(id: Text) at "/questions/{id}" in Shell {
   live report = await Server.questions.get(id)
   live own = await Server.parts.in_question(id)
+  live discussion = await Server.room.get(id)
 
   <title>{@report.terms.title}</title>
   <header>
@@ -35,6 +38,9 @@ view QuestionScreen(id: Text) at "/questions/{id}" in Shell {
         <p class="prose">{@report.terms.background}</p>
       }
       <OptionList report={@report}/>
+      if @discussion is some(shown) {
+        <PanelRoom id={id} shown={shown} is_sitting={@report.stage is :sitting}/>
+      }
     </div>
     <PanelCard report={@report}/>
   </div>

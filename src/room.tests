@@ -1,0 +1,58 @@
+import test_tabs { css }
+import server/scenarios { anonymous, day, wait }
+import ./account { signed_in }
+import ./campus { Campus }
+import ./main { play }
+import ./seats
+
+with scenarios
+
+test "two panelists talk, and see each other's names and messages" with test_tabs {
+  play(() => {
+    campus = Campus()
+    panel = campus.seated(students: 1, teachers: 1)
+    (student, teacher) = (campus.tab_of(panel[0]), campus.tab_of(panel[1]))
+    student.type("Your message", "When are exams?")
+    student.click("Send")
+    teacher.type("Your message", "In April.")
+    teacher.click("Send")
+    wait(5s)
+    expect student.texts(css(".remark strong")) == ["student1", "teacher1"]
+    expect student.texts(css(".remark p")) == ["When are exams?", "In April."]
+    expect student.has_text(css(".audience"), "teacher1 (teacher)")
+      and student.value("Your message") == ""
+    expect not campus.tab_of(campus.mo).is_visible("The panel's discussion")
+  })
+}
+
+test "nobody reads or writes there without a seat that they've accepted and kept" {
+  play(() => {
+    campus = Campus(students: 3, teachers: 0, staff: 0)
+    everyone = campus.volunteers(students: 5, teachers: 0, staff: 0)
+    wait(day)
+    line = campus.in_line(everyone, :student)
+    for member in line[..2] { member.send(Server.seats.accept(campus.id)) }
+    line[1].send(Server.seats.decline(campus.id))
+    expect line[0].send(Server.room.get(campus.id))?.panelists.size == 1
+    expect anonymous().send(Server.room.get(campus.id)) is none
+    for outsider in line[1..] + [campus.mo, signed_in("admin")] {
+      expect outsider.send(Server.room.get(campus.id)) is none
+      expect outsider.send(Server.room.say(campus.id, "Vote for A!")) fails e
+        and e.kind is :forbidden
+    }
+  })
+}
+
+test "each panelist has a limit of their own, and a finished panel's room can only be read" {
+  play(() => {
+    campus = Campus()
+    (panel, saying) =
+      (campus.seated(students: 2, teachers: 0), Server.room.say(campus.id, "Nights!"))
+    for _ in 0..100 { panel[0].send(saying) }
+    expect panel[0].send(saying) fails e and e.message.contains("the most for one panel")
+    panel[1].send(saying)
+    wait(day * 3)
+    expect panel[1].send(saying) fails e and e.message == "This panel has finished."
+    expect panel[1].send(Server.room.get(campus.id))?.remarks.size == 101
+  })
+}
