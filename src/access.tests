@@ -1,9 +1,19 @@
+import calls { Seen }
 import server/access_test { Customer }
-import server/scenarios { anonymous }
+import server/scenarios { Reply, TestClient, anonymous, checkpoint, day, wait }
 import server/two_worlds
+import ../share/terms { Terms }
 import ./account { joined, signed_in }
+import ./buildings { added_building }
+import ./campus { Campus, library_terms, monday }
 import ./main { play }
 import ./people { invited }
+import ./votes
+import ./seats
+import ./room
+import ./manage
+import ./profile
+import ./volunteering
 
 // This fails if a user can see or change what's another's, or use what's only for managers or
 // admins. It finds each export by itself. What the app is meant to share is listed here.
@@ -12,8 +22,8 @@ test "each route keeps users apart" with scenarios {
   access_test.run(play, set_up_users, [
     :shared("/_calls/account/join"),
     :shared("/_calls/reset/*"),
-    :shared("/_calls/buildings/list"),
-    :shared("/_calls/questions/* /_calls/draws/*"),
+    :shared("/_calls/buildings/list /_calls/questions/* /_calls/draws/*"),
+    // Anyone may name any question or building, but only gets their own part in it.
     :shared_input(
       "/_calls/parts/in_question /_calls/volunteering/* /_calls/room/* /_calls/seats/* /_calls/votes/*",
       "id",
@@ -34,7 +44,72 @@ test "only admins can tell what a member's email address is" with scenarios {
       () => admin.post_call(Server.people.invite("Ann", "ann@example.com", :member)),
       () => admin.post_call(Server.people.invite("Ann", "amy@example.com", :member)),
     )
+    expect bo.send(Server.manage.post(library_terms("library"))) fails _
   })
+}
+
+test "nobody else can tell how someone has voted while the panel is sitting" with scenarios {
+  set_time_limit(5m)
+  two_worlds.run(play, worlds => {
+    campus = Campus()
+    panel = campus.seated(students: 2, teachers: 1)
+    _ = worlds.secretly_either(
+      owner: panel[0],
+      outsiders: [copy panel[1], signed_in("admin"), copy campus.mo, anonymous()],
+      () => panel[0].post_call(Server.votes.cast(campus.id, 0, "It's cheaper.")),
+      () => panel[0].post_call(Server.votes.cast(campus.id, 1, "Exams are coming.")),
+    )
+    post_again(campus)
+  })
+}
+
+test "a manager or a visitor can't tell who is on a panel, even when it has finished"
+    with scenarios {
+  set_time_limit(5m)
+  two_worlds.run(play, worlds => {
+    campus = Campus()
+    (ann, bo) = (campus.library_user("ann", :student), campus.library_user("bo", :student))
+    _ = worlds.secretly_either(
+      owner: ann,
+      outsiders: [copy campus.mo, anonymous()],
+      () => sit_alone(campus, ann),
+      () => sit_alone(campus, bo),
+    )
+    expect campus.report().verdict?.outcome == :chosen(0)
+    post_again(campus)
+  })
+}
+
+fn sit_alone(campus: Campus, member: TestClient) -> Reply {
+  member.send(campus.entering())
+  wait(day)
+  member.send(Server.seats.accept(campus.id))
+  member.post_call(Server.votes.cast(campus.id, 0, "It's cheaper."))
+}
+
+test "nobody outside a panel can tell that it has had a discussion" with scenarios {
+  set_time_limit(5m)
+  two_worlds.run(play, worlds => {
+    campus = Campus()
+    (ann, bo) = (campus.volunteer("ann", :student), campus.volunteer("bo", :student))
+    wait(day)
+    ann.send(Server.seats.accept(campus.id))
+    bo.send(Server.seats.decline(campus.id))
+    _ = worlds.secretly(
+      owner: ann,
+      outsiders: [bo, copy campus.mo, anonymous()],
+      () => ann.post_call(Server.room.say(campus.id, "Nights!")),
+    )
+    post_again(campus)
+  })
+}
+
+// The test can't make up a question's terms, so the scene has to try posting for it.
+fn post_again(campus: Campus) {
+  _ = campus.mo.send(Server.manage.post(Terms {
+    ..library_terms(campus.library),
+    draw_at: monday + day * 2,
+  }))
 }
 
 // This is called for each of two users, on one server. If the test can't make an export work, it
@@ -44,6 +119,7 @@ fn set_up_users(name: Str) -> Customer {
   expect signed_out.post("/_calls/sign_out", "").status() == 204
   ((manager, _), (leaver, leaver_id)) =
     (invited("manager-{name}", :manager), invited("left-{name}", :manager))
+  take_part(name, user, manager)
   Customer {
     people: [user],
     staff: [copy admin, copy manager],
@@ -53,4 +129,27 @@ fn set_up_users(name: Str) -> Customer {
     refused: [(signed_out, "/_calls/account/change_password"), (manager, "/_calls/people/*")],
     leavers: [(leaver, admin.new_call(Server.people.set_disabled(leaver_id, true)))],
   }
+}
+
+// Leaves the user with a ticket for one question, and with a vote, a seat and an invitation in
+// three more.
+fn take_part(name: Str, user: TestClient, manager: TestClient) {
+  hall = added_building("{name} Hall")
+  user.send(Server.profile.choose_group(:student))
+  user.send(Server.profile.set_building(hall, true))
+  soon = Moment.epoch() + Duration.from_ms(checkpoint().at) + 10s
+  ids = [soon + day, soon, soon, soon].map(draw_at => {
+    terms = Terms { ..library_terms(hall), draw_at }
+    id = manager.send(Server.manage.post(terms))
+    user.send(Server.volunteering.enter(id, Seen.of(terms)))
+    id
+  })
+
+  wait(11s)
+  for id in ids[1..3] {
+    user.send(Server.seats.accept(id))
+    user.send(Server.room.say(id, "{name} has a doubt."))
+  }
+
+  user.send(Server.votes.cast(ids[1], 0, "It's cheaper."))
 }
