@@ -46,7 +46,7 @@ The brief is silent on these. Each line says what the app does today.
 - Voting ends within a year of posting, and no sooner than the time to answer after the draw.
 - A withdrawn question stays public, with the manager's reason. A building that has had a question stays listed.
 - Each volunteer gets a numbered ticket. They can leave until the draw, and get a new number if they come back. Unticking a building doesn't take back a ticket.
-- Before a draw, a ticket follows a corrected group, and is dropped if its owner is disabled or made a manager or an admin. After the draw, it stays as it was.
+- Before a draw, a ticket follows a corrected group, and is dropped if that group has no seats, or its owner is disabled or made a manager or an admin. After the draw, it stays as it was.
 - Someone who has accepted can step down until they vote. That counts as declining.
 - An invitation ends when voting does, if that's sooner than the time to answer.
 - If the server is down at a deadline, it catches up when it starts. The ordering is the same either way.

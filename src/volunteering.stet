@@ -44,10 +44,15 @@ pub fn drop_open_tickets(edit db: State, member_id: Str, now: Moment) {
   for key in open_tickets(db, member_id, now) { db.tickets.remove(key) }
 }
 
-// Moves a member to another group in the draws that are still to come.
+// Moves a member to another group in the draws that are still to come, or out of those that have no
+// seats for it.
 pub fn regroup_open_tickets(edit db: State, member_id: Str, group: Group, now: Moment) {
   for key in open_tickets(db, member_id, now) {
-    _ = db.tickets.update(key, ticket => { ticket.group = group })
+    if access.question(db, key.0).terms.seats.for_group(group) == 0 {
+      db.tickets.remove(key)
+    } else {
+      _ = db.tickets.update(key, ticket => { ticket.group = group })
+    }
   }
 }
 

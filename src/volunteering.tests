@@ -116,3 +116,41 @@ test "before the draw, a ticket follows a corrected group, and goes if its owner
     expect campus.volunteer_counts() == [1, 0, 0]
   })
 }
+
+test "a ticket goes if its owner is moved to a group that has no seats" {
+  play(() => {
+    (campus, admin) = (Campus(staff: 0), signed_in("admin"))
+    ann = campus.volunteer("ann", :teacher)
+    admin.send(Server.people.set_group(id_of(admin, "ann"), :staff))
+    expect campus.volunteer_counts() == [0, 0, 0]
+      and campus.part_of(ann).part == :barred(:has_no_seats)
+  })
+}
+
+test "after the draw, nothing that an admin does to an account changes it" {
+  play(() => {
+    (campus, admin) = (Campus(), signed_in("admin"))
+    _ = campus.volunteers(students: 3, teachers: 0, staff: 0)
+    wait(day)
+    drawn = campus.record()
+    admin.send(Server.people.set_group(id_of(admin, "student1"), :teacher))
+    admin.send(Server.people.set_disabled(id_of(admin, "student2"), true))
+    admin.send(Server.people.set_role(id_of(admin, "student3"), :manager))
+    expect campus.record() == drawn and campus.volunteer_counts() == [3, 0, 0]
+  })
+}
+
+test "a manager who is editing when the first volunteer comes can still postpone" with test_tabs {
+  play(() => {
+    campus = Campus()
+    tab = campus.mo.open_tab("/questions/{campus.id}/edit")
+    tab.type("Question", "Demolish it?")
+    _ = campus.volunteer("ann", :student)
+    wait(5s)
+    expect tab.has_text(css(".alert"), "you can only move its dates later")
+      and not tab.is_visible("Question")
+    tab.type("The draw", "2027-03-03T12:00")
+    tab.click("Save")
+    expect campus.report().terms == Terms { ..library_terms(campus.library), draw_at: monday + 51h }
+  })
+}
