@@ -1,5 +1,6 @@
 import test_tabs { css }
 import server/scenarios { anonymous, day, wait }
+import ./account { joined, sign_in_by_form }
 import ./campus { Campus, library_terms, monday }
 import ./main { play }
 import ./manage
@@ -87,5 +88,25 @@ test "the list of decisions has every ending, newest first" {
       "Lifts? | Library | Nobody voted | 0 of 4 | Mar 3, 2027",
       "Gutter? | Library | Withdrawn | 0 of 4 | Mar 1, 2027",
     ]
+  })
+}
+
+test "a newcomer is asked for their buildings until they've ticked one" {
+  play(() => {
+    (_, tab) = (Campus(), joined("ann").open_tab("/"))
+    for target in ["Choose my buildings", "Library", "Questions"] { tab.click(target) }
+    expect tab.is_visible("Taking volunteers") and not tab.is_visible("Choose my buildings")
+  })
+}
+
+test "someone who follows their mail while signed out is brought back to their invitation" {
+  play(() => {
+    campus = Campus()
+    _ = campus.volunteer("ann", :student)
+    wait(day)
+    tab = campus.tab_of(anonymous())
+    tab.click("Sign in to see where you stand")
+    sign_in_by_form(tab, "ann", "a-password")
+    expect tab.is_visible("Accept the seat")
   })
 }

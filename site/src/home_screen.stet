@@ -6,6 +6,7 @@ import ../../src/questions { Report }
 import ./layout { Shell }
 import ./question_card { QuestionCard }
 import ./words { when }
+import ../../src/profile
 
 view HomeScreen() at "/" in Shell {
   live me = await Server.account.me()
@@ -15,7 +16,15 @@ view HomeScreen() at "/" in Shell {
   live open = @current.filter(it => it.stage is :volunteering).sorted_by(it => it.terms.draw_at)
   live sitting = @current.filter(it => it.stage is :sitting).sorted_by(it => it.terms.decide_by)
 
-  if @me is none { <Introduction/> } else { <h1>"Questions"</h1> }
+  if @me is some(member) {
+    <header>
+      <h1>"Questions"</h1>
+      if member.is_manager { <a class="button primary" href="/new">"Post a question"</a> }
+    </header>
+    if not member.is_manager { <BuildingsPrompt/> }
+  } else {
+    <Introduction/>
+  }
   for report in @sitting {
     if @own.get(report.id) is some(part) { <Reminder report={report} part={part}/> }
   }
@@ -51,6 +60,21 @@ view Introduction() {
       </li>
     </ol>
   </div>
+}
+
+// Someone who hasn't ticked a building would never hear of a question.
+view BuildingsPrompt() {
+  live mine = Server.profile.mine()
+
+  if @mine?.building_ids.is_empty() == true {
+    <div class="card row own-part">
+      <div>
+        <h2>"Which buildings do you use?"</h2>
+        <p>"Tell us, and we'll email you when one of them needs a panel."</p>
+      </div>
+      <a class="button primary end" href="/account">"Choose my buildings"</a>
+    </div>
+  }
 }
 
 // Draws nothing unless the panel is waiting for this person.

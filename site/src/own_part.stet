@@ -22,6 +22,10 @@ pub view OwnPartCard(report: Report, own: OwnPart) {
         <a class="button primary" href="/sign-in?question={report.id}">"Sign in to volunteer"</a>
       </div>
     </PartCard>
+    :visitor if report.stage is :sitting => <p class="muted">
+      "Did you volunteer? "
+      <a href="/sign-in?question={report.id}">"Sign in to see where you stand"</a> "."
+    </p>
     :visitor | :bystander => {}
     :barred(obstacle) => <ObstacleCard report={report} obstacle={obstacle}/>
     :may_volunteer => <PartCard title="Put your name in the draw">
