@@ -24,6 +24,7 @@ test "a manager lists buildings, each once, and removes one" with scenarios, tes
     expect tab.is_visible("That building is already listed.")
     expect tab.texts(css(".list li > div")) == ["gym", "Main Library"]
     tab.click("Remove gym")
+    tab.click("Remove it")
     expect tab.texts(css(".list li > div")) == ["Main Library"]
   })
 }

@@ -1,6 +1,7 @@
 // The list of buildings, which managers keep.
+import widgets/dialog
 import ../../src/account
-import ../../src/buildings
+import ../../src/buildings { Building }
 import ./layout { Shell }
 
 view BuildingsScreen() at "/buildings" in Shell {
@@ -24,7 +25,7 @@ view BuildingsScreen() at "/buildings" in Shell {
             <button
               class="ghost small"
               aria-label="Remove {building.name}"
-              on.click={await Server.buildings.remove(building.id)}
+              on.click={await remove(building)}
             >
               "Remove"
             </button>
@@ -33,6 +34,18 @@ view BuildingsScreen() at "/buildings" in Shell {
       }
     </ul>
   </div>
+}
+
+fn remove(building: Building) {
+  detail = "It will also be unticked for everyone who uses it."
+  if await dialog.confirm(
+    "Remove {building.name}?",
+    detail: detail,
+    accept: "Remove it",
+    is_destructive: true,
+  ) {
+    await Server.buildings.remove(building.id)
+  }
 }
 
 view NewBuildingForm() {

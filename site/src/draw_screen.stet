@@ -91,8 +91,8 @@ table standing_label(standing: Standing?) -> Str {
 
 view OrderTable(places: List<Place>, own_ticket: Int?) {
   live columns = [
-    data_table.column("place", "Place", width: 100),
-    data_table.column("ticket", "Ticket", width: 140),
+    data_table.column("place", "Place", width: 72),
+    data_table.column("ticket", "Ticket", width: 120),
     data_table.column("group", "Group", filter: true),
     data_table.column("seat", "Seat", filter: true),
   ]
