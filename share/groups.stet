@@ -11,6 +11,11 @@ pub type SeatCount = Int where 0 <= it <= 12, "Choose a number from 0 to 12."
 pub data Seats { students: SeatCount, teachers: SeatCount, staff: SeatCount }
 
 pub fn Seats.for_group(self, group: Group) -> SeatCount {
+  // The code and the rules both call this, so only a claim of its own would notice a mix-up.
+  claim if group is :student { result == @students }
+  claim if group is :teacher { result == @teachers }
+  claim if group is :staff { result == @staff }
+
   match group {
     :student => @students
     :teacher => @teachers

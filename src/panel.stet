@@ -17,15 +17,23 @@ pub fn Offer.holds_seat(self) -> Bool { @standing is :invited | :seated }
 // asked twice.
 pub data Panel { offers: List<Offer> = [] }
 
+// The rules call the next three too, so only their own claims would notice a mistake in them.
 pub fn Panel.offer_to(self, member_id: Str) -> Offer? {
+  claim if result is some(offer) { @offers.has(offer) and offer.member_id == member_id }
+  claim (result is not none) == @has_asked(member_id)
+
   @offers.first_where(offer => offer.member_id == member_id)
 }
 
 pub fn Panel.has_asked(self, member_id: Str) -> Bool {
+  claim result == any offer in @offers { offer.member_id == member_id }
+
   @offers.any(offer => offer.member_id == member_id)
 }
 
 pub fn Panel.seats_held(self, group: Group) -> Int {
+  claim result == @count_with(group, :invited) + @count_with(group, :seated)
+
   @offers.count(offer => offer.group == group and offer.holds_seat())
 }
 

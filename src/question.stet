@@ -29,6 +29,8 @@ pub data Remark { author_id: Text, text: RemarkText, at: Moment }
 
 // This goes by the clock as well as the stage, since the draw itself may run a little late.
 pub fn Question.is_open(self, now: Moment) -> Bool {
+  claim if now >= @terms.draw_at or @stage != :volunteering { not result }
+
   @stage is :volunteering and now < @terms.draw_at
 }
 
