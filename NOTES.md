@@ -8,6 +8,7 @@ The brief is silent on these. Each line says what the app does today.
 - **What settles a tie?** Nothing. It's published as a tie.
 - **How many have to vote?** One vote is enough for a decision. The result says how many of the seats voted.
 - **Can a question be called off after the draw?** No, since a manager could then discard a panel that they disliked. They can post the same choice again, but the first panel and its decision stay public.
+- **May an admin post questions?** Yes, so that a small campus can run it with one account. But an admin can also disable a volunteer, which a manager can't.
 - **Can an offensive reason be taken down?** No. Reasons are published as they were written.
 
 ## Rules that must always hold
@@ -20,7 +21,7 @@ The brief is silent on these. Each line says what the app does today.
 
 ### The draw
 - Each question gets one random ordering of its volunteers. Nobody can redraw it, edit it or remove it.
-- Nobody can find out the ordering before the draw.
+- Nobody can find out the ordering before the draw, short of reading the server's data.
 - The draw never happens before its published time, and nobody joins or leaves it after that time.
 - Once anyone has volunteered, the question, its options and its seats stay as they are, and its dates can only move later.
 - The manager who posted a question is never in its draw.
@@ -28,7 +29,7 @@ The brief is silent on these. Each line says what the app does today.
 ### The seats
 - A group never holds more seats than were set for it.
 - A declined seat goes to the next person from the same group. Nobody is skipped.
-- A seat stays empty only if its group has nobody left, and it never goes to another group.
+- A seat stays empty only if its group has nobody left or voting has ended, and it never goes to another group.
 - Nobody holds two seats on a panel, and nobody who has passed is asked again.
 - Nobody accepts or declines for someone else.
 
@@ -49,7 +50,7 @@ The brief is silent on these. Each line says what the app does today.
 - Before a draw, a ticket follows a corrected group, and is dropped if that group has no seats, or its owner is disabled or made a manager or an admin. After the draw, it stays as it was.
 - Someone who has accepted can step down until they vote. That counts as declining.
 - An invitation ends when voting does, if that's sooner than the time to answer.
-- If the server is down at a deadline, it catches up when it starts. The ordering is the same either way.
+- If the server is down at a deadline, it catches up when it starts. The ordering is the same either way, and no deadline is extended.
 - A panelist can vote as soon as they've accepted. The panel finishes when every seat has voted or is empty, or else when voting ends.
 - Reasons are published under the option that they were given for, with no name or group. Whoever runs the server can still find out who voted for what, and a small or unanimous panel gives it away.
 - People are emailed when a question is posted about a building that they use, when they're offered a seat, and when a question that they volunteered for ends. Its manager is emailed when the panel finishes.
