@@ -16,7 +16,7 @@ Admins can disable any account, including each other's, so give that role to som
 - A seat is offered only to someone in the drawn order, once everyone of their group who is ahead of them has been asked. Until voting ends, no seat is left empty while someone of its group is waiting.
 - Nobody accepts or declines for someone else, and an invitation doesn't lapse before its deadline.
 - A vote is cast only by someone in a seat, for themselves and in time, and is never changed or removed.
-- Only its manager edits or withdraws a question, and only before the draw. Once a ticket has been issued, it can only be postponed. A question that has ended never changes.
+- Only its manager edits or withdraws a question, and only before the draw. Once a ticket has been issued, the only edit is to postpone it. A question that has ended never changes.
 
 Two more things are proved of the functions that decide them:
 - Of the ballots that it's given, the count chooses an option exactly when that has more votes than any other. Gathering the ballots, and naming the options in a tie, are only tested.

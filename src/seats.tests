@@ -1,6 +1,7 @@
 import tasks
 import test_tabs { css }
 import server/scenarios { anonymous, day, wait }
+import ../share/groups { Group }
 import ./account { joined }
 import ./campus { Campus }
 import ./main { play }
@@ -118,5 +119,38 @@ test "a visitor sees each group's seats, before the draw and after it" with test
     expect tab.count(css(".seat.group-student.is-seated")) == 2
     expect tab.count(css(".seat.is-invited")) == 2 and tab.count(css(".seat.is-empty")) == 2
     expect tab.count(css(".seat.group-staff.is-empty")) == 1
+  })
+}
+
+test "a place in reserve counts only the people ahead in the same group" {
+  play(() => {
+    campus = Campus(students: 1, teachers: 1, staff: 0)
+    everyone = campus.volunteers(students: 4, teachers: 4, staff: 0)
+    wait(day)
+    for group in [Group.student, Group.teacher] {
+      reserves = campus.in_line(everyone, group)[1..].map(member => campus.part_of(member).part)
+      expect reserves == [:waiting(0), :waiting(1), :waiting(2)]
+    }
+  })
+}
+
+test "a late invitation ends when voting does, and each person sees how it ended for them"
+    with test_tabs {
+  play(() => {
+    campus = Campus(students: 1, teachers: 0, staff: 0)
+    everyone = campus.volunteers(students: 3, teachers: 0, staff: 0)
+    wait(day)
+    line = campus.in_line(everyone, :student)
+    line[0].send(Server.seats.accept(campus.id))
+    wait(day * 3 - 1h)
+    line[0].send(Server.seats.decline(campus.id))
+    expect campus.part_of(line[1]).part == :invited(campus.report().terms.decide_by)
+
+    wait(1h)
+    expect campus.tab_of(line[1]).is_visible("Your invitation ran out")
+    last = campus.tab_of(line[2])
+    expect last.is_visible("Your turn didn't come")
+    expect last.texts(css(".makeup span")) == ["0 of 1 seated, 1 empty"]
+    expect last.texts(css(".makeup small")) == ["3 volunteers, 2 passed up a seat"]
   })
 }
