@@ -162,6 +162,18 @@ pub fn own_answers(before: State, after: State, tx: Tx) -> Bool {
   )
 }
 
+pub fn finishes_when_done(before: State, after: State, tx: Tx) -> Bool {
+  after.questions.all_changes(before.questions, (id, was, new_row) => {
+    now = new_row else return true
+    if now.stage is not :finished(_) or was?.stage == now.stage { return true }
+    nobody_is_awaited = now.panel.offers.all(
+      offer => offer.standing is :declined | :lapsed or after.ballots.has((id, offer.member_id))
+    )
+
+    now.stage == :finished(tx.now) and (tx.now >= now.terms.decide_by or nobody_is_awaited)
+  })
+}
+
 // Gives `rule` each question that has changed: its panel as it was, itself, and its drawn line.
 fn every_panel(before: State, after: State, rule: fn(Panel, Question, [Ticket]) -> Bool) -> Bool {
   after.questions.all_changes(before.questions, (id, old_row, new_row) => {

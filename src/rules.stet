@@ -132,6 +132,12 @@ pub State is saved_state.Stored {
     )
     proved require own_answers
 
+    finishes_when_done = tx.keeps_rule(
+      "a panel finishes only when every seat has voted or is empty, or voting has ended",
+      conditions.finishes_when_done(before, after, tx),
+    )
+    proved require finishes_when_done
+
     // ## Votes and remarks
 
     votes_final =

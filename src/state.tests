@@ -6,6 +6,7 @@ import ./panel { Offer, Panel, Standing }
 import ./question { Stage }
 
 const tuesday = monday + 24h
+const friday = monday + 96h  // when voting ends
 
 // Ann, Bo, Cy and Di are students with tickets 1 to 4 for Mo's two questions, each of which has two
 // seats. "open" is taking volunteers until Tuesday. "drawn" has its panel, where Ann is seated and
@@ -178,6 +179,28 @@ test "nobody answers for someone else, or ends their invitation early" {
   expect broken_by_offers("mo", [ann, offer("bo", :seated)]).contains("for someone else")
   expect broken_by_offers("", [ann, offer("bo", :lapsed), cy]).contains("for someone else")
   expect broken_by_offers("", [ann, offer("bo", :lapsed), cy], at: tuesday + 12h) == ""
+}
+
+// The same, for a change that also finishes that panel.
+fn broken_by_finishing(user_id: Str, at: Moment, make_edit: fn(edit State)) -> Text {
+  broken_by(user_id, :manager, at, db => {
+    make_edit(edit db)
+    change(edit db, "drawn", it => { it.stage = :finished(at) })
+  })
+}
+
+test "a panel doesn't finish while there's time and someone is still deciding" {
+  expect broken_by_finishing("mo", each(tuesday, friday - 1ms), _ => {}).contains("finishes only")
+  expect broken_by_finishing("", friday, _ => {}) == ""
+
+  // Bo has accepted, but hasn't voted.
+  expect broken_by_finishing("bo", tuesday, db => change(edit db, "drawn", it => {
+    it.panel.set_standing("bo", :seated)
+  })).contains("finishes only")
+
+  expect broken_by("", at: friday, db => change(edit db, "drawn", it => {
+    it.stage = :finished(tuesday)
+  })).contains("finishes only")
 }
 
 test "a vote needs a seat, is final, and keeps that seat" {
