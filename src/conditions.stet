@@ -162,6 +162,22 @@ pub fn own_answers(before: State, after: State, tx: Tx) -> Bool {
   )
 }
 
+pub fn full_time_to_answer(before: State, after: State, tx: Tx) -> Bool {
+  every_panel(
+    before,
+    after,
+    (was, now, _) => fairness.gives_full_time(was, now.panel, now.terms, tx.now),
+  )
+}
+
+pub fn answers_in_time(before: State, after: State, tx: Tx) -> Bool {
+  every_panel(
+    before,
+    after,
+    (was, now, _) => fairness.has_timely_answers(was, now.panel, now.terms, tx.now),
+  )
+}
+
 pub fn finishes_when_done(before: State, after: State, tx: Tx) -> Bool {
   after.questions.all_changes(before.questions, (id, was, new_row) => {
     now = new_row else return true

@@ -1,6 +1,7 @@
 // What may happen to a panel's seats in one change. rules.stet tests every save with these, and
 // they're written apart from `Panel.fill` so that one slip can't get into both.
 import ../share/groups { Group, Seats }
+import ../share/terms { Terms }
 import ./panel { Offer, Panel, Ticket }
 
 // Earlier offers stay with their people, and each new one is to somebody new.
@@ -64,6 +65,36 @@ pub fn has_own_answers(was: Panel, now: Panel, user_id: Str, at: Moment) -> Bool
     }
 
     if not is_fine { return false }
+  }
+
+  true
+}
+
+// A new invitation runs for the whole time to answer, or until voting ends if that's sooner. Its
+// deadline then stays as it is.
+pub fn gives_full_time(was: Panel, now: Panel, terms: Terms, at: Moment) -> Bool {
+  full_time = min(at + 1h * terms.reply_hours, terms.decide_by)
+  for k, offer in now.offers {
+    is_fine = if k < was.offers.size {
+      offer.reply_by == was.offers[k].reply_by
+    } else {
+      offer.reply_by == full_time and at < offer.reply_by
+    }
+
+    if not is_fine { return false }
+  }
+
+  true
+}
+
+// Nobody answers an invitation after its deadline, or takes or leaves a seat once voting has ended.
+pub fn has_timely_answers(was: Panel, now: Panel, terms: Terms, at: Moment) -> Bool {
+  for k, offer in now.offers {
+    earlier = was.offers.get(k) else continue
+    if offer.standing == earlier.standing or offer.standing is :lapsed { continue }
+    if at >= terms.decide_by or (earlier.standing is :invited and at >= earlier.reply_by) {
+      return false
+    }
   }
 
   true

@@ -67,6 +67,9 @@ pub fn Panel.fill(edit self, line: [Ticket], seats: Seats, reply_by: Moment) {
     @has_asked(ticket.member_id) or @seats_held(ticket.group) >= seats.for_group(ticket.group)
   }
 
+  // Each new offer has the deadline that was asked for.
+  claim every k in (old @offers).size..@offers.size { @offers[k].reply_by == reply_by }
+
   // Each new offer is an invitation to someone in the line, and skips nobody of their group.
   claim every k in (old @offers).size..@offers.size {
     @offers[k].standing is :invited and @is_in_turn(line, @offers[k])

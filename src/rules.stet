@@ -132,6 +132,18 @@ pub State is saved_state.Stored {
     )
     proved require own_answers
 
+    full_time_to_answer = tx.keeps_rule(
+      "an invitation gives the full time to answer, and its deadline never moves",
+      conditions.full_time_to_answer(before, after, tx),
+    )
+    proved require full_time_to_answer
+
+    answers_in_time = tx.keeps_rule(
+      "nobody accepts or declines after their deadline",
+      conditions.answers_in_time(before, after, tx),
+    )
+    proved require answers_in_time
+
     finishes_when_done = tx.keeps_rule(
       "a panel finishes only when every seat has voted or is empty, or voting has ended",
       conditions.finishes_when_done(before, after, tx),

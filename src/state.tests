@@ -43,8 +43,8 @@ fn tickets() -> List<Ticket> {
 
 fn ticket(number: Int, member_id: Str) -> Ticket { Ticket { number, member_id, group: :student } }
 
-fn offer(member_id: Str, standing: Standing) -> Offer {
-  Offer { member_id, group: :student, standing, reply_by: tuesday + 12h }
+fn offer(member_id: Str, standing: Standing, reply_by: Moment = tuesday + 12h) -> Offer {
+  Offer { member_id, group: :student, standing, reply_by }
 }
 
 fn vote(edit db: State, member_id: Str, option: Int = 0) {
@@ -178,7 +178,31 @@ test "nobody answers for someone else, or ends their invitation early" {
   expect broken_by_offers("mo", [ann, offer("bo", :declined), cy]).contains("for someone else")
   expect broken_by_offers("mo", [ann, offer("bo", :seated)]).contains("for someone else")
   expect broken_by_offers("", [ann, offer("bo", :lapsed), cy]).contains("for someone else")
-  expect broken_by_offers("", [ann, offer("bo", :lapsed), cy], at: tuesday + 12h) == ""
+  next = offer("cy", :invited, reply_by: tuesday + 24h)
+  expect broken_by_offers("", [ann, offer("bo", :lapsed), next], at: tuesday + 12h) == ""
+}
+
+test "an invitation runs for the whole time to answer, or until voting ends" {
+  (ann, bo) = (offer("ann", :seated), offer("bo", :declined))
+  wrong = each(monday, tuesday, tuesday + 12h - 1ms, tuesday + 12h + 1ms)
+  expect broken_by_offers("bo", [ann, bo, offer("cy", :invited, wrong)]).contains("full time")
+  expect broken_by_offers("bo", [ann, offer("bo", :seated, wrong)]).contains("full time")
+
+  late = [ann, offer("bo", :lapsed), offer("cy", :invited, friday)]
+  expect broken_by_offers("", late, at: friday - 1ms) == ""
+  expect broken_by_offers("", late, at: friday).contains("full time")
+}
+
+test "nobody answers after their deadline, even if the server hasn't yet acted on it" {
+  (ann, deadline) = (offer("ann", :seated), tuesday + 12h)
+  accepted = [copy ann, offer("bo", :seated)]
+  expect broken_by_offers("bo", accepted, at: deadline - 1ms) == ""
+  expect broken_by_offers("bo", accepted, at: deadline).contains("after their deadline")
+
+  declined = [copy ann, offer("bo", :declined), offer("cy", :invited, deadline + 12h)]
+  expect broken_by_offers("bo", declined, at: deadline).contains("after their deadline")
+  expect broken_by_offers("ann", [offer("ann", :declined), offer("bo", :invited)], at: friday)
+    .contains("after their deadline")
 }
 
 // The same, for a change that also finishes that panel.
