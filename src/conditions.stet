@@ -108,6 +108,38 @@ pub fn tickets_eligible(before: State, after: State) -> Bool {
   })
 }
 
+pub fn volunteers_entitled(before: State, after: State, tx: Tx) -> Bool {
+  after.tickets.all_changes(before.tickets, (key, was, _) => {
+    if was is not none { return true }
+    saved = before.questions.get(key.0) else return false
+    not is_by(tx, :manager) and after.building_users.has((saved.terms.building_id, key.1))
+  })
+}
+
+pub fn groups_have_seats(before: State, after: State) -> Bool {
+  after.tickets.all_changes(before.tickets, (key, _, new_row) => {
+    ticket = new_row else return true
+    before.questions.get(key.0) is some(saved) and saved.terms.seats.for_group(ticket.group) > 0
+  })
+}
+
+pub fn count_only_rises(before: State, after: State) -> Bool {
+  after.questions.all_changes(before.questions, (_, old_row, new_row) => {
+    (some(was), some(now)) = (old_row, new_row) else return true
+    now.tickets_issued >= was.tickets_issued
+  })
+}
+
+// A number decides a ticket's lot, so nobody gets to choose theirs.
+pub fn tickets_numbered(before: State, after: State) -> Bool {
+  after.tickets.all_changes(before.tickets, (key, old_row, new_row) => {
+    ticket = new_row else return true
+    if old_row is some(was) { return ticket.number == was.number }
+    issued = before.questions.get(key.0)?.tickets_issued else return false
+    ticket.number == issued + 1 and after.questions.get(key.0)?.tickets_issued == issued + 1
+  })
+}
+
 pub fn draws_final(before: State, after: State) -> Bool {
   after.draws.all_old_rows(before.draws, _ => false)
 }

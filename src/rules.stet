@@ -81,12 +81,36 @@ pub State is saved_state.Stored {
     )
     proved require tickets_in_time
 
-    tx.guard_rule("nobody volunteers someone else", conditions.own_tickets(before, after, tx))
+    own_tickets =
+      tx.keeps_rule("nobody volunteers someone else", conditions.own_tickets(before, after, tx))
+    proved require own_tickets
 
     tx.guard_rule(
       "a ticket is in its owner's group, and isn't the manager's",
       conditions.tickets_eligible(before, after),
     )
+
+    volunteers_entitled = tx.keeps_rule(
+      "a volunteer is a member who uses the building",
+      conditions.volunteers_entitled(before, after, tx),
+    )
+    proved require volunteers_entitled
+
+    groups_have_seats =
+      tx.keeps_rule("a ticket's group has seats", conditions.groups_have_seats(before, after))
+    proved require groups_have_seats
+
+    count_only_rises = tx.keeps_rule(
+      "the count of tickets issued never goes down",
+      conditions.count_only_rises(before, after),
+    )
+    proved require count_only_rises
+
+    tickets_numbered = tx.keeps_rule(
+      "a ticket gets the next number, is counted, and keeps that number",
+      conditions.tickets_numbered(before, after),
+    )
+    proved require tickets_numbered
 
     draws_final = tx.keeps_rule(
       "a draw is never redrawn, edited or removed",

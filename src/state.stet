@@ -75,6 +75,12 @@ pub TicketIndexes is store.Indexes<(Text, Text), Ticket> {
 }
 
 pub fn State.takes_volunteers(self, question_id: Str, now: Moment) -> Bool {
+  // The code and the rules both call this, so only a claim of its own would notice a mistake.
+  claim result
+    == (@questions.row(question_id) is some(saved)
+      and saved.stage is :volunteering
+      and now < saved.terms.draw_at)
+
   @questions.get(question_id) is some(question) and question.is_open(now)
 }
 

@@ -140,6 +140,33 @@ test "people enter and leave a draw for themselves, in their own group, and in t
   }).contains("isn't the manager's")
 }
 
+// Ed, who uses the library, takes this ticket, and the count of tickets becomes `issued`.
+fn enter(edit db: State, number: Int = 5, issued: Size = 5, group: Group = :student) {
+  db.groups.put("ed", group)
+  db.building_users.put(("library", "ed"), monday)
+  db.tickets.put(("open", "ed"), Ticket { number, member_id: "ed", group })
+  change(edit db, "open", it => { it.tickets_issued = issued })
+}
+
+test "a volunteer is a member who uses the building, and whose group has seats" {
+  expect broken_by("ed", db => enter(edit db)) == ""
+  expect broken_by("ed", :manager, db => enter(edit db)).contains("is a member")
+  expect broken_by("ed", db => enter(edit db, group: :staff)).contains("has seats")
+  expect broken_by("ed", db => {
+    enter(edit db)
+    db.building_users.remove(("library", "ed"))
+  }).contains("uses the building")
+}
+
+test "each ticket gets the next number and keeps it, and the count never goes down" {
+  expect broken_by("ed", db => enter(edit db, number: each(0, 4, 6))).contains("next number")
+  expect broken_by("ed", db => enter(edit db, issued: 4)).contains("is counted")
+  expect broken_by("ann", db => db.tickets.put(("open", "ann"), ticket(2, "ann")))
+    .contains("keeps that number")
+  expect broken_by("mo", :manager, db => change(edit db, "open", it => { it.tickets_issued = 0 }))
+    .contains("never goes down")
+}
+
 test "a draw is made once, on time, from the sealed seed and every ticket" {
   fair = Draw {
     seed: "acorn",
