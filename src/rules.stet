@@ -85,10 +85,11 @@ pub State is saved_state.Stored {
       tx.keeps_rule("nobody volunteers someone else", conditions.own_tickets(before, after, tx))
     proved require own_tickets
 
-    tx.guard_rule(
-      "a ticket is in its owner's group, and isn't the manager's",
-      conditions.tickets_eligible(before, after),
-    )
+    tickets_eligible = conditions.tickets_eligible(before, after)
+    tx.guard_rule("a ticket is in its owner's group, and isn't the manager's", tickets_eligible)
+    if not tx.skips_proof {
+      proved require if consistency.holds(before) { tickets_eligible }
+    }
 
     volunteers_entitled = tx.keeps_rule(
       "a volunteer is a member who uses the building",
@@ -192,5 +193,19 @@ pub State is saved_state.Stored {
       "only a sitting panel adds to its discussion, and nobody edits it",
       conditions.remarks_by_panel(before, after, tx),
     )
+
+    if not tx.skips_proof {
+      proved require if consistency.holds(before) { consistency.holds(after) }
+    }
+  }
+
+  // A new release runs this on all the saved rows, with an empty `before`, and doesn't start if it
+  // fails. From there on, the last proof in `rules` keeps the rows consistent.
+  fn invariants(before: State, after: State, edit checks: saved_state.Checks) {
+    is_consistent = before.questions.size() > 0 or consistency.check_all(after)
+    checks.guard_rule("the saved rows agree with each other", is_consistent)
+    proved require if consistency.holds(before) and is_consistent and checks.have_passed() {
+      consistency.holds(after)
+    }
   }
 }

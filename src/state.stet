@@ -8,6 +8,7 @@ import server/saved_state
 import server/store
 import ../share/groups { Group }
 import ./conditions
+import ./consistency
 import ./panel { Ticket }
 import ./question { Draw, Question, Remark }
 import ./roles { Role }

@@ -270,3 +270,20 @@ test "only a sitting panel adds to its discussion" {
   expect broken_by(each("bo", "mo"), db => db.remarks.put(("drawn", "1"), remark))
     .contains("discussion")
 }
+
+// ## Rows that an earlier release saved
+
+// Returns whether a new release would start on the sample, after this edit.
+fn starts_after(make_edit: fn(edit State)) -> Bool {
+  var db = sample()
+  make_edit(edit db)
+  consistency.check_all(db)
+}
+
+test "a release doesn't start if a ticket is uncounted, misfiled or has another's number" {
+  expect starts_after(db => db.tickets.put(("drawn", "ed"), ticket(1, "ed")))
+  expect not starts_after(db => db.tickets.put(("open", "ed"), ticket(each(0, 1, 5), "ed")))
+  expect not starts_after(db => db.tickets.put(("open", "ann"), ticket(1, "ed")))
+  expect not starts_after(db => db.tickets.put(("drawn", "mo"), ticket(1, "mo")))
+  expect not starts_after(db => db.tickets.put(("gone", "ed"), ticket(1, "ed")))
+}

@@ -1,0 +1,57 @@
+// What's true of all the saved rows at once. rules.stet proves that every change keeps it true, and
+// tests it of the rows that an earlier release saved.
+import ./state { State }
+
+pub spec fn holds(db: State) -> Bool { tickets_are_issued(db) and numbers_differ(db) }
+
+pub proof fn holds_of_a_new_server() { claim holds(State {}) }
+
+// This reads every row, so it's only for a release's first start.
+pub fn check_all(db: State) -> Bool {
+  claim if result { holds(db) }
+
+  check_issued(db) and check_numbers(db)
+}
+
+// A ticket is filed under its owner, who isn't the question's manager. It has been counted, so the
+// question's options and seats are locked.
+pub spec fn tickets_are_issued(db: State) -> Bool {
+  every key: (Text, Text) {
+    if db.tickets.row(key) is some(ticket) {
+      db.questions.row(key.0) is some(saved)
+        and ticket.member_id == key.1
+        and saved.manager_id != key.1
+        and 1 <= ticket.number <= saved.tickets_issued
+    }
+  }
+}
+
+fn check_issued(db: State) -> Bool {
+  claim if result { tickets_are_issued(db) }
+
+  db.tickets.all().to_list().all(((key, ticket)) => {
+    saved = db.questions.get(key.0) else return false
+    ticket.member_id == key.1
+      and saved.manager_id != key.1
+      and 1 <= ticket.number <= saved.tickets_issued
+  })
+}
+
+// No two tickets in one draw have the same number.
+pub spec fn numbers_differ(db: State) -> Bool {
+  every a: (Text, Text) {
+    every b: (Text, Text) {
+      if a.0 == b.0 and db.tickets.row(a) is some(first) and db.tickets.row(b) is some(second) {
+        a == b or first.number != second.number
+      }
+    }
+  }
+}
+
+fn check_numbers(db: State) -> Bool {
+  claim if result { numbers_differ(db) }
+
+  rows = db.tickets.all().to_list()
+  holders = Map.of(rows, ((key, ticket)) => ((copy key.0, ticket.number), copy key.1))
+  rows.all(((key, ticket)) => holders.get((key.0, ticket.number)) == key.1)
+}
