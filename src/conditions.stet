@@ -1,5 +1,6 @@
 // What each rule in rules.stet asks of a change. They look only at the rows that it touched, each
 // of which is none before it's added and after it's removed.
+import server/private_rows
 import server/saved_state { Tx }
 import ../share/lottery
 import ../share/terms { Terms }
@@ -70,6 +71,18 @@ pub fn seeds_fixed(before: State, after: State) -> Bool {
       before.questions,
       (_, was, now) => was is none or now?.seal == was?.seal,
     )
+}
+
+pub fn seals_true(before: State, after: State) -> Bool {
+  after.questions.all_changes(before.questions, (id, was, new_row) => {
+    now = new_row else return true
+    was is not none or has_seed_for(after, id, now.seal)
+  })
+}
+
+pub fn has_seed_for(db: State, id: Str, seal: Str) -> Bool {
+  sealed = db.seeds.get(id) else return false
+  sealed.read(private_rows.read_as(id)) is some(seed) and lottery.seal_of(seed) == seal
 }
 
 pub fn stages_in_order(before: State, after: State, tx: Tx) -> Bool {

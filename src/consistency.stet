@@ -1,8 +1,11 @@
 // What's true of all the saved rows at once. rules.stet proves that every change keeps it true, and
 // tests it of the rows that an earlier release saved.
+import server/private_rows
+import ../share/lottery
+import ./conditions
 import ./state { State }
 
-pub spec fn holds(db: State) -> Bool { tickets_are_issued(db) and numbers_differ(db) }
+pub spec fn holds(db: State) -> Bool { tickets_are_issued(db) and numbers_differ(db) and seeds_are_sealed(db) }
 
 pub proof fn holds_of_a_new_server() { claim holds(State {}) }
 
@@ -10,7 +13,7 @@ pub proof fn holds_of_a_new_server() { claim holds(State {}) }
 pub fn check_all(db: State) -> Bool {
   claim if result { holds(db) }
 
-  check_issued(db) and check_numbers(db)
+  check_issued(db) and check_numbers(db) and check_seeds(db)
 }
 
 // A ticket is filed under its owner, who isn't the question's manager. It has been counted, so the
@@ -54,4 +57,21 @@ fn check_numbers(db: State) -> Bool {
   rows = db.tickets.all().to_list()
   holders = Map.of(rows, ((key, ticket)) => ((copy key.0, ticket.number), copy key.1))
   rows.all(((key, ticket)) => holders.get((key.0, ticket.number)) == key.1)
+}
+
+// Each question has a seed, and its seal is that seed's.
+pub spec fn seeds_are_sealed(db: State) -> Bool {
+  every id: Text {
+    if db.questions.row(id) is some(saved) {
+      db.seeds.row(id) is some(sealed)
+        and sealed.read(private_rows.read_as(id)) is some(seed)
+        and lottery.seal_of(seed) == saved.seal
+    }
+  }
+}
+
+fn check_seeds(db: State) -> Bool {
+  claim if result { seeds_are_sealed(db) }
+
+  db.questions.all().to_list().all(((id, saved)) => conditions.has_seed_for(db, id, saved.seal))
 }

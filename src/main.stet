@@ -17,12 +17,14 @@ import ./people
 import ./routes
 import ./state { database }
 
-// Only these can look inside a private row.
+// Only these can look inside a private row. The last two only say whether a change may be saved.
 claim never uses private_rows.read_as except [
   access.seed_for_draw,
   access.own_ballot,
   access.published_ballots,
   access.remarks,
+  state.State.rules,
+  state.State.invariants,
 ]
 
 fn main() {

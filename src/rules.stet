@@ -67,6 +67,12 @@ pub State is saved_state.Stored {
     )
     proved require seeds_fixed
 
+    seals_true = tx.keeps_rule(
+      "a question is posted with a seed, and with that seed's seal",
+      conditions.seals_true(before, after),
+    )
+    proved require seals_true
+
     stages_in_order = tx.keeps_rule(
       "a question only moves forward, and never changes once it has ended",
       conditions.stages_in_order(before, after, tx),

@@ -26,7 +26,7 @@ fn sample() -> State {
   panel = Panel { offers: [offer("ann", :seated), offer("bo", :invited)] }
   db.questions.put("drawn", Question { ..open, stage: :sitting, panel })
   db.questions.put("open", open)
-  db.seeds.put("open", Private("open", Text("acorn")))
+  for id in ["open", "drawn"] { db.seeds.put(id, Private(id, Text("acorn"))) }
   db.draws.put("drawn", Draw { seed: "acorn", line: tickets(), at: tuesday })
   vote(edit db, "ann")
   for ticket in tickets() {
@@ -119,6 +119,22 @@ test "a question keeps its seed, and its panel can't be called off or sent back"
   stage: Stage = each(:volunteering, :withdrawn(tuesday, "I don't like them."))
   expect broken_by("mo", :manager, db => change(edit db, "drawn", it => { it.stage = stage }))
     .contains("moves forward")
+}
+
+// Mo posts a question that has the seal of "acorn", and saves this as its seed.
+fn broken_by_posting(sealed: Private<Text>?) -> Text {
+  broken_by("mo", :manager, db => {
+    saved = db.questions.get("open") else panic("it's in the sample")
+    db.questions.put("new", Question { ..saved, tickets_issued: 0 })
+    if sealed is some(row) { db.seeds.put("new", row) }
+  })
+}
+
+test "a question is posted with the seed that its seal promises" {
+  expect broken_by_posting(Private("new", Text("acorn"))) == ""
+  expect broken_by_posting(Private("new", Text("olive"))).contains("seed's seal")
+  expect broken_by_posting(Private("open", Text("acorn"))).contains("seed's seal")
+  expect broken_by_posting(none).contains("seed's seal")
 }
 
 test "people enter and leave a draw for themselves, in their own group, and in time" {
@@ -286,4 +302,9 @@ test "a release doesn't start if a ticket is uncounted, misfiled or has another'
   expect not starts_after(db => db.tickets.put(("open", "ann"), ticket(1, "ed")))
   expect not starts_after(db => db.tickets.put(("drawn", "mo"), ticket(1, "mo")))
   expect not starts_after(db => db.tickets.put(("gone", "ed"), ticket(1, "ed")))
+}
+
+test "a release doesn't start if a question has lost its seed, or has the wrong one" {
+  expect not starts_after(db => db.seeds.remove("open"))
+  expect not starts_after(db => db.seeds.put("open", Private("open", Text("olive"))))
 }
