@@ -16,6 +16,9 @@ fn digest(text: Str) -> Text { codec.hex(sha256.sha256(text)) }
 pub fn order<T: Copy + Owned + Equal>(seed: Str, entries: [T], ticket_of: fn(T) -> Int) -> List<T> {
   // Nobody is left out, added or put in twice.
   claim is_permutation(result, entries)
+  claim every k in 1..result.size {
+    lot_of(seed, ticket_of(result[k - 1])) <= lot_of(seed, ticket_of(result[k]))
+  }
 
   entries.sorted_by(entry => lot_of(seed, ticket_of(entry)))
 }

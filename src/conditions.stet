@@ -173,6 +173,41 @@ pub fn draws_true(before: State, after: State) -> Bool {
   })
 }
 
+// What's proved of a new draw. `draws_true` also refuses two tickets whose lots are equal, which
+// would take a collision in SHA-256, and no proof can rule that out.
+pub spec fn draws_follow_seed(before: State, after: State) -> Bool {
+  every id: Text {
+    if before.draws.row(id) is none and after.draws.row(id) is some(draw) {
+      before.questions.row(id) is some(saved)
+        and lottery.seal_of(draw.seed) == saved.seal
+        and has_each_ticket_once(before, id, draw.line)
+        and is_by_lot(draw.seed, draw.line)
+    }
+  }
+}
+
+pub spec fn has_each_ticket_once(db: State, id: Str, line: [Ticket]) -> Bool {
+  (every member_id: Text {
+    if db.tickets.row((id, member_id)) is some(ticket) { line.has(ticket) }
+  })
+    and (every ticket in line { db.tickets.row((id, ticket.member_id)) == ticket })
+    and every k in 0..line.size {
+      every i in 0..k { line[i].number != line[k].number }
+    }
+}
+
+pub spec fn is_by_lot(seed: Str, line: [Ticket]) -> Bool {
+  every k in 1..line.size {
+    lottery.lot_of(seed, line[k - 1].number) <= lottery.lot_of(seed, line[k].number)
+  }
+}
+
+pub fn draws_start_panels(before: State, after: State, tx: Tx) -> Bool {
+  after.draws.all_changes(before.draws, (id, _, draw) => {
+    draw?.at == tx.now and after.questions.get(id)?.stage is some(:sitting | :finished(_))
+  })
+}
+
 // ## Seats
 
 pub fn one_seat_each(before: State, after: State) -> Bool {

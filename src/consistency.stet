@@ -5,7 +5,9 @@ import ../share/lottery
 import ./conditions
 import ./state { State }
 
-pub spec fn holds(db: State) -> Bool { tickets_are_issued(db) and numbers_differ(db) and seeds_are_sealed(db) }
+pub spec fn holds(db: State) -> Bool {
+  tickets_are_issued(db) and numbers_differ(db) and seeds_are_sealed(db)
+}
 
 pub proof fn holds_of_a_new_server() { claim holds(State {}) }
 

@@ -3,7 +3,10 @@
 import server/saved_state { Tx }
 import ../share/lottery
 import ./access
+import ./conditions
+import ./consistency
 import ./notices
+import ./panel { Ticket }
 import ./question { Draw, Question }
 import ./state { State }
 
@@ -11,17 +14,30 @@ import ./state { State }
 pub fn advance(edit db: State, edit tx: Tx, id: Str) {
   var saved = db.questions.get(id) else panic("a row that's due is there")
   if saved.stage is :volunteering and access.seed_for_draw(db, id, tx.now) is some(seed) {
-    tickets = db.tickets.all().under(id).values()
-    db.draws.insert(id, Draw {
-      seed,
-      line: lottery.order(seed, tickets, ticket => ticket.number),
-      at: tx.now,
-    })
-
+    db.draws.insert(id, Draw { seed, line: line_up(db, id, seed), at: tx.now })
     saved.stage = :sitting
   }
 
   if saved.stage is :sitting { settle(edit db, edit tx, id, saved) }
+}
+
+fn line_up(db: State, id: Str, seed: Str) -> List<Ticket> {
+  claim if consistency.holds(db) { conditions.has_each_ticket_once(db, id, result) }
+  claim conditions.is_by_lot(seed, result)
+
+  lottery.order(seed, tickets_for(db, id), ticket => ticket.number)
+}
+
+fn tickets_for(db: State, id: Str) -> List<Ticket> {
+  claim if consistency.holds(db) { conditions.has_each_ticket_once(db, id, result) }
+
+  rows = db.tickets.all().under(id).to_list()
+  prove every k in 0..rows.size { rows[k].0.0 == id and db.tickets.row(rows[k].0) == rows[k].1 }
+  prove every k in 0..rows.size {
+    every i in 0..k { rows[i].0 != rows[k].0 }
+  }
+
+  rows.map(row => copy row.1)
 }
 
 // Saves a question whose panel is sitting, once any free seats have been offered. It closes the

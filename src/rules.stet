@@ -134,6 +134,16 @@ pub State is saved_state.Stored {
       conditions.draws_true(before, after),
     )
 
+    if not tx.skips_proof {
+      proved require if consistency.holds(before) { conditions.draws_follow_seed(before, after) }
+    }
+
+    draws_start_panels = tx.keeps_rule(
+      "a draw records its time, and its panel starts at once",
+      conditions.draws_start_panels(before, after, tx),
+    )
+    proved require draws_start_panels
+
     // ## Seats
 
     one_seat_each = tx.keeps_rule("nobody holds two seats", conditions.one_seat_each(before, after))

@@ -183,6 +183,15 @@ test "each ticket gets the next number and keeps it, and the count never goes do
     .contains("never goes down")
 }
 
+// Saves the draw of "open", and invites the first two in its line.
+fn start_panel(edit db: State, draw: Draw) {
+  db.draws.put("open", draw)
+  change(edit db, "open", it => {
+    it.stage = :sitting
+    it.panel.offers = draw.line[..2].map(ticket => offer(ticket.member_id, :invited))
+  })
+}
+
 test "a draw is made once, on time, from the sealed seed and every ticket" {
   fair = Draw {
     seed: "acorn",
@@ -190,7 +199,10 @@ test "a draw is made once, on time, from the sealed seed and every ticket" {
     at: tuesday,
   }
 
-  expect broken_by("", at: tuesday, db => db.draws.put("open", fair)) == ""
+  expect broken_by("", at: tuesday, db => start_panel(edit db, fair)) == ""
+  expect broken_by("", at: tuesday, db => db.draws.put("open", fair)).contains("starts at once")
+  expect broken_by("", at: tuesday, db => start_panel(edit db, Draw { ..fair, at: monday }))
+    .contains("records its time")
   expect broken_by("", at: tuesday - 1ms, db => db.draws.put("open", fair)).contains("early")
   expect broken_by("mo", :admin, tuesday, db => db.draws.put("drawn", fair))
     .contains("never redrawn")
