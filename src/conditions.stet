@@ -295,6 +295,15 @@ pub fn voters_entitled(before: State, after: State, tx: Tx) -> Bool {
   })
 }
 
+// A vote for anything else would close a seat and count toward the turnout, but not the decision.
+pub fn votes_for_options(before: State, after: State) -> Bool {
+  after.ballots.all_changes(before.ballots, (key, _, new_row) => {
+    sealed = new_row else return true
+    ballot = sealed.read(private_rows.read_as(key.1)) else return false
+    before.questions.get(key.0) is some(saved) and 0 <= ballot.option < saved.terms.options.size
+  })
+}
+
 pub fn voters_stay(before: State, after: State) -> Bool {
   after.questions.all_changes(before.questions, (id, _, saved) => {
     keys = after.ballots.all().under(id).keys()
@@ -307,6 +316,15 @@ pub fn remarks_by_panel(before: State, after: State, tx: Tx) -> Bool {
     saved = before.questions.get(key.0) else return false
     was is none
       and saved.stage is :sitting
+      and tx.now < saved.terms.decide_by
       and saved.panel.offer_to(tx.user_id)?.standing == :seated
+  })
+}
+
+pub fn own_remarks(before: State, after: State, tx: Tx) -> Bool {
+  after.remarks.all_changes(before.remarks, (key, _, new_row) => {
+    sealed = new_row else return false
+    remark = sealed.read(private_rows.read_as(key.0)) else return false
+    remark.author_id == tx.user_id and remark.at == tx.now
   })
 }

@@ -6,7 +6,7 @@ import ./conditions
 import ./state { State }
 
 pub spec fn holds(db: State) -> Bool {
-  tickets_are_issued(db) and numbers_differ(db) and seeds_are_sealed(db)
+  tickets_are_issued(db) and numbers_differ(db) and seeds_are_sealed(db) and voters_are_seated(db)
 }
 
 pub proof fn holds_of_a_new_server() { claim holds(State {}) }
@@ -15,7 +15,7 @@ pub proof fn holds_of_a_new_server() { claim holds(State {}) }
 pub fn check_all(db: State) -> Bool {
   claim if result { holds(db) }
 
-  check_issued(db) and check_numbers(db) and check_seeds(db)
+  check_issued(db) and check_numbers(db) and check_seeds(db) and check_voters(db)
 }
 
 // A ticket is filed under its owner, who isn't the question's manager. It has been counted, so the
@@ -76,4 +76,24 @@ fn check_seeds(db: State) -> Bool {
   claim if result { seeds_are_sealed(db) }
 
   db.questions.all().to_list().all(((id, saved)) => conditions.has_seed_for(db, id, saved.seal))
+}
+
+// Whoever has voted still has their seat, so no seat is passed on to vote a second time.
+pub spec fn voters_are_seated(db: State) -> Bool {
+  every key: (Text, Text) {
+    if db.ballots.row(key) is some(sealed) {
+      sealed.owner == key.1
+        and db.questions.row(key.0) is some(saved)
+        and any offer in saved.panel.offers { offer.member_id == key.1 and offer.standing is :seated }
+    }
+  }
+}
+
+fn check_voters(db: State) -> Bool {
+  claim if result { voters_are_seated(db) }
+
+  db.ballots.all().to_list().all(((key, sealed)) => {
+    saved = db.questions.get(key.0) else return false
+    sealed.owner == key.1 and saved.panel.offer_to(key.1)?.standing == :seated
+  })
 }

@@ -203,12 +203,28 @@ pub State is saved_state.Stored {
     )
     proved require voters_entitled
 
+    votes_for_options = tx.keeps_rule(
+      "a vote is for one of the question's options",
+      conditions.votes_for_options(before, after),
+    )
+    proved require votes_for_options
+
+    // `consistency.voters_are_seated` is the form of this that's proved.
     tx.guard_rule("a seat that has voted isn't passed on", conditions.voters_stay(before, after))
 
-    tx.guard_rule(
+    remarks_by_panel = tx.keeps_rule(
       "only a sitting panel adds to its discussion, and nobody edits it",
       conditions.remarks_by_panel(before, after, tx),
     )
+    proved require remarks_by_panel
+
+    own_remarks = tx.keeps_rule(
+      "a message has its writer's name, and the time that it was written",
+      conditions.own_remarks(before, after, tx),
+    )
+    proved require own_remarks
+
+    // ## All the rows together
 
     if not tx.skips_proof {
       proved require if consistency.holds(before) { consistency.holds(after) }

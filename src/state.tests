@@ -51,6 +51,10 @@ fn vote(edit db: State, member_id: Str, option: Int = 0) {
   db.ballots.put(("drawn", member_id), Private(member_id, Ballot { option, reason: "Why not?" }))
 }
 
+fn say(edit db: State, author_id: Str, at: Moment = tuesday) {
+  db.remarks.put(("drawn", "1"), Private("drawn", Remark { author_id, text: "Nights!", at }))
+}
+
 fn change(edit db: State, id: Str, make_edit: fn(edit Question)) {
   _ = db.questions.update(id, make_edit)
 }
@@ -60,9 +64,9 @@ fn broken_by(
   user_id: Str,
   role: Role = :member,
   at: Moment = monday,
+  before: State = sample(),
   make_edit: fn(edit State),
 ) -> Text {
-  before = sample()
   var after = copy before, tx = saved_state.fake_tx(user_id, at, role.rank())
   make_edit(edit after)
   saved_state.run_rules(before, after, edit tx)
@@ -292,11 +296,29 @@ test "a vote needs a seat, is final, and keeps that seat" {
   ]).contains("has voted")
 }
 
+// Returns the rule that Ann breaks by voting for this option, if she hadn't voted yet.
+fn broken_by_voting(option: Int, at: Moment = tuesday) -> Text {
+  var before = sample()
+  before.ballots.remove(("drawn", "ann"))
+  broken_by("ann", at: at, before: before, db => vote(edit db, "ann", option))
+}
+
+test "a vote is for one of the options, and is cast before voting ends" {
+  expect broken_by_voting(each(0, 2), at: friday - 1ms) == ""
+  expect broken_by_voting(0, at: friday).contains("in time")
+  expect broken_by_voting(each(-1, 3)).contains("question's options")
+}
+
 test "only a sitting panel adds to its discussion" {
-  remark = Private("drawn", Remark { author_id: "ann", text: "Nights!", at: tuesday })
-  expect broken_by("ann", db => db.remarks.put(("drawn", "1"), remark)) == ""
-  expect broken_by(each("bo", "mo"), db => db.remarks.put(("drawn", "1"), remark))
-    .contains("discussion")
+  expect broken_by("ann", at: tuesday, db => say(edit db, "ann")) == ""
+  outsider = each("bo", "mo")
+  expect broken_by(outsider, at: tuesday, db => say(edit db, outsider)).contains("discussion")
+  expect broken_by("ann", at: friday, db => say(edit db, "ann", at: friday)).contains("discussion")
+}
+
+test "nobody writes in another's name, or backdates a message" {
+  expect broken_by("ann", at: tuesday, db => say(edit db, "bo")).contains("writer's name")
+  expect broken_by("ann", at: tuesday, db => say(edit db, "ann", at: monday)).contains("the time")
 }
 
 // ## Rows that an earlier release saved
@@ -319,4 +341,8 @@ test "a release doesn't start if a ticket is uncounted, misfiled or has another'
 test "a release doesn't start if a question has lost its seed, or has the wrong one" {
   expect not starts_after(db => db.seeds.remove("open"))
   expect not starts_after(db => db.seeds.put("open", Private("open", Text("olive"))))
+}
+
+test "a release doesn't start if there's a vote from someone who has no seat" {
+  expect not starts_after(db => vote(edit db, each("bo", "cy")))
 }
