@@ -29,7 +29,7 @@ export mutation remove(user: User, edit db: State, id: Text) {
     fail calls.invalid("There's a question about that building, so it has to stay listed.")
   }
 
-  for key in db.building_users.all().under(id).keys() { db.building_users.remove(key) }
+  _ = db.building_users.remove_range(:under(id))
   db.buildings.remove(id)
 }
 

@@ -3,6 +3,7 @@ import server/scenarios
 import ./account { joined, signed_in }
 import ./main { play }
 import ./people { invited }
+import ./profile
 
 // Has the admin add a building, and returns its id.
 pub fn added_building(name: Str) -> Text {
@@ -34,5 +35,15 @@ test "a member can't change the list" with scenarios {
     (ann, gym) = (joined("ann"), added_building("Gym"))
     expect ann.send(Server.buildings.add("Pool")) fails e and e.kind is :forbidden
     expect ann.send(Server.buildings.remove(gym)) fails e and e.kind is :forbidden
+  })
+}
+
+test "removing a building forgets who used it, and no one else" with scenarios {
+  play(() => {
+    (ann, gym, pool) = (joined("ann"), added_building("Gym"), added_building("Pool"))
+    for id in [copy gym, copy pool] { ann.send(Server.profile.set_building(id, true)) }
+    signed_in("admin").send(Server.buildings.remove(gym))
+    expect ann.send(Server.profile.mine()).building_ids == [pool]
+    expect scenarios.stored_rows("building_users").size == 1
   })
 }

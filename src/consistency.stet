@@ -84,7 +84,9 @@ pub spec fn voters_are_seated(db: State) -> Bool {
     if db.ballots.row(key) is some(sealed) {
       sealed.owner == key.1
         and db.questions.row(key.0) is some(saved)
-        and any offer in saved.panel.offers { offer.member_id == key.1 and offer.standing is :seated }
+        and any offer in saved.panel.offers {
+          offer.member_id == key.1 and offer.standing is :seated
+        }
     }
   }
 }

@@ -27,25 +27,29 @@ pub State is saved_state.Stored {
 
     // ## People and buildings
 
-    tx.guard_rule(
+    own_names = tx.keeps_rule(
       "only an admin can set someone else's name",
       conditions.own_names(before, after, tx),
     )
+    proved require own_names
 
-    tx.guard_rule(
+    groups_chosen_once = tx.keeps_rule(
       "only an admin can change a group once it's chosen",
       conditions.groups_chosen_once(before, after, tx),
     )
+    proved require groups_chosen_once
 
-    tx.guard_rule(
+    buildings_by_managers = tx.keeps_rule(
       "only a manager can change the list of buildings",
       conditions.buildings_by_managers(before, after, tx),
     )
+    proved require buildings_by_managers
 
-    tx.guard_rule(
+    own_building_use = tx.keeps_rule(
       "each member says which buildings they use",
       conditions.own_building_use(before, after, tx),
     )
+    proved require own_building_use
 
     // ## Questions
 
