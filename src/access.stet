@@ -1,7 +1,7 @@
 // Who may see and do what. Queries and mutations ask these functions, and don't test the user
 // themselves.
 import calls
-import server/backend { User }
+import server/backend { Tx, User }
 import server/private_rows
 import ./panel { Offer }
 import ./question { Question, Remark }
@@ -71,13 +71,14 @@ pub fn held_seat(user: User, saved: Question, now: Moment) -> Offer {
   offer
 }
 
-// This is the only way to a seed, so not even the server's own code sees one early.
-pub fn seed_for_draw(db: State, id: Str, now: Moment) -> Text? {
+// This is the only way to a seed, so not even the server's own code sees one early. It takes a Tx
+// since no caller can choose that one's time, and no query has one.
+pub fn seed_for_draw(db: State, tx: Tx, id: Str) -> Text? {
   claim if result is not none {
-    db.questions.row(id) is some(saved) and now >= saved.terms.draw_at
+    db.questions.row(id) is some(saved) and tx.now >= saved.terms.draw_at
   }
 
-  if now < (try db.questions.get(id)).terms.draw_at { return none }
+  if tx.now < (try db.questions.get(id)).terms.draw_at { return none }
   sealed = try db.seeds.get(id)
   copy try sealed.read(private_rows.read_as(id))
 }

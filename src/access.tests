@@ -1,7 +1,9 @@
 import calls { Seen }
+import json
 import server/access_test { Customer }
 import server/scenarios { Reply, TestClient, anonymous, checkpoint, day, wait }
 import server/two_worlds
+import ../share/lottery
 import ../share/terms { Terms }
 import ./account { joined, signed_in }
 import ./buildings { added_building }
@@ -46,6 +48,45 @@ test "only admins can tell what a member's email address is" with scenarios {
     )
     expect bo.send(Server.manage.post(library_terms("library"))) fails _
   })
+}
+
+// The seed is the same in both worlds, or its seal would differ. It's Bo's ticket that changes, and
+// with it which of the two will get the only seat.
+test "nobody can tell before the draw who is ahead in line" with scenarios {
+  set_time_limit(5m)
+  two_worlds.run(play, worlds => {
+    campus = Campus(students: 1, teachers: 0, staff: 0)
+    [ann, bo, cy] = ["ann", "bo", "cy"].map(name => campus.library_user(name, :student))
+      else panic("there are three")
+    line = lottery.order(saved_seed(campus), [1, 2, 3], ticket => ticket)
+    _ = worlds.secretly_either(
+      owner: bo,
+      outsiders: [copy ann, signed_in("admin"), copy campus.mo, anonymous()],
+      () => take_tickets(campus, line, [copy bo, copy ann, copy cy], leaver: cy),
+      () => take_tickets(campus, line, [copy cy, copy ann, copy bo], leaver: cy),
+    )
+    expect campus.part_of(ann).ticket == line[1] and campus.volunteer_counts() == [2, 0, 0]
+    post_again(campus)
+  })
+}
+
+data StoredSeed is json.Json { owner: Text, row: Text }
+
+// Reads the seed as only someone with the server's data could.
+fn saved_seed(campus: Campus) -> Text {
+  [stored] = scenarios.stored_rows("seeds") else panic("there's one question")
+  seed = json.decode<StoredSeed>(stored.value).row
+  expect lottery.seal_of(seed) == campus.record().seal
+  seed
+}
+
+// Gives each of `holders` the ticket that's at their place in `line`. Then one of them leaves.
+fn take_tickets(campus: Campus, line: [Int], holders: [TestClient], leaver: TestClient) -> Reply {
+  for ticket in line.sorted() {
+    holders[line.find(ticket) else panic("it's in the line")].send(campus.entering())
+  }
+
+  leaver.post_call(Server.volunteering.leave(campus.id))
 }
 
 test "nobody else can tell how someone has voted while the panel is sitting" with scenarios {

@@ -14,7 +14,9 @@ import server/private_rows
 import server/saved_state
 import ./access
 import ./people
+import ./proceedings
 import ./routes
+import ./secrecy
 import ./state { database }
 
 // Only these can look inside a private row. The last two only say whether a change may be saved.
@@ -26,6 +28,9 @@ claim never uses private_rows.read_as except [
   state.State.rules,
   state.State.invariants,
 ]
+
+// Only the draw itself is ever given a saved seed.
+claim never uses access.seed_for_draw except [proceedings.advance]
 
 fn main() {
   system.private_file_modes()  // so that this machine's other users can't read what it saves

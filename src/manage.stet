@@ -18,6 +18,11 @@ const longest_wait = 24h * 366
 
 // Returns the question's id. A transaction can't make a random seed, so that's done first.
 export mutation post(user: User, terms: Terms) -> After<Posting, Text> {
+  // The seed can't be guessed or steered, as it could if it came from the clock or the terms.
+  claim if succeeds {
+    last Random.bytes(32) returned bytes and result.value.seed == codec.hex(bytes)
+  }
+
   access.check_manager(user)
   After(Posting { terms, seed: codec.hex(Random.bytes(32)) })
 }
@@ -26,6 +31,21 @@ data Posting { terms: Terms, seed: Text }
 
 Posting is backend.Change {
   fn save(self, user: User, edit db: State, edit tx: Tx) -> Text {
+    // Here the seed is still in the open. It goes in its private row, and neither the reply nor the
+    // question gets any of it but its seal.
+    claim if succeeds {
+      last Tx.new_id returned id
+        and result == id
+        and db.seeds.row(id) == Private(id, @seed)
+        and db.questions.row(id)
+          == Question {
+            manager_id: tx.user_id,
+            posted_at: tx.now,
+            terms: @terms,
+            seal: lottery.seal_of(@seed),
+          }
+    }
+
     access.check_manager(user)
     check_terms(db, @terms, tx.now)
     id = tx.new_id()

@@ -13,7 +13,7 @@ import ./state { State }
 // The server runs this whenever a question's next deadline comes.
 pub fn advance(edit db: State, edit tx: Tx, id: Str) {
   var saved = db.questions.get(id) else panic("a row that's due is there")
-  if saved.stage is :volunteering and access.seed_for_draw(db, id, tx.now) is some(seed) {
+  if saved.stage is :volunteering and access.seed_for_draw(db, tx, id) is some(seed) {
     db.draws.insert(id, Draw { seed, line: line_up(db, id, seed), at: tx.now })
     saved.stage = :sitting
   }
