@@ -95,9 +95,22 @@ pub fn published_ballots(db: State, id: Str) -> List<Ballot>? {
   claim (result is not none)
     == (db.questions.row(id) is some(saved) and saved.stage is :finished(_))
 
+  claim if result is some(ballots) { are_saved_ballots(db, id, ballots) }
+
   if (try db.questions.get(id)).stage is not :finished(_) { return none }
-  sealed_ballots = db.ballots.all().under(id).values()
-  sealed_ballots.filter_map(sealed => copy try sealed.read(private_rows.read_as(sealed.owner)))
+  db.ballots.keys_in(:under(id)).map(key => {
+    sealed = db.ballots.get(key) else panic("the key was just listed")
+    copy (sealed.read(private_rows.read_as(sealed.owner)) else panic("it's read as its owner"))
+  })
+}
+
+// There's one ballot for each row that's saved under this question, and it's the one in that row.
+pub spec fn are_saved_ballots(db: State, id: Str, ballots: [Ballot]) -> Bool {
+  keys = db.ballots.keys_in(:under(id))
+  ballots.size == keys.size and every i in 0..keys.size {
+    db.ballots.row(keys[i]) is some(sealed)
+      and sealed.read(private_rows.read_as(sealed.owner)) == ballots[i]
+  }
 }
 
 // Returns a panel's discussion, oldest first, or none if the user isn't seated on it.

@@ -37,13 +37,12 @@ Posting is backend.Change {
       last Tx.new_id returned id
         and result == id
         and db.seeds.row(id) == Private(id, @seed)
-        and db.questions.row(id)
-          == Question {
-            manager_id: tx.user_id,
-            posted_at: tx.now,
-            terms: @terms,
-            seal: lottery.seal_of(@seed),
-          }
+        and db.questions.row(id) == Question {
+          manager_id: tx.user_id,
+          posted_at: tx.now,
+          terms: @terms,
+          seal: lottery.seal_of(@seed),
+        }
     }
 
     access.check_manager(user)

@@ -35,6 +35,12 @@ pub data Report {
 }
 
 export query get(user: User?, db: State, id: Text) -> Report by anyone {
+  // The decision that's sent is this question's, counted over all of its options.
+  claim if succeeds {
+    db.questions.row(id) is some(saved)
+      and result.verdict == votes.verdict(db, id, saved.terms.options.size)
+  }
+
   report(db, user, id, access.question(db, id))
 }
 

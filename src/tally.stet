@@ -19,6 +19,16 @@ pub fn outcome(option_count: Size, ballots: [Ballot]) -> Outcome {
   claim if result is :chosen(option) { 0 <= option < option_count }
   claim (result is :no_votes) == every option in 0..option_count { votes_for(ballots, option) == 0 }
 
+  // A tie names just the options that share the lead.
+  claim if result is :tied(options) {
+    every option: Int {
+      options.has(option)
+        == (0 <= option < option_count and every other in 0..option_count {
+          votes_for(ballots, other) <= votes_for(ballots, option)
+        })
+    }
+  }
+
   counts = List.filled_by(option_count, option => ballots.count(ballot => ballot.option == option))
   most = counts.max() else 0
   if most == 0 { return :no_votes }

@@ -40,6 +40,13 @@ pub data Verdict { outcome: Outcome, reasons: List<List<Text>> }
 
 // Returns none until the panel has finished.
 pub fn verdict(db: State, id: Str, option_count: Size) -> Verdict? {
+  // The result is the count of this question's saved ballots, and waits until its panel has
+  // finished.
+  claim match (result, access.published_ballots(db, id)) {
+    (some(shown), some(ballots)) => shown.outcome == tally.outcome(option_count, ballots)
+    (shown, ballots) => shown is none and ballots is none
+  }
+
   ballots = try access.published_ballots(db, id)
   Verdict {
     outcome: tally.outcome(option_count, ballots),
