@@ -160,6 +160,8 @@ fn set_up_users(name: Str) -> Customer {
   expect signed_out.post("/_calls/sign_out", "").status() == 204
   ((manager, _), (leaver, leaver_id)) =
     (invited("manager-{name}", :manager), invited("left-{name}", :manager))
+  manager.send(Server.profile.choose_group(:staff))
+  leaver.send(Server.profile.choose_group(:teacher))
   take_part(name, user, manager)
   Customer {
     people: [user],

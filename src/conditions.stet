@@ -42,6 +42,7 @@ pub fn own_terms(before: State, after: State, tx: Tx) -> Bool {
     now = new_row else return false
     was = old_row else return is_by(tx, :manager) and now.manager_id == tx.user_id
     now.manager_id == was.manager_id
+      and now.posted_at == was.posted_at
       and (now.terms == was.terms or (was.manager_id == tx.user_id and was.is_open(tx.now)))
   })
 }

@@ -108,6 +108,8 @@ test "only its manager can edit a question, before the draw, and then only to po
     it.terms.draw_at += 1h
   })).contains("only its manager")
 
+  expect broken_by("ann", db => change(edit db, "drawn", it => { it.posted_at -= 24h }))
+    .contains("only its manager")
   expect broken_by("mo", :manager, db => db.questions.remove("open")).contains("only its manager")
   expect broken_by("mo", :manager, db => change(edit db, "open", it => { it.terms.draw_at -= 1h }))
     .contains("postponed")
