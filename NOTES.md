@@ -21,6 +21,7 @@ The brief is silent on these. Each line says what the app does today.
 
 ### The draw
 - Each question gets one random ordering of its volunteers. Nobody can redraw it, edit it or remove it.
+- That ordering has every volunteer once, and is the one that the sealed seed gives. A ticket keeps its number, and no two in a draw share one.
 - Nobody can find out the ordering before the draw, short of reading the server's data.
 - The draw never happens before its published time, and nobody joins or leaves it after that time.
 - Once anyone has volunteered, the question, its options and its seats stay as they are, and its dates can only move later.
@@ -32,13 +33,15 @@ The brief is silent on these. Each line says what the app does today.
 - A seat stays empty only if its group has nobody left or voting has ended, and it never goes to another group.
 - Nobody holds two seats on a panel, and nobody who has passed is asked again.
 - Nobody accepts or declines for someone else.
+- Everyone who is invited gets the whole time to answer, unless voting ends first. Nobody answers after their deadline.
 
 ### The vote
 - Only someone who has accepted a seat can vote. They vote once, in time, and with a reason.
 - A vote is never changed or removed.
 - Nobody sees another person's vote until the panel has finished.
 - The decision is the option with more votes than any other.
-- A finished panel never changes.
+- A panel never finishes while there's time left and someone who holds a seat hasn't voted. A finished panel never changes.
+- Nobody writes in a discussion under another's name.
 - Names of volunteers and panelists aren't shown to visitors or managers. Only those seated on a panel see each other's names, and its discussion.
 
 ## Other rules that a user would notice

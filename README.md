@@ -10,25 +10,33 @@ Sign in as that admin, add a building, and post a question. Others join with a c
 Admins can disable any account, including each other's, so give that role to someone outside the maintenance department.
 
 ## What's proved
-`stet prove` shows these for every change that the server can save, and they're also checked on each save (src/rules.stet):
-- A draw is never made early, and is never redrawn, edited or removed. Its seed and seal never change, and nobody joins or leaves it after its time.
-- No account is offered two seats on one panel, and no group holds more than its seats.
-- A seat is offered only to someone in the drawn order, once everyone of their group who is ahead of them has been asked. Until voting ends, no seat is left empty while someone of its group is waiting.
-- Nobody accepts or declines for someone else, and an invitation doesn't lapse before its deadline.
-- A vote is cast only by someone in a seat, for themselves and in time, and is never changed or removed.
-- Only its manager edits or withdraws a question, and only before the draw. Once a ticket has been issued, the only edit is to postpone it. A question that has ended never changes.
+`stet prove` shows these for every change that the server can save (src/rules.stet). Each save is also checked as it runs.
 
-Two more things are proved of the functions that decide them:
-- Of the ballots that it's given, the count chooses an option exactly when that has more votes than any other. Gathering the ballots, and naming the options in a tie, are only tested.
-- The only code that can open the saved seeds, ballots and discussions is four functions in src/access.stet. They give a seed only from the draw's time, a ballot only to its voter or once the panel has finished, and a discussion only to someone seated. That their callers pass the real time and user is only tested.
+- **Questions.** Only its manager edits or withdraws a question, and only before the draw. Once anyone has volunteered, the only edit is to postpone it. A question that has ended never changes.
+- **Tickets.** People volunteer only themselves, in their own group, and for a building that they've ticked. A manager or an admin can't volunteer, and whoever posted a question never holds a ticket for it. Each ticket gets the next number and keeps it, so no two in a draw share one. Nobody joins or leaves a draw after its time.
+- **The draw.** A question's seal is its seed's, and neither ever changes. The draw has every ticket once and no others, in the order that this seed gives. It's never made early, and is never redrawn, edited or removed.
+- **Seats.** No account is offered two seats on one panel, and no group holds more than its seats. A seat is offered only to someone in the drawn order, once everyone of their group who is ahead of them has been asked. From the draw until voting ends, no seat is left empty while someone of its group is waiting.
+- **Invitations.** Each runs for the question's whole time to answer, or until voting ends if that's sooner. Its deadline never moves, it doesn't lapse before then, and it can't be answered afterward. Nobody accepts or declines for someone else.
+- **Votes.** A vote is cast only by someone in a seat, for themselves, for one of the options and in time. It's never changed or removed, and its voter keeps the seat. A panel doesn't finish until every seat has voted or is empty, or voting has ended.
+- **Discussions.** Only someone seated writes there, in their own name and before voting ends. A message is never edited or removed.
+- **People and buildings.** Only an admin sets someone else's name or group, or changes a group once it's chosen. Only a manager or an admin changes the list of buildings. Nobody ticks or unticks a listed building for someone else.
 
-The proofs take Stet's store on trust, and say nothing about the page.
+These are proved of what the server sends:
+- **The decision** that's sent for a question's page is the count of its saved ballots, and isn't sent until the panel has finished. An option is chosen exactly when it has more votes than any other, and a tie names just the options that share the lead. The reasons under each option, and the results in the lists of questions, are only tested.
+- **The order is secret until the draw.** A seed is 32 random bytes, and only the draw is ever given a saved one, once its time has come. With any other saved seed, each query that's listed in src/secrecy.stet would send the same reply or refusal. That's all of them but the admins' list of people.
+- **Ballots and discussions** can be opened only by three functions in src/access.stet, and by the rules, which just allow or refuse a change. The three give a ballot only to its voter or once the panel has finished, and a discussion only to someone seated. That nothing else in a reply gives them away is only tested.
+
+### Where the proofs stop
+- They take Stet's store, its sign-in and the clock on trust, and say nothing about the page, or about how long a reply takes.
+- The rules say what's never saved. That a fair request is accepted, and that a draw, a lapse or a finish does happen, is only tested.
+- They go by the app's own functions for a seal and a lot. That those are SHA-256, as the page says, is only tested. That a seal doesn't give its seed away rests on SHA-256.
+- Some rest on the saved rows' agreeing with each other (src/consistency.stet). Every change is proved to keep that true. Rows from an earlier release are checked when a new one first starts, and it doesn't start if they fail.
 
 ## What's checked on every save, but not proved
-That a draw has every ticket, in the order of the sealed seed. That people volunteer only themselves, in their own group, and never for a question that they posted. That a seat which has voted isn't passed on. And who may change names, groups, buildings and discussions.
+That no two tickets in a draw have the same lot, which would take a collision in SHA-256.
 
 ## What's only tested
-Everything else, including that the order is evenly random, that draws and deadlines happen on time and survive a restart, that a volunteer has ticked the building, that outsiders can't tell who is on a panel or how they voted, the mail, and what each screen shows.
+Everything else, including that the order is evenly random, that draws and deadlines happen on time and survive a restart, that outsiders can't tell who is on a panel or how they voted, what admins do to accounts, the mail, and what each screen shows. src/whole_question.tests compares generated runs of a panel with a plain model, and src/state.tests tries to break each rule.
 
 Whoever can read the server's data can see a seed before its draw, and who voted for what.
 

@@ -11,7 +11,7 @@ pub spec fn holds(db: State) -> Bool {
 
 pub proof fn holds_of_a_new_server() { claim holds(State {}) }
 
-// This reads every row, so it's only for a release's first start.
+// This reads every row, so it's only for a release's first start, or a server with no questions.
 pub fn check_all(db: State) -> Bool {
   claim if result { holds(db) }
 

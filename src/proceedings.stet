@@ -32,6 +32,8 @@ fn tickets_for(db: State, id: Str) -> List<Ticket> {
   claim if consistency.holds(db) { conditions.has_each_ticket_once(db, id, result) }
 
   rows = db.tickets.all().under(id).to_list()
+
+  // No key comes twice, so no ticket's number does.
   prove every k in 0..rows.size { rows[k].0.0 == id and db.tickets.row(rows[k].0) == rows[k].1 }
   prove every k in 0..rows.size {
     every i in 0..k { rows[i].0 != rows[k].0 }

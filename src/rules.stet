@@ -1,6 +1,9 @@
 // The rules about saved data. They run after every change, whichever mutation, job or sign-up made
 // it, and if one is broken, nothing is saved. Each `proved require` has `stet prove` show that no
 // change can break the rule above it. state.tests tries to break each one.
+//
+// Some proofs start from `consistency.holds`, which the last of them keeps true. Those stand under
+// `if not tx.skips_proof` to leave out the tests that break a rule on purpose.
 part of state
 
 pub State is saved_state.Stored {
@@ -240,6 +243,8 @@ pub State is saved_state.Stored {
   fn invariants(before: State, after: State, edit checks: saved_state.Checks) {
     is_consistent = before.questions.size() > 0 or consistency.check_all(after)
     checks.guard_rule("the saved rows agree with each other", is_consistent)
+
+    // `have_passed` implies `is_consistent`, but the prover doesn't find that by itself.
     proved require if consistency.holds(before) and is_consistent and checks.have_passed() {
       consistency.holds(after)
     }
