@@ -1,11 +1,13 @@
 import test_tabs { css }
-import server/scenarios { TestClient, anonymous, checkpoint }
+import server/scenarios { TestClient, anonymous, checkpoint, day, wait }
 import ./account { mailed_code, signed_in }
+import ./campus { Campus }
 import ./main { play }
 import ./people
 import ./reset
 import ./roles { Role }
 import ./buildings
+import ./seats
 
 // Returns someone whom the admin has invited, and their account's id.
 pub fn invited(name: Str, role: Role = :member) -> (TestClient, Text) {
@@ -58,5 +60,41 @@ test "an admin can disable another, even the first, but not themselves" with sce
     ann.send(Server.people.set_disabled(id_of(ann, "admin"), true))
     expect first.send(Server.people.list()) fails e and e.kind is :signed_out
     expect ann.send(Server.people.set_disabled(ann_id, true)) fails e and e.kind is :forbidden
+  })
+}
+
+// ## An admin who has posted a question
+
+// Returns a question with one seat, for a student, whose manager is also an admin.
+fn posted_by_an_admin() -> Campus {
+  (campus, admin) = (Campus(students: 1, teachers: 0, staff: 0), signed_in("admin"))
+  admin.send(Server.people.set_role(id_of(admin, "mo"), :admin))
+  campus
+}
+
+test "an admin can't weed out the volunteers for their own question" with scenarios {
+  play(() => {
+    campus = posted_by_an_admin()
+    _ = campus.volunteers(students: 2, teachers: 0, staff: 0)
+    id = id_of(campus.mo, "student1")
+    weeding = each(
+      Server.people.set_disabled(id, true),
+      Server.people.set_role(id, :manager),
+      Server.people.set_group(id, :staff),
+    )
+    expect campus.mo.send(weeding) fails e and e.kind is :forbidden
+    wait(day)
+    expect campus.standings(:student) == [some(:invited), none]
+  })
+}
+
+test "an admin can't lock out someone who is drawn for their own question" with scenarios {
+  play(() => {
+    campus = posted_by_an_admin()
+    ann = campus.volunteer("ann", :student)
+    wait(day)
+    expect campus.mo.send(Server.people.set_disabled(id_of(campus.mo, "ann"), true)) fails e
+      and e.kind is :forbidden
+    ann.send(Server.seats.accept(campus.id))
   })
 }
