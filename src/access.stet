@@ -1,7 +1,8 @@
 // Who may see and do what. Queries and mutations ask these functions, and don't test the user
 // themselves.
 import calls
-import server/backend { Tx, User }
+import server/backend { Staff, Tx, User }
+import server/members
 import server/private_rows
 import ./panel { Offer }
 import ./question { Question, Remark }
@@ -35,6 +36,26 @@ pub fn own_question(db: State, user: User, id: Str) -> Question {
   }
 
   saved
+}
+
+// Returns the permission to change other people's accounts. An admin doesn't get it while a question
+// of theirs is under way, since they could pick its panel by shutting the others out. It's withheld
+// for every account, or a refusal would tell them who has volunteered.
+pub fn over_accounts(db: State, tx: Tx, staff: Staff) -> members.Permission {
+  claim succeeds == every id: Text {
+    if db.questions.row(id) is some(saved) and saved.manager_id == tx.user_id {
+      saved.stage is :finished(_) | :withdrawn(_, _)
+    }
+  }
+
+  under_way = db.questions.all_by(it => it.current).values()
+  if under_way.any(saved => saved.manager_id == tx.user_id) {
+    fail calls.forbidden(
+      "A question that you posted is under way, so another admin has to change accounts until it ends."
+    )
+  }
+
+  members.as_staff(staff)
 }
 
 // Why someone may not volunteer.

@@ -113,6 +113,12 @@ pub fn own_tickets(before: State, after: State, tx: Tx) -> Bool {
   )
 }
 
+pub fn manager_keeps_out(before: State, after: State, tx: Tx) -> Bool {
+  after.tickets.all_changes(before.tickets, (key, _, _) => {
+    key.1 == tx.user_id or before.questions.get(key.0)?.manager_id != tx.user_id
+  })
+}
+
 pub fn tickets_eligible(before: State, after: State) -> Bool {
   after.tickets.all_changes(before.tickets, (key, _, new_row) => {
     ticket = new_row else return true

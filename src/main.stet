@@ -10,6 +10,7 @@ import server/compression
 import server/config
 import server/earlier_pages
 import server/http
+import server/members
 import server/private_rows
 import server/saved_state
 import ./access
@@ -31,6 +32,16 @@ claim never uses private_rows.read_as except [
 
 // Only the draw itself is ever given a saved seed.
 claim never uses access.seed_for_draw except [proceedings.advance]
+
+// Nobody's account is changed without `access.over_accounts`. The other two touch only invitations,
+// which the library refuses for an account that has been used.
+claim never uses members.as_staff except [
+  access.over_accounts,
+  people.Invitation.save,
+  people.withdraw,
+]
+
+claim never uses members.allowed_by_app
 
 fn main() {
   system.private_file_modes()  // so that this machine's other users can't read what it saves

@@ -98,6 +98,12 @@ pub State is saved_state.Stored {
       tx.keeps_rule("nobody volunteers someone else", conditions.own_tickets(before, after, tx))
     proved require own_tickets
 
+    manager_keeps_out = tx.keeps_rule(
+      "whoever posted a question changes nobody's ticket for it, even as an admin",
+      conditions.manager_keeps_out(before, after, tx),
+    )
+    proved require manager_keeps_out
+
     tickets_eligible = conditions.tickets_eligible(before, after)
     tx.guard_rule("a ticket is in its owner's group, and isn't the manager's", tickets_eligible)
     if not tx.skips_proof {

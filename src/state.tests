@@ -162,6 +162,12 @@ test "people enter and leave a draw for themselves, in their own group, and in t
   }).contains("isn't the manager's")
 }
 
+test "an admin can drop a ticket, but not for a question that they posted" {
+  expect broken_by("al", :admin, db => db.tickets.remove(("open", "ann"))) == ""
+  expect broken_by("mo", :admin, db => db.tickets.remove(("open", "ann")))
+    .contains("whoever posted")
+}
+
 // Ed, who uses the library, takes this ticket, and the count of tickets becomes `issued`.
 fn enter(edit db: State, number: Int = 5, issued: Size = 5, group: Group = :student) {
   db.groups.put("ed", group)
