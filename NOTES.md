@@ -8,7 +8,7 @@ The brief is silent on these. Each line says what the app does today.
 - **What settles a tie?** Nothing. It's published as a tie.
 - **How many have to vote?** One vote is enough for a decision. The result says how many of the seats voted.
 - **Can a question be called off after the draw?** No, since a manager could then discard a panel that they disliked. They can post the same choice again, but the first panel and its decision stay public.
-- **May an admin post questions?** Yes, so that a small campus can run it with one account. But an admin can also disable a volunteer, which a manager can't.
+- **May an admin post questions?** Yes, so that a small campus can run it with one account. They can't change accounts until their question has ended, but they can still invite another admin, which could be themselves at a second address. Only keeping the role out of the maintenance department stops that.
 - **Can an offensive reason be taken down?** No. Reasons are published as they were written.
 
 ## Rules that must always hold
@@ -17,7 +17,7 @@ The brief is silent on these. Each line says what the app does today.
 - **A visitor** sees every question, its panel's makeup and empty seats, the drawn order by ticket number, and in the end the decision with its reasons. They change nothing.
 - **A member** is a student, a teacher or one of the staff. They volunteer for questions about the buildings that they use. If they're drawn, they accept or decline, and then vote and give their reasons.
 - **A facilities manager** lists buildings and posts questions. They can edit or withdraw only their own, and only before the draw. They can't volunteer, and see no more of a panel than a visitor does.
-- **An admin** can do what a manager can. They also invite people, give roles, correct groups and disable accounts. A manager can do none of that, since it would let them knock someone off a panel.
+- **An admin** can do what a manager can. They also invite people, give roles, correct groups and disable accounts. A manager can do none of that, since it would let them knock someone off a panel. For the same reason, an admin who has posted a question can only invite people until it has ended.
 
 ### The draw
 - Each question gets one random ordering of its volunteers. Nobody can redraw it, edit it or remove it.

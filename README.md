@@ -7,19 +7,19 @@ When repairs force a choice, a campus's facilities manager posts the options, an
 
 Sign in as that admin, add a building, and post a question. Others join with a code by email, which `stet run` prints. Make facilities managers on the People screen. There's no button for the draw, so to try one, set it a few minutes ahead. `stet run` and `stet test` need Node 22.15 or later.
 
-Admins can disable any account, including each other's, so give that role to someone outside the maintenance department.
+Admins can disable any account, including each other's, so give that role to someone outside the maintenance department. An admin who posts a question can't change accounts until it has ended.
 
 ## What's proved
 `stet prove` shows these for every change that the server can save (src/rules.stet). Each save is also checked as it runs.
 
 - **Questions.** Only its manager edits or withdraws a question, and only before the draw. Once anyone has volunteered, the only edit is to postpone it. A question that has ended never changes.
-- **Tickets.** People volunteer only themselves, in their own group, and for a building that they've ticked. A manager or an admin can't volunteer, and whoever posted a question never holds a ticket for it. Each ticket gets the next number and keeps it, so no two in a draw share one. Nobody joins or leaves a draw after its time.
+- **Tickets.** People volunteer only themselves, in their own group, and for a building that they've ticked. A manager or an admin can't volunteer, and whoever posted a question never holds a ticket for it, or changes or removes anyone else's. Each ticket gets the next number and keeps it, so no two in a draw share one. Nobody joins or leaves a draw after its time.
 - **The draw.** A question's seal is its seed's, and neither ever changes. The draw has every ticket once and no others, in the order that this seed gives. It's never made early, and is never redrawn, edited or removed.
 - **Seats.** No account is offered two seats on one panel, and no group holds more than its seats. A seat is offered only to someone in the drawn order, once everyone of their group who is ahead of them has been asked. From the draw until voting ends, no seat is left empty while someone of its group is waiting.
 - **Invitations.** Each runs for the question's whole time to answer, or until voting ends if that's sooner. Its deadline never moves, it doesn't lapse before then, and it can't be answered afterward. Nobody accepts or declines for someone else.
 - **Votes.** A vote is cast only by someone in a seat, for themselves, for one of the options and in time. It's never changed or removed, and its voter keeps the seat. A panel doesn't finish until every seat has voted or is empty, or voting has ended.
 - **Discussions.** Only someone seated writes there, in their own name and before voting ends. A message is never edited or removed.
-- **People and buildings.** Only an admin sets someone else's name or group, or changes a group once it's chosen. Only a manager or an admin changes the list of buildings. Nobody ticks or unticks a listed building for someone else.
+- **People and buildings.** Only an admin sets someone else's name or group, or changes a group once it's chosen. Only a manager or an admin changes the list of buildings. Nobody ticks or unticks a listed building for someone else. An admin whose own question is under way isn't given the permission to disable, enable or promote an account. Inviting someone doesn't ask for it, and relies on Stet's refusing an address that's in use.
 
 These are proved of what the server sends:
 - **The decision** that's sent for a question's page is the count of its saved ballots, and isn't sent until the panel has finished. An option is chosen exactly when it has more votes than any other, and a tie names just the options that share the lead. The reasons under each option, and the results in the lists of questions, are only tested.

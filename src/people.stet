@@ -8,6 +8,7 @@ import server/backend { After, Staff, Tx }
 import server/members
 import server/password_reset
 import ../share/groups { Group }
+import ./access
 import ./account
 import ./account { UserName }
 import ./account_mail
@@ -78,11 +79,13 @@ export mutation withdraw(staff: Staff, edit db: State, edit tx: Tx, id: Text) {
 }
 
 export mutation set_role(staff: Staff, edit db: State, edit tx: Tx, id: Text, role: Role) {
-  members.set_role(edit tx, id, role.rank(), members.as_staff(staff), database)
+  permission = access.over_accounts(db, tx, staff)
+  members.set_role(edit tx, id, role.rank(), permission, database)
   if role is not :member { volunteering.drop_open_tickets(edit db, id, tx.now) }
 }
 
-export mutation set_group(_: Staff, edit db: State, edit tx: Tx, id: Text, group: Group) {
+export mutation set_group(staff: Staff, edit db: State, edit tx: Tx, id: Text, group: Group) {
+  _ = access.over_accounts(db, tx, staff)
   if not db.names.has(id) { fail calls.not_found("That account is gone.") }
   db.groups.put(id, group)
   volunteering.regroup_open_tickets(edit db, id, group, tx.now)
@@ -96,10 +99,11 @@ export mutation set_disabled(
   id: Text,
   is_disabled: Bool,
 ) {
+  permission = access.over_accounts(db, tx, staff)
   if is_disabled {
-    members.disable(edit tx, id, members.as_staff(staff), database)
+    members.disable(edit tx, id, permission, database)
     volunteering.drop_open_tickets(edit db, id, tx.now)
   } else {
-    members.enable(edit tx, id, members.as_staff(staff), database)
+    members.enable(edit tx, id, permission, database)
   }
 }

@@ -7,6 +7,7 @@ import ./people
 import ./reset
 import ./roles { Role }
 import ./buildings
+import ./manage
 import ./seats
 
 // Returns someone whom the admin has invited, and their account's id.
@@ -96,5 +97,25 @@ test "an admin can't lock out someone who is drawn for their own question" with 
     expect campus.mo.send(Server.people.set_disabled(id_of(campus.mo, "ann"), true)) fails e
       and e.kind is :forbidden
     ann.send(Server.seats.accept(campus.id))
+  })
+}
+
+test "that admin is told why, can still invite, and has their say again once it has ended"
+    with scenarios, test_tabs {
+  play(() => {
+    (campus, _) = (posted_by_an_admin(), invited("ann"))
+    office = campus.mo.open_tab("/new")
+    expect office.has_text(css(".alert"), "only another admin can change")
+    for target in ["People", "Change ann@example.com", "Disable account"] { office.click(target) }
+    expect office.screen().contains("A question that you posted is under way")
+    campus.mo.send(Server.people.invite("Bo", "bo@example.com", :manager))
+
+    if each(true, false) {
+      campus.mo.send(Server.manage.withdraw(campus.id, "No need."))
+    } else {
+      wait(day)
+    }
+
+    campus.mo.send(Server.people.set_disabled(id_of(campus.mo, "ann"), true))
   })
 }

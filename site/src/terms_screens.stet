@@ -3,6 +3,7 @@ import editing { Draft }
 import router
 import ../../share/groups { Seats }
 import ../../share/terms { Terms }
+import ../../src/account
 import ../../src/buildings
 import ../../src/manage
 import ./layout { Shell }
@@ -10,6 +11,7 @@ import ./terms_fields { ChoiceFields, DateFields, OptionFields, SeatFields }
 
 view NewQuestionScreen() at "/new" in Shell {
   live listed = await Server.manage.buildings_to_choose()
+  live me = await Server.account.me()
   var opened_at = Clock.now()
   var draft = Draft<Terms>.blank().preset((edit new) => suggest(edit new, @opened_at))
 
@@ -20,6 +22,11 @@ view NewQuestionScreen() at "/new" in Shell {
       "Once anyone has volunteered, you can only move its dates later. After the draw, it's out of your hands."
     </p>
   </hgroup>
+  if @me?.is_admin == true {
+    <p class="alert terms">
+      "Until a question that you post has ended, only another admin can change people's groups and roles, or disable their accounts."
+    </p>
+  }
   if @listed.is_empty() {
     <p class="empty">
       <span>"First " <a href="/buildings">"add the building"</a> " that it's about."</span>
