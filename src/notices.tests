@@ -55,3 +55,18 @@ test "volunteers hear of a withdrawal, even if the server is killed just after i
     expect subjects("ann", since).has("A question has been withdrawn")
   })
 }
+
+test "an invitation is still sent if the relay at first refuses it" {
+  play(() => {
+    campus = Campus()
+    _ = campus.volunteer("ann", :student)
+
+    // That's how a relay may word a full mailbox, or a sending limit.
+    scenarios.set_peer("smtp", :status(550))
+    wait(day + 20m)
+    scenarios.set_peer("smtp", :ok)
+    since = checkpoint()
+    wait(1h)
+    expect subjects("ann", since) == ["You've been drawn for a panel"]
+  })
+}
