@@ -1,6 +1,7 @@
-import server/scenarios { Checkpoint, checkpoint, day, kill, start, wait }
+import server/scenarios { Checkpoint, PeerResponse, checkpoint, day, kill, start, wait }
+import ../share/terms { Terms }
 import ./account { joined }
-import ./campus { Campus, library_terms }
+import ./campus { Campus, library_terms, monday }
 import ./main { play }
 import ./manage
 import ./seats
@@ -68,5 +69,58 @@ test "an invitation is still sent if the relay at first refuses it" {
     since = checkpoint()
     wait(1h)
     expect subjects("ann", since) == ["You've been drawn for a panel"]
+  })
+}
+
+// Has Ann's mail come due while the relay fails like this for so long. Returns what she's then
+// sent.
+fn sent_after_trouble(occasion: Occasion, trouble: PeerResponse, lasting: Duration) -> List<Text> {
+  base = Campus()
+  ann = base.library_user("ann", :student)
+  terms = Terms {
+    ..library_terms(base.library),
+    draw_at: monday + if occasion is :posted { day * 10 } else { 1h },
+    reply_hours: 336,
+    decide_by: monday + day * 30,
+  }
+
+  if occasion is :posted { scenarios.set_peer("smtp", trouble) }
+  campus = Campus { ..base, id: base.mo.send(Server.manage.post(terms)) }
+  ann.send(campus.entering())
+  wait(1m)
+  scenarios.set_peer("smtp", trouble)
+  if occasion is :ended {
+    campus.mo.send(Server.manage.withdraw(campus.id, "No need."))
+  }
+
+  wait(lasting)
+  scenarios.set_peer("smtp", :ok)
+  since = checkpoint()
+  wait(1h)
+  subjects("ann", since)
+}
+
+test "every kind of notice outlasts every kind of trouble at the relay" {
+  play(() => {
+    (occasion, subject) = each(
+      (Occasion.posted, "A panel needs volunteers"),
+      (Occasion.drawn, "You've been drawn for a panel"),
+      (Occasion.ended, "A question has been withdrawn"),
+    )
+    trouble: PeerResponse = each(:down, :status(451), :status(550), :status(552), :status(554))
+    expect sent_after_trouble(occasion, trouble, lasting: day * 2) == [subject]
+  })
+}
+
+test "an invitation is tried for as long as it's open, and other mail for three days" {
+  play(() => {
+    (occasion, lasting, count) = each(
+      (Occasion.drawn, day * 13, 1),
+      (Occasion.drawn, day * 15, 0),
+      (Occasion.posted, day * 4, 0),
+      (Occasion.ended, day * 4, 0),
+    )
+    sent = sent_after_trouble(occasion, each(:down, :status(550)), lasting)
+    expect sent.count(subject => subject != "A panel has finished") == count
   })
 }
