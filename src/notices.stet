@@ -39,13 +39,21 @@ pub fn volunteer_ids(db: State, question_id: Str) -> List<Text> {
 pub fn send_all() {
   mailer = mail_settings.mailer() catch _ { return }
   site_url = mail_settings.site_url() catch _ { return }
-  Notices {}.run_calls(database, :one_peer, job => send(mailer, site_url, job.value))
+
+  // A relay's refusal may only mean a full mailbox or a sending limit, so it's tried again for as
+  // long as the notice is worth sending.
+  Notices {}.run_calls(
+    database,
+    :one_peer,
+    job => send(mailer, site_url, job.value, waited: Clock.now() - job.added_at),
+    options: jobs.Options { give_up: :not_ever },
+  )
 }
 
-fn send(mailer: mail_settings.Mailer, site_url: Href, notice: Notice) {
+fn send(mailer: mail_settings.Mailer, site_url: Href, notice: Notice, waited: Duration) {
   member = database.members().get(notice.member_id) else return
   saved = database.state().questions.get(notice.question_id) else return
-  if member.disabled or not is_still_true(notice, saved) { return }
+  if member.disabled or not is_worth_sending(notice, saved, waited) { return }
 
   address =
     smtp.Address.parse_international(member.name) else fail jobs.give_up(error.other("bad address"))
@@ -61,12 +69,15 @@ fn send(mailer: mail_settings.Mailer, site_url: Href, notice: Notice) {
   with mail.Transport = mailer.relay { jobs.require_sent(mail.try_send("", message)) }
 }
 
-// A notice may have waited through an outage.
-fn is_still_true(notice: Notice, saved: Question) -> Bool {
+// This keeps an address that's gone for good from being tried forever.
+const longest_delay = 72h
+
+// A notice may have waited through an outage. An invitation is sent for as long as it's open.
+fn is_worth_sending(notice: Notice, saved: Question, waited: Duration) -> Bool {
   match notice.occasion {
-    :posted => saved.stage is :volunteering
+    :posted => saved.stage is :volunteering and waited < longest_delay
     :drawn => saved.panel.offer_to(notice.member_id)?.standing == :invited
-    :ended => true
+    :ended => waited < longest_delay
   }
 }
 
