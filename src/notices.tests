@@ -1,9 +1,12 @@
+import calls { Edit }
 import server/scenarios { Checkpoint, PeerResponse, checkpoint, day, kill, start, wait }
 import ../share/terms { Terms }
 import ./account { joined }
+import ./buildings { added_building }
 import ./campus { Campus, library_terms, monday }
 import ./main { play }
 import ./manage
+import ./profile
 import ./seats
 import ./votes
 
@@ -24,6 +27,25 @@ test "a new question is mailed to the people who use its building, with a link" 
       and subjects("bo", since).is_empty()
     expect since.outgoing_calls("MAIL ann@example.com")[0]
       .contains("https://app.example/questions/{id}")
+  })
+}
+
+// Has the manager say that the question is about this building.
+fn move_to(campus: Campus, building_id: Str) {
+  saved = campus.report().terms
+  _ = campus.mo.send(Server.manage.update(campus.id, Edit.of(saved, Terms {
+    ..saved,
+    building_id,
+  })))
+}
+
+test "a question that's moved to another building is mailed to the people who use that one" {
+  play(() => {
+    (campus, gym) = (Campus(), added_building("Gym"))
+    joined("bo").send(Server.profile.set_building(gym, true))
+    since = checkpoint()
+    move_to(campus, gym)
+    expect subjects("bo", since) == ["A panel needs volunteers"]
   })
 }
 
