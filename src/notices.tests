@@ -49,6 +49,36 @@ test "a question that's moved to another building is mailed to the people who us
   })
 }
 
+type Site = library | gym | pool
+type Moves = List<Site> where it.size <= 4
+
+// The relay is down meanwhile, so that mail about an earlier building is still waiting.
+test "however a question is edited, just the users of its building are asked to volunteer" (
+  moves: Moves,
+) {
+  play(() => {
+    base = Campus()
+    ids = [copy base.library, added_building("Gym"), added_building("Pool")]
+    for site in Site.all {
+      joined(site.name).send(Server.profile.set_building(ids[Int(site)], true))
+    }
+
+    scenarios.set_peer("smtp", :down, optional: true)
+    campus = Campus { ..base, id: base.mo.send(Server.manage.post(library_terms(base.library))) }
+    for site in moves { move_to(campus, ids[Int(site)]) }
+    scenarios.set_peer("smtp", :ok)
+    since = checkpoint()
+    wait(1h)
+    asked = Site.all.filter(site => not subjects(site.name, since).is_empty())
+    expect asked == [moves.last() else Site.library]
+
+    // An edit that leaves the building alone mails nobody again.
+    later = checkpoint()
+    move_to(campus, campus.report().terms.building_id)
+    expect Site.all.all(site => subjects(site.name, later).is_empty())
+  })
+}
+
 test "each person is told when their turn comes, and everyone when the panel has finished" {
   play(() => {
     campus = Campus(students: 1, teachers: 0, staff: 0)
