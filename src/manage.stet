@@ -56,8 +56,7 @@ Posting is backend.Change {
       seal: lottery.seal_of(@seed),
     })
 
-    user_ids = db.building_users.all().under(@terms.building_id).keys().map(key => copy key.1)
-    notices.queue(edit tx, :posted, id, user_ids)
+    notices.call_for_volunteers(db, edit tx, id, @terms.building_id)
     id
   }
 }
@@ -92,6 +91,10 @@ export mutation update(
   }
 
   check_terms(db, typed, tx.now)
+  if typed.building_id != saved.terms.building_id {
+    notices.call_for_volunteers(db, edit tx, id, typed.building_id)
+  }
+
   saved.terms = typed
   db.questions.put(id, saved)
   typed

@@ -31,6 +31,11 @@ pub fn queue(edit tx: Tx, occasion: Occasion, question_id: Str, member_ids: [Tex
   }
 }
 
+pub fn call_for_volunteers(db: State, edit tx: Tx, question_id: Str, building_id: Str) {
+  user_ids = db.building_users.all().under(building_id).keys().map(key => copy key.1)
+  queue(edit tx, :posted, question_id, user_ids)
+}
+
 pub fn volunteer_ids(db: State, question_id: Str) -> List<Text> {
   db.tickets.all().under(question_id).keys().map(key => copy key.1)
 }
@@ -75,7 +80,9 @@ const longest_delay = 72h
 // A notice may have waited through an outage. An invitation is sent for as long as it's open.
 fn is_worth_sending(notice: Notice, saved: Question, waited: Duration) -> Bool {
   match notice.occasion {
-    :posted => saved.stage is :volunteering and waited < longest_delay
+    :posted => saved.stage is :volunteering
+      and waited < longest_delay
+      and database.state().building_users.has((saved.terms.building_id, notice.member_id))
     :drawn => saved.panel.offer_to(notice.member_id)?.standing == :invited
     :ended => waited < longest_delay
   }
