@@ -154,3 +154,15 @@ test "a manager who is editing when the first volunteer comes can still postpone
     expect campus.report().terms == Terms { ..library_terms(campus.library), draw_at: monday + 51h }
   })
 }
+
+test "a postponement that's being typed when the first volunteer comes is saved" with test_tabs {
+  play(() => {
+    campus = Campus()
+    tab = campus.mo.open_tab("/questions/{campus.id}/edit")
+    tab.type("The draw", "2027-03-03T12:00")
+    _ = campus.volunteer("ann", :student)
+    wait(5s)
+    tab.click("Save")
+    expect campus.report().terms.draw_at == monday + 51h
+  })
+}
