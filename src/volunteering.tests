@@ -3,6 +3,7 @@ import tasks
 import test_tabs { css }
 import server/scenarios { anonymous, day, wait }
 import ./account { joined, sign_in_by_form, signed_in }
+import ./buildings { added_building }
 import ./campus { Campus, library_terms, monday }
 import ./main { play }
 import ./people { id_of }
@@ -164,5 +165,37 @@ test "a postponement that's being typed when the first volunteer comes is saved"
     wait(5s)
     tab.click("Save")
     expect campus.report().terms.draw_at == monday + 51h
+  })
+}
+
+test "whatever is being typed then stays in its field, or is shown as not saved" with test_tabs {
+  play(() => {
+    campus = Campus()
+    _ = added_building("Gym")
+    tab = campus.mo.open_tab("/questions/{campus.id}/edit")
+    tab.click("Add an option")
+    (field, typed) = each(
+      ("Building", "Gym"),
+      ("Question", "Demolish it?"),
+      ("Background", "It has leaked since May."),
+      ("Option B", "Work weekends"),
+      ("Details of option A", "It's the cheapest."),
+      ("Option D", "Do nothing"),
+      ("Students", "7"),
+      ("Teachers", "8"),
+      ("Staff", "9"),
+      ("Hours to answer", "36"),
+      ("The draw", "2027-03-03T12:00"),
+      ("Voting ends", "2027-03-09T12:00"),
+    )
+    tab.type(field, typed)
+    _ = campus.volunteer("ann", :student)
+    wait(5s)
+
+    is_date = field is "The draw" | "Voting ends"
+    if is_date { expect tab.value(field) == typed }
+    expect tab.texts(css(".unsaved li")) == if is_date { [] } else { ["{field}: {typed}"] }
+    tab.click("Save")
+    expect tab.address() == "/questions/{campus.id}"
   })
 }
