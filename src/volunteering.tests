@@ -149,7 +149,7 @@ test "a manager who is editing when the first volunteer comes can still postpone
     _ = campus.volunteer("ann", :student)
     wait(5s)
     expect tab.has_text(css(".alert"), "you can only move its dates later")
-      and not tab.is_visible("Question")
+      and tab.texts(css("form h2")) == ["The dates"]
     tab.type("The draw", "2027-03-03T12:00")
     tab.click("Save")
     expect campus.report().terms == Terms { ..library_terms(campus.library), draw_at: monday + 51h }

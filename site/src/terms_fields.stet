@@ -111,3 +111,26 @@ pub view DateFields(edit terms: Draft<Terms>, is_locked: Bool = false) {
     </p>
   </div>
 }
+
+// What's in the fields that the first volunteer locks, each after its label.
+pub fn lockable_entries(terms: Draft<Terms>, listed: [Building]) -> List<Text> {
+  building = listed.first_where(it => it.id == terms.building_id.text())
+  var entries = List<Text>()
+  add_entry(edit entries, "Building", building?.name else "")
+  add_entry(edit entries, "Question", terms.title.text())
+  add_entry(edit entries, "Background", terms.background.text())
+  for i, option in terms.options {
+    add_entry(edit entries, "Option {letter(i)}", option.title.text())
+    add_entry(edit entries, "Details of option {letter(i)}", option.detail.text())
+  }
+
+  add_entry(edit entries, "Students", terms.seats.students.text())
+  add_entry(edit entries, "Teachers", terms.seats.teachers.text())
+  add_entry(edit entries, "Staff", terms.seats.staff.text())
+  add_entry(edit entries, "Hours to answer", terms.reply_hours.text())
+  entries
+}
+
+fn add_entry(edit entries: List<Text>, label: Str, text: Str) {
+  if not text.is_blank() { entries.push("{label}: {text}") }
+}

@@ -7,7 +7,7 @@ import ../../src/account
 import ../../src/buildings
 import ../../src/manage
 import ./layout { Shell }
-import ./terms_fields { ChoiceFields, DateFields, OptionFields, SeatFields }
+import ./terms_fields { ChoiceFields, DateFields, lockable_entries, OptionFields, SeatFields }
 
 view NewQuestionScreen() at "/new" in Shell {
   live listed = await Server.manage.buildings_to_choose()
@@ -63,12 +63,26 @@ view EditQuestionScreen(id: Text) at "/questions/{id}/edit" in Shell {
   live saved = await Server.manage.to_edit(id)
   live listed = await Server.manage.buildings_to_choose()
   var draft = Draft.of(@saved.terms)
+  var unsaved: List<Text> = []
 
-  // If the first volunteer comes while this is open, what was typed in the hidden fields has to go.
+  // If the first volunteer comes while this is open, only the dates can still be saved. Whatever
+  // else was typed is shown, so that it can be copied.
   task drop_locked_edits {
     restart on @saved.is_locked
 
-    if @saved.is_locked { @draft.set(@saved.terms) }
+    if @saved.is_locked {
+      typed = lockable_entries(@draft, @listed)
+      Terms { building_id, title, background, options, seats, reply_hours, draw_at: _, decide_by: _ } =
+        @saved.terms
+      @draft.building_id.set(building_id)
+      @draft.title.set(title)
+      @draft.background.set(background)
+      @draft.options.set(options)
+      @draft.seats.set(seats)
+      @draft.reply_hours.set(reply_hours)
+      kept = lockable_entries(@draft, @listed)
+      @unsaved = typed.filter(entry => not kept.has(entry))
+    }
   }
 
   <title>"Edit the question"</title>
@@ -86,6 +100,14 @@ view EditQuestionScreen(id: Text) at "/questions/{id}/edit" in Shell {
       <p class="alert">
         "People have volunteered for “{@saved.terms.title}”, so you can only move its dates later."
       </p>
+      if not @unsaved.is_empty() {
+        <div class="card unsaved" role="status">
+          <p>"These changes can no longer be saved. To make them, withdraw the question and post it again."</p>
+          <ul>
+            for entry in @unsaved { <li class="prose">{entry}</li> }
+          </ul>
+        </div>
+      }
     } else {
       <ChoiceFields terms={edit @draft} listed={@listed}/>
       <OptionFields options={edit @draft.options}/>
