@@ -1,7 +1,7 @@
 import test_tabs { css }
 import server/scenarios { anonymous, day, wait }
 import ../share/groups { Seats }
-import ../share/terms { Option }
+import ../share/terms { Option, Title }
 import ./account { joined }
 import ./buildings { added_building }
 import ./campus { Campus, library_terms, monday }
@@ -53,6 +53,26 @@ test "each mistake in a question is explained" {
       expect campus.mo.send(Server.manage.update(campus.id, Edit.of(good, terms))) fails e
         and e.message == message
     }
+  })
+}
+
+// Returns whether a manager can offer both of these options.
+fn can_offer(campus: Campus, first: Title, second: Title) -> Bool {
+  options: List<Option> = [Option { title: first }, Option { title: second }]
+  _ = campus.mo.send(Server.manage.post(Terms {
+    ..library_terms(campus.library),
+    options,
+  })) catch e {
+    expect e.message == "Another option has this title."
+    return false
+  }
+
+  true
+}
+
+test "two options can't differ by just an extra space" {
+  play(() => {
+    expect not can_offer(Campus(), "Work nights", "Work  nights")
   })
 }
 
