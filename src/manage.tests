@@ -9,6 +9,7 @@ import ./main { play }
 import ./people { invited }
 import ./questions
 import ./buildings
+import ./state { BuildingName }
 
 with scenarios
 
@@ -73,6 +74,43 @@ fn can_offer(campus: Campus, first: Title, second: Title) -> Bool {
 test "two options can't differ by just an extra space" {
   play(() => {
     expect not can_offer(Campus(), "Work nights", "Work  nights")
+  })
+}
+
+// What pasted text may have between its words, or anywhere at all, that a reader can't see.
+table Gap        | text: Str {
+  space          | " "
+  spaces         | "   "
+  tab            | "\t"
+  line_break     | "\r\n"
+  no_break_space | "\u{a0}"
+  thin_space     | " \u{2009}"
+}
+
+table Invisible    | text: Str {
+  nothing          | ""
+  soft_hyphen      | "\u{ad}"
+  zero_width_space | "\u{200b}"
+  direction_mark   | "\u{200e}"
+  word_joiner      | "\u{2060}"
+}
+
+test "options and buildings are told apart by what a reader sees" (
+  gap: Gap,
+  inside: Invisible,
+  beside: Invisible,
+) {
+  play(() => {
+    campus = Campus()
+    pasted = "{beside.text} EAST{gap.text}{beside.text}wi{inside.text}ng{gap.text}"
+    (title, name) =
+      (Title.of(pasted) else panic("it's short"), BuildingName.of(pasted) else panic("it's short"))
+    expect not can_offer(campus, "East wing", title)
+    expect can_offer(campus, "East wings", title) and can_offer(campus, "Eastwing", title)
+
+    campus.mo.send(Server.buildings.add(name))
+    expect campus.mo.send(Server.buildings.add("East wing")) fails e and e.kind is :invalid
+    campus.mo.send(Server.buildings.add("Eastwing"))
   })
 }
 
