@@ -47,6 +47,7 @@ The brief is silent on these. Each line says what the app does today.
 ## Other rules that a user would notice
 - A member chooses their group once. After that, only an admin can change it.
 - A question has 2 to 6 options with different titles, and up to 12 seats for each group. A group may have none, but the panel needs at least one.
+- Two options, or two buildings, can't differ only in case, spacing or invisible marks.
 - Voting ends within a year of posting, and no sooner than the time to answer after the draw.
 - A withdrawn question stays public, with the manager's reason. A building that has had a question stays listed.
 - Each volunteer gets a numbered ticket. They can leave until the draw, and get a new number if they come back. Unticking a building doesn't take back a ticket.

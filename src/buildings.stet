@@ -1,8 +1,8 @@
 // The campus's buildings. Managers keep the list, and anyone can read it.
 import calls
-import unicode
 import server/backend { Tx, User }
 import ./access
+import ./names
 import ./state { BuildingName, State }
 
 pub data Building { key id: Text, name: Text }
@@ -11,12 +11,12 @@ export query list(_user: User?, db: State) -> List<Building> by anyone { by_name
 
 pub fn by_name(db: State) -> List<Building> {
   buildings = db.buildings.all().map(row => Building { id: row.key(), name: row.value() })
-  buildings.sorted_by(building => name_key(building.name))
+  buildings.sorted_by(building => names.key(building.name))
 }
 
 export mutation add(user: User, edit db: State, edit tx: Tx, name: BuildingName) {
   access.check_manager(user)
-  if db.buildings.all().values().any(other => name_key(other) == name_key(name)) {
+  if db.buildings.all().values().any(other => names.key(other) == names.key(name)) {
     fail calls.invalid("That building is already listed.", field: "name")
   }
 
@@ -32,6 +32,3 @@ export mutation remove(user: User, edit db: State, id: Text) {
   _ = db.building_users.remove_range(:under(id))
   db.buildings.remove(id)
 }
-
-// Two names are the same if they differ only in case or spacing.
-fn name_key(name: Str) -> Text { unicode.name_key(name.words().list().join(" ")) }

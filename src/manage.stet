@@ -1,7 +1,6 @@
 // What a facilities manager does with a question: post it, and edit or withdraw it before the draw.
 import calls { Edit }
 import codec
-import unicode
 import server/backend { After, Now, Tx, User }
 import server/private_rows { Private }
 import ../share/lottery
@@ -9,6 +8,7 @@ import ../share/terms { max_options, min_options, Reason, Terms }
 import ./access
 import ./buildings
 import ./buildings { Building }
+import ./names
 import ./notices
 import ./question { Question }
 import ./state { State }
@@ -84,13 +84,7 @@ export mutation update(
 ) -> Terms {
   var saved = open_question(db, user, id, tx.now)
   typed = change.over(saved.terms)
-  if saved.tickets_issued > 0 and not typed.only_postpones(saved.terms) {
-    fail calls.invalid(
-      "People have volunteered for this question, so you can only move its dates later."
-    )
-  }
-
-  check_terms(db, typed, tx.now)
+  check_edit(db, saved, typed, tx.now)
   if typed.building_id != saved.terms.building_id {
     notices.call_for_volunteers(db, edit tx, id, typed.building_id)
   }
@@ -117,6 +111,19 @@ fn open_question(db: State, user: User, id: Str, now: Moment) -> Question {
   saved
 }
 
+fn check_edit(db: State, saved: Question, typed: Terms, now: Moment) {
+  if saved.tickets_issued == 0 {
+    check_terms(db, typed, now)
+  } else if typed.only_postpones(saved.terms) {
+    // The rest is locked, so the manager couldn't mend a fault that a later release finds in it.
+    check_dates(typed, now)
+  } else {
+    fail calls.invalid(
+      "People have volunteered for this question, so you can only move its dates later."
+    )
+  }
+}
+
 fn check_terms(db: State, terms: Terms, now: Moment) {
   if not db.buildings.has(terms.building_id) {
     fail calls.invalid("Choose a building from the list.", field: "building_id")
@@ -137,7 +144,7 @@ fn check_options(terms: Terms) {
 
   var titles = Set<Text>()
   for i, option in terms.options {
-    if not titles.add(unicode.name_key(option.title)) {
+    if not titles.add(names.key(option.title)) {
       fail calls.invalid("Another option has this title.", field: "options[{i}].title")
     }
   }

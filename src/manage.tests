@@ -114,6 +114,15 @@ test "options and buildings are told apart by what a reader sees" (
   })
 }
 
+test "a locked question can be postponed even if its saved options look the same" {
+  options: List<Option> = [Option { title: "Work nights" }, Option { title: "Work  nights" }]
+  terms = Terms { ..library_terms("library"), options }
+  saved = Question { manager_id: "mo", posted_at: monday, terms, seal: "", tickets_issued: 1 }
+  check_edit(State {}, saved, Terms { ..terms, draw_at: monday + day * 2 }, monday)
+  expect check_edit(State {}, saved, Terms { ..terms, draw_at: terms.decide_by }, monday) fails e
+    and e.message.starts_with("Leave the panel at least its time")
+}
+
 test "a member can't post, and only its own manager can touch a question" {
   play(() => {
     (campus, ann) = (Campus(), joined("ann"))
