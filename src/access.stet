@@ -105,7 +105,12 @@ pub fn seed_for_draw(db: State, tx: Tx, id: Str) -> Text? {
 }
 
 pub fn own_ballot(db: State, user: User, id: Str) -> Ballot? {
-  claim if result is not none { db.ballots.row((id, user.id))?.owner == user.id }
+  // It's the ballot that this user cast on this question, and no other.
+  claim if result is some(ballot) {
+    db.ballots.row((id, user.id)) is some(saved)
+      and saved.owner == user.id
+      and saved.read(private_rows.read_as(user.id)) == ballot
+  }
 
   sealed = try db.ballots.get((id, user.id))
   copy try sealed.read(private_rows.read_as(user.id))
@@ -139,6 +144,15 @@ pub fn remarks(db: State, user: User, id: Str) -> List<Remark>? {
   claim if result is not none {
     db.questions.row(id) is some(saved)
       and saved.panel.offers.any(offer => offer.member_id == user.id and offer.standing is :seated)
+  }
+
+  // A seat on one panel shows nothing that another has said.
+  claim if result is some(shown) {
+    every remark in shown {
+      any key in db.remarks.keys_in(:under(id)) {
+        db.remarks.row(key) is some(saved) and saved.read(private_rows.read_as(id)) == remark
+      }
+    }
   }
 
   if db.questions.get(id)?.panel.offer_to(user.id)?.standing != :seated { return none }
