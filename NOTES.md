@@ -3,12 +3,16 @@
 ## Open questions for the owner
 The brief is silent on these. Each line says what the app does today.
 
-- **Who checks that someone is a teacher, or uses a building?** Nobody does. People say so themselves, and anyone with an email address can join. An admin can correct a group or disable a second account. To admit only people whom the campus knows, turn off `anyone_may_join`.
+- **Who checks that someone is a teacher, or uses a building?** Nobody does. People say so themselves, and anyone with an email address can join. One person can therefore hold two seats, or a manager sit on their own panel, by joining again, even as ann+2@ at the same mailbox. An admin can correct a group or disable a second account, but a vote that it has cast stays. To admit only people whom the campus knows, turn off `anyone_may_join`.
+- **Should any admin be able to sway a panel?** One who didn't post the question can. Before the draw, they can remove tickets by disabling, promoting or regrouping people, who aren't told. After it, they can disable someone until their invitation lapses. Nothing public says that an admin did either. The alternative is a public count of such changes on each question.
 - **What if someone who is drawn never answers?** Each question sets a time to answer. After that, silence counts as declining.
+- **What if a panelist is disabled, or made a manager, after the draw?** They keep their seat. A disabled one can't vote, and a seat that they had accepted isn't passed on. A promoted one still votes, and sees the panel's names and discussion. Taking the seat away would give an admin a quicker way to change a panel.
+- **What if the server is down for a deadline?** No deadline is extended. If it's down from the draw until voting ends, nobody is invited, and the question ends as "Nobody voted". The alternative is to add the lost time to each deadline.
+- **Is there a shortest time to volunteer, or a limit to postponing?** No. A manager can set the draw a minute ahead and tell only their friends. They can also put it off again and again, and volunteers aren't mailed about that.
 - **What settles a tie?** Nothing. It's published as a tie.
 - **How many have to vote?** One vote is enough for a decision. The result says how many of the seats voted.
-- **Can a question be called off after the draw?** No, since a manager could then discard a panel that they disliked. They can post the same choice again, but the first panel and its decision stay public.
-- **May an admin post questions?** Yes, so that a small campus can run it with one account. They can't change accounts until their question has ended, but they can still invite another admin, which could be themselves at a second address. Only keeping the role out of the maintenance department stops that.
+- **Can a question be called off after the draw?** No, since a manager could then discard a panel that they disliked. They can post the same choice again, even before the first draw, and so get a second panel. The first and its decision stay public, but nothing links the two.
+- **May an admin post questions?** Yes, so that a small campus can run it with one account. They can't change accounts until their question has ended, but they can still disable people before posting, or invite another admin, which could be themselves at a second address. Only keeping the role out of the maintenance department stops that.
 - **Can an offensive reason be taken down?** No. Reasons are published as they were written.
 
 ## Rules that must always hold
@@ -16,7 +20,7 @@ The brief is silent on these. Each line says what the app does today.
 ### Who may see and do what
 - **A visitor** sees every question, its panel's makeup and empty seats, the drawn order by ticket number, and in the end the decision with its reasons. They change nothing.
 - **A member** is a student, a teacher or one of the staff. They volunteer for questions about the buildings that they use. If they're drawn, they accept or decline, and then vote and give their reasons.
-- **A facilities manager** lists buildings and posts questions. They can edit or withdraw only their own, and only before the draw. They can't volunteer, and see no more of a panel than a visitor does.
+- **A facilities manager** lists buildings and posts questions. They can edit or withdraw only their own, and only before the draw. They can't volunteer, and see no more of a panel than a visitor does, unless they were in its draw before they were promoted.
 - **An admin** can do what a manager can. They also invite people, give roles, correct groups and disable accounts. A manager can do none of that, since it would let them knock someone off a panel. For the same reason, an admin who has posted a question can only invite people until it has ended.
 
 ### The draw
@@ -31,7 +35,7 @@ The brief is silent on these. Each line says what the app does today.
 - A group never holds more seats than were set for it.
 - A declined seat goes to the next person from the same group. Nobody is skipped.
 - A seat stays empty only if its group has nobody left or voting has ended, and it never goes to another group.
-- Nobody holds two seats on a panel, and nobody who has passed is asked again.
+- No account holds two seats on a panel, and nobody who has passed is asked again.
 - Nobody accepts or declines for someone else.
 - Everyone who is invited gets the whole time to answer, unless voting ends first. Nobody answers after their deadline.
 
@@ -48,13 +52,13 @@ The brief is silent on these. Each line says what the app does today.
 - A member chooses their group once. After that, only an admin can change it.
 - A question has 2 to 6 options with different titles, and up to 12 seats for each group. A group may have none, but the panel needs at least one.
 - Two options, or two buildings, can't differ only in case, spacing or invisible marks.
-- Voting ends within a year of posting, and no sooner than the time to answer after the draw.
+- Voting ends within a year of when the question was posted or last edited, and no sooner than the time to answer after the draw.
 - A withdrawn question stays public, with the manager's reason. A building that has had a question stays listed.
 - Each volunteer gets a numbered ticket. They can leave until the draw, and get a new number if they come back. Unticking a building doesn't take back a ticket.
 - Before a draw, a ticket follows a corrected group, and is dropped if that group has no seats, or its owner is disabled or made a manager or an admin. After the draw, it stays as it was.
 - Someone who has accepted can step down until they vote. That counts as declining.
 - An invitation ends when voting does, if that's sooner than the time to answer.
-- If the server is down at a deadline, it catches up when it starts. The ordering is the same either way, and no deadline is extended.
+- If the server is down at a deadline, it catches up when it starts. The ordering is the same either way.
 - A panelist can vote as soon as they've accepted. The panel finishes when every seat has voted or is empty, or else when voting ends.
 - Reasons are published under the option that they were given for, with no name or group. Whoever runs the server can still find out who voted for what, and a small or unanimous panel gives it away.
 - People are emailed when a question is posted about a building that they use or is moved to one, when they're offered a seat, and when a question that they volunteered for ends. Its manager is emailed when the panel finishes. If the relay is down or refuses a mail, an invitation is tried again for as long as it's open, and the others for three days.

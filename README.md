@@ -28,6 +28,7 @@ These are proved of what the server sends:
 
 ### Where the proofs stop
 - They take Stet's store, its sign-in and the clock on trust, and say nothing about the page, or about how long a reply takes.
+- They're about accounts, and not people. Someone with two accounts can hold two seats, and an admin who didn't post a question can remove its tickets before the draw.
 - The rules say what's never saved. That a fair request is accepted, and that a draw, a lapse or a finish does happen, is only tested.
 - They go by the app's own functions for a seal and a lot. That those are SHA-256, as the page says, is only tested. That a seal doesn't give its seed away rests on SHA-256.
 - Some rest on the saved rows' agreeing with each other (src/consistency.stet). Every change is proved to keep that true. Rows from an earlier release are checked when a new one first starts, and it doesn't start if they fail.
@@ -49,6 +50,8 @@ The page uses Stet's look, data tables, dialogs, avatars, icons and relative tim
 
 ## Putting it online
 Stet's pages are experimental, and `stet doc KNOWN.pages` lists their known bugs.
+
+One network address can sign up 600 people an hour. If the whole campus shares one, raise `max_hourly_sign_ups_per_ip` in src/state.stet's `members.Options` before you announce the app.
 
 For a hosting service, run `stet release --verify --target x86_64-linux-gnu` and then `stet deploy docker`, which adds a Dockerfile and out/backup. Ship everything in out/, and give it these settings. `stet doc DEPLOY BACKUPS` has the rest.
 - HOST=0.0.0.0 serves other machines, and PORT is 8080 by default. HOSTS lists the names that people call it by, separated by commas, such as notes.example.com or a router's nas.lan or nas.fritz.box. The server refuses any other, apart from an address or a local name such as localhost.

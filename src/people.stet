@@ -1,5 +1,6 @@
 // What admins do to other people's accounts. They can also demote or disable each other. Nobody can
 // change their own, so an admin is always left. An export that takes `Staff` is only for admins.
+// One who has a question under way can only invite people.
 //
 // Nothing here sets a password or an address, since whoever can do that can sign in as anyone, and
 // read what's private to them. People choose their own passwords, by a link that's mailed to them.

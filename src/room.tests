@@ -3,7 +3,9 @@ import server/scenarios { anonymous, day, wait }
 import ./account { signed_in }
 import ./campus { Campus }
 import ./main { play }
+import ./people { id_of }
 import ./seats
+import ./votes
 
 with scenarios
 
@@ -54,5 +56,18 @@ test "each panelist has a limit of their own, and a finished panel's room can on
     wait(day * 3)
     expect panel[1].send(saying) fails e and e.message == "This panel has finished."
     expect panel[1].send(Server.room.get(campus.id))?.remarks.size == 101
+  })
+}
+
+test "a panelist keeps their seat if they're made a manager, or disabled" {
+  play(() => {
+    (campus, admin) = (Campus(), signed_in("admin"))
+    _ = campus.seated(students: 2, teachers: 0)
+    admin.send(Server.people.set_role(id_of(admin, "student1"), :manager))
+    admin.send(Server.people.set_disabled(id_of(admin, "student2"), true))
+    promoted = signed_in("student1")
+    expect promoted.send(Server.room.get(campus.id))?.panelists.size == 2
+    promoted.send(Server.votes.cast(campus.id, 0, "Cost."))
+    expect campus.report().stage is :sitting
   })
 }
