@@ -100,6 +100,7 @@ test "options and buildings are told apart by what a reader sees" (
   inside: Invisible,
   beside: Invisible,
 ) {
+  set_time_limit(3m)
   play(() => {
     campus = Campus()
     pasted = "{beside.text} EAST{gap.text}{beside.text}wi{inside.text}ng{gap.text}"

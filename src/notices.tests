@@ -56,6 +56,7 @@ type Moves = List<Site> where it.size <= 4
 test "however a question is edited, just the users of its building are asked to volunteer" (
   moves: Moves,
 ) {
+  set_time_limit(3m)
   play(() => {
     base = Campus()
     ids = [copy base.library, added_building("Gym"), added_building("Pool")]

@@ -72,8 +72,17 @@ view EditQuestionScreen(id: Text) at "/questions/{id}/edit" in Shell {
 
     if @saved.is_locked {
       typed = lockable_entries(@draft, @listed)
-      Terms { building_id, title, background, options, seats, reply_hours, draw_at: _, decide_by: _ } =
-        @saved.terms
+      Terms {
+        building_id,
+        title,
+        background,
+        options,
+        seats,
+        reply_hours,
+        draw_at: _,
+        decide_by: _,
+      } = @saved.terms
+
       @draft.building_id.set(building_id)
       @draft.title.set(title)
       @draft.background.set(background)
@@ -102,7 +111,9 @@ view EditQuestionScreen(id: Text) at "/questions/{id}/edit" in Shell {
       </p>
       if not @unsaved.is_empty() {
         <div class="card unsaved" role="status">
-          <p>"These changes can no longer be saved. To make them, withdraw the question and post it again."</p>
+          <p>
+            "These changes can no longer be saved. To make them, withdraw the question and post it again."
+          </p>
           <ul>
             for entry in @unsaved { <li class="prose">{entry}</li> }
           </ul>
