@@ -1,19 +1,7 @@
 # Notes
 
 ## Open questions for the owner
-The brief is silent on these. Each line says what the app does today.
-
-- **Who checks that someone is a teacher, or uses a building?** Nobody does. People say so themselves, and anyone with an email address can join. One person can therefore hold two seats, or a manager sit on their own panel, by joining again, even as ann+2@ at the same mailbox. An admin can correct a group or disable a second account, but a vote that it has cast stays. To admit only people whom the campus knows, turn off `anyone_may_join`.
-- **Should any admin be able to sway a panel?** One who didn't post the question can. Before the draw, they can remove tickets by disabling, promoting or regrouping people, who aren't told. After it, they can disable someone until their invitation lapses. Nothing public says that an admin did either. The alternative is a public count of such changes on each question.
-- **What if someone who is drawn never answers?** Each question sets a time to answer. After that, silence counts as declining.
-- **What if a panelist is disabled, or made a manager, after the draw?** They keep their seat. A disabled one can't vote, and a seat that they had accepted isn't passed on. A promoted one still votes, and sees the panel's names and discussion. Taking the seat away would give an admin a quicker way to change a panel.
-- **What if the server is down for a deadline?** No deadline is extended. If it's down from the draw until voting ends, nobody is invited, and the question ends as "Nobody voted". The alternative is to add the lost time to each deadline.
-- **Is there a shortest time to volunteer, or a limit to postponing?** No. A manager can set the draw a minute ahead and tell only their friends. They can also put it off again and again, and volunteers aren't mailed about that.
-- **What settles a tie?** Nothing. It's published as a tie.
-- **How many have to vote?** One vote is enough for a decision. The result says how many of the seats voted.
-- **Can a question be called off after the draw?** No, since a manager could then discard a panel that they disliked. They can post the same choice again, even before the first draw, and so get a second panel. The first and its decision stay public, but nothing links the two.
-- **May an admin post questions?** Yes, so that a small campus can run it with one account. They can't change accounts until their question has ended, but they can still disable people before posting, or invite another admin, which could be themselves at a second address. Only keeping the role out of the maintenance department stops that.
-- **Can an offensive reason be taken down?** No. Reasons are published as they were written.
+None.
 
 ## Rules that must always hold
 
@@ -49,17 +37,23 @@ The brief is silent on these. Each line says what the app does today.
 - Names of volunteers and panelists aren't shown to visitors or managers. Only those seated on a panel see each other's names, and its discussion.
 
 ## Other rules that a user would notice
+- Anyone with an email address may join, and they state their own group and buildings. Nobody checks those.
 - A member chooses their group once. After that, only an admin can change it.
+- An admin may post questions, so that a small campus can run the app with one account.
 - A question has 2 to 6 options with different titles, and up to 12 seats for each group. A group may have none, but the panel needs at least one.
 - Two options, or two buildings, can't differ only in case, spacing or invisible marks.
 - Voting ends within a year of when the question was posted or last edited, and no sooner than the time to answer after the draw.
-- A withdrawn question stays public, with the manager's reason. A building that has had a question stays listed.
+- There's no shortest time to volunteer, since some repairs are urgent.
+- Nothing is called off after the draw. A withdrawn question stays public, with the manager's reason. A building that has had a question stays listed.
 - Each volunteer gets a numbered ticket. They can leave until the draw, and get a new number if they come back. Unticking a building doesn't take back a ticket.
 - Before a draw, a ticket follows a corrected group, and is dropped if that group has no seats, or its owner is disabled or made a manager or an admin. After the draw, it stays as it was.
+- Each question sets a time to answer an invitation. After that, silence counts as declining.
 - Someone who has accepted can step down until they vote. That counts as declining.
+- A panelist who is disabled or promoted keeps their seat. A disabled one can't answer or vote, and a seat that they had accepted isn't passed on. A promoted one still votes, and sees the panel's names and discussion.
 - An invitation ends when voting does, if that's sooner than the time to answer.
-- If the server is down at a deadline, it catches up when it starts. The ordering is the same either way.
+- If the server is down at a deadline, it catches up when it starts. The ordering is the same either way. No deadline is extended, so if it's down from the draw until voting ends, the question ends as "Nobody voted".
 - A panelist can vote as soon as they've accepted. The panel finishes when every seat has voted or is empty, or else when voting ends.
-- Reasons are published under the option that they were given for, with no name or group. Whoever runs the server can still find out who voted for what, and a small or unanimous panel gives it away.
+- One vote is enough for a decision, and the result says how many of the seats voted. A tie is published as a tie.
+- Reasons are published as they were written, under the option that they were given for, with no name or group. They aren't taken down. Whoever runs the server can still find out who voted for what, and a small or unanimous panel gives it away.
 - People are emailed when a question is posted about a building that they use or is moved to one, when they're offered a seat, and when a question that they volunteered for ends. Its manager is emailed when the panel finishes. If the relay is down or refuses a mail, an invitation is tried again for as long as it's open, and the others for three days.
 - A panelist can write up to 100 messages in the discussion, and can't edit them. Someone who steps down can no longer read it, though their messages stay.
