@@ -88,3 +88,11 @@ test "nobody joins without the code that was mailed to their address" with scena
     expect anonymous().send(Server.account.sign_in("bo@example.com", "a-password")) fails _
   })
 }
+
+test "one mailbox can't join twice" with scenarios {
+  play(() => {
+    (_, since) = (joined("ann"), checkpoint())
+    _ = post_join("ann+2", none)
+    expect post_join("ann+2", mailed_code("ann+2", since)).contains("already has an account")
+  })
+}
