@@ -5,6 +5,7 @@ import server/saved_state { Tx }
 import ../share/lottery
 import ../share/terms { Terms }
 import ./fairness
+import ./mailboxes
 import ./panel { Panel, Ticket }
 import ./question { Question }
 import ./roles { Role }
@@ -16,6 +17,15 @@ fn is_by(tx: Tx, least: Role) -> Bool { tx.role >= least.rank() }
 
 pub fn own_names(before: State, after: State, tx: Tx) -> Bool {
   after.names.all_changes(before.names, (id, _, _) => id == tx.user_id or is_by(tx, :admin))
+}
+
+// An account gets its name as it's added. Only ADMIN_EMAIL's is added by itself and as an admin.
+pub fn one_account_each(before: State, after: State, tx: Tx) -> Bool {
+  after.names.all_changes(before.names, (id, was, _) => {
+    if was is not none or (id == tx.user_id and is_by(tx, :admin)) { return true }
+    member = tx.members.get(id) else return true
+    mailboxes.shared_with(tx.members, member).is_empty()
+  })
 }
 
 pub fn groups_chosen_once(before: State, after: State, tx: Tx) -> Bool {

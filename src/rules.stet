@@ -36,6 +36,12 @@ pub State is saved_state.Stored {
     )
     proved require own_names
 
+    // This isn't proved, since a proof can't follow what Stet does to its own list of accounts.
+    tx.guard_rule(
+      "nobody joins or is invited at a mailbox that has an account",
+      conditions.one_account_each(before, after, tx),
+    )
+
     groups_chosen_once = tx.keeps_rule(
       "only an admin can change a group once it's chosen",
       conditions.groups_chosen_once(before, after, tx),

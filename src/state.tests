@@ -84,6 +84,26 @@ test "only an admin can set someone else's name" {
   expect broken_by("mo", :manager, db => db.names.put("ann", "Ann")).contains("someone else's name")
 }
 
+// Returns whether the rules allow a new account, when ann@example.com has one. `by` is who adds it,
+// or none if it adds itself.
+fn allows_account(address: Str, role: Role, by: Str? = none) -> Bool {
+  var after = State {}, tx = saved_state.fake_tx("", monday, role.rank())
+  _ = members.add_account(edit tx, "ann@example.com", members.no_password(), database)
+  added = members.add_account(edit tx, address, members.no_password(), database)
+  saved_state.act_as(edit tx, by else added.id)
+  after.names.put(added.id, "Someone")
+  saved_state.run_rules(State {}, after, edit tx)
+  tx.broken_rule is none
+}
+
+test "only ADMIN_EMAIL adds an account at a mailbox that has one" {
+  expect allows_account("bo+2@example.com", :member)
+  expect allows_account("bo+2@example.com", :admin, by: "al")
+  expect not allows_account("Ann+2@example.com", :member)
+  expect not allows_account("Ann+2@example.com", :admin, by: "al")
+  expect allows_account("Ann+2@example.com", :admin)
+}
+
 test "only an admin can change a group once it's chosen" {
   expect broken_by("ed", db => db.groups.put("ed", :staff)) == ""
   expect broken_by("al", :admin, db => db.groups.put("ann", :staff)) == ""
