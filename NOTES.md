@@ -11,6 +11,10 @@ None.
 - **A facilities manager** lists buildings and posts questions. They can edit or withdraw only their own, and only before the draw. They can't volunteer, and see no more of a panel than a visitor does, unless they were in its draw before they were promoted.
 - **An admin** can do what a manager can. They also invite people, give roles, correct groups and disable accounts. A manager can do none of that, since it would let them knock someone off a panel. For the same reason, an admin who has posted a question can only invite people until it has ended.
 
+### Accounts
+- Nobody gets a second account by joining or being invited at a mailbox that has one, even a disabled or invited one. Two addresses are one mailbox if they match when case, and everything from the first + up to the @, are ignored.
+- Only an admin, or someone who enters the code that was mailed there, learns that a mailbox has an account.
+
 ### The draw
 - Each question gets one random ordering of its volunteers. Nobody can redraw it, edit it or remove it.
 - That ordering has every volunteer once, and is the one that the sealed seed gives. A ticket keeps its number, and no two in a draw share one.
@@ -38,6 +42,7 @@ None.
 
 ## Other rules that a user would notice
 - Anyone with an email address may join, and they state their own group and buildings. Nobody checks those.
+- A mailbox that has an account is refused just as an address in use is. Mail goes to an address with its + part. ADMIN_EMAIL can add an admin at any mailbox, and accounts that share one all work, so an invitation to one of them can be sent again.
 - A member chooses their group once. After that, only an admin can change it.
 - An admin may post questions, so that a small campus can run the app with one account.
 - A question has 2 to 6 options with different titles, and up to 12 seats for each group. A group may have none, but the panel needs at least one.

@@ -9,6 +9,8 @@ Sign in as that admin, add a building, and post a question. Others join with a c
 
 Admins can disable any account, including each other's, so give that role to someone outside the maintenance department. An admin who posts a question can't change accounts until it has ended.
 
+Each mailbox gets one account, so ann@ can't join again as ann+2@. Someone with two real mailboxes can still join twice.
+
 ## What's proved
 `stet prove` shows these for every change that the server can save (src/rules.stet). Each save is also checked as it runs.
 
@@ -34,7 +36,8 @@ These are proved of what the server sends:
 - Some rest on the saved rows' agreeing with each other (src/consistency.stet). Every change is proved to keep that true. Rows from an earlier release are checked when a new one first starts, and it doesn't start if they fail.
 
 ## What's checked on every save, but not proved
-That no two tickets in a draw have the same lot, which would take a collision in SHA-256.
+- Nobody joins or is invited at a mailbox that has an account. Which addresses are one mailbox is only tested.
+- No two tickets in a draw have the same lot, which would take a collision in SHA-256.
 
 ## What's only tested
 Everything else, including that the order is evenly random, that draws and deadlines happen on time and survive a restart, that outsiders can't tell who is on a panel or how they voted, what admins do to accounts, the mail, and what each screen shows. src/whole_question.tests compares generated runs of a panel with a plain model, and src/state.tests tries to break each rule.

@@ -4,6 +4,7 @@ import server/backend { Password, Session, User }
 import ../share/joining { anyone_may_join }
 import ./access
 import ./account_mail
+import ./mailboxes
 import ./state { database, State }
 
 pub type UserName = state.UserName
@@ -38,6 +39,7 @@ export mutation join(
   if not anyone_may_join { fail calls.forbidden("You need an invitation to join.") }
   account_mail.check_can_send()
   backend.sign_up_with_code(edit session, email, password, code, database, (draft, user) => {
+    mailboxes.check_joining(draft.tx.members, user.to_member())
     draft.state.names.insert(user.id, name)
   })
 }

@@ -13,6 +13,7 @@ import ./access
 import ./account
 import ./account { UserName }
 import ./account_mail
+import ./mailboxes
 import ./roles
 import ./roles { Role }
 import ./state { database, State }
@@ -67,6 +68,9 @@ data Invitation { name: UserName, email: Text, role: Role }
 Invitation is backend.Change {
   fn save(self, staff: Staff, edit db: State, edit tx: Tx) {
     member = password_reset.invite(edit tx, @email, members.as_staff(staff), database)
+
+    // Inviting someone again adds no account.
+    if not db.names.has(member.id) { mailboxes.check_inviting(tx.members, member) }
     members.set_role(edit tx, member.id, @role.rank(), members.as_staff(staff), database)
     db.names.put(member.id, @name)
   }
