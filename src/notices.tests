@@ -13,7 +13,7 @@ import ./votes
 with scenarios
 
 // The subjects of the mail that someone has been sent.
-fn subjects(name: Str, since: Checkpoint) -> List<Text> {
+pub fn subjects(name: Str, since: Checkpoint) -> List<Text> {
   wait(30s)
   since.outgoing_calls("MAIL {name}@example.com").map(call => call.header("subject"))
 }
