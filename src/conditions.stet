@@ -129,6 +129,24 @@ pub fn manager_keeps_out(before: State, after: State, tx: Tx) -> Bool {
   })
 }
 
+pub fn ticket_changes_counted(before: State, after: State, tx: Tx) -> Bool {
+  after.tickets.all_changes(before.tickets, (key, old_row, new_row) => {
+    if key.1 == tx.user_id { return true }
+    ticket = old_row else return true
+    (some(was), some(now)) = (before.questions.get(key.0), after.questions.get(key.0))
+      else return false
+    if new_row is none { return now.tickets_removed > was.tickets_removed }
+    new_row?.group == ticket.group or now.tickets_moved > was.tickets_moved
+  })
+}
+
+pub fn admin_changes_stay(before: State, after: State) -> Bool {
+  after.questions.all_changes(before.questions, (_, old_row, new_row) => {
+    (some(was), some(now)) = (old_row, new_row) else return true
+    now.tickets_removed >= was.tickets_removed and now.tickets_moved >= was.tickets_moved
+  })
+}
+
 pub fn tickets_eligible(before: State, after: State) -> Bool {
   after.tickets.all_changes(before.tickets, (key, _, new_row) => {
     ticket = new_row else return true

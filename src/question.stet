@@ -16,6 +16,10 @@ pub data Question {
   stage: Stage = :volunteering,
   tickets_issued: Size = 0,
   panel: Panel = Panel {},
+
+  // How many times an admin's change has removed one of its tickets, or moved one to another group.
+  tickets_removed: Size = 0,
+  tickets_moved: Size = 0,
 }
 
 // The one ordering of a question's volunteers, and the seed that it came from.

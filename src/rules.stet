@@ -110,6 +110,18 @@ pub State is saved_state.Stored {
     )
     proved require manager_keeps_out
 
+    ticket_changes_counted = tx.keeps_rule(
+      "removing or moving someone else's ticket raises its question's public count",
+      conditions.ticket_changes_counted(before, after, tx),
+    )
+    proved require ticket_changes_counted
+
+    admin_changes_stay = tx.keeps_rule(
+      "no count of admins' changes ever goes down",
+      conditions.admin_changes_stay(before, after),
+    )
+    proved require admin_changes_stay
+
     tickets_eligible = conditions.tickets_eligible(before, after)
     tx.guard_rule("a ticket is in its owner's group, and isn't the manager's", tickets_eligible)
     if not tx.skips_proof {

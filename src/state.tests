@@ -182,10 +182,45 @@ test "people enter and leave a draw for themselves, in their own group, and in t
   }).contains("isn't the manager's")
 }
 
+// Moves Ann's ticket to this group, or removes it, and sets the question's counts.
+fn change_ticket(edit db: State, group: Group?, removed: Size = 0, moved: Size = 0) {
+  if group is some(corrected) {
+    db.groups.put("ann", corrected)
+    db.tickets.put(("open", "ann"), Ticket { ..ticket(1, "ann"), group: corrected })
+  } else {
+    db.tickets.remove(("open", "ann"))
+  }
+
+  change(edit db, "open", it => {
+    it.tickets_removed = removed
+    it.tickets_moved = moved
+  })
+}
+
 test "an admin can drop a ticket, but not for a question that they posted" {
-  expect broken_by("al", :admin, db => db.tickets.remove(("open", "ann"))) == ""
-  expect broken_by("mo", :admin, db => db.tickets.remove(("open", "ann")))
+  expect broken_by("al", :admin, db => change_ticket(edit db, none, removed: 1)) == ""
+  expect broken_by("mo", :admin, db => change_ticket(edit db, none, removed: 1))
     .contains("whoever posted")
+}
+
+test "a ticket that an admin removes or moves is counted as such, and stays counted" {
+  var before = sample()
+  change(edit before, "open", it => { it.terms.seats.teachers = 1 })
+  expect broken_by("al", :admin, before: before, db => change_ticket(edit db, :teacher, moved: 1))
+    == ""
+  expect broken_by("al", :admin, before: before, db => change_ticket(edit db, :teacher, removed: 1))
+    .contains("public count")
+  expect broken_by("al", :admin, db => change_ticket(edit db, none, moved: 1))
+    .contains("public count")
+
+  change_ticket(edit before, :student, removed: 1, moved: 1)
+  (removed, moved): (Size, Size) = each((0, 1), (1, 0))
+  expect broken_by(
+    "al",
+    :admin,
+    before: before,
+    db => change_ticket(edit db, :student, removed, moved),
+  ).contains("ever goes down")
 }
 
 // Ed, who uses the library, takes this ticket, and the count of tickets becomes `issued`.
