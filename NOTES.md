@@ -22,6 +22,7 @@ None.
 - The draw never happens before its published time, and nobody joins or leaves it after that time.
 - Once anyone has volunteered, the question, its options and its seats stay as they are, and its dates can only move later.
 - The manager who posted a question is never in its draw.
+- Whenever an admin's change removes a ticket, or moves one to another group, its question's public count of that goes up. No count ever goes down.
 
 ### The seats
 - A group never holds more seats than were set for it.
@@ -52,6 +53,7 @@ None.
 - Nothing is called off after the draw. A withdrawn question stays public, with the manager's reason. A building that has had a question stays listed.
 - Each volunteer gets a numbered ticket. They can leave until the draw, and get a new number if they come back. Unticking a building doesn't take back a ticket.
 - Before a draw, a ticket follows a corrected group, and is dropped if that group has no seats, or its owner is disabled or made a manager or an admin. After the draw, it stays as it was.
+- A question's page says how many times admins removed one of its tickets, and how many times they moved one. It names no person or ticket, and leaves out a count of zero. The ticket's owner is mailed each time, even if they're disabled. Changes from before the app kept these counts aren't in them.
 - Each question sets a time to answer an invitation. After that, silence counts as declining.
 - Someone who has accepted can step down until they vote. That counts as declining.
 - A panelist who is disabled or promoted keeps their seat. A disabled one can't answer or vote, and a seat that they had accepted isn't passed on. A promoted one still votes, and sees the panel's names and discussion.

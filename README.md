@@ -15,7 +15,7 @@ Each mailbox gets one account, so ann@ can't join again as ann+2@. Someone with 
 `stet prove` shows these for every change that the server can save (src/rules.stet). Each save is also checked as it runs.
 
 - **Questions.** Only its manager edits or withdraws a question, and only before the draw. Once anyone has volunteered, the only edit is to postpone it. A question that has ended never changes.
-- **Tickets.** People volunteer only themselves, in their own group, and for a building that they've ticked. A manager or an admin can't volunteer, and whoever posted a question never holds a ticket for it, or changes or removes anyone else's. Each ticket gets the next number and keeps it, so no two in a draw share one. Nobody joins or leaves a draw after its time.
+- **Tickets.** People volunteer only themselves, in their own group, and for a building that they've ticked. A manager or an admin can't volunteer, and whoever posted a question never holds a ticket for it, or changes or removes anyone else's. Each ticket gets the next number and keeps it, so no two in a draw share one. Nobody joins or leaves a draw after its time. A change that removes someone else's ticket, or moves it to another group, raises its question's count of that, and neither count ever goes down. That each rises by exactly one for each ticket is only tested.
 - **The draw.** A question's seal is its seed's, and neither ever changes. The draw has every ticket once and no others, in the order that this seed gives. It's never made early, and is never redrawn, edited or removed.
 - **Seats.** No account is offered two seats on one panel, and no group holds more than its seats. A seat is offered only to someone in the drawn order, once everyone of their group who is ahead of them has been asked. From the draw until voting ends, no seat is left empty while someone of its group is waiting.
 - **Invitations.** Each runs for the question's whole time to answer, or until voting ends if that's sooner. Its deadline never moves, it doesn't lapse before then, and it can't be answered afterward. Nobody accepts or declines for someone else.
@@ -25,12 +25,13 @@ Each mailbox gets one account, so ann@ can't join again as ann+2@. Someone with 
 
 These are proved of what the server sends:
 - **The decision** that's sent for a question's page is the count of its saved ballots, and isn't sent until the panel has finished. An option is chosen exactly when it has more votes than any other, and a tie names just the options that share the lead. The reasons under each option, and the results in the lists of questions, are only tested.
+- **The counts of removed and moved tickets** that are sent for a question's page are the saved ones, whoever asks.
 - **The order is secret until the draw.** A seed is 32 random bytes, and only the draw is ever given a saved one, once its time has come. With any other saved seed, each query that's listed in src/secrecy.stet would send the same reply or refusal. That's all of them but the admins' list of people.
 - **Ballots and discussions** can be opened only by three functions in src/access.stet, and by the rules, which just allow or refuse a change. The three give a ballot only to its voter or once the panel has finished, and a discussion only to someone seated on that panel. That nothing else in a reply gives them away is only tested.
 
 ### Where the proofs stop
 - They take Stet's store, its sign-in and the clock on trust, and say nothing about the page, or about how long a reply takes.
-- They're about accounts, and not people. Someone with two accounts can hold two seats, and an admin who didn't post a question can remove its tickets before the draw.
+- They're about accounts, and not people. Someone with two accounts can hold two seats, and an admin who didn't post a question can remove its tickets before the draw, though its page then says so.
 - The rules say what's never saved. That a fair request is accepted, and that a draw, a lapse or a finish does happen, is only tested.
 - They go by the app's own functions for a seal and a lot. That those are SHA-256, as the page says, is only tested. That a seal doesn't give its seed away rests on SHA-256.
 - Some rest on the saved rows' agreeing with each other (src/consistency.stet). Every change is proved to keep that true. Rows from an earlier release are checked when a new one first starts, and it doesn't start if they fail.

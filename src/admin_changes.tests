@@ -1,11 +1,16 @@
 // What's shown and mailed when an admin's change to an account touches a question.
+import tasks
 import test_tabs { css }
-import server/scenarios { anonymous, checkpoint, day, wait }
+import server/scenarios { anonymous, checkpoint, day, kill, start, wait }
+import ../share/groups { Group }
+import ../share/terms { Terms }
 import ./account { signed_in }
-import ./campus { Campus }
+import ./campus { Campus, library_terms }
 import ./main { play }
 import ./notices { subjects }
-import ./people { id_of }
+import ./people { id_of, invited }
+import ./volunteering
+import ./manage
 
 with scenarios, test_tabs
 
@@ -23,6 +28,7 @@ fn set_disabled(name: Str, is_disabled: Bool) {
 }
 
 const removed_subject = "Your ticket has been taken out of a draw"
+const moved_subject = "Your ticket has been moved to another group"
 
 test "an admin can't pick a panel unseen by disabling and enabling the other volunteers" {
   play(() => {
@@ -35,5 +41,95 @@ test "an admin can't pick a panel unseen by disabling and enabling the other vol
     wait(day)
     expect disclosed(campus) == ["Admins removed 4 tickets."]
     for n in 1..=4 { expect subjects("student{n}", since) == [removed_subject] }
+  })
+}
+
+// Of six students, an admin takes three out of the draw and moves one. Another leaves.
+fn after_six_changes() -> Campus {
+  (campus, admin) = (Campus(staff: 0), signed_in("admin"))
+  everyone = campus.volunteers(students: 6, teachers: 0, staff: 0)
+  expect disclosed(campus).is_empty()
+  since = checkpoint()
+  for is_disabled in [true, false] { set_disabled("student1", is_disabled) }
+  admin.send(Server.people.set_role(id_of(admin, "student2"), :manager))
+  admin.send(Server.people.set_group(id_of(admin, "student3"), :staff))
+  admin.send(Server.people.set_group(id_of(admin, "student4"), :teacher))
+  admin.send(Server.people.set_group(id_of(admin, "student5"), :student))
+  everyone[5].send(Server.volunteering.leave(campus.id))
+
+  for n in 1..=3 { expect subjects("student{n}", since) == [removed_subject] }
+  expect subjects("student4", since) == [moved_subject]
+  for n in 5..=6 { expect subjects("student{n}", since).is_empty() }
+  campus
+}
+
+test "a visitor sees what admins removed and moved, also after a restart and the draw" {
+  play(() => {
+    campus = after_six_changes()
+    lines: List<Text> = [
+      "Admins removed 3 tickets.",
+      "Admins moved a ticket to another group 1 time.",
+    ]
+    expect disclosed(campus) == lines
+    kill()
+    start([])
+    expect disclosed(campus) == lines
+    wait(day)
+    expect campus.record().drawn is not none and disclosed(campus) == lines
+
+    // Once it's drawn, a ticket stays as it is.
+    set_disabled("student4", true)
+    expect disclosed(campus) == lines
+  })
+}
+
+test "volunteering again takes nothing off the count, and someone who stays disabled is mailed" {
+  play(() => {
+    campus = after_six_changes()
+    signed_in("student1").send(campus.entering())
+    expect disclosed(campus)[0] == "Admins removed 3 tickets."
+    since = checkpoint()
+    set_disabled("student1", true)
+    expect disclosed(campus)[0] == "Admins removed 4 tickets."
+    expect subjects("student1", since) == [removed_subject]
+  })
+}
+
+test "each of someone's tickets is counted on its own question, and mailed even after an outage" {
+  play(() => {
+    (roof, admin) = (Campus(), signed_in("admin"))
+    terms = Terms { ..library_terms(roof.library, staff: 0), title: "Lifts?" }
+    lifts = Campus { ..roof, id: roof.mo.send(Server.manage.post(terms)) }
+    roof.volunteer("ann", :student).send(lifts.entering())
+    scenarios.set_peer("smtp", :down)
+    for group in [Group.teacher, Group.staff] {
+      admin.send(Server.people.set_group(id_of(admin, "ann"), group))
+    }
+
+    set_disabled("ann", true)
+    expect disclosed(roof)
+      == ["Admins removed 1 ticket.", "Admins moved a ticket to another group 2 times."]
+    expect disclosed(lifts)
+      == ["Admins removed 1 ticket.", "Admins moved a ticket to another group 1 time."]
+
+    wait(day * 2)
+    scenarios.set_peer("smtp", :ok)
+    since = checkpoint()
+    wait(1h)
+    expect subjects("ann", since).sorted()
+      == [moved_subject, moved_subject, moved_subject, removed_subject, removed_subject]
+  })
+}
+
+test "admins who act at once count each ticket once" {
+  play(() => {
+    (campus, admins) = (Campus(), [signed_in("admin"), invited("al", :admin).0])
+    (_, since) = (campus.volunteers(students: 3, teachers: 0, staff: 0), checkpoint())
+    ids = [1, 2, 3].map(n => id_of(admins[0], "student{n}"))
+    replies =
+      tasks.map_index(6, i => admins[i % 2].post_call(Server.people.set_disabled(ids[i % 3], true)))
+    expect replies.all(reply => reply.status() == 200)
+    expect disclosed(campus) == ["Admins removed 3 tickets."]
+    for n in 1..=3 { expect subjects("student{n}", since) == [removed_subject] }
   })
 }

@@ -133,8 +133,8 @@ pub fn ticket_changes_counted(before: State, after: State, tx: Tx) -> Bool {
   after.tickets.all_changes(before.tickets, (key, old_row, new_row) => {
     if key.1 == tx.user_id { return true }
     ticket = old_row else return true
-    (some(was), some(now)) = (before.questions.get(key.0), after.questions.get(key.0))
-      else return false
+    (some(was), some(now)) =
+      (before.questions.get(key.0), after.questions.get(key.0)) else return false
     if new_row is none { return now.tickets_removed > was.tickets_removed }
     new_row?.group == ticket.group or now.tickets_moved > was.tickets_moved
   })

@@ -1,5 +1,5 @@
-// Mail that tells people when a question needs them, or has ended. A notice is queued in the change
-// that causes it, so a crash can't lose it.
+// Mail that tells people when a question needs them or has ended, or their part in it has changed.
+// A notice is queued in the change that causes it, so a crash can't lose it.
 import error
 import json { Json }
 import smtp
@@ -10,7 +10,7 @@ import ./mail_settings
 import ./question { Question }
 import ./state { database, State }
 
-pub type Occasion = posted | drawn | ended
+pub type Occasion = posted | drawn | ended | ticket_removed | ticket_moved
 Occasion is Json { is_saved = true }
 
 data Notice { occasion: Occasion, question_id: Text, member_id: Text }
@@ -58,7 +58,8 @@ pub fn send_all() {
 fn send(mailer: mail_settings.Mailer, site_url: Href, notice: Notice, waited: Duration) {
   member = database.members().get(notice.member_id) else return
   saved = database.state().questions.get(notice.question_id) else return
-  if member.disabled or not is_worth_sending(notice, saved, waited) { return }
+  if member.disabled and notice.occasion is not :ticket_removed | :ticket_moved { return }
+  if not is_worth_sending(notice, saved, waited) { return }
 
   address =
     smtp.Address.parse_international(member.name) else fail jobs.give_up(error.other("bad address"))
@@ -84,7 +85,7 @@ fn is_worth_sending(notice: Notice, saved: Question, waited: Duration) -> Bool {
       and waited < longest_delay
       and database.state().building_users.has((saved.terms.building_id, notice.member_id))
     :drawn => saved.panel.offer_to(notice.member_id)?.standing == :invited
-    :ended => waited < longest_delay
+    :ended | :ticket_removed | :ticket_moved => waited < longest_delay
   }
 }
 
@@ -103,5 +104,13 @@ fn wording(notice: Notice, saved: Question) -> (Text, Text) {
       ("A question has been withdrawn", "There will be no draw. The manager's reason: {reason}")
     (:ended, _) =>
       ("A panel has finished", "The result is now public, with any reasons that the panel gave.")
+    (:ticket_removed, _) => (
+      "Your ticket has been taken out of a draw",
+      "An admin changed your group or your role, or disabled your account, and that removed your ticket. If you can still volunteer, you may do so again before the draw.",
+    )
+    (:ticket_moved, _) => (
+      "Your ticket has been moved to another group",
+      "An admin changed your group, so your ticket is now for that group's seats. It keeps its number.",
+    )
   }
 }

@@ -86,14 +86,14 @@ export mutation withdraw(staff: Staff, edit db: State, edit tx: Tx, id: Text) {
 export mutation set_role(staff: Staff, edit db: State, edit tx: Tx, id: Text, role: Role) {
   permission = access.over_accounts(db, tx, staff)
   members.set_role(edit tx, id, role.rank(), permission, database)
-  if role is not :member { volunteering.drop_open_tickets(edit db, id, tx.now) }
+  if role is not :member { volunteering.drop_open_tickets(edit db, edit tx, id) }
 }
 
 export mutation set_group(staff: Staff, edit db: State, edit tx: Tx, id: Text, group: Group) {
   _ = access.over_accounts(db, tx, staff)
   if not db.names.has(id) { fail calls.not_found("That account is gone.") }
   db.groups.put(id, group)
-  volunteering.regroup_open_tickets(edit db, id, group, tx.now)
+  volunteering.regroup_open_tickets(edit db, edit tx, id, group)
 }
 
 // For someone who has left. They're signed out and can't sign in, and they leave any draw to come.
@@ -107,7 +107,7 @@ export mutation set_disabled(
   permission = access.over_accounts(db, tx, staff)
   if is_disabled {
     members.disable(edit tx, id, permission, database)
-    volunteering.drop_open_tickets(edit db, id, tx.now)
+    volunteering.drop_open_tickets(edit db, edit tx, id)
   } else {
     members.enable(edit tx, id, permission, database)
   }

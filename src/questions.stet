@@ -29,6 +29,8 @@ pub data Report {
   posted_at: Moment,
   stage: Stage,
   makeup: List<Makeup>,
+  tickets_removed: Int,
+  tickets_moved: Int,
   votes_cast: Int,
   verdict: Verdict?,
   may_edit: Bool,
@@ -39,6 +41,13 @@ export query get(user: User?, db: State, id: Text) -> Report by anyone {
   claim if succeeds {
     db.questions.row(id) is some(saved)
       and result.verdict == votes.verdict(db, id, saved.terms.options.size)
+  }
+
+  // Whoever asks is told what admins have done to its tickets.
+  claim if succeeds {
+    db.questions.row(id) is some(saved)
+      and result.tickets_removed == saved.tickets_removed
+      and result.tickets_moved == saved.tickets_moved
   }
 
   report(db, user, id, access.question(db, id))
@@ -98,6 +107,8 @@ fn report(db: State, user: User?, id: Str, saved: Question) -> Report {
     posted_at: saved.posted_at,
     stage: saved.stage,
     makeup: Group.all.map(group => makeup_of(db, id, saved, group)),
+    tickets_removed: saved.tickets_removed,
+    tickets_moved: saved.tickets_moved,
     votes_cast: db.ballots.count_under(id),
     verdict: votes.verdict(db, id, saved.terms.options.size),
     may_edit: saved.stage is :volunteering and user is some(member) and access.owns(member, saved),

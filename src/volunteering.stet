@@ -4,6 +4,7 @@ import server/backend { Tx, User }
 import ../share/groups { Group }
 import ../share/terms { Terms }
 import ./access
+import ./notices
 import ./panel { Ticket }
 import ./question { Question }
 import ./state { State }
@@ -39,21 +40,37 @@ fn check_open(saved: Question, now: Moment) {
   }
 }
 
+// ## What an admin's change does to a member's tickets
+//
+// It could be used to pick a panel, so the question counts it and the member is told.
+
 // Takes a member out of the draws that are still to come.
-pub fn drop_open_tickets(edit db: State, member_id: Str, now: Moment) {
-  for key in open_tickets(db, member_id, now) { db.tickets.remove(key) }
+pub fn drop_open_tickets(edit db: State, edit tx: Tx, member_id: Str) {
+  for key in open_tickets(db, member_id, tx.now) { drop_ticket(edit db, edit tx, key) }
 }
 
 // Moves a member to another group in the draws that are still to come, or out of those that have no
 // seats for it.
-pub fn regroup_open_tickets(edit db: State, member_id: Str, group: Group, now: Moment) {
-  for key in open_tickets(db, member_id, now) {
+pub fn regroup_open_tickets(edit db: State, edit tx: Tx, member_id: Str, group: Group) {
+  for key in open_tickets(db, member_id, tx.now) {
     if access.question(db, key.0).terms.seats.for_group(group) == 0 {
-      db.tickets.remove(key)
-    } else {
-      _ = db.tickets.update(key, ticket => { ticket.group = group })
+      drop_ticket(edit db, edit tx, key)
+    } else if db.tickets.get(key)?.group != group {
+      move_ticket(edit db, edit tx, key, group)
     }
   }
+}
+
+fn drop_ticket(edit db: State, edit tx: Tx, key: (Text, Text)) {
+  db.tickets.remove(key)
+  _ = db.questions.update(key.0, saved => { saved.tickets_removed += 1 })
+  notices.queue(edit tx, :ticket_removed, key.0, [copy key.1])
+}
+
+fn move_ticket(edit db: State, edit tx: Tx, key: (Text, Text), group: Group) {
+  _ = db.tickets.update(key, ticket => { ticket.group = group })
+  _ = db.questions.update(key.0, saved => { saved.tickets_moved += 1 })
+  notices.queue(edit tx, :ticket_moved, key.0, [copy key.1])
 }
 
 fn open_tickets(db: State, member_id: Str, now: Moment) -> List<(Text, Text)> {

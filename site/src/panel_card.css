@@ -8,3 +8,6 @@
 .key span::before { content: ""; width: 0.8rem; height: 0.8rem; border: 1.5px dashed; border-radius: 50% }
 .key .seated::before { border-style: solid; background: currentColor }
 .key .invited::before { border-style: solid; background: var(--accent) }
+
+.admin-changes { display: grid; gap: 0.25rem }
+.admin-changes p { margin: 0 }

@@ -4,6 +4,7 @@ import ./round_table { RoundTable }
 
 pub view PanelCard(report: Report) {
   live is_drawn = report.stage is :sitting | :finished(_)
+  live admin_changes = admin_change_lines(report)
 
   <aside class="card stack" aria-label="The panel">
     <h2>"The panel"</h2>
@@ -29,6 +30,11 @@ pub view PanelCard(report: Report) {
     if @is_drawn and report.makeup.any(row => row.empty > 0) {
       <p class="muted">"A seat stays empty if nobody from its group is left to take it in time."</p>
     }
+    if not @admin_changes.is_empty() {
+      <div class="alert warning admin-changes">
+        for line in @admin_changes { <p>{line}</p> }
+      </div>
+    }
     <a href="/questions/{report.id}/draw">
       if @is_drawn { "See the drawn order" } else { "How the draw is kept fair" }
     </a>
@@ -45,4 +51,18 @@ fn seats_text(row: Makeup) -> Text {
 fn volunteers_text(row: Makeup) -> Text {
   volunteers = row.volunteers.with_noun("volunteer", "volunteers")
   if row.passed == 0 { volunteers } else { "{volunteers}, {row.passed} passed up a seat" }
+}
+
+fn admin_change_lines(report: Report) -> List<Text> {
+  var lines = List<Text>()
+  if report.tickets_removed > 0 {
+    lines.push("Admins removed {report.tickets_removed.with_noun("ticket", "tickets")}.")
+  }
+
+  if report.tickets_moved > 0 {
+    times = report.tickets_moved.with_noun("time", "times")
+    lines.push("Admins moved a ticket to another group {times}.")
+  }
+
+  lines
 }

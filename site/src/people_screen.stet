@@ -125,7 +125,7 @@ view PersonDialog(person: Person, on.close) {
         </div>
       }
       <p class="muted">
-        "Promoting or disabling someone takes them out of any draw that's still to come."
+        "Promoting or disabling someone takes them out of any draw that's still to come. If a change removes or moves their ticket, they're emailed, and the question's page counts it."
       </p>
       <div class="row">
         if person.may_change {
