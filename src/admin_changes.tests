@@ -11,6 +11,8 @@ import ./notices { subjects }
 import ./people { id_of, invited }
 import ./volunteering
 import ./manage
+import ./seats
+import ./votes
 
 with scenarios, test_tabs
 
@@ -131,5 +133,29 @@ test "admins who act at once count each ticket once" {
     expect replies.all(reply => reply.status() == 200)
     expect disclosed(campus) == ["Admins removed 3 tickets."]
     for n in 1..=3 { expect subjects("student{n}", since) == [removed_subject] }
+  })
+}
+
+// ## People who are disabled after the draw
+
+// A panel with this many seats has just been drawn from three students. Returns them in its order.
+fn drawn_from_three(seats: Int) -> (Campus, List<Text>) {
+  campus = Campus(students: seats, teachers: 0, staff: 0)
+  _ = campus.volunteers(students: 3, teachers: 0, staff: 0)
+  wait(day)
+  places = campus.record().drawn?.places else panic("it's time")
+  (campus, places.map(place => "student{place.ticket}"))
+}
+
+test "once a panel has finished, its page tells of someone who was locked out of their seat" {
+  play(() => {
+    (campus, line) = drawn_from_three(seats: 1)
+    for name in [copy line[0], copy line[2]] { set_disabled(name, true) }
+    wait(12h)
+    second = signed_in(line[1])
+    second.send(Server.seats.accept(campus.id))
+    expect disclosed(campus).is_empty()
+    second.send(Server.votes.cast(campus.id, 0, "Cost."))
+    expect disclosed(campus) == ["1 person was disabled while holding an invitation or a seat."]
   })
 }
