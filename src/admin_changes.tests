@@ -159,3 +159,91 @@ test "once a panel has finished, its page tells of someone who was locked out of
     expect disclosed(campus) == ["1 person was disabled while holding an invitation or a seat."]
   })
 }
+
+type Place = Int where 0 <= it <= 2
+
+type Step =
+  | disable(Place)
+  | enable(Place)
+  | accept(Place)
+  | decline(Place)
+  | vote(Place)
+  | five_hours
+
+type Steps = List<Step> where it.size <= 8
+
+// What someone who watched the accounts and the drawn order all along would know, by place in line.
+type Watcher { disabled: Set<Int> = Set(), voted: Set<Int> = Set(), shut_out: Set<Int> = Set() }
+
+fn Watcher.look(edit self, campus: Campus) {
+  if campus.report().stage is not :sitting { return }
+  for place, standing in campus.standings(:student) {
+    if standing is some(:invited | :seated) and @disabled.has(place) and not @voted.has(place) {
+      _ = @shut_out.add(place)
+    }
+  }
+}
+
+// Someone who is disabled can't sign in, and any other request may be refused.
+fn Watcher.take_step(edit self, campus: Campus, line: [Text], step: Step) {
+  match step {
+    :disable(place) => {
+      set_disabled(line[place], true)
+      _ = @disabled.add(place)
+    }
+    :enable(place) => {
+      set_disabled(line[place], false)
+      _ = @disabled.swap_remove(place)
+    }
+    :accept(place) | :decline(place) | :vote(place) if @disabled.has(place) => {}
+    :accept(place) => _ = signed_in(line[place]).post_call(Server.seats.accept(campus.id))
+    :decline(place) => _ = signed_in(line[place]).post_call(Server.seats.decline(campus.id))
+    :vote(place) => {
+      voter = signed_in(line[place])
+      _ = voter.post_call(Server.seats.accept(campus.id))
+      reply = voter.post_call(Server.votes.cast(campus.id, 0, "Cost."))
+      if reply.status() == 200 { _ = @voted.add(place) }
+    }
+    :five_hours => wait(5h)
+  }
+
+  @look(campus)
+}
+
+// Takes these steps, lets the panel finish, and compares its page with what was watched.
+fn count_shut_out(seats: Int, steps: [Step]) -> Int {
+  (campus, line) = drawn_from_three(seats)
+  var watcher = Watcher {}
+  for step in steps { watcher.take_step(campus, line, step) }
+  if campus.report().stage is :sitting { expect disclosed(campus).is_empty() }
+  while campus.report().stage is :sitting { watcher.take_step(campus, line, :five_hours) }
+
+  count = watcher.shut_out.size
+  people = count.with_noun("person was", "people were")
+  expect disclosed(campus)
+    == if count == 0 { [] } else { ["{people} disabled while holding an invitation or a seat."] }
+  count
+}
+
+test "whatever happens to a panel, its page counts just those who were shut out of a seat" (
+  has_two_seats: Bool,
+  steps: Steps,
+) {
+  set_time_limit(5m)
+  play(() => _ = count_shut_out(if has_two_seats { 2 } else { 1 }, steps))
+}
+
+test "each person counts once, however briefly or early they were disabled, unless they had voted" {
+  play(() => {
+    (steps, count): (List<Step>, Int) = each(
+      ([:disable(0), :enable(0), :disable(0), :enable(0), :vote(0)], 1),
+      ([:accept(0), :disable(0)], 1),
+      ([:vote(0), :disable(0)], 0),
+      ([:decline(0), :disable(0)], 0),
+      ([:disable(2), :decline(0), :enable(2), :vote(2)], 1),
+      ([:disable(2), :enable(2), :decline(0)], 0),
+      ([:disable(0), :disable(1), :disable(2)], 3),
+    )
+    expect count_shut_out(seats: 2, steps) == count
+  })
+}

@@ -143,7 +143,9 @@ pub fn ticket_changes_counted(before: State, after: State, tx: Tx) -> Bool {
 pub fn admin_changes_stay(before: State, after: State) -> Bool {
   after.questions.all_changes(before.questions, (_, old_row, new_row) => {
     (some(was), some(now)) = (old_row, new_row) else return true
-    now.tickets_removed >= was.tickets_removed and now.tickets_moved >= was.tickets_moved
+    now.tickets_removed >= was.tickets_removed
+      and now.tickets_moved >= was.tickets_moved
+      and now.shut_out_ids.size >= was.shut_out_ids.size
   })
 }
 

@@ -20,6 +20,9 @@ pub data Question {
   // How many times an admin's change has removed one of its tickets, or moved one to another group.
   tickets_removed: Size = 0,
   tickets_moved: Size = 0,
+
+  // Who has been disabled while they held an invitation, or a seat from which they hadn't voted.
+  shut_out_ids: List<Text> = [],
 }
 
 // The one ordering of a question's volunteers, and the seed that it came from.

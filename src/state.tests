@@ -223,6 +223,14 @@ test "a ticket that an admin removes or moves is counted as such, and stays coun
   ).contains("ever goes down")
 }
 
+test "someone who was shut out of their seat stays counted" {
+  var before = sample()
+  change(edit before, "drawn", it => it.shut_out_ids.push("bo"))
+  expect broken_by("al", :admin, tuesday, db => { db = copy before }) == ""
+  expect broken_by("al", :admin, tuesday, before, db => { db = sample() })
+    .contains("ever goes down")
+}
+
 // Ed, who uses the library, takes this ticket, and the count of tickets becomes `issued`.
 fn enter(edit db: State, number: Int = 5, issued: Size = 5, group: Group = :student) {
   db.groups.put("ed", group)
