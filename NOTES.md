@@ -39,6 +39,7 @@ None.
 - The decision is the option with more votes than any other.
 - A panel never finishes while there's time left and someone who holds a seat hasn't voted. A finished panel never changes.
 - Nobody writes in a discussion under another's name.
+- Until a panel has finished, nobody is told how many of its people were disabled.
 - Names of volunteers and panelists aren't shown to visitors or managers. Only those seated on a panel see each other's names, and its discussion.
 
 ## Other rules that a user would notice
@@ -53,7 +54,9 @@ None.
 - Nothing is called off after the draw. A withdrawn question stays public, with the manager's reason. A building that has had a question stays listed.
 - Each volunteer gets a numbered ticket. They can leave until the draw, and get a new number if they come back. Unticking a building doesn't take back a ticket.
 - Before a draw, a ticket follows a corrected group, and is dropped if that group has no seats, or its owner is disabled or made a manager or an admin. After the draw, it stays as it was.
-- A question's page says how many times admins removed one of its tickets, and how many times they moved one. It names no person or ticket, and leaves out a count of zero. The ticket's owner is mailed each time, even if they're disabled. Changes from before the app kept these counts aren't in them.
+- A question's page says how many times admins removed one of its tickets, and how many times they moved one. The ticket's owner is mailed each time, even if they're disabled.
+- Once a panel has finished, its page also says how many people were disabled at any time while they held an invitation, or a seat from which they hadn't voted. That includes a reserve who was still disabled when their turn came.
+- Those three counts name no person or ticket, and a count of zero is left out. A question that was saved before the app kept them starts at zero.
 - Each question sets a time to answer an invitation. After that, silence counts as declining.
 - Someone who has accepted can step down until they vote. That counts as declining.
 - A panelist who is disabled or promoted keeps their seat. A disabled one can't answer or vote, and a seat that they had accepted isn't passed on. A promoted one still votes, and sees the panel's names and discussion.

@@ -25,7 +25,7 @@ Each mailbox gets one account, so ann@ can't join again as ann+2@. Someone with 
 
 These are proved of what the server sends:
 - **The decision** that's sent for a question's page is the count of its saved ballots, and isn't sent until the panel has finished. An option is chosen exactly when it has more votes than any other, and a tie names just the options that share the lead. The reasons under each option, and the results in the lists of questions, are only tested.
-- **The counts of removed and moved tickets** that are sent for a question's page are the saved ones, whoever asks.
+- **The counts of admins' changes** that are sent for a question's page are the saved ones, whoever asks. The count of people who were disabled in their seats is sent exactly when the panel has finished, and never goes down. Finding those people is only tested.
 - **The order is secret until the draw.** A seed is 32 random bytes, and only the draw is ever given a saved one, once its time has come. With any other saved seed, each query that's listed in src/secrecy.stet would send the same reply or refusal. That's all of them but the admins' list of people.
 - **Ballots and discussions** can be opened only by three functions in src/access.stet, and by the rules, which just allow or refuse a change. The three give a ballot only to its voter or once the panel has finished, and a discussion only to someone seated on that panel. That nothing else in a reply gives them away is only tested.
 

@@ -9,7 +9,7 @@ import ./account { joined, signed_in }
 import ./buildings { added_building }
 import ./campus { Campus, library_terms, monday }
 import ./main { play }
-import ./people { invited }
+import ./people { id_of, invited }
 import ./votes
 import ./seats
 import ./room
@@ -126,6 +126,34 @@ fn sit_alone(campus: Campus, member: TestClient) -> Reply {
   wait(day)
   member.send(Server.seats.accept(campus.id))
   member.post_call(Server.votes.cast(campus.id, 0, "It's cheaper."))
+}
+
+test "while a panel sits, nobody can tell that someone who was disabled is on it" with scenarios {
+  set_time_limit(5m)
+  two_worlds.run(play, worlds => {
+    (campus, admin) = (Campus(students: 1, teachers: 0, staff: 0), signed_in("admin"))
+    everyone = campus.volunteers(students: 2, teachers: 0, staff: 0)
+    wait(day)
+    line = campus.in_line(everyone, :student)
+    ids = line.map(member => id_of(admin, "student{campus.part_of(member).ticket else 0}"))
+    (al, _) = invited("al", :admin)
+
+    // Only those two can tell, since one of them is signed out.
+    _ = worlds.secretly_either(
+      owner: line[0],
+      outsiders: [copy al, copy campus.mo, anonymous()],
+      () => disable_briefly(admin, ids[0]),
+      () => disable_briefly(admin, ids[1]),
+    )
+    post_again(campus)
+    al.send(Server.people.invite("Bo", "bo@example.com", :member))
+    al.send(Server.people.withdraw(id_of(al, "bo")))
+  })
+}
+
+fn disable_briefly(admin: TestClient, id: Str) -> Reply {
+  admin.send(Server.people.set_disabled(id, true))
+  admin.post_call(Server.people.set_disabled(id, false))
 }
 
 test "nobody outside a panel can tell that it has had a discussion" with scenarios {

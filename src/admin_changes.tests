@@ -5,9 +5,11 @@ import server/scenarios { anonymous, checkpoint, day, kill, start, wait }
 import ../share/groups { Group }
 import ../share/terms { Terms }
 import ./account { signed_in }
-import ./campus { Campus, library_terms }
+import ./campus { Campus, library_terms, monday }
 import ./main { play }
 import ./notices { subjects }
+import ./panel { Offer, Panel, Standing }
+import ./question { Question }
 import ./people { id_of, invited }
 import ./volunteering
 import ./manage
@@ -246,4 +248,35 @@ test "each person counts once, however briefly or early they were disabled, unle
     )
     expect count_shut_out(seats: 2, steps) == count
   })
+}
+
+test "someone who was disabled while the draw was overdue is counted" {
+  play(() => {
+    campus = Campus(students: 1, teachers: 0, staff: 0)
+    _ = campus.volunteer("ann", :student)
+    admin = signed_in("admin")
+    disabling = Server.people.set_disabled(id_of(admin, "ann"), true)
+    scenarios.move_clock(day)
+    admin.send(disabling)
+    expect campus.record().drawn is none
+    wait(day)
+    expect disclosed(campus) == ["1 person was disabled while holding an invitation or a seat."]
+  })
+}
+
+test "a seat isn't held past its deadline, even if the server hasn't yet acted on it" {
+  terms = library_terms("library")
+  (standing, deadline) =
+    each((Standing.invited, terms.draw_at + 12h), (Standing.seated, terms.decide_by))
+  offer = Offer { member_id: "ann", group: :student, standing, reply_by: terms.draw_at + 12h }
+  saved = Question {
+    manager_id: "mo",
+    posted_at: monday,
+    terms,
+    seal: "",
+    stage: :sitting,
+    panel: Panel { offers: [offer] },
+  }
+
+  expect saved.keeps_seat_for("ann", deadline - 1ms) and not saved.keeps_seat_for("ann", deadline)
 }

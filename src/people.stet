@@ -14,6 +14,7 @@ import ./account
 import ./account { UserName }
 import ./account_mail
 import ./mailboxes
+import ./proceedings
 import ./roles
 import ./roles { Role }
 import ./state { database, State }
@@ -108,6 +109,7 @@ export mutation set_disabled(
   if is_disabled {
     members.disable(edit tx, id, permission, database)
     volunteering.drop_open_tickets(edit db, edit tx, id)
+    proceedings.record_shut_out(edit db, id, tx.now)
   } else {
     members.enable(edit tx, id, permission, database)
   }

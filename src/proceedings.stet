@@ -58,12 +58,11 @@ pub fn settle(edit db: State, edit tx: Tx, id: Str, take saved: Question) {
     )
   }
 
-  notices.queue(
-    edit tx,
-    :drawn,
-    id,
-    saved.panel.offers[asked_before..].map(offer => copy offer.member_id),
-  )
+  invited_ids = saved.panel.offers[asked_before..].map(offer => copy offer.member_id)
+  notices.queue(edit tx, :drawn, id, invited_ids)
+
+  // Someone in reserve may have been disabled before their turn came.
+  saved.shut_out_ids += invited_ids.filter(member_id => tx.members.get(member_id)?.disabled == true)
   is_awaited = saved.panel.offers.any(
     offer => offer.holds_seat() and not db.ballots.has((id, offer.member_id))
   )
@@ -73,4 +72,17 @@ pub fn settle(edit db: State, edit tx: Tx, id: Str, take saved: Question) {
   }
 
   db.questions.put(id, saved)
+}
+
+// Records a member who has just been disabled, on each panel that's waiting for their answer or
+// vote.
+pub fn record_shut_out(edit db: State, member_id: Str, now: Moment) {
+  for key in db.tickets.all_with_key(it => it.member, member_id).keys() {
+    var saved = access.question(db, key.0)
+    is_awaited = saved.keeps_seat_for(member_id, now) and not db.ballots.has(key)
+    if is_awaited and not saved.shut_out_ids.has(member_id) {
+      saved.shut_out_ids.push(member_id)
+      db.questions.put(key.0, saved)
+    }
+  }
 }

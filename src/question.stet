@@ -41,6 +41,17 @@ pub fn Question.is_open(self, now: Moment) -> Bool {
   @stage is :volunteering and now < @terms.draw_at
 }
 
+// Returns whether this member could still answer an invitation or use a seat. It goes by the clock
+// too, since a lapse or a finish may run a little late.
+pub fn Question.keeps_seat_for(self, member_id: Str, now: Moment) -> Bool {
+  offer = @panel.offer_to(member_id) else return false
+  @stage is :sitting and match offer.standing {
+    :invited => now < offer.reply_by
+    :seated => now < @terms.decide_by
+    :declined | :lapsed => false
+  }
+}
+
 pub fn Question.ended_at(self) -> Moment? {
   match @stage {
     :volunteering | :sitting => none

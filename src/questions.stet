@@ -31,6 +31,7 @@ pub data Report {
   makeup: List<Makeup>,
   tickets_removed: Int,
   tickets_moved: Int,
+  shut_out: Int?,  // none until the panel has finished
   votes_cast: Int,
   verdict: Verdict?,
   may_edit: Bool,
@@ -43,11 +44,13 @@ export query get(user: User?, db: State, id: Text) -> Report by anyone {
       and result.verdict == votes.verdict(db, id, saved.terms.options.size)
   }
 
-  // Whoever asks is told what admins have done to its tickets.
+  // Whoever asks is told what admins have done to its tickets, and in the end to its panel.
   claim if succeeds {
     db.questions.row(id) is some(saved)
       and result.tickets_removed == saved.tickets_removed
       and result.tickets_moved == saved.tickets_moved
+      and (result.shut_out is not none) == (saved.stage is :finished(_))
+      and if result.shut_out is some(count) { count == saved.shut_out_ids.size }
   }
 
   report(db, user, id, access.question(db, id))
@@ -99,6 +102,9 @@ fn ending(db: State, id: Str, saved: Question) -> Ending {
 }
 
 fn report(db: State, user: User?, id: Str, saved: Question) -> Report {
+  // Any sooner, and an admin could find out who is on the panel by disabling people one at a time.
+  claim if result.shut_out is not none { saved.stage is :finished(_) }
+
   Report {
     id,
     terms: saved.terms,
@@ -109,6 +115,7 @@ fn report(db: State, user: User?, id: Str, saved: Question) -> Report {
     makeup: Group.all.map(group => makeup_of(db, id, saved, group)),
     tickets_removed: saved.tickets_removed,
     tickets_moved: saved.tickets_moved,
+    shut_out: if saved.stage is :finished(_) { saved.shut_out_ids.size } else { none },
     votes_cast: db.ballots.count_under(id),
     verdict: votes.verdict(db, id, saved.terms.options.size),
     may_edit: saved.stage is :volunteering and user is some(member) and access.owns(member, saved),

@@ -64,5 +64,10 @@ fn admin_change_lines(report: Report) -> List<Text> {
     lines.push("Admins moved a ticket to another group {times}.")
   }
 
+  if report.shut_out is some(count) and count > 0 {
+    people = count.with_noun("person was", "people were")
+    lines.push("{people} disabled while holding an invitation or a seat.")
+  }
+
   lines
 }
