@@ -6,6 +6,7 @@ import ../share/lottery
 import ../share/terms { Terms }
 import ./fairness
 import ./mailboxes
+import ./names
 import ./panel { Panel, Ticket }
 import ./question { Question }
 import ./roles { Role }
@@ -74,6 +75,18 @@ fn is_postponement(was: Terms, now: Terms) -> Bool {
     and reply_hours == was.reply_hours
     and draw_at >= was.draw_at
     and decide_by >= was.decide_by
+}
+
+// An earlier release may have saved two that are alike, and those can keep their titles.
+pub fn one_panel_each(before: State, after: State) -> Bool {
+  after.questions.all_changes(before.questions, (id, was, new_row) => {
+    now = new_row else return true
+    topic = names.topic(now.terms)
+    if was is some(saved) and names.topic(saved.terms) == topic { return true }
+    after.questions.all_by(it => it.current).to_list().all(
+      ((other_id, other)) => other_id == id or names.topic(other.terms) != topic
+    )
+  })
 }
 
 pub fn seeds_fixed(before: State, after: State) -> Bool {

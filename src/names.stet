@@ -1,5 +1,6 @@
-// Tells whether two buildings, or two options, would look the same on a page.
+// Tells whether two buildings, options or questions would look the same on a page.
 import unicode
+import ../share/terms { Terms }
 
 // Two names have the same key if they differ only in case, spacing or invisible marks.
 pub fn key(name: Str) -> Text {
@@ -10,3 +11,6 @@ pub fn key(name: Str) -> Text {
 
   unicode.name_key(unicode.words(visible).join(" "))
 }
+
+// Two questions that have the same topic have one building, and titles that look the same.
+pub fn topic(terms: Terms) -> (Text, Text) { (terms.building_id, key(terms.title)) }

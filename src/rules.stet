@@ -74,6 +74,12 @@ pub State is saved_state.Stored {
     )
     proved require terms_locked
 
+    one_panel_each = tx.keeps_rule(
+      "no question is given the building and title of another that's under way",
+      conditions.one_panel_each(before, after),
+    )
+    proved require one_panel_each
+
     seeds_fixed = tx.keeps_rule(
       "a question's seed and seal never change",
       conditions.seeds_fixed(before, after),

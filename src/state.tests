@@ -1,6 +1,7 @@
 // These tests break each rule in rules.stet on purpose. The mutations never do, so nothing else
 // would notice if a rule were weakened or removed.
 import ../share/lottery
+import ../share/terms { Terms }
 import ./campus { library_terms, monday }
 import ./panel { Offer, Panel, Standing }
 import ./question { Stage }
@@ -148,10 +149,14 @@ test "a question keeps its seed, and its panel can't be called off or sent back"
 }
 
 // Mo posts a question that has the seal of "acorn", and saves this as its seed.
-fn broken_by_posting(sealed: Private<Text>?) -> Text {
-  broken_by("mo", :manager, db => {
+fn broken_by_posting(
+  sealed: Private<Text>? = Private("new", Text("acorn")),
+  terms: Terms = Terms { ..library_terms("library"), title: "Lifts?" },
+  before: State = sample(),
+) -> Text {
+  broken_by("mo", :manager, before: before, db => {
     saved = db.questions.get("open") else panic("it's in the sample")
-    db.questions.put("new", Question { ..saved, tickets_issued: 0 })
+    db.questions.put("new", Question { ..saved, terms, stage: :volunteering, tickets_issued: 0 })
     if sealed is some(row) { db.seeds.put("new", row) }
   })
 }
@@ -161,6 +166,28 @@ test "a question is posted with the seed that its seal promises" {
   expect broken_by_posting(Private("new", Text("olive"))).contains("seed's seal")
   expect broken_by_posting(Private("open", Text("acorn"))).contains("seed's seal")
   expect broken_by_posting(none).contains("seed's seal")
+}
+
+test "no question is posted or edited to be like another that's under way" {
+  again = Terms { ..library_terms("library"), title: "HOW should the roof  be replaced?" }
+  expect broken_by_posting(terms: again).contains("another that's under way")
+  expect broken_by_posting(terms: Terms { ..again, building_id: "pool" }) == ""
+
+  var before = sample()
+  change(edit before, "open", it => { it.stage = :withdrawn(monday, "No need.") })
+  expect broken_by_posting(terms: again, before: before).contains("another that's under way")
+  change(edit before, "drawn", it => { it.stage = :finished(monday) })
+  expect broken_by_posting(terms: again, before: before) == ""
+
+  before = sample()
+  change(edit before, "open", it => {
+    it.tickets_issued = 0
+    it.terms = each(Terms { ..again, title: "Lifts?" }, Terms { ..again, building_id: "pool" })
+  })
+
+  expect broken_by("mo", :manager, before: before, db => change(edit db, "open", it => {
+    it.terms = again
+  })).contains("another that's under way")
 }
 
 test "people enter and leave a draw for themselves, in their own group, and in time" {
