@@ -17,6 +17,7 @@ None.
 
 ### The draw
 - Each question gets one random ordering of its volunteers. Nobody can redraw it, edit it or remove it.
+- No post or edit gives a question the building and title of another that's under way.
 - That ordering has every volunteer once, and is the one that the sealed seed gives. A ticket keeps its number, and no two in a draw share one.
 - Nobody can find out the ordering before the draw, short of reading the server's data.
 - The draw never happens before its published time, and nobody joins or leaves it after that time.
@@ -48,7 +49,8 @@ None.
 - A member chooses their group once. After that, only an admin can change it.
 - An admin may post questions, so that a small campus can run the app with one account.
 - A question has 2 to 6 options with different titles, and up to 12 seats for each group. A group may have none, but the panel needs at least one.
-- Two options, or two buildings, can't differ only in case, spacing or invisible marks.
+- Two options, or two buildings, can't differ only in case, spacing or invisible marks. Questions' titles are compared in the same way.
+- A question can be posted again once it has finished or been withdrawn. Two that were saved alike before that was refused can still be postponed or otherwise edited.
 - Voting ends within a year of when the question was posted or last edited, and no sooner than the time to answer after the draw.
 - There's no shortest time to volunteer, since some repairs are urgent.
 - Nothing is called off after the draw. A withdrawn question stays public, with the manager's reason. A building that has had a question stays listed.

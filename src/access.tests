@@ -177,6 +177,7 @@ test "nobody outside a panel can tell that it has had a discussion" with scenari
 fn post_again(campus: Campus) {
   _ = campus.mo.send(Server.manage.post(Terms {
     ..library_terms(campus.library),
+    title: "Lifts?",
     draw_at: monday + day * 2,
   }))
 }
@@ -209,8 +210,11 @@ fn take_part(name: Str, user: TestClient, manager: TestClient) {
   user.send(Server.profile.choose_group(:student))
   user.send(Server.profile.set_building(hall, true))
   soon = Moment.epoch() + Duration.from_ms(checkpoint().at) + 10s
-  ids = [soon + day, soon, soon, soon].map(draw_at => {
-    terms = Terms { ..library_terms(hall), draw_at }
+  ids = List.filled_by(4, n => {
+    draw_at = if n == 0 { soon + day } else { soon }
+
+    // The test varies a text that has the name in it, which it needs in order to post again.
+    terms = Terms { ..library_terms(hall), title: "{name} question {n}", draw_at }
     id = manager.send(Server.manage.post(terms))
     user.send(Server.volunteering.enter(id, Seen.of(terms)))
     id

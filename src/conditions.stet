@@ -83,9 +83,10 @@ pub fn one_panel_each(before: State, after: State) -> Bool {
     now = new_row else return true
     topic = names.topic(now.terms)
     if was is some(saved) and names.topic(saved.terms) == topic { return true }
-    after.questions.all_by(it => it.current).to_list().all(
-      ((other_id, other)) => other_id == id or names.topic(other.terms) != topic
-    )
+    after.questions
+      .all_by(it => it.current)
+      .to_list()
+      .all(((other_id, other)) => other_id == id or names.topic(other.terms) != topic)
   })
 }
 

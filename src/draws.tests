@@ -1,6 +1,7 @@
 import test_tabs { css }
 import server/scenarios { anonymous, day, wait }
 import ../share/lottery
+import ../share/terms { Terms }
 import ./campus { Campus }
 import ./main { play }
 import ./seats
@@ -38,7 +39,7 @@ test "the page shows the seal beforehand, and then the seed and the order"
 test "no reply or log has the seed before the draw, and each question has its own" with scenarios {
   play(() => {
     campus = Campus()
-    second = campus.mo.send(Server.manage.post(campus.report().terms))
+    second = campus.mo.send(Server.manage.post(Terms { ..campus.report().terms, title: "Lifts?" }))
     since = scenarios.checkpoint()
     replies = [
       campus.mo.post_call(Server.draws.record(campus.id)),

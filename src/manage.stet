@@ -47,6 +47,7 @@ Posting is backend.Change {
 
     access.check_manager(user)
     check_terms(db, @terms, tx.now)
+    check_topic(db, @terms)
     id = tx.new_id()
     db.seeds.insert(id, Private(id, @seed))
     db.questions.insert(id, Question {
@@ -114,6 +115,7 @@ fn open_question(db: State, user: User, id: Str, now: Moment) -> Question {
 fn check_edit(db: State, saved: Question, typed: Terms, now: Moment) {
   if saved.tickets_issued == 0 {
     check_terms(db, typed, now)
+    if names.topic(typed) != names.topic(saved.terms) { check_topic(db, typed) }
   } else if typed.only_postpones(saved.terms) {
     // The rest is locked, so the manager couldn't mend a fault that a later release finds in it.
     check_dates(typed, now)
@@ -135,6 +137,20 @@ fn check_terms(db: State, terms: Terms, now: Moment) {
   }
 
   check_dates(terms, now)
+}
+
+// A second panel on the same question would be a redraw.
+fn check_topic(db: State, terms: Terms) {
+  topic = names.topic(terms)
+  if db.questions
+      .all_by(it => it.current)
+      .values()
+      .any(other => names.topic(other.terms) == topic) {
+    fail calls.invalid(
+      "A question with this title is already under way for that building.",
+      field: "title",
+    )
+  }
 }
 
 fn check_options(terms: Terms) {

@@ -62,6 +62,7 @@ fn can_offer(campus: Campus, first: Title, second: Title) -> Bool {
   options: List<Option> = [Option { title: first }, Option { title: second }]
   _ = campus.mo.send(Server.manage.post(Terms {
     ..library_terms(campus.library),
+    title: "{first} or not?",
     options,
   })) catch e {
     expect e.message == "Another option has this title."
@@ -122,6 +123,24 @@ test "a locked question can be postponed even if its saved options look the same
   check_edit(State {}, saved, Terms { ..terms, draw_at: monday + day * 2 }, monday)
   expect check_edit(State {}, saved, Terms { ..terms, draw_at: terms.decide_by }, monday) fails e
     and e.message.starts_with("Leave the panel at least its time")
+}
+
+test "a question that was saved like another can be postponed, with or without volunteers" {
+  terms = library_terms("library")
+  saved = Question {
+    manager_id: "mo",
+    posted_at: monday,
+    terms,
+    seal: "",
+    tickets_issued: each(0, 1),
+  }
+
+  var db = State {}
+  db.buildings.put("library", "Library")
+  for id in ["first", "second"] { db.questions.put(id, saved) }
+  later = Terms { ..terms, draw_at: monday + day * 2 }
+  check_edit(db, saved, later, monday)
+  expect check_topic(db, later) fails e and e.field == "title"
 }
 
 test "a member can't post, and only its own manager can touch a question" {

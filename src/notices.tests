@@ -18,11 +18,16 @@ pub fn subjects(name: Str, since: Checkpoint) -> List<Text> {
   since.outgoing_calls("MAIL {name}@example.com").map(call => call.header("subject"))
 }
 
+// A second question about the library.
+fn lift_terms(campus: Campus) -> Terms {
+  Terms { ..library_terms(campus.library), title: "Lifts?" }
+}
+
 test "a new question is mailed to the people who use its building, with a link" {
   play(() => {
     campus = Campus()
     (_, _, since) = (campus.library_user("ann", :student), joined("bo"), checkpoint())
-    id = campus.mo.send(Server.manage.post(library_terms(campus.library)))
+    id = campus.mo.send(Server.manage.post(lift_terms(campus)))
     expect subjects("ann", since) == ["A panel needs volunteers"]
       and subjects("bo", since).is_empty()
     expect since.outgoing_calls("MAIL ann@example.com")[0]
@@ -65,7 +70,7 @@ test "however a question is edited, just the users of its building are asked to 
     }
 
     scenarios.set_peer("smtp", :down, optional: true)
-    campus = Campus { ..base, id: base.mo.send(Server.manage.post(library_terms(base.library))) }
+    campus = Campus { ..base, id: base.mo.send(Server.manage.post(lift_terms(base))) }
     for site in moves { move_to(campus, ids[Int(site)]) }
     scenarios.set_peer("smtp", :ok)
     since = checkpoint()
@@ -131,7 +136,7 @@ fn sent_after_trouble(occasion: Occasion, trouble: PeerResponse, lasting: Durati
   base = Campus()
   ann = base.library_user("ann", :student)
   terms = Terms {
-    ..library_terms(base.library),
+    ..lift_terms(base),
     draw_at: monday + if occasion is :posted { day * 10 } else { 1h },
     reply_hours: 336,
     decide_by: monday + day * 30,

@@ -1,9 +1,16 @@
 // Questions that have the same building and title.
-import server/scenarios { anonymous }
-import ./campus { Campus }
+import calls { Edit }
+import tasks
+import test_tabs
+import server/scenarios { anonymous, day, wait }
+import ../share/terms { Terms, Title }
+import ./buildings { added_building }
+import ./campus { Campus, library_terms, monday }
 import ./main { play }
 import ./manage
+import ./people { invited }
 import ./questions
+import ./votes
 
 with scenarios
 
@@ -12,5 +19,78 @@ test "a manager can't get a second panel by posting a question twice" {
     campus = Campus()
     expect campus.mo.send(Server.manage.post(campus.report().terms)) fails e and e.kind is :invalid
     expect anonymous().send(Server.questions.current()).size == 1
+  })
+}
+
+const under_way = "A question with this title is already under way for that building."
+
+// Has Mo post this title for a building, with its draw on Wednesday.
+fn post(campus: Campus, building_id: Str, title: Title) -> Campus {
+  terms = Terms { ..library_terms(building_id), title, draw_at: monday + day * 2 }
+  Campus { ..campus, id: campus.mo.send(Server.manage.post(terms)) }
+}
+
+fn change(campus: Campus, building_id: Str, title: Title) {
+  saved = campus.report().terms
+  _ = campus.mo.send(Server.manage.update(campus.id, Edit.of(saved, Terms {
+    ..saved,
+    building_id,
+    title,
+  })))
+}
+
+test "no manager can post, rename or move a question to be like one that's under way" {
+  play(() => {
+    (other, pool) = (Campus(), added_building("Pool"))
+    first = post(other, other.library, "Roof repairs")
+    for mo in [copy other.mo, invited("max", :manager).0] {
+      expect post(Campus { ..other, mo }, other.library, "roof  REPAIRS") fails e
+        and e.message == under_way
+    }
+
+    expect change(other, other.library, "roof  REPAIRS") fails e and e.message == under_way
+    at_pool = post(other, pool, "roof  REPAIRS")
+    expect change(at_pool, other.library, "roof  REPAIRS") fails e and e.message == under_way
+
+    // A question isn't in its own way.
+    change(first, other.library, "ROOF repairs")
+  })
+}
+
+test "a title is taken while its panel sits, and free once it has finished or been withdrawn" {
+  play(() => {
+    campus = Campus()
+    title = campus.report().terms.title
+    if each(true, false) {
+      campus.mo.send(Server.manage.withdraw(campus.id, "No need."))
+    } else {
+      [ann] = campus.seated(students: 1, teachers: 0) else panic("there's one")
+      expect post(campus, campus.library, title) fails e and e.message == under_way
+      ann.send(Server.votes.cast(campus.id, 0, "Cost."))
+    }
+
+    _ = post(campus, campus.library, title)
+    expect post(campus, campus.library, title) fails e and e.message == under_way
+  })
+}
+
+test "of managers who post the same question at once, one succeeds" {
+  play(() => {
+    campus = Campus()
+    managers = [copy campus.mo, invited("max", :manager).0]
+    posting = Server.manage.post(Terms { ..library_terms(campus.library), title: "Lifts?" })
+    replies = tasks.map_index(4, i => managers[i % 2].post_call(posting))
+    expect replies.count(reply => reply.contains(under_way)) == 3
+    expect anonymous().send(Server.questions.current()).size == 2
+  })
+}
+
+test "the form says that a title is taken, and keeps what was typed" with test_tabs {
+  play(() => {
+    campus = Campus()
+    tab = campus.mo.open_tab("/questions/{post(campus, campus.library, "Lifts?").id}/edit")
+    tab.type("Question", "How should the roof be replaced?")
+    tab.click("Save")
+    expect tab.is_visible(under_way) and tab.value("Question") == "How should the roof be replaced?"
   })
 }
