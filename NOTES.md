@@ -51,6 +51,7 @@ None.
 - A question has 2 to 6 options with different titles, and up to 12 seats for each group. A group may have none, but the panel needs at least one.
 - Two options, or two buildings, can't differ only in case, spacing or invisible marks. Questions' titles are compared in the same way.
 - A question can be posted again once it has finished or been withdrawn. Two that were saved alike before that was refused can still be postponed or otherwise edited.
+- Questions with the same building and title link to each other's pages, whatever their stage.
 - Voting ends within a year of when the question was posted or last edited, and no sooner than the time to answer after the draw.
 - There's no shortest time to volunteer, since some repairs are urgent.
 - Nothing is called off after the draw. A withdrawn question stays public, with the manager's reason. A building that has had a question stays listed.

@@ -11,7 +11,7 @@ Admins can disable any account, including each other's, so give that role to som
 
 Each mailbox gets one account, so ann@ can't join again as ann+2@. Someone with two real mailboxes can still join twice.
 
-A question can't have the building and title of another that's under way, since a second panel would be a redraw. Rewording the title gets round this.
+A question can't have the building and title of another that's under way, since a second panel would be a redraw. If it's posted again later, the two pages link to each other. Rewording the title gets round both.
 
 ## What's proved
 `stet prove` shows these for every change that the server can save (src/rules.stet). Each save is also checked as it runs.

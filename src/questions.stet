@@ -4,6 +4,7 @@ import ../share/groups { Group }
 import ../share/terms { Terms }
 import ./access
 import ./account
+import ./names
 import ./question { Question, Stage }
 import ./state { State }
 import ./votes
@@ -54,6 +55,23 @@ export query get(user: User?, db: State, id: Text) -> Report by anyone {
   }
 
   report(db, user, id, access.question(db, id))
+}
+
+pub data Namesake { key id: Text, posted_at: Moment, stage: Stage }
+
+// The other questions that have this one's building and title, oldest first.
+export query namesakes(_user: User?, db: State, id: Text) -> List<Namesake> by anyone {
+  terms = access.question(db, id).terms
+  topic = names.topic(terms)
+  var found = List<Namesake>()
+  for row in db.questions.all_with_key(it => it.building, terms.building_id) {
+    other = row.value()
+    if row.key() != id and names.topic(other.terms) == topic {
+      found.push(Namesake { id: row.key(), posted_at: other.posted_at, stage: other.stage })
+    }
+  }
+
+  found
 }
 
 // The questions that are taking volunteers or have a panel sitting, newest first.

@@ -1,7 +1,7 @@
 // Questions that have the same building and title.
 import calls { Edit }
 import tasks
-import test_tabs
+import test_tabs { css }
 import server/scenarios { anonymous, day, wait }
 import ../share/terms { Terms, Title }
 import ./buildings { added_building }
@@ -24,9 +24,9 @@ test "a manager can't get a second panel by posting a question twice" {
 
 const under_way = "A question with this title is already under way for that building."
 
-// Has Mo post this title for a building, with its draw on Wednesday.
-fn post(campus: Campus, building_id: Str, title: Title) -> Campus {
-  terms = Terms { ..library_terms(building_id), title, draw_at: monday + day * 2 }
+// Has Mo post this title for a building. `draw_in` counts from Monday.
+fn post(campus: Campus, building_id: Str, title: Title, draw_in: Duration = day * 2) -> Campus {
+  terms = Terms { ..library_terms(building_id), title, draw_at: monday + draw_in }
   Campus { ..campus, id: campus.mo.send(Server.manage.post(terms)) }
 }
 
@@ -92,5 +92,44 @@ test "the form says that a title is taken, and keeps what was typed" with test_t
     tab.type("Question", "How should the roof be replaced?")
     tab.click("Save")
     expect tab.is_visible(under_way) and tab.value("Question") == "How should the roof be replaced?"
+  })
+}
+
+// Where a visitor's links to the same question lead.
+fn linked_from(campus: Campus) -> List<Text> {
+  tab = campus.tab_of(anonymous())
+  addresses = List.filled_by(tab.count(css(".namesakes a")), i => {
+    tab.attribute(css(".namesakes li:nth-child({i + 1}) a"), "href") else ""
+  })
+
+  tab.close()
+  addresses
+}
+
+test "questions with the same building and title link to each other, and to no others"
+    with test_tabs {
+  play(() => {
+    (other, pool) = (Campus(), added_building("Pool"))
+    (first, at_pool) =
+      (post(other, other.library, "Roof repairs"), post(other, pool, "Roof repairs"))
+    expect linked_from(first).is_empty()
+    wait(day * 2)
+    second = post(other, other.library, "roof  REPAIRS", draw_in: day * 3)
+    expect linked_from(first) == ["/questions/{second.id}"]
+    expect linked_from(second) == ["/questions/{first.id}"]
+    expect linked_from(at_pool).is_empty() and linked_from(other).is_empty()
+
+    second.mo.send(Server.manage.withdraw(second.id, "Wrong dates."))
+    wait(1h)
+    third = post(other, other.library, "Roof repairs", draw_in: day * 3)
+    tab = third.tab_of(anonymous())
+    expect tab.texts(css(".namesakes li"))
+      == ["Posted Mar 1, 2027, 9:00 AM · finished", "Posted Mar 3, 2027, 9:00 AM · withdrawn"]
+    tab.click("Posted Mar 1, 2027, 9:00 AM")
+    expect tab.address() == "/questions/{first.id}"
+    expect tab.texts(css(".namesakes li")) == [
+      "Posted Mar 3, 2027, 9:00 AM · withdrawn",
+      "Posted Mar 3, 2027, 10:00 AM · taking volunteers",
+    ]
   })
 }

@@ -22,6 +22,7 @@ data Replies {
   part: Outcome<parts.OwnPart>,
   parts: Outcome<Map<Text, parts.Part>>,
   report: Outcome<questions.Report>,
+  namesakes: Outcome<List<questions.Namesake>>,
   current: Outcome<List<questions.Report>>,
   recently_ended: Outcome<List<questions.Report>>,
   archive: Outcome<List<questions.Ending>>,
@@ -40,6 +41,7 @@ fn replies_to(db: State, caller: User?, member: User, now: Now, id: Text) -> Rep
     part: outcome(() => parts.in_question(caller, db, id)),
     parts: outcome(() => parts.in_current(caller, db)),
     report: outcome(() => questions.get(caller, db, id)),
+    namesakes: outcome(() => questions.namesakes(caller, db, id)),
     current: outcome(() => questions.current(caller, db)),
     recently_ended: outcome(() => questions.recently_ended(caller, db)),
     archive: outcome(() => questions.archive(caller, db)),

@@ -3,18 +3,21 @@ import icons { Icon }
 import locale
 import widgets/dialog
 import ../../src/manage
-import ../../src/questions { Report }
+import ../../src/question { Stage }
+import ../../src/questions { Namesake, Report }
 import ./layout { Shell }
 import ./options { Decision, OptionList }
 import ./own_part { OwnPartCard }
 import ./panel_card { PanelCard }
 import ./panel_room { PanelRoom }
 import ./progress { Progress }
+import ./words { when }
 import ../../src/parts
 import ../../src/room
 
 view QuestionScreen(id: Text) at "/questions/{id}" in Shell {
   live report = await Server.questions.get(id)
+  live namesakes = await Server.questions.namesakes(id)
   live own = await Server.parts.in_question(id)
   live discussion = await Server.room.get(id)
 
@@ -31,6 +34,7 @@ view QuestionScreen(id: Text) at "/questions/{id}" in Shell {
   <Progress report={@report}/>
   <div class="question">
     <div class="stack">
+      if not @namesakes.is_empty() { <NamesakeLinks namesakes={@namesakes}/> }
       if @report.verdict is some(verdict) { <Decision report={@report} verdict={verdict}/> }
       <OwnPartCard report={@report} own={@own}/>
       if not @report.terms.background.is_blank() {
@@ -44,6 +48,27 @@ view QuestionScreen(id: Text) at "/questions/{id}" in Shell {
     </div>
     <PanelCard report={@report}/>
   </div>
+}
+
+view NamesakeLinks(namesakes: List<Namesake>) {
+  <nav class="card namesakes" aria-label="Questions with the same title">
+    <p>"This question has been posted more than once for this building."</p>
+    <ul>
+      for other in namesakes {
+        <li>
+          <a href="/questions/{other.id}">"Posted {when(other.posted_at)}"</a>
+          " · {stage_text(other.stage)}"
+        </li>
+      }
+    </ul>
+  </nav>
+}
+
+table stage_text(stage: Stage) -> Str {
+  :volunteering    => "taking volunteers"
+  :sitting         => "panel sitting"
+  :finished(_)     => "finished"
+  :withdrawn(_, _) => "withdrawn"
 }
 
 view ManagerButtons(id: Text) {
