@@ -1,0 +1,38 @@
+// Putting off a question's draw, or the end of its voting.
+import calls { Edit }
+import server/scenarios { day, wait }
+import ../share/terms { Terms }
+import ./campus { Campus, monday }
+import ./main { play }
+import ./manage
+
+with scenarios
+
+fn set_dates(campus: Campus, draw_at: Moment, decide_by: Moment) {
+  saved = campus.report().terms
+  _ = campus.mo.send(Server.manage.update(campus.id, Edit.of(saved, Terms {
+    ..saved,
+    draw_at,
+    decide_by,
+  })))
+}
+
+const april_first = monday + day * 31
+
+// 2028 is a leap year, so this is the same time on 1 March.
+const a_year_on = monday + day * 366
+
+test "an edit 20 days after posting can't take voting past a year from the posting" {
+  play(() => {
+    campus = Campus()
+    set_dates(campus, april_first, april_first + day * 7)
+    if each(true, false) { _ = campus.volunteer("ann", :student) }
+    wait(day * 20)
+    set_dates(campus, april_first, a_year_on)
+    for late in [a_year_on + 1m, a_year_on + day * 14] {
+      expect set_dates(campus, april_first, late) fails e and e.field == "decide_by"
+    }
+
+    expect campus.report().terms.decide_by == a_year_on
+  })
+}
