@@ -58,6 +58,14 @@ pub fn own_terms(before: State, after: State, tx: Tx) -> Bool {
   })
 }
 
+// An earlier release may have saved a later end, and such a question still runs its course.
+pub fn ends_within_a_year(before: State, after: State) -> Bool {
+  after.questions.all_changes(before.questions, (_, was, new_row) => {
+    now = new_row else return true
+    was?.terms == now.terms or now.terms.decide_by <= now.posted_at + 24h * 366
+  })
+}
+
 pub fn terms_locked(before: State, after: State) -> Bool {
   after.questions.all_changes(before.questions, (_, old_row, new_row) => {
     (some(was), some(now)) = (old_row, new_row) else return true

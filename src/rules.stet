@@ -68,6 +68,12 @@ pub State is saved_state.Stored {
     )
     proved require own_terms
 
+    ends_within_a_year = tx.keeps_rule(
+      "no post or edit lets voting end more than 366 days after posting",
+      conditions.ends_within_a_year(before, after),
+    )
+    proved require ends_within_a_year
+
     terms_locked = tx.keeps_rule(
       "once anyone has volunteered, a question can only be postponed",
       conditions.terms_locked(before, after),

@@ -138,6 +138,24 @@ test "only its manager can edit a question, before the draw, and then only to po
     .contains("postponed")
 }
 
+// Returns the rule that Mo breaks by having voting end then.
+fn broken_by_ending(at: Moment) -> Text {
+  broken_by("mo", :manager, monday + 1h, db => change(edit db, "open", it => {
+    it.terms.decide_by = at
+  }))
+}
+
+test "voting ends within 366 days of posting, unless an earlier release saved it otherwise" {
+  last = monday + 24h * 366
+  expect broken_by_ending(last) == "" and broken_by_ending(last + 1ms).contains("366 days")
+  expect broken_by_posting(terms: Terms { ..library_terms("pool"), decide_by: last + 1ms })
+    .contains("366 days")
+
+  var before = sample()
+  change(edit before, "open", it => { it.terms.decide_by = last + 24h })
+  expect broken_by("ed", before: before, db => enter(edit db)) == ""
+}
+
 test "a question keeps its seed, and its panel can't be called off or sent back" {
   expect broken_by("mo", :manager, db => db.seeds.put("open", Private("open", Text("olive"))))
     .contains("seed and seal")
