@@ -34,6 +34,7 @@ None.
 - Everyone who is invited gets the whole time to answer, unless voting ends first. Nobody answers after their deadline.
 
 ### The vote
+- No post or edit lets voting end more than 366 days after posting.
 - Only someone who has accepted a seat can vote. They vote once, in time, and with a reason.
 - A vote is never changed or removed.
 - Nobody sees another person's vote until the panel has finished.
@@ -52,7 +53,8 @@ None.
 - Two options, or two buildings, can't differ only in case, spacing or invisible marks. Questions' titles are compared in the same way.
 - A question can be posted again once it has finished or been withdrawn. Two that were saved alike before that was refused can still be postponed or otherwise edited.
 - Questions with the same building and title link to each other's pages, whatever their stage.
-- Voting ends within a year of when the question was posted or last edited, and no sooner than the time to answer after the draw.
+- Voting ends no sooner than the time to answer after the draw.
+- A question that an earlier release saved with voting ending over 366 days after posting runs its course. It can be withdrawn, but an edit has to bring it within the limit, which can't be done once anyone has volunteered.
 - There's no shortest time to volunteer, since some repairs are urgent.
 - Nothing is called off after the draw. A withdrawn question stays public, with the manager's reason. A building that has had a question stays listed.
 - Each volunteer gets a numbered ticket. They can leave until the draw, and get a new number if they come back. Unticking a building doesn't take back a ticket.

@@ -16,7 +16,7 @@ A question can't have the building and title of another that's under way, since 
 ## What's proved
 `stet prove` shows these for every change that the server can save (src/rules.stet). Each save is also checked as it runs.
 
-- **Questions.** Only its manager edits or withdraws a question, and only before the draw. Once anyone has volunteered, the only edit is to postpone it. No post or edit gives a question the building and title of another that's under way. Which titles count as the same is only tested. A question that has ended never changes.
+- **Questions.** Only its manager edits or withdraws a question, and only before the draw. Once anyone has volunteered, the only edit is to postpone it. No post or edit lets voting end more than 366 days after posting. No post or edit gives a question the building and title of another that's under way. Which titles count as the same is only tested. A question that has ended never changes.
 - **Tickets.** People volunteer only themselves, in their own group, and for a building that they've ticked. A manager or an admin can't volunteer, and whoever posted a question never holds a ticket for it, or changes or removes anyone else's. Each ticket gets the next number and keeps it, so no two in a draw share one. Nobody joins or leaves a draw after its time. A change that removes someone else's ticket, or moves it to another group, raises its question's count of that, and neither count ever goes down. That each rises by exactly one for each ticket is only tested.
 - **The draw.** A question's seal is its seed's, and neither ever changes. The draw has every ticket once and no others, in the order that this seed gives. It's never made early, and is never redrawn, edited or removed.
 - **Seats.** No account is offered two seats on one panel, and no group holds more than its seats. A seat is offered only to someone in the drawn order, once everyone of their group who is ahead of them has been asked. From the draw until voting ends, no seat is left empty while someone of its group is waiting.

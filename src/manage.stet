@@ -13,7 +13,7 @@ import ./notices
 import ./question { Question }
 import ./state { State }
 
-// A question can't be withdrawn after its draw, so a mistyped year would leave it open for good.
+// From posting to the end of voting. Without a limit, a question could be put off for good.
 const longest_wait = 24h * 366
 
 // Returns the question's id. A transaction can't make a random seed, so that's done first.
@@ -46,7 +46,7 @@ Posting is backend.Change {
     }
 
     access.check_manager(user)
-    check_terms(db, @terms, tx.now)
+    check_terms(db, @terms, posted_at: tx.now, now: tx.now)
     check_topic(db, @terms)
     id = tx.new_id()
     db.seeds.insert(id, Private(id, @seed))
@@ -114,11 +114,11 @@ fn open_question(db: State, user: User, id: Str, now: Moment) -> Question {
 
 fn check_edit(db: State, saved: Question, typed: Terms, now: Moment) {
   if saved.tickets_issued == 0 {
-    check_terms(db, typed, now)
+    check_terms(db, typed, saved.posted_at, now)
     if names.topic(typed) != names.topic(saved.terms) { check_topic(db, typed) }
   } else if typed.only_postpones(saved.terms) {
     // The rest is locked, so the manager couldn't mend a fault that a later release finds in it.
-    check_dates(typed, now)
+    check_dates(typed, saved.posted_at, now)
   } else {
     fail calls.invalid(
       "People have volunteered for this question, so you can only move its dates later."
@@ -126,7 +126,7 @@ fn check_edit(db: State, saved: Question, typed: Terms, now: Moment) {
   }
 }
 
-fn check_terms(db: State, terms: Terms, now: Moment) {
+fn check_terms(db: State, terms: Terms, posted_at: Moment, now: Moment) {
   if not db.buildings.has(terms.building_id) {
     fail calls.invalid("Choose a building from the list.", field: "building_id")
   }
@@ -136,7 +136,7 @@ fn check_terms(db: State, terms: Terms, now: Moment) {
     fail calls.invalid("A panel needs at least one seat.", field: "seats.students")
   }
 
-  check_dates(terms, now)
+  check_dates(terms, posted_at, now)
 }
 
 // A second panel on the same question would be a redraw.
@@ -166,13 +166,13 @@ fn check_options(terms: Terms) {
   }
 }
 
-fn check_dates(terms: Terms, now: Moment) {
+fn check_dates(terms: Terms, posted_at: Moment, now: Moment) {
   if terms.draw_at <= now {
     fail calls.invalid("That time has already passed.", field: "draw_at")
   }
 
-  if terms.decide_by > now + longest_wait {
-    fail calls.invalid("Choose a time within the next year.", field: "decide_by")
+  if terms.decide_by > posted_at + longest_wait {
+    fail calls.invalid("Voting has to end within 366 days of posting.", field: "decide_by")
   }
 
   if terms.decide_by < terms.draw_at + terms.reply_time() {

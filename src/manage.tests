@@ -42,7 +42,10 @@ test "each mistake in a question is explained" {
       ),
       (library_terms(campus.library, 0, 0, 0), "A panel needs at least one seat."),
       (Terms { ..good, draw_at: monday }, "That time has already passed."),
-      (Terms { ..good, decide_by: monday + day * 400 }, "Choose a time within the next year."),
+      (
+        Terms { ..good, decide_by: monday + day * 400 },
+        "Voting has to end within 366 days of posting.",
+      ),
       (
         Terms { ..good, decide_by: good.draw_at + 11h },
         "Leave the panel at least its time to answer after the draw.",
@@ -141,6 +144,26 @@ test "a question that was saved like another can be postponed, with or without v
   later = Terms { ..terms, draw_at: monday + day * 2 }
   check_edit(db, saved, later, monday)
   expect check_topic(db, later) fails e and e.field == "title"
+}
+
+test "an edit may have voting end 366 days after posting, and no later, even if it was saved so" {
+  last = monday + day * 366
+  terms = Terms { ..library_terms("library"), draw_at: monday + day * 31, decide_by: last }
+  var db = State {}
+  db.buildings.put("library", "Library")
+  var saved = Question {
+    manager_id: "mo",
+    posted_at: monday,
+    terms,
+    seal: "",
+    tickets_issued: each(0, 1),
+  }
+
+  check_edit(db, saved, terms, monday + day * 20)
+
+  too_late = Terms { ..terms, draw_at: monday + day * 32, decide_by: last + 1ms }
+  saved.terms.decide_by = each(last, too_late.decide_by)
+  expect check_edit(db, saved, too_late, monday + day * 20) fails e and e.field == "decide_by"
 }
 
 test "a member can't post, and only its own manager can touch a question" {
