@@ -1,10 +1,12 @@
 // Putting off a question's draw, or the end of its voting.
 import calls { Edit }
-import server/scenarios { day, wait }
+import server/scenarios { checkpoint, day, wait }
 import ../share/terms { Terms }
 import ./campus { Campus, monday }
 import ./main { play }
 import ./manage
+import ./notices { subjects }
+import ./volunteering
 
 with scenarios
 
@@ -34,5 +36,23 @@ test "an edit 20 days after posting can't take voting past a year from the posti
     }
 
     expect campus.report().terms.decide_by == a_year_on
+  })
+}
+
+const put_off = "A question has been postponed"
+
+test "each volunteer gets one mail about a postponement, and nobody else does" {
+  play(() => {
+    campus = Campus()
+    campus.volunteers(students: 3, teachers: 0, staff: 0)[2]
+      .send(Server.volunteering.leave(campus.id))
+    (_, since) = (campus.library_user("ann", :student), checkpoint())
+
+    // The second save changes nothing.
+    for _ in 0..2 {
+      set_dates(campus, monday + day * 2, monday + day * 5)
+      for name in ["student1", "student2"] { expect subjects(name, since) == [put_off] }
+      expect since.outgoing_calls("MAIL").size == 2
+    }
   })
 }
