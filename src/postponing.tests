@@ -56,3 +56,47 @@ test "each volunteer gets one mail about a postponement, and nobody else does" {
     }
   })
 }
+
+type Person = ann | bo
+type Step = enter(Person) | leave(Person) | save(is_draw_later: Bool, is_end_later: Bool)
+type Steps = List<Step> where it.size <= 8
+
+test "whichever dates are put off, and however often, just those who hold a ticket are told" (
+  steps: Steps,
+) {
+  set_time_limit(3m)
+  play(() => {
+    campus = Campus()
+    people = Person.all.map(person => campus.library_user(person.name, :student))
+    people[0].send(campus.entering())
+    since = checkpoint()
+    var is_in = [true, false], owed = [0, 0]
+    for step in steps {
+      match step {
+        :enter(person) => {
+          people[Int(person)].send(campus.entering())
+          is_in[Int(person)] = true
+        }
+        :leave(person) => {
+          people[Int(person)].send(Server.volunteering.leave(campus.id))
+          is_in[Int(person)] = false
+        }
+        :save(is_draw_later, is_end_later) => {
+          Terms { draw_at, decide_by, .. } = campus.report().terms
+          set_dates(
+            campus,
+            if is_draw_later { draw_at + 1m } else { draw_at },
+            if is_end_later { decide_by + 1m } else { decide_by },
+          )
+          for i in 0..2 {
+            if is_in[i] and (is_draw_later or is_end_later) { owed[i] += 1 }
+          }
+        }
+      }
+    }
+
+    for i, person in Person.all {
+      expect subjects(person.name, since) == List.filled(owed[i], Text(put_off))
+    }
+  })
+}
