@@ -70,5 +70,5 @@ None.
 - A panelist can vote as soon as they've accepted. The panel finishes when every seat has voted or is empty, or else when voting ends.
 - One vote is enough for a decision, and the result says how many of the seats voted. A tie is published as a tie.
 - Reasons are published as they were written, under the option that they were given for, with no name or group. They aren't taken down. Whoever runs the server can still find out who voted for what, and a small or unanimous panel gives it away.
-- People are emailed when a question is posted about a building that they use or is moved to one, when they're offered a seat, and when a question that they volunteered for ends. Its manager is emailed when the panel finishes. If the relay is down or refuses a mail, an invitation is tried again for as long as it's open, and the others for three days.
+- People are emailed when a question is posted about a building that they use or is moved to one, when they're offered a seat, and when a question that they volunteered for ends, or has its draw or the end of its voting put off. Its manager is emailed when the panel finishes. If the relay is down or refuses a mail, an invitation is tried again for as long as it's open, and the others for three days.
 - A panelist can write up to 100 messages in the discussion, and can't edit them. Someone who steps down can no longer read it, though their messages stay.

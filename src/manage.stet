@@ -90,6 +90,10 @@ export mutation update(
     notices.call_for_volunteers(db, edit tx, id, typed.building_id)
   }
 
+  if typed.draw_at > saved.terms.draw_at or typed.decide_by > saved.terms.decide_by {
+    notices.queue(edit tx, :postponed, id, notices.volunteer_ids(db, id))
+  }
+
   saved.terms = typed
   db.questions.put(id, saved)
   typed

@@ -10,7 +10,7 @@ import ./mail_settings
 import ./question { Question }
 import ./state { database, State }
 
-pub type Occasion = posted | drawn | ended | ticket_removed | ticket_moved
+pub type Occasion = posted | drawn | ended | ticket_removed | ticket_moved | postponed
 Occasion is Json { is_saved = true }
 
 data Notice { occasion: Occasion, question_id: Text, member_id: Text }
@@ -85,7 +85,7 @@ fn is_worth_sending(notice: Notice, saved: Question, waited: Duration) -> Bool {
       and waited < longest_delay
       and database.state().building_users.has((saved.terms.building_id, notice.member_id))
     :drawn => saved.panel.offer_to(notice.member_id)?.standing == :invited
-    :ended | :ticket_removed | :ticket_moved => waited < longest_delay
+    :ended | :ticket_removed | :ticket_moved | :postponed => waited < longest_delay
   }
 }
 
@@ -111,6 +111,10 @@ fn wording(notice: Notice, saved: Question) -> (Text, Text) {
     (:ticket_moved, _) => (
       "Your ticket has been moved to another group",
       "An admin changed your group, so your ticket is now for that group's seats. It keeps its number.",
+    )
+    (:postponed, _) => (
+      "A question has been postponed",
+      "Its manager has put off the draw, or the end of voting, or both. The page gives the new dates.",
     )
   }
 }

@@ -1,11 +1,12 @@
 import calls { Edit }
 import server/scenarios { Checkpoint, PeerResponse, checkpoint, day, kill, start, wait }
 import ../share/terms { Terms }
-import ./account { joined }
+import ./account { joined, signed_in }
 import ./buildings { added_building }
 import ./campus { Campus, library_terms, monday }
 import ./main { play }
 import ./manage
+import ./people { id_of }
 import ./profile
 import ./seats
 import ./votes
@@ -137,7 +138,7 @@ fn sent_after_trouble(occasion: Occasion, trouble: PeerResponse, lasting: Durati
   ann = base.library_user("ann", :student)
   terms = Terms {
     ..lift_terms(base),
-    draw_at: monday + if occasion is :posted { day * 10 } else { 1h },
+    draw_at: monday + if occasion is :drawn { 1h } else { day * 10 },
     reply_hours: 336,
     decide_by: monday + day * 30,
   }
@@ -147,8 +148,16 @@ fn sent_after_trouble(occasion: Occasion, trouble: PeerResponse, lasting: Durati
   ann.send(campus.entering())
   wait(1m)
   scenarios.set_peer("smtp", trouble)
-  if occasion is :ended {
-    campus.mo.send(Server.manage.withdraw(campus.id, "No need."))
+  admin = signed_in("admin")
+  match occasion {
+    :posted | :drawn => {}
+    :ended => campus.mo.send(Server.manage.withdraw(campus.id, "No need."))
+    :ticket_removed => admin.send(Server.people.set_disabled(id_of(admin, "ann"), true))
+    :ticket_moved => admin.send(Server.people.set_group(id_of(admin, "ann"), :teacher))
+    :postponed => {
+      later = Terms { ..terms, decide_by: terms.decide_by + day }
+      _ = campus.mo.send(Server.manage.update(campus.id, Edit.of(terms, later)))
+    }
   }
 
   wait(lasting)
@@ -164,6 +173,9 @@ test "every kind of notice outlasts every kind of trouble at the relay" {
       (Occasion.posted, "A panel needs volunteers"),
       (Occasion.drawn, "You've been drawn for a panel"),
       (Occasion.ended, "A question has been withdrawn"),
+      (Occasion.ticket_removed, "Your ticket has been taken out of a draw"),
+      (Occasion.ticket_moved, "Your ticket has been moved to another group"),
+      (Occasion.postponed, "A question has been postponed"),
     )
     trouble: PeerResponse = each(:down, :status(451), :status(550), :status(552), :status(554))
     expect sent_after_trouble(occasion, trouble, lasting: day * 2) == [subject]
@@ -177,6 +189,9 @@ test "an invitation is tried for as long as it's open, and other mail for three 
       (Occasion.drawn, day * 15, 0),
       (Occasion.posted, day * 4, 0),
       (Occasion.ended, day * 4, 0),
+      (Occasion.ticket_removed, day * 4, 0),
+      (Occasion.ticket_moved, day * 4, 0),
+      (Occasion.postponed, day * 4, 0),
     )
     sent = sent_after_trouble(occasion, each(:down, :status(550)), lasting)
     expect sent.count(subject => subject != "A panel has finished") == count

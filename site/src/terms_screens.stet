@@ -107,7 +107,7 @@ view EditQuestionScreen(id: Text) at "/questions/{id}/edit" in Shell {
   >
     if @saved.is_locked {
       <p class="alert">
-        "People have volunteered for “{@saved.terms.title}”, so you can only move its dates later."
+        "People have volunteered for “{@saved.terms.title}”, so you can only move its dates later. They're emailed each time that you do."
       </p>
       if not @unsaved.is_empty() {
         <div class="card unsaved" role="status">
