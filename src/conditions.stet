@@ -171,6 +171,24 @@ pub fn admin_changes_stay(before: State, after: State) -> Bool {
   })
 }
 
+// Each question is as it was, apart from counts of admins' changes that have gone up.
+pub spec fn only_counts_rose(before: State, after: State) -> Bool {
+  every id: Text {
+    match (before.questions.row(id), after.questions.row(id)) {
+      (some(was), some(now)) => now == Question {
+        ..was,
+        tickets_removed: now.tickets_removed,
+        tickets_moved: now.tickets_moved,
+        shut_out_ids: now.shut_out_ids,
+      }
+        and now.tickets_removed >= was.tickets_removed
+        and now.tickets_moved >= was.tickets_moved
+        and now.shut_out_ids.size >= was.shut_out_ids.size
+      (was, now) => was is none and now is none
+    }
+  }
+}
+
 pub fn tickets_eligible(before: State, after: State) -> Bool {
   after.tickets.all_changes(before.tickets, (key, _, new_row) => {
     ticket = new_row else return true
@@ -285,11 +303,17 @@ pub fn seats_in_turn(before: State, after: State) -> Bool {
   every_panel(before, after, (was, now, line) => fairness.skips_nobody(was, now.panel, line))
 }
 
+// A change to just a question's counts leaves its seats as they were when this last tested them.
 pub fn seats_filled(before: State, after: State, tx: Tx) -> Bool {
-  every_panel(before, after, (_, now, line) => {
+  after.questions.all_changes(before.questions, (id, was, new_row) => {
+    now = new_row else return false
+    if was?.stage == now.stage and was?.panel == now.panel and was?.terms == now.terms {
+      return true
+    }
+
     now.stage is :volunteering | :withdrawn(_, _)
       or tx.now >= now.terms.decide_by
-      or fairness.wastes_no_seat(now.panel, line, now.terms.seats)
+      or fairness.wastes_no_seat(now.panel, after.draws.get(id)?.line else [], now.terms.seats)
   })
 }
 

@@ -78,6 +78,8 @@ pub fn settle(edit db: State, edit tx: Tx, id: Str, take saved: Question) {
 // vote.
 pub fn record_shut_out(edit db: State, member_id: Str, now: Moment) {
   for key in db.tickets.all_with_key(it => it.member, member_id).keys() {
+    invariant conditions.only_counts_rose(old db, db)
+
     var saved = access.question(db, key.0)
     is_awaited = saved.keeps_seat_for(member_id, now) and not db.ballots.has(key)
     if is_awaited and not saved.shut_out_ids.has(member_id) {

@@ -4,6 +4,7 @@ import server/backend { Tx, User }
 import ../share/groups { Group }
 import ../share/terms { Terms }
 import ./access
+import ./conditions
 import ./notices
 import ./panel { Ticket }
 import ./question { Question }
@@ -46,13 +47,21 @@ fn check_open(saved: Question, now: Moment) {
 
 // Takes a member out of the draws that are still to come.
 pub fn drop_open_tickets(edit db: State, edit tx: Tx, member_id: Str) {
-  for key in open_tickets(db, member_id, tx.now) { drop_ticket(edit db, edit tx, key) }
+  for key in open_tickets(db, member_id, tx.now) {
+    invariant conditions.only_counts_rose(old db, db)
+    invariant are_counted(old db, db, none)
+
+    drop_ticket(edit db, edit tx, key)
+  }
 }
 
 // Moves a member to another group in the draws that are still to come, or out of those that have no
 // seats for it.
 pub fn regroup_open_tickets(edit db: State, edit tx: Tx, member_id: Str, group: Group) {
   for key in open_tickets(db, member_id, tx.now) {
+    invariant conditions.only_counts_rose(old db, db)
+    invariant are_counted(old db, db, group)
+
     if access.question(db, key.0).terms.seats.for_group(group) == 0 {
       drop_ticket(edit db, edit tx, key)
     } else if db.tickets.get(key)?.group != group {
@@ -76,4 +85,23 @@ fn move_ticket(edit db: State, edit tx: Tx, key: (Text, Text), group: Group) {
 fn open_tickets(db: State, member_id: Str, now: Moment) -> List<(Text, Text)> {
   keys = db.tickets.all_with_key(it => it.member, member_id).keys()
   keys.filter(key => db.takes_volunteers(key.0, now))
+}
+
+// Each ticket is as it was, or has been removed or moved to `group`, and counted.
+spec fn are_counted(before: State, after: State, group: Group?) -> Bool {
+  every key: (Text, Text) {
+    if after.tickets.row(key) != before.tickets.row(key) {
+      before.tickets.row(key) is some(ticket)
+        and before.questions.row(key.0) is some(was)
+        and after.questions.row(key.0) is some(now)
+        and if after.tickets.row(key) is some(moved) {
+          moved == Ticket { ..ticket, group: moved.group }
+            and moved.group == group
+            and was.terms.seats.for_group(moved.group) > 0
+            and now.tickets_moved > was.tickets_moved
+        } else {
+          now.tickets_removed > was.tickets_removed
+        }
+    }
+  }
 }
