@@ -7,9 +7,9 @@ When repairs force a choice, a campus's facilities manager posts the options, an
 
 Sign in as that admin, add a building, and post a question. Others join with a code by email, which `stet run` prints. Make facilities managers on the People screen. There's no button for the draw, so to try one, set it a few minutes ahead. `stet run` and `stet test` need Node 22.15 or later.
 
-Admins can disable any account, including each other's, so give that role to someone outside the maintenance department. An admin who posts a question can't change accounts until it has ended.
+Admins can disable any account, including each other's, so give that role to someone outside the maintenance department. An admin who posts a question can't change accounts until it has ended. A question's page counts the tickets that other admins removed or moved, and in the end the people who were disabled in their seats.
 
-Each mailbox gets one account, so ann@ can't join again as ann+2@. Someone with two real mailboxes can still join twice.
+Joining and inviting give each mailbox one account, so ann@ can't join again as ann+2@. Someone with two real mailboxes can still join twice.
 
 A question can't have the building and title of another that's under way, since a second panel would be a redraw. If it's posted again later, the two pages link to each other. Rewording the title gets round both.
 
@@ -39,11 +39,11 @@ These are proved of what the server sends:
 - Some rest on the saved rows' agreeing with each other (src/consistency.stet). Every change is proved to keep that true. Rows from an earlier release are checked when a new one first starts, and it doesn't start if they fail.
 
 ## What's checked on every save, but not proved
-- Nobody joins or is invited at a mailbox that has an account. Which addresses are one mailbox is only tested.
+- Joining or inviting never adds an account at a mailbox that has one. ADMIN_EMAIL can, and accounts that already share one stay. Which addresses are one mailbox is only tested.
 - No two tickets in a draw have the same lot, which would take a collision in SHA-256.
 
 ## What's only tested
-Everything else, including that the order is evenly random, that draws and deadlines happen on time and survive a restart, that outsiders can't tell who is on a panel or how they voted, what admins do to accounts, the mail, and what each screen shows. src/whole_question.tests compares generated runs of a panel with a plain model, and src/state.tests tries to break each rule.
+Everything else, including that the order is evenly random, that draws and deadlines happen on time and survive a restart, that outsiders can't tell who is on a panel or how they voted, what admins do to accounts, the links between questions, the mail, and what each screen shows. src/whole_question.tests compares generated runs of a panel with a plain model, and src/state.tests tries to break each rule.
 
 Whoever can read the server's data can see a seed before its draw, and who voted for what.
 

@@ -146,10 +146,8 @@ fn check_terms(db: State, terms: Terms, posted_at: Moment, now: Moment) {
 // A second panel on the same question would be a redraw.
 fn check_topic(db: State, terms: Terms) {
   topic = names.topic(terms)
-  if db.questions
-      .all_by(it => it.current)
-      .values()
-      .any(other => names.topic(other.terms) == topic) {
+  under_way = db.questions.all_by(it => it.current).values()
+  if under_way.any(other => names.topic(other.terms) == topic) {
     fail calls.invalid(
       "A question with this title is already under way for that building.",
       field: "title",
