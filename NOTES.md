@@ -1,7 +1,8 @@
 # Notes
 
 ## Open questions for the owner
-None.
+- A roll separates buildings by semicolons, so it can't name a building whose own name has one. Should such names be refused, or should buildings be renamable? Today a manager has to list it again under another name.
+- If accounts share a mailbox and none has the roll's exact address, its call for volunteers goes to the roll's address and says how to join, though joining there is refused. The mail also says to ask an admin, who can put one account's address on the roll. Is that enough?
 
 ## Rules that must always hold
 
@@ -9,11 +10,20 @@ None.
 - **A visitor** sees every question, its panel's makeup and empty seats, the drawn order by ticket number, and in the end the decision with its reasons. They change nothing.
 - **A member** is a student, a teacher or one of the staff. They volunteer for questions about the buildings that they use. If they're drawn, they accept or decline, and then vote and give their reasons.
 - **A facilities manager** lists buildings and posts questions. They can edit or withdraw only their own, and only before the draw. They can't volunteer, and see no more of a panel than a visitor does, unless they were in its draw before they were promoted.
-- **An admin** can do what a manager can. They also invite people, give roles, correct groups and disable accounts. A manager can do none of that, since it would let them knock someone off a panel. For the same reason, an admin who has posted a question can only invite people until it has ended.
+- **An admin** can do what a manager can. They also invite people, give roles, correct groups, load the roll and disable accounts. A manager can do none of that, since it would let them knock someone off a panel. For the same reason, an admin who has posted a question can only invite people, and read or preview a roll, until it has ended.
 
 ### Accounts
 - Nobody gets a second account by joining or being invited at a mailbox that has one, even a disabled or invited one. Two addresses are one mailbox if they match when case, and everything from the first + up to the @, are ignored.
 - Only an admin, or someone who enters the code that was mailed there, learns that a mailbox has an account.
+
+### The roll
+- Once there's a roll, groups and buildings come from it alone. Nobody chooses, ticks or corrects them by hand, and there's no going back to having none.
+- Once there's a roll, every ticket for a draw still to come belongs to someone whom it lists in that group and for that building, and no line of it has two tickets there.
+- An account is matched by its mailbox, whenever it joins. Where accounts share a mailbox, only one with the roll's exact address, ignoring case, is on the roll.
+- A load replaces the whole roll, and is saved whole or not at all. It never changes a question whose draw's time has come, or that has been withdrawn.
+- The roll never changes a role, or enables or disables anyone. A building that it names stays listed.
+- Only admins see the roll. Anyone else learns just their own line and the totals. A preview says nothing about tickets.
+- What a question's page says about the roll is fixed once its draw's time comes or it's withdrawn.
 
 ### The draw
 - Each question gets one random ordering of its volunteers. Nobody can redraw it, edit it or remove it.
@@ -23,7 +33,7 @@ None.
 - The draw never happens before its published time, and nobody joins or leaves it after that time.
 - Once anyone has volunteered, the question, its options and its seats stay as they are, and its dates can only move later.
 - The manager who posted a question is never in its draw.
-- Whenever an admin's change removes a ticket, or moves one to another group, its question's public count of that goes up. No count ever goes down.
+- Whenever an admin's change or a load of the roll removes a ticket, or moves one to another group, its question's public count of that goes up. No count ever goes down.
 
 ### The seats
 - A group never holds more seats than were set for it.
@@ -45,9 +55,14 @@ None.
 - Names of volunteers and panelists aren't shown to visitors or managers. Only those seated on a panel see each other's names, and its discussion.
 
 ## Other rules that a user would notice
-- Anyone with an email address may join, and they state their own group and buildings. Nobody checks those.
+- Anyone with an email address may join. Until a roll is loaded, they state their own group and buildings, and nobody checks those. After that, someone who isn't on it has neither, can't volunteer, and is told to ask an admin.
 - A mailbox that has an account is refused just as an address in use is. Mail goes to an address with its + part. ADMIN_EMAIL can add an admin at any mailbox, and accounts that share one all work, so an invitation to one of them can be sent again.
-- A member chooses their group once. After that, only an admin can change it.
+- With no roll, a member chooses their group once. After that, only an admin can change it.
+- A roll has 1 to 30,000 people. A missing column, a bad address, an unknown group, an unlisted building or a repeated mailbox refuses all of it. So does one of its three columns named twice, a value beyond the header's last column, or a quote that isn't closed. The first 100 problems are shown, each with the line of the file on which its row starts.
+- A roll's file may be up to 64 MB, in UTF-8, UTF-16 or Windows-1252, with commas, semicolons or tabs between its columns. A row of empty cells is a blank line, cells that a row leaves off are empty, and a building that's named twice on a line counts once.
+- A preview goes by mailbox. A person is changed if their group, their buildings or the + part of their address is. If another load has altered those three numbers by the time that the admin confirms, nothing is saved and they're shown the new ones.
+- The roll that an admin gets back has just the three columns, in order of mailbox.
+- An invited account is matched with the roll as any other is. A mailbox is matched again when ADMIN_EMAIL adds an account there, or an invitation there is deleted. Someone whom that takes off the roll loses their tickets as they would by a load.
 - An admin may post questions, so that a small campus can run the app with one account.
 - A question has 2 to 6 options with different titles, and up to 12 seats for each group. A group may have none, but the panel needs at least one.
 - Two options, or two buildings, can't differ only in case, spacing or invisible marks. Questions' titles are compared in the same way.
@@ -59,7 +74,9 @@ None.
 - Nothing is called off after the draw. A withdrawn question stays public, with the manager's reason. A building that has had a question stays listed.
 - Each volunteer gets a numbered ticket. They can leave until the draw, and get a new number if they come back. Unticking a building doesn't take back a ticket.
 - Before a draw, a ticket follows a corrected group, and is dropped if that group has no seats, or its owner is disabled or made a manager or an admin. After the draw, it stays as it was.
-- A question's page says how many times admins removed one of its tickets, and how many times they moved one. The ticket's owner is mailed each time, even if they're disabled.
+- Before a draw, a load removes a ticket whose owner is off the roll, doesn't use the building, or is now in a group with no seats. Otherwise the ticket follows its owner's group and keeps its number. A later load doesn't bring one back. Someone who is dropped after the draw's time keeps their place or seat.
+- A question's page says whether its volunteers are checked against a roll or state their own group. With a roll, it says how many of each group are listed for the building, even if that's 0, counting those who are disabled or haven't joined. It also says how many times a roll was loaded while it took volunteers, unless that's 0. Loading the same roll again counts.
+- A question's page says how many times admins removed one of its tickets, and how many times they moved one, whether by changing an account or by loading a roll. The ticket's owner is mailed each time, even if they're disabled.
 - Once a panel has finished, its page also says how many people were disabled at any time while they held an invitation, or a seat from which they hadn't voted. That includes a reserve who was still disabled when their turn came.
 - Those three counts name no person or ticket, and a count of zero is left out. A question that was saved before the app kept them starts at zero.
 - Each question sets a time to answer an invitation. After that, silence counts as declining.
@@ -71,4 +88,5 @@ None.
 - One vote is enough for a decision, and the result says how many of the seats voted. A tie is published as a tie.
 - Reasons are published as they were written, under the option that they were given for, with no name or group. They aren't taken down. Whoever runs the server can still find out who voted for what, and a small or unanimous panel gives it away.
 - People are emailed when a question is posted about a building that they use or is moved to one, when they're offered a seat, and when a question that they volunteered for ends, or has its draw or the end of its voting put off. Its manager is emailed when the panel finishes. If the relay is down or refuses a mail, an invitation is tried again for as long as it's open, and the others for three days.
+- With a roll, the call for volunteers goes once to each person whom it lists for the building: at their account's address, or else at the roll's, saying how to join. A disabled account gets none, and nor does someone who is dropped while the mail waits. Moving a question is a new call, to everyone listed for its new building. Loading a roll sends no call.
 - A panelist can write up to 100 messages in the discussion, and can't edit them. Someone who steps down can no longer read it, though their messages stay.
