@@ -4,9 +4,9 @@ import unicode
 import server/members { Member, Members }
 
 // Two addresses have the same key if they differ only in case, or from the first + up to the @.
-fn key(address: Str) -> Text {
+pub fn key(address: Str) -> Text {
   (local, domain) = address.cut('@')
-  unicode.fold_simple("{local.cut('+').0}@{domain else panic("a member's name is an address")}")
+  unicode.fold_simple("{local.cut('+').0}@{domain else panic("an address has an @")}")
 }
 
 // Returns the other accounts at this one's mailbox, including any that are disabled or invited.

@@ -1,0 +1,154 @@
+pub const roll_a = """
+  Name,Group,Email,Buildings
+  "Lee, Ann",Student,Ann@Example.com,library; Pool
+  Bo,student,bo@example.com,Library
+  Cy,teacher,cy@example.com,Library
+  Di,staff,di@example.com,Library
+  Ed,student,ed@example.com,Pool
+  Flo,teacher,flo@example.com,Library
+  Gil,staff,gil@example.com,
+
+  """
+
+pub const bad_lines = """
+  Bo,student,BO+2@example.com,Pool
+  Hal,visitor,hal@example.com,Library
+  Ivy,staff,ivy@example.com,Gym
+
+  """
+
+const header = "email,group,buildings\n"
+
+fn listed() -> Map<Text, Text> {
+  Map.of([("l", "Library"), ("p", "Pool"), ("z", "Zoë’s Hall")], it => (Text(it.0), Text(it.1)))
+}
+
+fn read(file: [u8]) -> List<Text> {
+  parse(file, listed())
+    .values()
+    .map(it => "{it.address} {it.group.name} {it.building_ids.join("")}")
+}
+
+fn problems(file: [u8]) -> List<Text> {
+  _ = parse(file, listed()) catch e { return e.problems.map(it => "{it.line}: {it.text}") }
+  []
+}
+
+test "a roll is read whatever its line ends, with or without a byte-order mark" {
+  expect read(each("", "\u{feff}") + roll_a.replace("\n", each("\n", "\r\n", "\r"))) == [
+    "Ann@Example.com student lp",
+    "bo@example.com student l",
+    "cy@example.com teacher l",
+    "di@example.com staff l",
+    "ed@example.com student p",
+    "flo@example.com teacher l",
+    "gil@example.com staff ",
+  ]
+}
+
+test "other columns, blank lines, case, spaces and the separator make no difference" {
+  expect read(
+    each(
+      "\n,,\n BUILDINGS ,x,x,,\u{a0}Group, eMail\n \n,,,,,\n pool ;;LIB\u{200b}RARY; Pool;,1,2,3, STAFF , a@b.org \n",
+      "email;group;buildings\na@b.org;staff;\"Pool; Library\"",
+      "email\tgroup\tbuildings\na@b.org\tstaff\tPool; Library",
+      "email,group,buildings,note\na@b.org, \"staff\" ,Pool;Library,6\" tall,,",
+      "\"Full\nname\";email;group;buildings\nAl;a@b.org;staff;\"Pool; Library\"",
+      "a;b;c;d;e,email,group,buildings\nAl,a@b.org,staff,Pool; Library",
+    )
+  ) == ["a@b.org staff lp"]
+}
+
+expect read("{header}a@b.org,staff") == ["a@b.org staff "]
+
+test "a file in Windows-1252 keeps its accents and quotes" {
+  expect read(concat([header, "a@b.org,staff,Zo", [0xeb, 0x92], "s  hall"])) == ["a@b.org staff z"]
+}
+
+test "each problem is named with its line" {
+  expect problems(roll_a + bad_lines) == [
+    "9: “BO+2@example.com” repeats the mailbox on line 3.",
+    "10: “visitor” isn't student, teacher or staff.",
+    "11: “Gym” isn't a listed building.",
+  ]
+
+  expect problems("\n{header}a@b.org,,\"Pool;\nLab\"\n\nA@b.org,staff,Pool,Library\n,staff,\n\"")
+    == [
+      "3: “” isn't student, teacher or staff.",
+      "3: “Lab” isn't a listed building.",
+      "6: There are more values than the header has columns.",
+      "6: “A@b.org” repeats the mailbox on line 3.",
+      "7: “” isn't an email address.",
+      "8: The file can't be read from here on: a quote isn't closed.",
+    ]
+}
+
+test "an address has to be one that can join and be mailed" {
+  address = each("ann", "ann@", "ann@b", "a n@b.org", "a@b@c.org", "Ann <a@b.org>", "a%c.org@b.org")
+  expect problems("{header}{address},staff,") == ["2: “{address}” isn't an email address."]
+}
+
+test "a roll needs each column once, and somebody on it" {
+  expect problems(each("", " \n,,\n")) == ["1: The file is empty."]
+  expect problems("{header},,\n") == ["1: There's nobody under this header."]
+  expect problems("\nemail,Email,group\na@b.org,a@b.org,staff") == [
+    "2: The header has more than one “email” column.",
+    "2: The header has no “buildings” column.",
+  ]
+}
+
+fn crowd(size: Size, group: Str) -> Text {
+  header + List.filled_by(size, n => "p{n}@b.org,{group},").join("\n")
+}
+
+test "the first 100 problems are shown, and the rest are counted" {
+  expect parse(crowd(130, "guest"), listed()) fails e
+    and e.problems.map(it => it.line) == List.filled_by(100, n => n + 2)
+    and e.more == 30
+}
+
+test "a roll has at most 30,000 people, and other problems don't hide that" {
+  set_time_limit(2m)
+  expect read(crowd(30_000, "staff") + "\n,,\n").size == 30_000
+  too_many = "30002: A roll can have at most 30,000 people, and this is one more."
+  expect problems(crowd(30_001, "staff")) == [too_many]
+  expect problems(crowd(30_001, "guest")).last() == too_many
+}
+
+test "any bytes give people or problems" (has_header: Bool, bytes: List<u8>) {
+  file = concat([if has_header { header } else { "" }, bytes])
+  expect not problems(file).is_empty() or not read(file).is_empty()
+}
+
+table Mark  | text: Str {
+  letter    | "é"
+  digit     | "1"
+  equals    | "="
+  plus      | "+"
+  minus     | "-"
+  tick      | "'"
+  at        | "@"
+  quote     | "\""
+  comma     | ","
+  semicolon | ";"
+  space     | " "
+  newline   | "\n"
+}
+
+test "what's written reads back, however odd its buildings' names are" (
+  first: List<Mark>,
+  second: List<Mark>,
+  group: Group,
+) {
+  buildings = Map.of([("a", first), ("b", second)], ((id, marks)) => {
+    (Text(id), marks.map(it => Text(it.text)).join("") + id)
+  })
+
+  people: List<Entry> = [
+    Entry { address: "=Ann+x@b.org", group, building_ids: ["a", "b"] },
+    Entry { address: "'=bo@b.org", group, building_ids: [] },
+    Entry { address: "'zoë@b.org", group, building_ids: ["b"] },
+  ]
+
+  expect parse(format(people, buildings), buildings).values() == people
+}
