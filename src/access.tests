@@ -196,9 +196,13 @@ fn set_up_users(name: Str) -> Customer {
     people: [user],
     staff: [copy admin, copy manager],
     staff_only: [
-      "/_calls/people/*", "/_calls/manage/*", "/_calls/buildings/add", "/_calls/buildings/remove",
+      "/_calls/people/*", "/_calls/roll/*", "/_calls/manage/*", "/_calls/buildings/add",
+      "/_calls/buildings/remove",
     ],
-    refused: [(signed_out, "/_calls/account/change_password"), (manager, "/_calls/people/*")],
+    refused: [
+      (signed_out, "/_calls/account/change_password"),
+      (manager, "/_calls/people/* /_calls/roll/*"),
+    ],
     leavers: [(leaver, admin.new_call(Server.people.set_disabled(leaver_id, true)))],
   }
 }

@@ -29,6 +29,10 @@ export mutation remove(user: User, edit db: State, id: Text) {
     fail calls.invalid("There's a question about that building, so it has to stay listed.")
   }
 
+  if db.roll_names(id) {
+    fail calls.invalid("The campus's roll names that building, so it has to stay listed.")
+  }
+
   _ = db.building_users.remove_range(:under(id))
   db.buildings.remove(id)
 }

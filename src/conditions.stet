@@ -46,6 +46,34 @@ pub fn own_building_use(before: State, after: State, tx: Tx) -> Bool {
   })
 }
 
+// ## The roll
+
+fn is_load(before: State, after: State) -> Bool { after.roll_loads != before.roll_loads }
+
+pub fn roll_by_admins(before: State, after: State, tx: Tx) -> Bool {
+  if is_load(before, after) {
+    return is_by(tx, :admin) and after.roll_loads > before.roll_loads
+  }
+
+  after.roll.all_changes(before.roll, (_, was, now) => was?.entry == now?.entry)
+}
+
+pub fn loader_has_no_question(before: State, after: State, tx: Tx) -> Bool {
+  not is_load(before, after)
+    or before.questions.all_by(it => it.current).values().all(it => it.manager_id != tx.user_id)
+}
+
+pub fn roll_buildings_listed(before: State, after: State) -> Bool {
+  after.buildings.all_changes(
+    before.buildings,
+    (id, _, now) => now is not none or not after.roll_names(id),
+  )
+    and after.roll.all_changes(before.roll, (_, _, new_row) => {
+      line = new_row else return true
+      line.entry.building_ids.all(id => after.buildings.has(id))
+    })
+}
+
 // ## Questions
 
 pub fn own_terms(before: State, after: State, tx: Tx) -> Bool {

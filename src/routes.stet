@@ -14,6 +14,7 @@ import ./proceedings
 import ./profile
 import ./questions
 import ./reset
+import ./roll
 import ./room
 import ./seats
 import ./state { database }
@@ -38,6 +39,7 @@ pub fn add(edit router: backend.Router) {
   profile.add_routes(edit router)
   questions.add_routes(edit router)
   reset.add_routes(edit router)
+  roll.add_routes(edit router)
   room.add_routes(edit router)
   seats.add_routes(edit router)
   volunteering.add_routes(edit router)

@@ -20,6 +20,8 @@ pub State is saved_state.Stored {
       groups: _,
       buildings: _,
       building_users: _,
+      roll: _,
+      roll_loads: _,
       questions: _,
       tickets: _,
       seeds: _,
@@ -59,6 +61,25 @@ pub State is saved_state.Stored {
       conditions.own_building_use(before, after, tx),
     )
     proved require own_building_use
+
+    // ## The roll
+
+    roll_by_admins = tx.keeps_rule(
+      "only an admin's load changes what the roll says",
+      conditions.roll_by_admins(before, after, tx),
+    )
+    proved require roll_by_admins
+
+    loader_has_no_question = tx.keeps_rule(
+      "nobody loads a roll while a question of theirs is under way",
+      conditions.loader_has_no_question(before, after, tx),
+    )
+    proved require loader_has_no_question
+
+    tx.guard_rule(
+      "a building that the roll names stays listed",
+      conditions.roll_buildings_listed(before, after),
+    )
 
     // ## Questions
 

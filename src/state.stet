@@ -12,6 +12,7 @@ import ./consistency
 import ./panel { Ticket }
 import ./question { Draw, Question, Remark }
 import ./roles { Role }
+import ./roll_file { Entry }
 import ./tally { Ballot }
 
 // A form shows the message that follows each `where`.
@@ -28,6 +29,10 @@ pub type State {
 
   // By building and member. The row is when they said that they use it.
   pub building_users: store.Table<(Text, Text), Moment> = store.Table(),
+
+  // The campus's roll, by mailbox, and how many times one has been loaded.
+  pub roll: store.Table<Text, RollLine, store.InMemory, RollIndexes> = store.Table(),
+  pub roll_loads: Size = 0,
 
   // by id
   pub questions: store.Table<Text, Question, store.InMemory, QuestionIndexes> = store.Table(),
@@ -47,6 +52,18 @@ pub type State {
 }
 
 pub State is store.Tables
+
+pub data RollLine { entry: Entry }
+
+pub data RollIndexes {
+  building: store.Index<(Text, Text)>,  // by building and the group's name
+}
+
+pub RollIndexes is store.Indexes<Text, RollLine> {
+  fn add_keys(edit self, _mailbox: Text, line: RollLine) {
+    for id in line.entry.building_ids { @building.add((id, line.entry.group.name)) }
+  }
+}
 
 pub data QuestionIndexes {
   building: store.Index<Text>,
@@ -83,6 +100,12 @@ pub fn State.takes_volunteers(self, question_id: Str, now: Moment) -> Bool {
       and now < saved.terms.draw_at)
 
   @questions.get(question_id) is some(question) and question.is_open(now)
+}
+
+pub fn State.has_roll(self) -> Bool { @roll_loads > 0 }
+
+pub fn State.roll_names(self, building_id: Str) -> Bool {
+  Group.all.any(group => @roll.count_by(it => it.building, (building_id, group.name)) > 0)
 }
 
 pub fn State.building_of(self, question: Question) -> Text {

@@ -120,6 +120,46 @@ test "managers list the buildings, and members say which they use" {
     .contains("which buildings")
 }
 
+fn student_line(name: Str, building_id: Str = "library") -> RollLine {
+  RollLine {
+    entry: Entry { address: "{name}@example.com", group: :student, building_ids: [building_id] },
+  }
+}
+
+// Loads a roll that lists the four students for the library.
+fn load(edit db: State) {
+  db.roll_loads += 1
+  for name in ["ann", "bo", "cy", "di"] { db.roll.put("{name}@example.com", student_line(name)) }
+}
+
+fn with_roll() -> State {
+  var db = sample()
+  load(edit db)
+  db
+}
+
+test "only an admin with no question under way loads a roll, and nothing else edits it" {
+  expect broken_by("al", :admin, load) == ""
+  expect broken_by("max", :manager, load).contains("an admin's load")
+  expect broken_by("mo", :admin, load).contains("of theirs is under way")
+  expect broken_by("al", :admin, before: with_roll(), db => { db.roll_loads = 0 })
+    .contains("an admin's load")
+  expect broken_by(
+    "ed",
+    before: with_roll(),
+    db => db.roll.put("ed@example.com", student_line("ed")),
+  ).contains("an admin's load")
+}
+
+test "the roll's buildings are listed ones" {
+  expect broken_by("mo", :manager, before: with_roll(), db => db.buildings.remove("library"))
+    .contains("stays listed")
+  expect broken_by("al", :admin, db => {
+    load(edit db)
+    db.roll.put("ed@example.com", student_line("ed", "gym"))
+  }).contains("stays listed")
+}
+
 test "only its manager can edit a question, before the draw, and then only to postpone it" {
   expect broken_by("mo", :manager, db => change(edit db, "open", it => { it.terms.draw_at += 1h }))
     == ""

@@ -1,0 +1,135 @@
+import calls { ExportCall }
+import test_tabs
+import server/scenarios { TestClient, anonymous, checkpoint, kill, start, wait }
+import ./account { joined, signed_in }
+import ./buildings { added_building }
+import ./campus { library_terms }
+import ./main { play }
+import ./manage
+import ./people { invited }
+import ./roll_file { bad_lines, roll_a }
+
+with scenarios, test_tabs
+
+// Roll A without Bo, with Cy as staff, and with Hal.
+pub const roll_b =
+  roll_a.replace("Bo,student,bo@", "Hal,student,hal@").replace("Cy,teacher", "Cy,staff")
+
+pub fn upload(csv: Str) -> RollUpload {
+  calls.Upload { client_file_name: "roll.csv", client_content_type: "text/csv", bytes: csv.bytes }
+}
+
+pub fn previewed(admin: TestClient, csv: Str) -> Changes {
+  :ready(found) = admin.send(Server.roll.preview(upload(csv))) else panic("the roll was refused")
+  found
+}
+
+pub fn loading(admin: TestClient, csv: Str) -> ExportCall<()> {
+  Server.roll.load(upload(csv), Seen.of(previewed(admin, csv)))
+}
+
+pub fn load_roll(csv: Str) {
+  admin = signed_in("admin")
+  admin.send(loading(admin, csv))
+}
+
+// Lists the Library and the Pool, and returns their ids.
+pub fn two_buildings() -> (Text, Text) { (added_building("Library"), added_building("Pool")) }
+
+const seven_added = Changes { added: 7, dropped: 0, changed: 0 }
+
+test "a roll is saved once it's confirmed, outlasts a restart, and comes back in a form that loads" {
+  play(() => {
+    (_, admin) = (two_buildings(), signed_in("admin"))
+    file = "\u{feff}" + roll_a.replace("\n", "\r\n")
+    expect previewed(admin, file) == seven_added
+    expect admin.send(Server.roll.size()) == 0 and admin.send(Server.roll.download()) fails _
+    load_roll(file)
+    kill()
+    start([])
+    expect admin.send(Server.roll.size()) == 7
+    expect previewed(admin, admin.send(Server.roll.download()))
+      == Changes { added: 0, dropped: 0, changed: 0 }
+  })
+}
+
+test "a preview counts by mailbox, and a load replaces the whole roll" {
+  play(() => {
+    (_, admin) = (two_buildings(), signed_in("admin"))
+    load_roll(roll_a)
+    expect previewed(admin, roll_b) == Changes { added: 1, dropped: 1, changed: 1 }
+    file = """
+      email,group,buildings
+      ANN@example.com,student,Pool;Library
+      bo+2@example.com,student,Library
+      cy@example.com,staff,
+      di@example.com,staff,Pool
+      hal@example.com,teacher,
+      ivy@example.com,teacher,
+      ed@example.com,student,Pool
+      flo@example.com,teacher,Library
+      """
+
+    expect previewed(admin, file) == Changes { added: 2, dropped: 1, changed: 3 }
+    load_roll("email,group,buildings\ncy@example.com,staff,pool")
+    expect admin.send(Server.roll.download()).replace("\"", "")
+      == "\u{feff}email,group,buildings\r\ncy@example.com,staff,Pool\r\n"
+  })
+}
+
+test "a building stays listed for as long as the roll names it" {
+  play(() => {
+    ((_, pool), admin) = (two_buildings(), signed_in("admin"))
+    load_roll(roll_a)
+    expect admin.send(Server.buildings.remove(pool)) fails e and e.message.contains("roll names")
+    load_roll(roll_a.replace("Pool", ""))
+    admin.send(Server.buildings.remove(pool))
+  })
+}
+
+test "a roll with a problem is refused whole, and nobody is mailed" {
+  play(() => {
+    (_, admin) = (two_buildings(), signed_in("admin"))
+    load_roll(roll_b)
+    (before, since) = (admin.send(Server.roll.download()), checkpoint())
+    seen = Seen.of(previewed(admin, roll_a))
+    (file, lines): (Text, List<Int>) =
+      each((roll_a + bad_lines, [9, 10, 11]), ("email,group,buildings\n", [1]))
+    expect admin.send(Server.roll.preview(upload(file))) is :refused(refusal)
+      and refusal.problems.map(it => it.line) == lines
+    expect admin.send(Server.roll.load(upload(file), seen)) fails e
+      and e.message.starts_with("Line {lines[0]}: ")
+    wait(1m)
+    expect admin.send(Server.roll.download()) == before and since.outgoing_calls("MAIL").is_empty()
+  })
+}
+
+test "a manager, a member and a visitor can't read, preview or load a roll" {
+  play(() => {
+    _ = two_buildings()
+    load_roll(roll_a)
+    confirming = loading(signed_in("admin"), roll_b)
+    for (person, status) in [
+      (invited("mo", :manager).0, 403),
+      (joined("bo"), 403),
+      (anonymous(), 401),
+    ] {
+      expect person.post_call(Server.roll.size()).status() == status
+      expect person.post_call(Server.roll.download()).status() == status
+      expect person.post_call(Server.roll.preview(upload(roll_b))).status() == status
+      expect person.post_call(confirming).status() == status
+    }
+  })
+}
+
+test "an admin can't load a roll while their own question is under way, though another can" {
+  play(() => {
+    ((library, _), (al, _)) = (two_buildings(), invited("al", :admin))
+    id = al.send(Server.manage.post(library_terms(library)))
+    expect al.send(loading(al, roll_a)) fails e and e.message.contains("under way")
+    expect al.send(Server.roll.size()) == 0
+    load_roll(roll_b)
+    al.send(Server.manage.withdraw(id, "It's mended."))
+    al.send(loading(al, roll_a))
+  })
+}
