@@ -1,5 +1,5 @@
 import calls { ExportCall }
-import test_tabs
+import test_tabs { BrowserTab, css }
 import server/scenarios { TestClient, anonymous, checkpoint, kill, start, wait }
 import ./account { joined, signed_in }
 import ./buildings { added_building }
@@ -131,5 +131,66 @@ test "an admin can't load a roll while their own question is under way, though a
     load_roll(roll_b)
     al.send(Server.manage.withdraw(id, "It's mended."))
     al.send(loading(al, roll_a))
+  })
+}
+
+// ## The admin's screen
+
+pub fn choose_file(tab: BrowserTab, csv: [u8]) {
+  tab.add_file("campus.csv", "text/csv", csv)
+  tab.type(css("input[type=file]"), "campus.csv")
+}
+
+pub fn shown_changes(tab: BrowserTab) -> List<Text> {
+  expect tab.texts(css(".stats dt")) == ["Added", "Dropped", "Changed"]
+  tab.texts(css(".stats dd"))
+}
+
+test "an admin previews a roll, confirms it, and downloads it" {
+  play(() => {
+    (_, admin) = (two_buildings(), signed_in("admin"))
+    tab = admin.open_tab("/")
+    tab.click("Roll")
+    choose_file(tab, roll_a)
+    expect shown_changes(tab) == ["7", "0", "0"] and not tab.is_visible("Download the roll")
+    tab.click("Cancel")
+    expect admin.send(Server.roll.size()) == 0 and not tab.is_visible("Load this roll")
+
+    choose_file(tab, roll_a)
+    tab.click("Load this roll")
+    expect tab.is_visible("The roll has been loaded.")
+      and tab.screen().contains("It lists 7 people.")
+    tab.click("Download the roll")
+    choose_file(tab, tab.downloads()[0].body)
+    expect shown_changes(tab) == ["0", "0", "0"]
+  })
+}
+
+test "a refused roll's problems are listed, and it can't be confirmed" {
+  play(() => {
+    (_, tab) = (two_buildings(), signed_in("admin").open_tab("/roll"))
+    choose_file(tab, roll_a)
+    choose_file(tab, roll_a + bad_lines)
+    expect not tab.is_visible("Load this roll")
+      and tab.texts(css(".roll-problems li")) == [
+        "Line 9: “BO+2@example.com” repeats the mailbox on line 3.",
+        "Line 10: “visitor” isn't student, teacher or staff.",
+        "Line 11: “Gym” isn't a listed building.",
+      ]
+  })
+}
+
+test "if another roll is loaded after a preview, the admin sees new numbers before anything is saved" {
+  play(() => {
+    (_, (al, _)) = (two_buildings(), invited("al", :admin))
+    tab = al.open_tab("/roll")
+    choose_file(tab, "email,group,buildings\nbo@example.com,staff,")
+    load_roll(roll_a)
+    tab.click("Load this roll")
+    expect tab.screen().contains("Another roll has been loaded")
+      and al.send(Server.roll.size()) == 7
+    expect shown_changes(tab) == ["0", "6", "1"]
+    tab.click("Load this roll")
+    expect tab.screen().contains("It lists 1 person.")
   })
 }

@@ -10,6 +10,7 @@ import ./layout { Frame, Layout }
 import ./people_screen
 import ./question_screen
 import ./reset_screens
+import ./roll_screen
 import ./sign_in { SignInForm }
 import ./terms_screens
 import ../../src/account

@@ -45,6 +45,9 @@ pub view Frame(me: Me?, children: view()) {
         }
         if me?.is_admin == true {
           <a href="/people" aria-current={current("/people")}><Icon name={icons.users}/>"People"</a>
+          <a href="/roll" aria-current={current("/roll")}>
+            <Icon name={icons.clipboard_list}/>"Roll"
+          </a>
         }
       </nav>
       <div class="row">

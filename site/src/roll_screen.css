@@ -1,0 +1,1 @@
+.roll-problems { overflow-wrap: anywhere }
