@@ -58,21 +58,32 @@ pub fn over_accounts(db: State, tx: Tx, staff: Staff) -> members.Permission {
   members.as_staff(staff)
 }
 
+// For anything that sets a group or a building by hand.
+pub fn check_no_roll(db: State) {
+  if db.has_roll() {
+    fail calls.forbidden(
+      "Groups and buildings come from the campus's roll. To change them, an admin has to load a new one."
+    )
+  }
+}
+
 // Why someone may not volunteer.
-pub table Obstacle | message: Str {
-  is_manager       | "Facilities managers can't volunteer, since they hand these choices over."
-  needs_group      | "First say which group you're in."
-  has_no_seats     | "This panel has no seats for your group."
-  needs_building   | "Only people who use this building can volunteer."
+pub table Obstacle    | message: Str {
+  is_manager          | "Facilities managers can't volunteer, since they hand these choices over."
+  needs_group         | "First say which group you're in."
+  has_no_seats        | "This panel has no seats for your group."
+  needs_building      | "Only people who use this building can volunteer."
+  is_off_roll         | "You aren't on the campus's roll, so you can't volunteer. Ask an admin to add you."
+  is_listed_elsewhere | "The campus's roll doesn't list you for this building. If that's wrong, ask an admin."
 }
 
 // The page is sent this answer too, so it offers only what the server would allow.
 pub fn obstacle(db: State, user: User, saved: Question) -> Obstacle? {
   if is_manager(user) or saved.manager_id == user.id { return :is_manager }
-  group = db.groups.get(user.id) else return :needs_group
+  group = db.group_of(user.id) else return if db.has_roll() { :is_off_roll } else { :needs_group }
   if saved.terms.seats.for_group(group) == 0 { return :has_no_seats }
-  if not db.building_users.has((saved.terms.building_id, user.id)) { return :needs_building }
-  none
+  if db.uses_building(user.id, saved.terms.building_id) { return none }
+  if db.has_roll() { :is_listed_elsewhere } else { :needs_building }
 }
 
 // Returns the seat that the user holds or has been offered. It goes by the clock, so a deadline

@@ -5,6 +5,7 @@ import ../share/joining { anyone_may_join }
 import ./access
 import ./account_mail
 import ./mailboxes
+import ./matching
 import ./state { database, State }
 
 pub type UserName = state.UserName
@@ -39,8 +40,10 @@ export mutation join(
   if not anyone_may_join { fail calls.forbidden("You need an invitation to join.") }
   account_mail.check_can_send()
   backend.sign_up_with_code(edit session, email, password, code, database, (draft, user) => {
-    mailboxes.check_joining(draft.tx.members, user.to_member())
+    member = user.to_member()
+    mailboxes.check_joining(draft.tx.members, member)
     draft.state.names.insert(user.id, name)
+    matching.rematch(edit draft.state, member.name, [copy member])
   })
 }
 

@@ -63,6 +63,12 @@ pub fn loader_has_no_question(before: State, after: State, tx: Tx) -> Bool {
     or before.questions.all_by(it => it.current).values().all(it => it.manager_id != tx.user_id)
 }
 
+pub fn nothing_by_hand(before: State, after: State) -> Bool {
+  if not after.has_roll() { return true }
+  after.groups.all_changes(before.groups, (_, _, now) => now is none)
+    and after.building_users.all_changes(before.building_users, (_, _, now) => now is none)
+}
+
 pub fn roll_buildings_listed(before: State, after: State) -> Bool {
   after.buildings.all_changes(
     before.buildings,
@@ -221,7 +227,7 @@ pub fn tickets_eligible(before: State, after: State) -> Bool {
   after.tickets.all_changes(before.tickets, (key, _, new_row) => {
     ticket = new_row else return true
     ticket.member_id == key.1
-      and after.groups.get(key.1) == ticket.group
+      and after.group_of(key.1) == ticket.group
       and after.questions.get(key.0)?.manager_id != key.1
   })
 }
@@ -230,7 +236,7 @@ pub fn volunteers_entitled(before: State, after: State, tx: Tx) -> Bool {
   after.tickets.all_changes(before.tickets, (key, was, _) => {
     if was is not none { return true }
     saved = before.questions.get(key.0) else return false
-    not is_by(tx, :manager) and after.building_users.has((saved.terms.building_id, key.1))
+    not is_by(tx, :manager) and after.uses_building(key.1, saved.terms.building_id)
   })
 }
 

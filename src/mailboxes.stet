@@ -9,10 +9,23 @@ pub fn key(address: Str) -> Text {
   unicode.fold_simple("{local.cut('+').0}@{domain else panic("an address has an @")}")
 }
 
-// Returns the other accounts at this one's mailbox, including any that are disabled or invited.
+pub fn is_same_address(a: Str, b: Str) -> Bool { unicode.fold_simple(a) == unicode.fold_simple(b) }
+
+// Returns the accounts at this address's mailbox, including any that are disabled or invited.
+pub fn accounts_at(everyone: Members, address: Str) -> List<Member> {
+  mailbox = key(address)
+  everyone.list().items.filter(member => key(member.name) == mailbox)
+}
+
+// The same for every mailbox that has an account.
+pub fn all_accounts(everyone: Members) -> Map<Text, List<Member>> {
+  var accounts = Map<Text, List<Member>>()
+  for member in everyone.list().items { accounts.get_or_insert(key(member.name), []).push(member) }
+  accounts
+}
+
 pub fn shared_with(everyone: Members, member: Member) -> List<Member> {
-  mailbox = key(member.name)
-  everyone.list().items.filter(other => other.id != member.id and key(other.name) == mailbox)
+  accounts_at(everyone, member.name).filter(other => other.id != member.id)
 }
 
 // The next two are for the change that adds an account. They refuse it just as Stet refuses an

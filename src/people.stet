@@ -14,6 +14,7 @@ import ./account
 import ./account { UserName }
 import ./account_mail
 import ./mailboxes
+import ./matching
 import ./proceedings
 import ./roles
 import ./roles { Role }
@@ -28,7 +29,11 @@ pub fn add_first_admin() {
     "ADMIN_PASSWORD",
     database,
     Role.admin.rank(),
-    (draft, admin) => { draft.state.names.insert(admin.id, "Admin") },
+    (draft, admin) => {
+      draft.state.names.insert(admin.id, "Admin")
+      accounts = mailboxes.accounts_at(draft.tx.members, admin.name)
+      matching.rematch(edit draft.state, admin.name, accounts)
+    },
   )
 }
 
@@ -38,18 +43,21 @@ pub data Person {
   email: Text,
   role: Role,
   group: Group?,
+  is_on_roll: Bool?,  // none until there's a roll
   is_invited: Bool,
   is_disabled: Bool,
   may_change: Bool,
 }
 
 export query list(staff: Staff) -> List<Person> {
+  db = database.state()
   database.members().list().items.map(member => Person {
     id: member.id,
-    name: account.name_of(database.state(), member.id),
+    name: account.name_of(db, member.id),
     email: member.name,
     role: roles.with_rank(member.role),
-    group: database.state().groups.get(member.id),
+    group: db.group_of(member.id),
+    is_on_roll: if db.has_roll() { db.entry_of(member.id) is not none } else { none },
     is_invited: member.invited,
     is_disabled: member.disabled,
     may_change: member.id != staff.id,
@@ -71,7 +79,11 @@ Invitation is backend.Change {
     member = password_reset.invite(edit tx, @email, members.as_staff(staff), database)
 
     // Inviting someone again adds no account.
-    if not db.names.has(member.id) { mailboxes.check_inviting(tx.members, member) }
+    if not db.names.has(member.id) {
+      mailboxes.check_inviting(tx.members, member)
+      matching.rematch(edit db, member.name, [copy member])
+    }
+
     members.set_role(edit tx, member.id, @role.rank(), members.as_staff(staff), database)
     db.names.put(member.id, @name)
   }
@@ -79,9 +91,13 @@ Invitation is backend.Change {
 
 // Removes someone who hasn't accepted, which ends their link and frees their address.
 export mutation withdraw(staff: Staff, edit db: State, edit tx: Tx, id: Text) {
+  invitee = tx.members.get(id)
   members.withdraw_invitation(edit tx, id, members.as_staff(staff), database)
   db.names.remove(id)
   db.groups.remove(id)
+  if invitee is some(gone) {
+    matching.rematch(edit db, gone.name, mailboxes.accounts_at(tx.members, gone.name))
+  }
 }
 
 export mutation set_role(staff: Staff, edit db: State, edit tx: Tx, id: Text, role: Role) {
@@ -92,6 +108,7 @@ export mutation set_role(staff: Staff, edit db: State, edit tx: Tx, id: Text, ro
 
 export mutation set_group(staff: Staff, edit db: State, edit tx: Tx, id: Text, group: Group) {
   _ = access.over_accounts(db, tx, staff)
+  access.check_no_roll(db)
   if not db.names.has(id) { fail calls.not_found("That account is gone.") }
   db.groups.put(id, group)
   volunteering.regroup_open_tickets(edit db, edit tx, id, group)

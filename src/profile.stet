@@ -2,19 +2,23 @@
 import calls
 import server/backend { Tx, User }
 import ../share/groups { Group }
+import ./access
 import ./state { State }
 
-pub data Profile { group: Group?, building_ids: List<Text> }
+// With a roll, someone who has no group isn't on it.
+pub data Profile { group: Group?, building_ids: List<Text>, is_from_roll: Bool = false }
 
 export query mine(user: User, db: State) -> Profile {
   Profile {
-    group: db.groups.get(user.id),
-    building_ids: db.buildings.all().keys().filter(id => db.building_users.has((id, user.id))),
+    group: db.group_of(user.id),
+    building_ids: db.buildings.all().keys().filter(id => db.uses_building(user.id, id)),
+    is_from_roll: db.has_roll(),
   }
 }
 
 // A group is chosen once. Otherwise people could move to whichever has the best odds.
 export mutation choose_group(user: User, edit db: State, group: Group) {
+  access.check_no_roll(db)
   if db.groups.get(user.id) is some(chosen) and chosen != group {
     fail calls.forbidden("You've already chosen your group. Ask an admin to correct it.")
   }
@@ -29,6 +33,7 @@ export mutation set_building(
   building_id: Text,
   is_used: Bool,
 ) {
+  access.check_no_roll(db)
   if not db.buildings.has(building_id) {
     fail calls.not_found("That building is no longer listed.")
   }

@@ -1,8 +1,10 @@
 // What admins do with the campus's roll: preview one, load it, and get it back.
 import calls { Seen }
-import unicode
 import server/backend { Request, Staff, Tx }
+import server/members { Members }
 import ./access
+import ./mailboxes
+import ./matching
 import ./roll_file
 import ./roll_file { Entry, Refusal }
 import ./state { database, RollLine, State }
@@ -53,7 +55,7 @@ export mutation load(
     message: "Another roll has been loaded since your preview. Check the numbers again.",
   )
 
-  replace_lines(edit db, people)
+  replace_lines(edit db, people, tx.members)
   db.roll_loads += 1
 }
 
@@ -75,16 +77,17 @@ fn changes(db: State, people: Map<Text, Entry>) -> Changes {
 fn differ(was: Entry, now: Entry) -> Bool {
   was.group != now.group
     or was.building_ids != now.building_ids
-    or unicode.fold_simple(was.address) != unicode.fold_simple(now.address)
+    or not mailboxes.is_same_address(was.address, now.address)
 }
 
-fn replace_lines(edit db: State, people: Map<Text, Entry>) {
+fn replace_lines(edit db: State, people: Map<Text, Entry>, everyone: Members) {
   for mailbox in db.roll.all().keys() {
     if not people.has(mailbox) { db.roll.remove(mailbox) }
   }
 
+  accounts = mailboxes.all_accounts(everyone)
   for mailbox, entry in people {
-    line = RollLine { entry }
+    line = RollLine { entry, member_id: matching.holder(entry, accounts.get(mailbox) else []) }
     if db.roll.get(mailbox) != line { db.roll.put(mailbox, line) }
   }
 }

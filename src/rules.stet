@@ -76,6 +76,12 @@ pub State is saved_state.Stored {
     )
     proved require loader_has_no_question
 
+    nothing_by_hand = tx.keeps_rule(
+      "once there's a roll, nobody sets a group or a building by hand",
+      conditions.nothing_by_hand(before, after),
+    )
+    proved require nothing_by_hand
+
     tx.guard_rule(
       "a building that the roll names stays listed",
       conditions.roll_buildings_listed(before, after),

@@ -30,7 +30,8 @@ pub type State {
   // By building and member. The row is when they said that they use it.
   pub building_users: store.Table<(Text, Text), Moment> = store.Table(),
 
-  // The campus's roll, by mailbox, and how many times one has been loaded.
+  // The campus's roll, by mailbox, and how many times one has been loaded. Once there is one, it
+  // takes the place of `groups` and `building_users`, so ask `group_of` and `uses_building`.
   pub roll: store.Table<Text, RollLine, store.InMemory, RollIndexes> = store.Table(),
   pub roll_loads: Size = 0,
 
@@ -53,14 +54,17 @@ pub type State {
 
 pub State is store.Tables
 
-pub data RollLine { entry: Entry }
+// `member_id` is the one account that's on the roll by this line, if there is one.
+pub data RollLine { entry: Entry, member_id: Text? = none }
 
 pub data RollIndexes {
+  member: store.Index<Text>,
   building: store.Index<(Text, Text)>,  // by building and the group's name
 }
 
 pub RollIndexes is store.Indexes<Text, RollLine> {
   fn add_keys(edit self, _mailbox: Text, line: RollLine) {
+    if line.member_id is some(member_id) { @member.add_unique(member_id) }
     for id in line.entry.building_ids { @building.add((id, line.entry.group.name)) }
   }
 }
@@ -103,6 +107,21 @@ pub fn State.takes_volunteers(self, question_id: Str, now: Moment) -> Bool {
 }
 
 pub fn State.has_roll(self) -> Bool { @roll_loads > 0 }
+
+// What the roll says of this member, or none if they aren't on it.
+pub fn State.entry_of(self, member_id: Str) -> Entry? {
+  (_, line) = try @roll.find(it => it.member, member_id)
+  line.entry
+}
+
+pub fn State.group_of(self, member_id: Str) -> Group? {
+  if @has_roll() { @entry_of(member_id)?.group } else { @groups.get(member_id) }
+}
+
+pub fn State.uses_building(self, member_id: Str, building_id: Str) -> Bool {
+  if not @has_roll() { return @building_users.has((building_id, member_id)) }
+  @entry_of(member_id) is some(entry) and entry.building_ids.has(building_id)
+}
 
 pub fn State.roll_names(self, building_id: Str) -> Bool {
   Group.all.any(group => @roll.count_by(it => it.building, (building_id, group.name)) > 0)

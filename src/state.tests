@@ -123,6 +123,7 @@ test "managers list the buildings, and members say which they use" {
 fn student_line(name: Str, building_id: Str = "library") -> RollLine {
   RollLine {
     entry: Entry { address: "{name}@example.com", group: :student, building_ids: [building_id] },
+    member_id: name,
   }
 }
 
@@ -149,6 +150,16 @@ test "only an admin with no question under way loads a roll, and nothing else ed
     before: with_roll(),
     db => db.roll.put("ed@example.com", student_line("ed")),
   ).contains("an admin's load")
+}
+
+test "once there's a roll, nobody sets a group or a building by hand" {
+  expect broken_by("al", :admin, before: with_roll(), db => db.groups.put("ed", :staff))
+    .contains("by hand")
+  expect broken_by(
+    "bo",
+    before: with_roll(),
+    db => db.building_users.put(("library", "bo"), monday),
+  ).contains("by hand")
 }
 
 test "the roll's buildings are listed ones" {

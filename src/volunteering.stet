@@ -18,7 +18,7 @@ export mutation enter(user: User, edit db: State, edit tx: Tx, id: Text, seen: S
   if access.obstacle(db, user, saved) is some(obstacle) { fail calls.forbidden(obstacle.message) }
   seen.check_unchanged(saved.terms)
 
-  group = db.groups.get(user.id) else panic("having no group is an obstacle")
+  group = db.group_of(user.id) else panic("having no group is an obstacle")
   saved.tickets_issued += 1
   db.tickets.insert((id, user.id), Ticket {
     number: saved.tickets_issued,

@@ -3,7 +3,7 @@ import ../../src/account
 import ../../src/buildings
 import ../../src/profile
 import ./layout { Field, Shell }
-import ./profile_forms { ProfileCard }
+import ./profile_forms { ProfileCard, RollCard }
 
 view AccountScreen() at "/account" in Shell {
   live mine = await Server.profile.mine()
@@ -12,7 +12,11 @@ view AccountScreen() at "/account" in Shell {
   <title>"Your account"</title>
   <h1>"Your account"</h1>
   <div class="columns top">
-    <ProfileCard mine={@mine} listed={@listed}/>
+    if @mine.is_from_roll {
+      <RollCard mine={@mine} listed={@listed}/>
+    } else {
+      <ProfileCard mine={@mine} listed={@listed}/>
+    }
     <PasswordForm/>
   </div>
 }

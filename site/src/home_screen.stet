@@ -5,7 +5,7 @@ import ../../src/parts { Part }
 import ../../src/questions { Report }
 import ./layout { Shell }
 import ./question_card { QuestionCard }
-import ./words { when }
+import ./words { off_roll_text, when }
 import ../../src/profile
 
 view HomeScreen() at "/" in Shell {
@@ -62,11 +62,15 @@ view Introduction() {
   </div>
 }
 
-// Someone who hasn't ticked a building would never hear of a question.
+// Someone who isn't on the roll, or hasn't ticked a building, would never hear of a question.
 view BuildingsPrompt() {
   live mine = Server.profile.mine()
 
-  if @mine?.building_ids.is_empty() == true {
+  place = @mine else return
+
+  if place.is_from_roll {
+    if place.group is none { <p class="card own-part">{off_roll_text}</p> }
+  } else if place.building_ids.is_empty() {
     <div class="card row own-part">
       <div>
         <h2>"Which buildings do you use?"</h2>

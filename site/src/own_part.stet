@@ -9,7 +9,7 @@ import ../../src/questions { Report }
 import ../../src/volunteering
 import ./ballot_form { BallotForm }
 import ./profile_forms { GroupForm }
-import ./words { when }
+import ./words { off_roll_text, when }
 import ../../src/seats
 
 pub view OwnPartCard(report: Report, own: OwnPart) {
@@ -136,6 +136,12 @@ view ObstacleCard(report: Report, obstacle: Obstacle) {
     </PartCard>
     :has_no_seats => <PartCard title="This one is for others">
       <p>"This panel has no seats for your group."</p>
+    </PartCard>
+    :is_off_roll => <PartCard title="Before you volunteer"><p>{off_roll_text}</p></PartCard>
+    :is_listed_elsewhere => <PartCard title="This one is for others">
+      <p>
+        "The campus's roll doesn't list you for {report.building}. If that's wrong, ask an admin."
+      </p>
     </PartCard>
   }
 }

@@ -15,7 +15,7 @@ fn row_of(person: Person) -> PersonRow {
     id: person.id,
     name: person.name,
     email: person.email,
-    group: person.group?.label else "Not chosen",
+    group: group_label(person),
     role: role_label(person.role),
     status: if person.is_disabled {
       "Disabled"
@@ -25,6 +25,10 @@ fn row_of(person: Person) -> PersonRow {
       "Active"
     },
   }
+}
+
+fn group_label(person: Person) -> Text {
+  person.group?.label else if person.is_on_roll == false { "Not on the roll" } else { "Not chosen" }
 }
 
 table role_label(role: Role) -> Str {
@@ -101,16 +105,20 @@ view PersonDialog(person: Person, on.close) {
     <div class="stack">
       <hgroup><h2>{person.name}</h2><p>{person.email}</p></hgroup>
       <small class="muted">"Group"</small>
-      <div class="segmented" role="group" aria-label="Their group">
-        for group in Group.all {
-          <button
-            aria-pressed={person.group == group}
-            on.click={await Server.people.set_group(person.id, group)}
-          >
-            {group.label}
-          </button>
-        }
-      </div>
+      if person.is_on_roll is none {
+        <div class="segmented" role="group" aria-label="Their group">
+          for group in Group.all {
+            <button
+              aria-pressed={person.group == group}
+              on.click={await Server.people.set_group(person.id, group)}
+            >
+              {group.label}
+            </button>
+          }
+        </div>
+      } else {
+        <p>"{group_label(person)}. To change that, load a new roll."</p>
+      }
       if person.may_change {
         <small class="muted">"Role"</small>
         <div class="segmented" role="group" aria-label="Their role">

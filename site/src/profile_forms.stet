@@ -1,7 +1,9 @@
 // Where a member says which group they're in, and which buildings they use.
+import locale
 import ../../share/groups { Group }
 import ../../src/buildings { Building }
 import ../../src/profile { Profile }
+import ./words { off_roll_text }
 
 pub view GroupForm() {
   <form on.submit={await Server.profile.choose_group(form)}>
@@ -38,6 +40,25 @@ pub view ProfileCard(mine: Profile, listed: List<Building>) {
     <p class="muted">
       "You can volunteer for questions about these, and we'll email you when one is posted."
     </p>
+  </div>
+}
+
+// With a roll, this takes ProfileCard's place, since there's nothing to choose or tick.
+pub view RollCard(mine: Profile, listed: List<Building>) {
+  live used = listed.filter(it => mine.building_ids.has(it.id)).map(it => copy it.name)
+
+  <div class="card stack roll-line">
+    <h2>"Your place on campus"</h2>
+    if mine.group is some(group) {
+      <p>
+        "The campus's roll lists you as a "
+        <strong>{group.one}</strong>
+        if @used.is_empty() { ", with no buildings." } else { " who uses {locale.list(@used)}." }
+      </p>
+      <p class="muted">"If that's wrong, ask an admin to correct the roll."</p>
+    } else {
+      <p>{off_roll_text}</p>
+    }
   </div>
 }
 

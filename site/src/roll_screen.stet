@@ -25,6 +25,7 @@ view RollScreen() at "/roll" in Shell {
   action confirm(file: File, changes: Changes) {
     skip if running
 
+    // allow(unchecked-edit): A preview is kept in a var, so no refresh changes it.
     await Server.roll.load(file, Seen.of(changes)) catch error {
       // The roll or the buildings have changed since the preview.
       if error.kind is :invalid {
