@@ -19,7 +19,7 @@ import ./votes
 with scenarios, test_tabs
 
 // What a visitor reads about admins on the question's page.
-fn disclosed(campus: Campus) -> List<Text> {
+pub fn disclosed(campus: Campus) -> List<Text> {
   tab = campus.tab_of(anonymous())
   lines = tab.texts(css(".admin-changes p"))
   tab.close()
@@ -31,8 +31,8 @@ fn set_disabled(name: Str, is_disabled: Bool) {
   admin.send(Server.people.set_disabled(id_of(admin, name), is_disabled))
 }
 
-const removed_subject = "Your ticket has been taken out of a draw"
-const moved_subject = "Your ticket has been moved to another group"
+pub const removed_subject = "Your ticket has been taken out of a draw"
+pub const moved_subject = "Your ticket has been moved to another group"
 
 test "an admin can't pick a panel unseen by disabling and enabling the other volunteers" {
   play(() => {

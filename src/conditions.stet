@@ -240,6 +240,27 @@ pub fn volunteers_entitled(before: State, after: State, tx: Tx) -> Bool {
   })
 }
 
+pub fn tickets_fit_roll(before: State, after: State, tx: Tx) -> Bool {
+  if not after.has_roll() { return true }
+  if is_load(before, after) {
+    return after.tickets.all().keys().all(key => fits_roll(after, key, tx.now))
+  }
+
+  after.tickets.all_changes(before.tickets, (key, _, _) => fits_roll(after, key, tx.now))
+    and after.roll.all_old_rows(before.roll, line => {
+      member_id = line.member_id else return true
+      keys = after.tickets.all_with_key(it => it.member, member_id).keys()
+      keys.all(key => fits_roll(after, key, tx.now))
+    })
+}
+
+fn fits_roll(db: State, key: (Text, Text), now: Moment) -> Bool {
+  (some(ticket), some(saved)) = (db.tickets.get(key), db.questions.get(key.0)) else return true
+  if not saved.is_open(now) { return true }
+  entry = db.entry_of(key.1) else return false
+  entry.group == ticket.group and entry.building_ids.has(saved.terms.building_id)
+}
+
 pub fn groups_have_seats(before: State, after: State) -> Bool {
   after.tickets.all_changes(before.tickets, (key, _, new_row) => {
     ticket = new_row else return true

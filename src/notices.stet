@@ -10,8 +10,21 @@ import ./mail_settings
 import ./question { Question }
 import ./state { database, State }
 
-pub type Occasion = posted | drawn | ended | ticket_removed | ticket_moved | postponed
+pub type Occasion =
+  | posted
+  | drawn
+  | ended
+  | ticket_removed
+  | ticket_moved
+  | postponed
+  | removed_by_roll
+  | moved_by_roll
+
 Occasion is Json { is_saved = true }
+
+fn Occasion.is_about_ticket(self) -> Bool {
+  self is :ticket_removed | :ticket_moved | :removed_by_roll | :moved_by_roll
+}
 
 data Notice { occasion: Occasion, question_id: Text, member_id: Text }
 Notice is Json { is_saved = true }
@@ -58,7 +71,7 @@ pub fn send_all() {
 fn send(mailer: mail_settings.Mailer, site_url: Href, notice: Notice, waited: Duration) {
   member = database.members().get(notice.member_id) else return
   saved = database.state().questions.get(notice.question_id) else return
-  if member.disabled and notice.occasion is not :ticket_removed | :ticket_moved { return }
+  if member.disabled and not notice.occasion.is_about_ticket() { return }
   if not is_worth_sending(notice, saved, waited) { return }
 
   address =
@@ -85,7 +98,8 @@ fn is_worth_sending(notice: Notice, saved: Question, waited: Duration) -> Bool {
       and waited < longest_delay
       and database.state().building_users.has((saved.terms.building_id, notice.member_id))
     :drawn => saved.panel.offer_to(notice.member_id)?.standing == :invited
-    :ended | :ticket_removed | :ticket_moved | :postponed => waited < longest_delay
+    :ended | :ticket_removed | :ticket_moved | :postponed | :removed_by_roll | :moved_by_roll =>
+      waited < longest_delay
   }
 }
 
@@ -111,6 +125,14 @@ fn wording(notice: Notice, saved: Question) -> (Text, Text) {
     (:ticket_moved, _) => (
       "Your ticket has been moved to another group",
       "An admin changed your group, so your ticket is now for that group's seats. It keeps its number.",
+    )
+    (:removed_by_roll, _) => (
+      "Your ticket has been taken out of a draw",
+      "Your ticket was checked against the campus's roll, which didn't list your account for this building in a group that has seats. If that's wrong, ask an admin. Once it's corrected, you may volunteer again before the draw.",
+    )
+    (:moved_by_roll, _) => (
+      "Your ticket has been moved to another group",
+      "An admin loaded a campus roll that lists you in another group, so your ticket is now for that group's seats. It keeps its number.",
     )
     (:postponed, _) => (
       "A question has been postponed",

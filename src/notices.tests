@@ -8,6 +8,7 @@ import ./main { play }
 import ./manage
 import ./people { id_of }
 import ./profile
+import ./roll { load_roll }
 import ./seats
 import ./votes
 
@@ -154,6 +155,8 @@ fn sent_after_trouble(occasion: Occasion, trouble: PeerResponse, lasting: Durati
     :ended => campus.mo.send(Server.manage.withdraw(campus.id, "No need."))
     :ticket_removed => admin.send(Server.people.set_disabled(id_of(admin, "ann"), true))
     :ticket_moved => admin.send(Server.people.set_group(id_of(admin, "ann"), :teacher))
+    :removed_by_roll => load_roll("email,group,buildings\nbo@example.com,student,Library")
+    :moved_by_roll => load_roll("email,group,buildings\nann@example.com,teacher,Library")
     :postponed => {
       later = Terms { ..terms, decide_by: terms.decide_by + day }
       _ = campus.mo.send(Server.manage.update(campus.id, Edit.of(terms, later)))
@@ -176,6 +179,8 @@ test "every kind of notice outlasts every kind of trouble at the relay" {
       (Occasion.ticket_removed, "Your ticket has been taken out of a draw"),
       (Occasion.ticket_moved, "Your ticket has been moved to another group"),
       (Occasion.postponed, "A question has been postponed"),
+      (Occasion.removed_by_roll, "Your ticket has been taken out of a draw"),
+      (Occasion.moved_by_roll, "Your ticket has been moved to another group"),
     )
     trouble: PeerResponse = each(:down, :status(451), :status(550), :status(552), :status(554))
     expect sent_after_trouble(occasion, trouble, lasting: day * 2) == [subject]
@@ -192,6 +197,8 @@ test "an invitation is tried for as long as it's open, and other mail for three 
       (Occasion.ticket_removed, day * 4, 0),
       (Occasion.ticket_moved, day * 4, 0),
       (Occasion.postponed, day * 4, 0),
+      (Occasion.removed_by_roll, day * 4, 0),
+      (Occasion.moved_by_roll, day * 4, 0),
     )
     sent = sent_after_trouble(occasion, each(:down, :status(550)), lasting)
     expect sent.count(subject => subject != "A panel has finished") == count

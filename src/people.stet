@@ -33,6 +33,9 @@ pub fn add_first_admin() {
       draft.state.names.insert(admin.id, "Admin")
       accounts = mailboxes.accounts_at(draft.tx.members, admin.name)
       matching.rematch(edit draft.state, admin.name, accounts)
+
+      // Someone whose mailbox the admin now shares may no longer be on the roll.
+      if draft.state.has_roll() { volunteering.follow_roll(edit draft.state, edit draft.tx) }
     },
   )
 }

@@ -8,6 +8,7 @@ import ./matching
 import ./roll_file
 import ./roll_file { Entry, Refusal }
 import ./state { database, RollLine, State }
+import ./volunteering
 
 // A request needs some limit. This leaves over 2,000 bytes for each person on the largest roll.
 pub type RollUpload = calls.Upload<64_000_000>
@@ -57,6 +58,7 @@ export mutation load(
 
   replace_lines(edit db, people, tx.members)
   db.roll_loads += 1
+  volunteering.follow_roll(edit db, edit tx)
 }
 
 fn building_names(db: State) -> Map<Text, Text> {

@@ -173,6 +173,11 @@ pub State is saved_state.Stored {
     )
     proved require volunteers_entitled
 
+    tx.guard_rule(
+      "the roll lists each volunteer for a draw to come, in that group and for that building",
+      conditions.tickets_fit_roll(before, after, tx),
+    )
+
     groups_have_seats =
       tx.keeps_rule("a ticket's group has seats", conditions.groups_have_seats(before, after))
     proved require groups_have_seats

@@ -162,6 +162,25 @@ test "once there's a roll, nobody sets a group or a building by hand" {
   ).contains("by hand")
 }
 
+// Returns the rule that's broken by loading a roll with this edit to Ann's line, and no other
+// change.
+fn broken_by_loading(at: Moment = monday, make_edit: fn(edit RollLine)) -> Text {
+  broken_by("al", :admin, at, db => {
+    load(edit db)
+    _ = db.roll.update("ann@example.com", make_edit)
+  })
+}
+
+test "no ticket for a draw to come is left at odds with the roll" {
+  expect broken_by_loading(it => { it.entry.group = :staff }).contains("lists each volunteer")
+  expect broken_by_loading(it => it.entry.building_ids.clear()).contains("lists each volunteer")
+  expect broken_by_loading(it => { it.member_id = none }).contains("lists each volunteer")
+  expect broken_by_loading(tuesday, it => { it.member_id = none }) == ""
+  expect broken_by("ed", before: with_roll(), db => {
+    _ = db.roll.update("ann@example.com", it => { it.member_id = "ed" })
+  }).contains("lists each volunteer")
+}
+
 test "the roll's buildings are listed ones" {
   expect broken_by("mo", :manager, before: with_roll(), db => db.buildings.remove("library"))
     .contains("stays listed")

@@ -6,6 +6,7 @@ import ../share/terms { Terms }
 import ./access
 import ./conditions
 import ./notices
+import ./notices { Occasion }
 import ./panel { Ticket }
 import ./question { Question }
 import ./state { State }
@@ -51,7 +52,7 @@ pub fn drop_open_tickets(edit db: State, edit tx: Tx, member_id: Str) {
     invariant conditions.only_counts_rose(old db, db)
     invariant are_counted(old db, db, none)
 
-    drop_ticket(edit db, edit tx, key)
+    drop_ticket(edit db, edit tx, key, :ticket_removed)
   }
 }
 
@@ -63,23 +64,44 @@ pub fn regroup_open_tickets(edit db: State, edit tx: Tx, member_id: Str, group: 
     invariant are_counted(old db, db, group)
 
     if access.question(db, key.0).terms.seats.for_group(group) == 0 {
-      drop_ticket(edit db, edit tx, key)
+      drop_ticket(edit db, edit tx, key, :ticket_removed)
     } else if db.tickets.get(key)?.group != group {
-      move_ticket(edit db, edit tx, key, group)
+      move_ticket(edit db, edit tx, key, group, :ticket_moved)
     }
   }
 }
 
-fn drop_ticket(edit db: State, edit tx: Tx, key: (Text, Text)) {
-  db.tickets.remove(key)
-  _ = db.questions.update(key.0, saved => { saved.tickets_removed += 1 })
-  notices.queue(edit tx, :ticket_removed, key.0, [copy key.1])
+// Removes or moves each ticket that doesn't fit the roll, in the draws that are still to come.
+pub fn follow_roll(edit db: State, edit tx: Tx) {
+  for key in db.tickets.all().keys() {
+    saved = db.questions.get(key.0) else panic("a ticket's question is never removed")
+    if not saved.is_open(tx.now) { continue }
+    match group_by_roll(db, key.1, saved.terms) {
+      none => drop_ticket(edit db, edit tx, key, :removed_by_roll)
+      some(group) => if db.tickets.get(key)?.group != group {
+        move_ticket(edit db, edit tx, key, group, :moved_by_roll)
+      }
+    }
+  }
 }
 
-fn move_ticket(edit db: State, edit tx: Tx, key: (Text, Text), group: Group) {
+// Returns none if the roll leaves this member no place in a draw on these terms.
+fn group_by_roll(db: State, member_id: Str, terms: Terms) -> Group? {
+  entry = try db.entry_of(member_id)
+  has_place = entry.building_ids.has(terms.building_id) and terms.seats.for_group(entry.group) > 0
+  if has_place { entry.group } else { none }
+}
+
+fn drop_ticket(edit db: State, edit tx: Tx, key: (Text, Text), occasion: Occasion) {
+  db.tickets.remove(key)
+  _ = db.questions.update(key.0, saved => { saved.tickets_removed += 1 })
+  notices.queue(edit tx, occasion, key.0, [copy key.1])
+}
+
+fn move_ticket(edit db: State, edit tx: Tx, key: (Text, Text), group: Group, occasion: Occasion) {
   _ = db.tickets.update(key, ticket => { ticket.group = group })
   _ = db.questions.update(key.0, saved => { saved.tickets_moved += 1 })
-  notices.queue(edit tx, :ticket_moved, key.0, [copy key.1])
+  notices.queue(edit tx, occasion, key.0, [copy key.1])
 }
 
 fn open_tickets(db: State, member_id: Str, now: Moment) -> List<(Text, Text)> {
