@@ -69,6 +69,22 @@ pub fn nothing_by_hand(before: State, after: State) -> Bool {
     and after.building_users.all_changes(before.building_users, (_, _, now) => now is none)
 }
 
+pub fn load_spares_closed(before: State, after: State, tx: Tx) -> Bool {
+  not is_load(before, after)
+    or after.questions.all_changes(
+      before.questions,
+      (id, _, _) => before.takes_volunteers(id, tx.now),
+    )
+}
+
+pub fn roll_figures_fixed(before: State, after: State, tx: Tx) -> Bool {
+  after.questions.all_changes(before.questions, (_, old_row, new_row) => {
+    (some(was), some(now)) = (old_row, new_row) else return true
+    if was.is_open(tx.now) { return now.roll_loads >= was.roll_loads }
+    now.roll_loads == was.roll_loads and now.on_roll == was.on_roll
+  })
+}
+
 pub fn roll_buildings_listed(before: State, after: State) -> Bool {
   after.buildings.all_changes(
     before.buildings,

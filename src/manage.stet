@@ -42,19 +42,21 @@ Posting is backend.Change {
           posted_at: tx.now,
           terms: @terms,
           seal: lottery.seal_of(@seed),
+          on_roll: (old db).headcount(@terms.building_id),
         }
     }
 
     access.check_manager(user)
     check_terms(db, @terms, posted_at: tx.now, now: tx.now)
     check_topic(db, @terms)
-    id = tx.new_id()
+    (id, on_roll) = (tx.new_id(), db.headcount(@terms.building_id))
     db.seeds.insert(id, Private(id, @seed))
     db.questions.insert(id, Question {
       manager_id: tx.user_id,
       posted_at: tx.now,
       terms: @terms,
       seal: lottery.seal_of(@seed),
+      on_roll,
     })
 
     notices.call_for_volunteers(db, edit tx, id, @terms.building_id)
@@ -95,6 +97,7 @@ export mutation update(
   }
 
   saved.terms = typed
+  saved.on_roll = db.headcount(typed.building_id)
   db.questions.put(id, saved)
   typed
 }

@@ -23,7 +23,14 @@ pub data Question {
 
   // Who has been disabled while they held an invitation, or a seat from which they hadn't voted.
   shut_out_ids: List<Text> = [],
+
+  // Whom the roll lists for its building, or none if its volunteers state their own group, and how
+  // many times a roll has been loaded. They're kept up to date only while it takes volunteers.
+  on_roll: Headcount? = none,
+  roll_loads: Size = 0,
 }
+
+pub data Headcount { students: Int, teachers: Int, staff: Int }
 
 // The one ordering of a question's volunteers, and the seed that it came from.
 pub data Draw { seed: Text, line: List<Ticket>, at: Moment }

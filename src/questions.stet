@@ -5,7 +5,7 @@ import ../share/terms { Terms }
 import ./access
 import ./account
 import ./names
-import ./question { Question, Stage }
+import ./question { Headcount, Question, Stage }
 import ./state { State }
 import ./votes
 import ./votes { Verdict }
@@ -32,7 +32,9 @@ pub data Report {
   makeup: List<Makeup>,
   tickets_removed: Int,
   tickets_moved: Int,
-  shut_out: Int?,  // none until the panel has finished
+  shut_out: Int?,       // none until the panel has finished
+  on_roll: Headcount?,  // none if its volunteers state their own group
+  roll_loads: Int,
   votes_cast: Int,
   verdict: Verdict?,
   may_edit: Bool,
@@ -52,6 +54,13 @@ export query get(user: User?, db: State, id: Text) -> Report by anyone {
       and result.tickets_moved == saved.tickets_moved
       and (result.shut_out is not none) == (saved.stage is :finished(_))
       and if result.shut_out is some(count) { count == saved.shut_out_ids.size }
+  }
+
+  // They're told what the question has saved about the roll, and not what a later one says.
+  claim if succeeds {
+    db.questions.row(id) is some(saved)
+      and result.on_roll == saved.on_roll
+      and result.roll_loads == saved.roll_loads
   }
 
   report(db, user, id, access.question(db, id))
@@ -134,6 +143,8 @@ fn report(db: State, user: User?, id: Str, saved: Question) -> Report {
     tickets_removed: saved.tickets_removed,
     tickets_moved: saved.tickets_moved,
     shut_out: if saved.stage is :finished(_) { saved.shut_out_ids.size } else { none },
+    on_roll: saved.on_roll,
+    roll_loads: saved.roll_loads,
     votes_cast: db.ballots.count_under(id),
     verdict: votes.verdict(db, id, saved.terms.options.size),
     may_edit: saved.stage is :volunteering and user is some(member) and access.owns(member, saved),

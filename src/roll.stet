@@ -58,6 +58,7 @@ export mutation load(
 
   replace_lines(edit db, people, tx.members)
   db.roll_loads += 1
+  record_load(edit db, tx.now)
   volunteering.follow_roll(edit db, edit tx)
 }
 
@@ -91,5 +92,16 @@ fn replace_lines(edit db: State, people: Map<Text, Entry>, everyone: Members) {
   for mailbox, entry in people {
     line = RollLine { entry, member_id: matching.holder(entry, accounts.get(mailbox) else []) }
     if db.roll.get(mailbox) != line { db.roll.put(mailbox, line) }
+  }
+}
+
+// Puts the new roll's totals on each question that's taking volunteers, and counts the load there.
+fn record_load(edit db: State, now: Moment) {
+  for id in db.questions.all().keys() {
+    var saved = db.questions.get(id) else panic("the key was just listed")
+    if not saved.is_open(now) { continue }
+    saved.on_roll = db.headcount(saved.terms.building_id)
+    saved.roll_loads += 1
+    db.questions.put(id, saved)
   }
 }

@@ -1,14 +1,18 @@
 // What loading a roll does to the questions and their tickets.
-import test_tabs
-import server/scenarios { TestClient, checkpoint, day, start, wait }
+import calls { Edit }
+import tasks
+import test_tabs { css }
+import server/scenarios { TestClient, anonymous, checkpoint, day, start, wait }
 import ../share/groups { Group }
+import ../share/terms { Terms }
 import ./account { signed_in }
-import ./admin_changes { moved_subject, removed_subject }
+import ./admin_changes { disclosed, moved_subject, removed_subject }
 import ./buildings { added_building }
-import ./campus { Campus }
+import ./campus { Campus, library_terms, monday }
+import ./manage
 import ./main { play }
 import ./notices { subjects }
-import ./people { id_of }
+import ./people { id_of, invited }
 import ./profile
 import ./roll { load_roll, loading, roll_b }
 import ./roll_file { roll_a }
@@ -121,5 +125,129 @@ test "someone whom ADMIN_EMAIL takes off the roll loses their ticket, and is tol
     for name in ["ann", "bo+admin"] { start(["ADMIN_EMAIL={name}@example.com"]) }
     expect tickets(campus, everyone[..3]) == [none, 2, 3] and removed_and_moved(campus) == (4, 1)
     expect subjects("ann+lot", since) == [removed_subject]
+  })
+}
+
+// ## A question's page
+
+// What a visitor reads about the roll.
+fn roll_facts(campus: Campus) -> List<Text> {
+  tab = campus.tab_of(anonymous())
+  lines = tab.texts(css(".roll-facts p"))
+  tab.close()
+  lines
+}
+
+fn checked(totals: Str) -> Text {
+  "Volunteers are checked against the campus's roll. It lists {totals} of the staff for this building."
+}
+
+fn were_checked(totals: Str) -> Text {
+  "Volunteers were checked against the campus's roll. It listed {totals} of the staff for this building."
+}
+
+fn loaded(times: Str) -> Text {
+  "A roll was loaded {times} while this question took volunteers."
+}
+
+const totals_a = "2 students, 2 teachers and 1"
+
+// A second question about the library, which is drawn on Wednesday.
+fn post_lifts(campus: Campus) -> Campus {
+  terms = Terms { ..library_terms(campus.library), title: "Lifts?", draw_at: monday + day * 2 }
+  Campus { ..campus, id: campus.mo.send(Server.manage.post(terms)) }
+}
+
+test "a page gives the roll's totals and counts its loads, until the draw" {
+  play(() => {
+    (roof, everyone) = six_volunteers()
+    expect roll_facts(roof) == ["Volunteers state their own group, with no roll to check it."]
+    for times in ["1 time", "2 times"] {
+      load_roll(roll_a)
+      expect roll_facts(roof) == [checked(totals_a), loaded(times)]
+      expect disclosed(roof) == [
+        "Admins removed 3 tickets, by loading a roll or changing an account.",
+        "Admins moved a ticket to another group 1 time, by loading a roll or changing an account.",
+      ]
+    }
+
+    wait(day)
+    load_roll(roll_b)
+    expect roll_facts(roof) == [were_checked(totals_a), loaded("2 times")]
+    lifts = post_lifts(roof)
+    expect roll_facts(lifts) == [checked("2 students, 1 teacher and 2")]
+    everyone[5].send(lifts.entering())
+    expect everyone[1].send(lifts.entering()) fails e
+      and e.message.contains("aren't on the campus's roll")
+  })
+}
+
+test "a question that was drawn or withdrawn before the first load says so for good" {
+  play(() => {
+    (campus, _) = six_volunteers()
+    if each(true, false) {
+      wait(day)
+    } else {
+      campus.mo.send(Server.manage.withdraw(campus.id, "Mended."))
+    }
+
+    before = campus.report()
+    load_roll(roll_a)
+    expect campus.report() == before
+    expect roll_facts(campus) == ["Volunteers stated their own group, with no roll to check it."]
+  })
+}
+
+test "a question that's moved takes its new building's totals, which a withdrawal fixes" {
+  play(() => {
+    (campus, pool) = (Campus(), added_building("Pool"))
+    load_roll(roll_a)
+    terms = campus.report().terms
+    _ = campus.mo.send(Server.manage.update(campus.id, Edit.of(terms, Terms {
+      ..terms,
+      building_id: pool,
+    })))
+
+    campus.mo.send(Server.manage.withdraw(campus.id, "Mended."))
+    load_roll(roll_a.replace("Library", "Pool"))
+    expect roll_facts(campus) == [were_checked("2 students, 0 teachers and 0"), loaded("1 time")]
+  })
+}
+
+// ## Crashes and races
+
+test "a load is saved whole or not at all, and once, even if the server crashes or its disk fails" {
+  set_time_limit(3m)
+  play(() => {
+    ((campus, _), admin) = (six_volunteers(), signed_in("admin"))
+    (loading_a, same_call) =
+      (loading(admin, roll_a), admin.with_header("idempotency-key", "loading"))
+    before = campus.report()
+    _ = simulate(() => same_call.post_call(loading_a))
+    found = (admin.send(Server.roll.size()), campus.report())
+    same_call.send(loading_a)
+    expect found == (0, before) or found == (7, campus.report())
+    expect removed_and_moved(campus) == (3, 1) and campus.report().roll_loads == 1
+  })
+}
+
+test "when admins load and people volunteer at once, just those on the roll end up with tickets" {
+  play(() => {
+    (campus, _) = (Campus(), added_building("Pool"))
+    (admin, (al, _)) = (signed_in("admin"), invited("al", :admin))
+    (bo, hal) = (campus.library_user("bo", :teacher), campus.library_user("hal", :staff))
+    requests = [
+      bo.new_call(campus.entering()),
+      admin.new_call(loading(admin, roll_a)),
+      hal.new_call(campus.entering()),
+      al.new_call(loading(al, roll_a)),
+    ]
+
+    first = each(0..4)
+    replies = tasks.map_index(4, i => requests[(first + i) % 4].send())
+    expect replies.all(reply => reply.status() < 500)
+
+    // The second admin had been shown 7 added, which was no longer true.
+    expect campus.volunteer_counts() == [1, 0, 0] and campus.report().roll_loads == 1
   })
 }

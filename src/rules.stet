@@ -82,6 +82,18 @@ pub State is saved_state.Stored {
     )
     proved require nothing_by_hand
 
+    load_spares_closed = tx.keeps_rule(
+      "a load changes only the questions that are taking volunteers",
+      conditions.load_spares_closed(before, after, tx),
+    )
+    proved require load_spares_closed
+
+    roll_figures_fixed = tx.keeps_rule(
+      "a question forgets no load, and what it says of the roll is fixed once volunteering closes",
+      conditions.roll_figures_fixed(before, after, tx),
+    )
+    proved require roll_figures_fixed
+
     tx.guard_rule(
       "a building that the roll names stays listed",
       conditions.roll_buildings_listed(before, after),

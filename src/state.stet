@@ -10,7 +10,7 @@ import ../share/groups { Group }
 import ./conditions
 import ./consistency
 import ./panel { Ticket }
-import ./question { Draw, Question, Remark }
+import ./question { Draw, Headcount, Question, Remark }
 import ./roles { Role }
 import ./roll_file { Entry }
 import ./tally { Ballot }
@@ -123,8 +123,22 @@ pub fn State.uses_building(self, member_id: Str, building_id: Str) -> Bool {
   @entry_of(member_id) is some(entry) and entry.building_ids.has(building_id)
 }
 
+// Returns none if there's no roll.
+pub fn State.headcount(self, building_id: Str) -> Headcount? {
+  if not @has_roll() { return none }
+  Headcount {
+    students: @count_listed(building_id, :student),
+    teachers: @count_listed(building_id, :teacher),
+    staff: @count_listed(building_id, :staff),
+  }
+}
+
 pub fn State.roll_names(self, building_id: Str) -> Bool {
-  Group.all.any(group => @roll.count_by(it => it.building, (building_id, group.name)) > 0)
+  Group.all.any(group => @count_listed(building_id, group) > 0)
+}
+
+fn State.count_listed(self, building_id: Str, group: Group) -> Int {
+  @roll.count_by(it => it.building, (building_id, group.name))
 }
 
 pub fn State.building_of(self, question: Question) -> Text {

@@ -181,6 +181,28 @@ test "no ticket for a draw to come is left at odds with the roll" {
   }).contains("lists each volunteer")
 }
 
+test "a load leaves a closed question alone, and nothing changes what that says of the roll" {
+  (id, at) = each(("drawn", monday), ("open", tuesday))
+  expect broken_by("al", :admin, at, db => {
+    load(edit db)
+    change(edit db, id, it => { it.tickets_moved += 1 })
+  }).contains("a load changes only")
+
+  expect broken_by("al", :admin, at, db => change(edit db, id, it => { it.roll_loads += 1 }))
+    .contains("is fixed")
+  expect broken_by("al", :admin, at, db => change(edit db, id, it => {
+    it.on_roll = Headcount { students: 1, teachers: 0, staff: 0 }
+  })).contains("is fixed")
+}
+
+test "a question forgets no load" {
+  var before = with_roll()
+  change(edit before, "open", it => { it.roll_loads = 1 })
+  expect broken_by("mo", :manager, before: before, db => change(edit db, "open", it => {
+    it.roll_loads = 0
+  })).contains("forgets no load")
+}
+
 test "the roll's buildings are listed ones" {
   expect broken_by("mo", :manager, before: with_roll(), db => db.buildings.remove("library"))
     .contains("stays listed")

@@ -9,5 +9,5 @@
 .key .seated::before { border-style: solid; background: currentColor }
 .key .invited::before { border-style: solid; background: var(--accent) }
 
-.admin-changes { display: grid; gap: 0.5rem }
-.admin-changes p { margin: 0 }
+.admin-changes, .roll-facts { display: grid; gap: 0.5rem }
+.admin-changes p, .roll-facts p { margin: 0 }

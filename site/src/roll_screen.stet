@@ -5,6 +5,7 @@ import uploads
 import ../../src/roll { Changes, Preview }
 import ../../src/roll_file { Refusal }
 import ./layout { Shell }
+import ./words { counted }
 
 data Chosen { file: File, name: Text, preview: Preview }
 
@@ -46,7 +47,9 @@ view RollScreen() at "/roll" in Shell {
       if @size == 0 {
         <p>"No roll has been loaded, so people state their own group and buildings."</p>
       } else {
-        <p>"It lists {people_text(@size)}. Groups and buildings come from it alone."</p>
+        <p>
+          "It lists {counted(@size, "person", "people")}. Groups and buildings come from it alone."
+        </p>
       }
     </hgroup>
     if @size > 0 {
@@ -87,10 +90,6 @@ view RollScreen() at "/roll" in Shell {
       if @is_loaded { "The roll has been loaded." }
     </p>
   </div>
-}
-
-fn people_text(count: Int) -> Text {
-  if count == 1 { "1 person" } else { "{count.with_commas()} people" }
 }
 
 fn download() {

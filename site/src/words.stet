@@ -9,6 +9,11 @@ pub fn letter(option: Int) -> Text { "{Char(u8(65 + option))}" }
 
 pub fn when(at: Moment) -> Text { locale.date_time(at) }
 
+// Like `with_noun`, for a count that may run to thousands.
+pub fn counted(count: Int, one: Str, many: Str) -> Text {
+  "{count.with_commas()} {if count == 1 { one } else { many }}"
+}
+
 pub fn outcome_text(terms: Terms, outcome: Outcome) -> Text {
   match outcome {
     :chosen(option) => terms.options[option].title
