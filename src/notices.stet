@@ -6,6 +6,7 @@ import smtp
 import server/jobs
 import server/mail
 import server/saved_state { Tx }
+import ../share/groups { Group }
 import ./mail_settings
 import ./question { Question }
 import ./state { database, State }
@@ -26,7 +27,9 @@ fn Occasion.is_about_ticket(self) -> Bool {
   self is :ticket_removed | :ticket_moved | :removed_by_roll | :moved_by_roll
 }
 
-data Notice { occasion: Occasion, question_id: Text, member_id: Text }
+// A call to someone on the roll has their `mailbox` and an empty `member_id`, since they may join
+// while it waits.
+data Notice { occasion: Occasion, question_id: Text, member_id: Text, mailbox: Text? = none }
 Notice is Json { is_saved = true }
 
 data Notices {}
@@ -45,8 +48,17 @@ pub fn queue(edit tx: Tx, occasion: Occasion, question_id: Str, member_ids: [Tex
 }
 
 pub fn call_for_volunteers(db: State, edit tx: Tx, question_id: Str, building_id: Str) {
-  user_ids = db.building_users.all().under(building_id).keys().map(key => copy key.1)
-  queue(edit tx, :posted, question_id, user_ids)
+  if not db.has_roll() {
+    user_ids = db.building_users.all().under(building_id).keys().map(key => copy key.1)
+    return queue(edit tx, :posted, question_id, user_ids)
+  }
+
+  for group in Group.all {
+    for mailbox in db.roll.all_with_key(it => it.building, (building_id, group.name)).keys() {
+      notice = Notice { occasion: :posted, question_id, member_id: "", mailbox }
+      Notices {}.add(edit tx, notice.occasion.name, notice)
+    }
+  }
 }
 
 pub fn volunteer_ids(db: State, question_id: Str) -> List<Text> {
@@ -68,25 +80,43 @@ pub fn send_all() {
   )
 }
 
+data Recipient { address: Text, has_account: Bool }
+
+// Returns none if there's no longer anyone to tell.
+fn recipient_of(notice: Notice) -> Recipient? {
+  var member_id = notice.member_id
+  if notice.mailbox is some(mailbox) {
+    line = try database.state().roll.get(mailbox)
+    member_id = line.member_id
+      else return Recipient { address: line.entry.address, has_account: false }
+  }
+
+  member = try database.members().get(member_id)
+  if member.disabled and not notice.occasion.is_about_ticket() { return none }
+  Recipient { address: member.name, has_account: true }
+}
+
 fn send(mailer: mail_settings.Mailer, site_url: Href, notice: Notice, waited: Duration) {
-  member = database.members().get(notice.member_id) else return
+  recipient = recipient_of(notice) else return
   saved = database.state().questions.get(notice.question_id) else return
-  if member.disabled and not notice.occasion.is_about_ticket() { return }
   if not is_worth_sending(notice, saved, waited) { return }
 
-  address =
-    smtp.Address.parse_international(member.name) else fail jobs.give_up(error.other("bad address"))
+  address = smtp.Address.parse_international(recipient.address)
+    else fail jobs.give_up(error.other("bad address"))
   link: Href = "{site_url}/questions/{notice.question_id}"
   (headline, text) = wording(notice, saved)
+  joining = if recipient.has_account { "" } else { "\n\n{how_to_join}" }
   message = smtp.Mail {
     sender: smtp.Mailbox { name: "Common Lot", address: mailer.sender },
     to: [smtp.Mailbox { name: "", address }],
     subject: headline,
-    text: "{saved.terms.title}\n\n{text}\n\n{link}\n",
+    text: "{saved.terms.title}\n\n{text}{joining}\n\n{link}\n",
   }
 
   with mail.Transport = mailer.relay { jobs.require_sent(mail.try_send("", message)) }
 }
+
+const how_to_join = "You're on the campus's roll. To join, open the link, choose “Sign in to volunteer” and then “Create an account”, and give this email address. If that doesn't work, ask an admin."
 
 // This keeps an address that's gone for good from being tried forever.
 const longest_delay = 72h
@@ -96,11 +126,17 @@ fn is_worth_sending(notice: Notice, saved: Question, waited: Duration) -> Bool {
   match notice.occasion {
     :posted => saved.stage is :volunteering
       and waited < longest_delay
-      and database.state().building_users.has((saved.terms.building_id, notice.member_id))
+      and is_for_user_of(notice, saved.terms.building_id)
     :drawn => saved.panel.offer_to(notice.member_id)?.standing == :invited
     :ended | :ticket_removed | :ticket_moved | :postponed | :removed_by_roll | :moved_by_roll =>
       waited < longest_delay
   }
+}
+
+fn is_for_user_of(notice: Notice, building_id: Str) -> Bool {
+  db = database.state()
+  mailbox = notice.mailbox else return db.uses_building(notice.member_id, building_id)
+  db.roll.get(mailbox) is some(line) and line.entry.building_ids.has(building_id)
 }
 
 // The server doesn't know the reader's time zone, so deadlines are left to the page.
