@@ -48,14 +48,22 @@ pub fn over_accounts(db: State, tx: Tx, staff: Staff) -> members.Permission {
     }
   }
 
-  under_way = db.questions.all_by(it => it.current).values()
-  if under_way.any(saved => saved.manager_id == tx.user_id) {
+  if has_question_under_way(db, tx) {
     fail calls.forbidden(
       "A question that you posted is under way, so another admin has to change accounts until it ends."
     )
   }
 
   members.as_staff(staff)
+}
+
+// The same test, for a change that no request has made.
+pub fn is_admin_with_no_question(db: State, tx: Tx) -> Bool {
+  tx.role >= Role.admin.rank() and not has_question_under_way(db, tx)
+}
+
+fn has_question_under_way(db: State, tx: Tx) -> Bool {
+  db.questions.all_by(it => it.current).values().any(saved => saved.manager_id == tx.user_id)
 }
 
 // For anything that sets a group or a building by hand.

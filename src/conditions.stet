@@ -277,6 +277,33 @@ fn fits_roll(db: State, key: (Text, Text), now: Moment) -> Bool {
   entry.group == ticket.group and entry.building_ids.has(saved.terms.building_id)
 }
 
+// What's proved of all the tickets at once. A line has one account, which has one ticket in a draw,
+// so no line has two.
+pub spec fn roll_lists_volunteers(db: State, now: Moment) -> Bool {
+  if db.has_roll() {
+    every key: (Text, Text) { is_listed_volunteer(db, key, now) }
+  }
+}
+
+pub spec fn is_listed_volunteer(db: State, key: (Text, Text), now: Moment) -> Bool {
+  if db.tickets.row(key) is some(ticket)
+      and db.questions.row(key.0) is some(saved)
+      and saved.stage is :volunteering
+      and now < saved.terms.draw_at {
+    any mailbox: Text {
+      db.roll.row(mailbox) is some(line)
+        and line.member_id == ticket.member_id
+        and line.entry.group == ticket.group
+        and line.entry.building_ids.has(saved.terms.building_id)
+    }
+  }
+}
+
+// It depends on the clock, so it isn't in consistency.stet. It stays true between changes too.
+pub proof fn volunteers_stay_listed(db: State, now: Moment, later: Moment) {
+  claim if now <= later and roll_lists_volunteers(db, now) { roll_lists_volunteers(db, later) }
+}
+
 pub fn groups_have_seats(before: State, after: State) -> Bool {
   after.tickets.all_changes(before.tickets, (key, _, new_row) => {
     ticket = new_row else return true

@@ -31,11 +31,7 @@ pub fn add_first_admin() {
     Role.admin.rank(),
     (draft, admin) => {
       draft.state.names.insert(admin.id, "Admin")
-      accounts = mailboxes.accounts_at(draft.tx.members, admin.name)
-      matching.rematch(edit draft.state, admin.name, accounts)
-
-      // Someone whose mailbox the admin now shares may no longer be on the roll.
-      if draft.state.has_roll() { volunteering.follow_roll(edit draft.state, edit draft.tx) }
+      matching.rematch_for_new_admin(edit draft.state, edit draft.tx, admin.name)
     },
   )
 }

@@ -5,6 +5,7 @@ import server/members { Members }
 import ./access
 import ./mailboxes
 import ./matching
+import ./question { Question }
 import ./roll_file
 import ./roll_file { Entry, Refusal }
 import ./state { database, RollLine, State }
@@ -98,10 +99,25 @@ fn replace_lines(edit db: State, people: Map<Text, Entry>, everyone: Members) {
 // Puts the new roll's totals on each question that's taking volunteers, and counts the load there.
 fn record_load(edit db: State, now: Moment) {
   for id in db.questions.all().keys() {
+    invariant only_figures_changed(old db, db, now)
+
     var saved = db.questions.get(id) else panic("the key was just listed")
     if not saved.is_open(now) { continue }
     saved.on_roll = db.headcount(saved.terms.building_id)
     saved.roll_loads += 1
     db.questions.put(id, saved)
+  }
+}
+
+// Each question is as it was, apart from what one that's taking volunteers says of the roll.
+spec fn only_figures_changed(before: State, after: State, at: Moment) -> Bool {
+  every id: Text {
+    if after.questions.row(id) != before.questions.row(id) {
+      before.questions.row(id) is some(was)
+        and after.questions.row(id) is some(now)
+        and was.is_open(at)
+        and now == Question { ..was, on_roll: now.on_roll, roll_loads: now.roll_loads }
+        and now.roll_loads > was.roll_loads
+    }
   }
 }

@@ -190,6 +190,13 @@ pub State is saved_state.Stored {
       conditions.tickets_fit_roll(before, after, tx),
     )
 
+    if not tx.skips_proof {
+      proved require if consistency.holds(before)
+          and conditions.roll_lists_volunteers(before, tx.now) {
+        conditions.roll_lists_volunteers(after, tx.now)
+      }
+    }
+
     groups_have_seats =
       tx.keeps_rule("a ticket's group has seats", conditions.groups_have_seats(before, after))
     proved require groups_have_seats

@@ -2,7 +2,7 @@
 // a place in line. Nothing calls this code.
 import calls
 import error
-import server/backend { Now, User }
+import server/backend { Now, Staff, User }
 import server/private_rows { Private }
 import ./account
 import ./buildings
@@ -11,10 +11,11 @@ import ./manage
 import ./parts
 import ./profile
 import ./questions
+import ./roll
 import ./room
 import ./state { State }
 
-// Every query that's given the saved data. Add a field for each new one.
+// Every query that's given the saved data, apart from the admins'. Add a field for each new one.
 data Replies {
   me: Outcome<account.Me?>,
   buildings: Outcome<List<buildings.Building>>,
@@ -52,12 +53,17 @@ fn replies_to(db: State, caller: User?, member: User, now: Now, id: Text) -> Rep
   }
 }
 
+fn replies_to_admin(db: State, admin: Staff) -> (Outcome<Int>, Outcome<Text>) {
+  (outcome(() => roll.size(admin, db)), outcome(() => roll.download(admin, db)))
+}
+
 // Whoever asks, and whatever they ask about, another seed would get them the same answers and the
 // same refusals. A draw saves its own copy of the seed, which is the one that's then shown.
 pub fn seed_changes_no_reply(
   edit db: State,
   caller: User?,
   member: User,
+  admin: Staff,
   now: Now,
   asked_id: Text,
   id: Str,
@@ -65,9 +71,9 @@ pub fn seed_changes_no_reply(
 ) -> ProofOnly<Bool> fails nothing {
   claim result
 
-  before = replies_to(db, caller, member, now, asked_id)
+  before = (replies_to(db, caller, member, now, asked_id), replies_to_admin(db, admin))
   db.seeds.put(id, Private(id, other_seed))
-  after = replies_to(db, caller, member, now, asked_id)
+  after = (replies_to(db, caller, member, now, asked_id), replies_to_admin(db, admin))
   proof_only(identical(before, after))
 }
 

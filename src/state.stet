@@ -64,6 +64,10 @@ pub data RollIndexes {
 
 pub RollIndexes is store.Indexes<Text, RollLine> {
   fn add_keys(edit self, _mailbox: Text, line: RollLine) {
+    claim every id: Text {
+      @member.has(id) == ((old @member).has(id) or line.member_id == id)
+    }
+
     if line.member_id is some(member_id) { @member.add_unique(member_id) }
     for id in line.entry.building_ids { @building.add((id, line.entry.group.name)) }
   }
@@ -110,6 +114,12 @@ pub fn State.has_roll(self) -> Bool { @roll_loads > 0 }
 
 // What the roll says of this member, or none if they aren't on it.
 pub fn State.entry_of(self, member_id: Str) -> Entry? {
+  claim if result is some(entry) {
+    any mailbox: Text {
+      @roll.row(mailbox) is some(own) and own.member_id == member_id and own.entry == entry
+    }
+  }
+
   (_, line) = try @roll.find(it => it.member, member_id)
   line.entry
 }

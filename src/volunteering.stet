@@ -50,7 +50,7 @@ fn check_open(saved: Question, now: Moment) {
 pub fn drop_open_tickets(edit db: State, edit tx: Tx, member_id: Str) {
   for key in open_tickets(db, member_id, tx.now) {
     invariant conditions.only_counts_rose(old db, db)
-    invariant are_counted(old db, db, none)
+    invariant are_counted(old db, db)
 
     drop_ticket(edit db, edit tx, key, :ticket_removed)
   }
@@ -59,9 +59,11 @@ pub fn drop_open_tickets(edit db: State, edit tx: Tx, member_id: Str) {
 // Moves a member to another group in the draws that are still to come, or out of those that have no
 // seats for it.
 pub fn regroup_open_tickets(edit db: State, edit tx: Tx, member_id: Str, group: Group) {
+  require db.group_of(member_id) == group
+
   for key in open_tickets(db, member_id, tx.now) {
     invariant conditions.only_counts_rose(old db, db)
-    invariant are_counted(old db, db, group)
+    invariant are_counted(old db, db)
 
     if access.question(db, key.0).terms.seats.for_group(group) == 0 {
       drop_ticket(edit db, edit tx, key, :ticket_removed)
@@ -73,12 +75,21 @@ pub fn regroup_open_tickets(edit db: State, edit tx: Tx, member_id: Str, group: 
 
 // Removes or moves each ticket that doesn't fit the roll, in the draws that are still to come.
 pub fn follow_roll(edit db: State, edit tx: Tx) {
-  for key in db.tickets.all().keys() {
+  require db.has_roll()
+
+  keys = db.tickets.all().keys()
+  for done, key in keys {
+    invariant conditions.only_counts_rose(old db, db)
+    invariant are_counted(old db, db)
+    invariant are_closed_draws_spared(old db, db, tx.now)
+    invariant every i in 0..done { conditions.is_listed_volunteer(db, keys[i], tx.now) }
+
+    ticket = db.tickets.get(key) else panic("the key was just listed")
     saved = db.questions.get(key.0) else panic("a ticket's question is never removed")
     if not saved.is_open(tx.now) { continue }
-    match group_by_roll(db, key.1, saved.terms) {
+    match group_by_roll(db, ticket.member_id, saved.terms) {
       none => drop_ticket(edit db, edit tx, key, :removed_by_roll)
-      some(group) => if db.tickets.get(key)?.group != group {
+      some(group) => if ticket.group != group {
         move_ticket(edit db, edit tx, key, group, :moved_by_roll)
       }
     }
@@ -109,8 +120,8 @@ fn open_tickets(db: State, member_id: Str, now: Moment) -> List<(Text, Text)> {
   keys.filter(key => db.takes_volunteers(key.0, now))
 }
 
-// Each ticket is as it was, or has been removed or moved to `group`, and counted.
-spec fn are_counted(before: State, after: State, group: Group?) -> Bool {
+// Each ticket is as it was, or has been removed or moved to its owner's group, and counted.
+spec fn are_counted(before: State, after: State) -> Bool {
   every key: (Text, Text) {
     if after.tickets.row(key) != before.tickets.row(key) {
       before.tickets.row(key) is some(ticket)
@@ -118,7 +129,7 @@ spec fn are_counted(before: State, after: State, group: Group?) -> Bool {
         and after.questions.row(key.0) is some(now)
         and if after.tickets.row(key) is some(moved) {
           moved == Ticket { ..ticket, group: moved.group }
-            and moved.group == group
+            and moved.group == before.group_of(ticket.member_id)
             and was.terms.seats.for_group(moved.group) > 0
             and now.tickets_moved > was.tickets_moved
         } else {
@@ -126,4 +137,13 @@ spec fn are_counted(before: State, after: State, group: Group?) -> Bool {
         }
     }
   }
+}
+
+spec fn are_closed_draws_spared(before: State, after: State, now: Moment) -> Bool {
+  (every id: Text {
+    before.takes_volunteers(id, now) or after.questions.row(id) == before.questions.row(id)
+  })
+    and every key: (Text, Text) {
+      before.takes_volunteers(key.0, now) or after.tickets.row(key) == before.tickets.row(key)
+    }
 }
