@@ -10,6 +10,8 @@ import ./buildings { added_building }
 import ./campus { Campus, library_terms, monday }
 import ./main { play }
 import ./people { id_of, invited }
+import ./roll { Changes, loading, upload }
+import ./roll_file { roll_a }
 import ./votes
 import ./seats
 import ./room
@@ -47,6 +49,7 @@ test "only admins can tell what a member's email address is" with scenarios {
       () => admin.post_call(Server.people.invite("Ann", "amy@example.com", :member)),
     )
     expect bo.send(Server.manage.post(library_terms("library"))) fails _
+    try_roll(bo)
   })
 }
 
@@ -66,6 +69,7 @@ test "nobody can tell before the draw who is ahead in line" with scenarios {
       () => take_tickets(campus, line, [copy cy, copy ann, copy bo], leaver: cy),
     )
     expect campus.part_of(ann).ticket == line[1] and campus.volunteer_counts() == [2, 0, 0]
+    try_roll(signed_in("admin"))
     post_again(campus)
   })
 }
@@ -100,6 +104,7 @@ test "nobody else can tell how someone has voted while the panel is sitting" wit
       () => panel[0].post_call(Server.votes.cast(campus.id, 0, "It's cheaper.")),
       () => panel[0].post_call(Server.votes.cast(campus.id, 1, "Exams are coming.")),
     )
+    try_roll(signed_in("admin"))
     post_again(campus)
   })
 }
@@ -146,6 +151,7 @@ test "while a panel sits, nobody can tell that someone who was disabled is on it
       () => disable_briefly(admin, ids[1]),
     )
     post_again(campus)
+    try_roll(al)
     al.send(Server.people.invite("Bo", "bo@example.com", :member))
     al.send(Server.people.withdraw(id_of(al, "bo")))
   })
@@ -173,8 +179,53 @@ test "nobody outside a panel can tell that it has had a discussion" with scenari
   })
 }
 
+test "only admins can tell who else is on the roll, beyond its totals" with scenarios {
+  set_time_limit(5m)
+  two_worlds.run(play, worlds => {
+    (campus, _, admin) = (Campus(), added_building("Pool"), signed_in("admin"))
+    (bo, hal, _) = (campus.volunteer("bo", :student), joined("hal"), joined("cy"))
+    other_roll = roll_a.replace("cy@", "ivy@").replace("di@", "cy@")
+    _ = worlds.secretly_either(
+      owner: admin,
+      outsiders: [bo, hal, copy campus.mo, anonymous()],
+      () => admin.post_call(loading(admin, roll_a)),
+      () => admin.post_call(loading(admin, other_roll)),
+    )
+    post_again(campus)
+  })
+}
+
+test "previewing a roll doesn't tell an admin who has volunteered" with scenarios {
+  set_time_limit(5m)
+  two_worlds.run(play, worlds => {
+    (campus, admin) = (Campus(), signed_in("admin"))
+    (ann, bo) = (campus.library_user("ann", :student), campus.library_user("bo", :student))
+    _ = worlds.secretly_either(
+      owner: ann,
+      outsiders: [copy admin],
+      () => ann.post_call(campus.entering()),
+      () => bo.post_call(campus.entering()),
+    )
+    try_roll(admin)
+    _ = admin.send(Server.manage.post(Terms { ..library_terms(campus.library), title: "Lifts?" }))
+  })
+}
+
+// The test can't make up a file, so the scene has to try one. These numbers get the load refused,
+// since one that's saved is meant to show.
+fn try_roll(outsider: TestClient) {
+  file = upload("email,group,buildings\nann@example.com,student,Library")
+  _ = outsider.post_call(Server.roll.preview(file))
+  expect outsider.send(Server.roll.load(file, Seen.of(Changes {
+    added: 9,
+    dropped: 0,
+    changed: 0,
+  }))) fails _
+}
+
 // The test can't make up a question's terms, so the scene has to try posting for it.
 fn post_again(campus: Campus) {
+  try_roll(campus.mo)
   _ = campus.mo.send(Server.manage.post(Terms {
     ..library_terms(campus.library),
     title: "Lifts?",
