@@ -194,3 +194,24 @@ test "if another roll is loaded after a preview, the admin sees new numbers befo
     expect tab.screen().contains("It lists 1 person.")
   })
 }
+
+// test/large_roll.py does this on the built server, where 2,000 of these people hold tickets.
+test "the largest roll is previewed, loaded and got back on the screen, and one more is refused" {
+  set_time_limit(5m)
+  play(() => {
+    for name in ["A", "B", "C", "D", "E"] { _ = added_building(name) }
+    lines = List.filled_by(30_000, n => "p{n}@example.com,student,A;B;C;D;E\n")
+    (file, tab) = ("email,group,buildings\n" + lines.join(""), signed_in("admin").open_tab("/roll"))
+    choose_file(tab, file + "extra@example.com,staff,\n")
+    expect tab.texts(css(".roll-problems li"))
+      == ["Line 30002: A roll can have at most 30,000 people, and this is one more."]
+
+    choose_file(tab, file)
+    expect shown_changes(tab) == ["30,000", "0", "0"]
+    tab.click("Load this roll")
+    expect tab.screen().contains("It lists 30,000 people.")
+    tab.click("Download the roll")
+    choose_file(tab, tab.downloads()[0].body)
+    expect shown_changes(tab) == ["0", "0", "0"]
+  })
+}
