@@ -251,3 +251,65 @@ test "when admins load and people volunteer at once, just those on the roll end 
     expect campus.volunteer_counts() == [1, 0, 0] and campus.report().roll_loads == 1
   })
 }
+
+// ## Any rolls
+
+data Listing { group: Group, uses_library: Bool, has_tag: Bool }
+
+// What each of Ann, Bo and Cy is listed as, and whether they then try to volunteer.
+type Loads = List<(Listing?, Listing?, Listing?, Bool)> where it.size <= 4
+
+test "whatever rolls are loaded, the tickets, totals and mail are those of a plain model" (
+  loads: Loads,
+) {
+  set_time_limit(5m)
+  play(() => {
+    (campus, _) = (Campus(staff: 0), added_building("Pool"))
+    names: List<Text> = ["ann", "bo", "cy"]
+    everyone = names.map(name => campus.volunteer(name, :student))
+    since = checkpoint()
+    var held: List<(Int, Group)?> = [(1, :student), (2, :student), (3, :student)]
+    var mail = List.filled(3, List<Text>()), issued = 3
+    for (ann, bo, cy, do_volunteer) in loads {
+      var file = "email,group,buildings\ngil@example.com,staff,\n", users = List<Group?>()
+      for i, listing in [ann, bo, cy] {
+        users.push(if listing?.uses_library == true { listing?.group } else { none })
+        Listing { group, uses_library, has_tag } = listing else continue
+        tag = if has_tag { "+x" } else { "" }
+        file += "{names[i]}{tag}@example.com,{group.name},{if uses_library { "Library" } else { "Pool" }}\n"
+      }
+
+      load_roll(file)
+      for i, user in users {
+        if do_volunteer { _ = everyone[i].post_call(campus.entering()) }
+        match (copy held[i], user) {
+          (some((number, was)), some(group)) if group != :staff => {
+            if group != was { mail[i].push(moved_subject) }
+            held[i] = (number, group)
+          }
+          (some(_), _) => {
+            mail[i].push(removed_subject)
+            held[i] = none
+          }
+          (none, some(group)) if group != :staff and do_volunteer => {
+            issued += 1
+            held[i] = (issued, group)
+          }
+          else => {}
+        }
+      }
+
+      expect tickets(campus, everyone) == held.map(it => it?.0)
+      expect campus.volunteer_counts() == Group.all.map(group => held.count(it => it?.1 == group))
+      listed = campus.report().on_roll else panic("there's a roll")
+      expect [listed.students, listed.teachers, listed.staff]
+        == Group.all.map(group => users.count(it => it == group))
+    }
+
+    expect names.map(name => subjects(name, since).sorted()) == mail.map(it => it.sorted())
+    sent = mail.flat_map(it => copy it)
+    expect removed_and_moved(campus)
+      == (sent.count(it => it == removed_subject), sent.count(it => it == moved_subject))
+    expect campus.report().roll_loads == loads.size
+  })
+}
