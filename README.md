@@ -7,27 +7,41 @@ When repairs force a choice, a campus's facilities manager posts the options, an
 
 Sign in as that admin, add a building, and post a question. Others join with a code by email, which `stet run` prints. Make facilities managers on the People screen. There's no button for the draw, so to try one, set it a few minutes ahead. `stet run` and `stet test` need Node 22.15 or later.
 
-Admins can disable any account, including each other's, so give that role to someone outside the maintenance department. An admin who posts a question can't change accounts until it has ended. A question's page counts the tickets that other admins removed or moved, and in the end the people who were disabled in their seats.
+Admins can disable any account, including each other's, so give that role to someone outside the maintenance department. An admin who posts a question can't change accounts or load a roll until it has ended. A question's page counts the tickets that other admins removed or moved, and in the end the people who were disabled in their seats.
 
 Joining and inviting give each mailbox one account, so ann@ can't join again as ann+2@. Someone with two real mailboxes can still join twice.
 
 A question can't have the building and title of another that's under way, since a second panel would be a redraw. If it's posted again later, the two pages link to each other. Rewording the title gets round both.
 
+## The campus's roll
+Until an admin loads a roll, people state their own group and buildings. From then on those come from the roll alone, only people on it can volunteer, and everyone whom it lists for a building is mailed when a question is posted there, even if they haven't joined. List the buildings first, and then give the Roll screen a CSV file of 1 to 30,000 people, like this:
+
+    Name,Group,Email,Buildings
+    "Lee, Ann",student,ann@example.com,Library; Pool
+    Cy,teacher,cy@example.com,Library
+    Gil,staff,gil@example.com,
+
+It needs the columns email, group and buildings, in any order, and ignores the rest. You see how many people would be added, dropped and changed before you confirm. A load replaces the whole roll, so to correct one line, download the roll, edit it and load it again. In the draws that are still to come, a ticket that doesn't fit the new roll is removed or moved, counted and mailed, and a later load doesn't bring it back.
+
+Accounts are matched by mailbox, so ann+lot@ gets Ann's line. A person listed under two mailboxes counts as two.
+
 ## What's proved
 `stet prove` shows these for every change that the server can save (src/rules.stet). Each save is also checked as it runs.
 
 - **Questions.** Only its manager edits or withdraws a question, and only before the draw. Once anyone has volunteered, the only edit is to postpone it. No post or edit lets voting end more than 366 days after posting. No post or edit gives a question the building and title of another that's under way. Which titles count as the same is only tested. A question that has ended never changes.
-- **Tickets.** People volunteer only themselves, in their own group, and for a building that they've ticked. A manager or an admin can't volunteer, and whoever posted a question never holds a ticket for it, or changes or removes anyone else's. Each ticket gets the next number and keeps it, so no two in a draw share one. Nobody joins or leaves a draw after its time. A change that removes someone else's ticket, or moves it to another group, raises its question's count of that, and neither count ever goes down. That each rises by exactly one for each ticket is only tested.
+- **Tickets.** People volunteer only themselves, in their own group, and for a building that they've ticked, or that the roll lists for them once there is one. A manager or an admin can't volunteer, and whoever posted a question never holds a ticket for it, or changes or removes anyone else's. Each ticket gets the next number and keeps it, so no two in a draw share one. Nobody joins or leaves a draw after its time. A change that removes someone else's ticket, or moves it to another group, raises its question's count of that, and neither count ever goes down. That each rises by exactly one for each ticket is only tested.
 - **The draw.** A question's seal is its seed's, and neither ever changes. The draw has every ticket once and no others, in the order that this seed gives. It's never made early, and is never redrawn, edited or removed.
 - **Seats.** No account is offered two seats on one panel, and no group holds more than its seats. A seat is offered only to someone in the drawn order, once everyone of their group who is ahead of them has been asked. From the draw until voting ends, no seat is left empty while someone of its group is waiting.
 - **Invitations.** Each runs for the question's whole time to answer, or until voting ends if that's sooner. Its deadline never moves, it doesn't lapse before then, and it can't be answered afterward. Nobody accepts or declines for someone else.
 - **Votes.** A vote is cast only by someone in a seat, for themselves, for one of the options and in time. It's never changed or removed, and its voter keeps the seat. A panel doesn't finish until every seat has voted or is empty, or voting has ended.
 - **Discussions.** Only someone seated writes there, in their own name and before voting ends. A message is never edited or removed.
 - **People and buildings.** Only an admin sets someone else's name or group, or changes a group once it's chosen. Only a manager or an admin changes the list of buildings. Nobody ticks or unticks a listed building for someone else. An admin whose own question is under way isn't given the permission to disable, enable or promote an account. Inviting someone doesn't ask for it, and relies on Stet's refusing an address that's in use.
+- **The roll.** Only an admin's load changes what it says, never while a question of theirs is under way, and there's no going back to having none. Once there is one, nobody sets a group or ticks a building by hand. Every ticket for a draw still to come then belongs to the one account that's matched with a line listing that group and that building. A load changes no question or ticket whose draw's time has come, or that was withdrawn, and nothing then changes what that question says of the roll. Reading the file, choosing each line's account, and that a load keeps the tickets that do fit are only tested.
 
 These are proved of what the server sends:
 - **The decision** that's sent for a question's page is the count of its saved ballots, and isn't sent until the panel has finished. An option is chosen exactly when it has more votes than any other, and a tie names just the options that share the lead. The reasons under each option, and the results in the lists of questions, are only tested.
 - **The counts of admins' changes** that are sent for a question's page are the saved ones, whoever asks. The count of people who were disabled in their seats is sent exactly when the panel has finished, and never goes down. Finding those people is only tested.
+- **The roll's totals and count of loads** that are sent for a question's page are the ones saved with it. That they're counted right is only tested.
 - **The order is secret until the draw.** A seed is 32 random bytes, and only the draw is ever given a saved one, once its time has come. With any other saved seed, each query that's listed in src/secrecy.stet would send the same reply or refusal. That's all of them but the admins' list of people.
 - **Ballots and discussions** can be opened only by three functions in src/access.stet, and by the rules, which just allow or refuse a change. The three give a ballot only to its voter or once the panel has finished, and a discussion only to someone seated on that panel. That nothing else in a reply gives them away is only tested.
 
@@ -40,19 +54,21 @@ These are proved of what the server sends:
 
 ## What's checked on every save, but not proved
 - Joining or inviting never adds an account at a mailbox that has one. ADMIN_EMAIL can, and accounts that already share one stay. Which addresses are one mailbox is only tested.
+- A building that the roll names stays listed, and no account is matched with two of its lines.
 - No two tickets in a draw have the same lot, which would take a collision in SHA-256.
 
 ## What's only tested
-Everything else, including that the order is evenly random, that draws and deadlines happen on time and survive a restart, that outsiders can't tell who is on a panel or how they voted, what admins do to accounts, the links between questions, the mail, and what each screen shows. src/whole_question.tests compares generated runs of a panel with a plain model, and src/state.tests tries to break each rule.
+Everything else, including that the order is evenly random, that draws and deadlines happen on time and survive a restart, that outsiders can't tell who is on a panel or how they voted, that only admins can see other people's lines of the roll, that a crash leaves a load whole or undone, what admins do to accounts, the links between questions, the mail, and what each screen shows. src/whole_question.tests compares generated runs of a panel with a plain model, src/roll_tickets.tests does the same for loads of the roll, and src/state.tests tries to break each rule. test/large_roll.py takes the largest roll through the built server, and needs Python 3.
 
 Whoever can read the server's data can see a seed before its draw, and who voted for what.
 
 ## Finding your way
 - src/state.stet has what's saved, src/rules.stet what every change must keep, and src/access.stet who may see and do what.
 - share/lottery.stet orders the tickets, src/panel.stet fills the seats, src/tally.stet counts the votes, and src/proceedings.stet moves a question along.
+- src/roll_file.stet reads and writes a roll, src/roll.stet loads it, and src/matching.stet finds each line's account.
 - site/ is the page, which starts in site/src/app.stet. The .tests files beside the server's code open it for several people at once.
 
-The page uses Stet's look, data tables, dialogs, avatars, icons and relative times. It leaves out the combobox, since a campus's buildings fit in a select or a list of checkboxes, and extra/sortable, since a question has at most six options. It has no toasts or tabs, as each result shows in place and a question reads as one page. There's no part for charts, so the seats are drawn in SVG.
+The page uses Stet's look, data tables, dialogs, uploads, avatars, icons and relative times. It leaves out the combobox, since a campus's buildings fit in a select or a list of checkboxes, and extra/sortable, since a question has at most six options. It has no toasts or tabs, as each result shows in place and a question reads as one page. There's no part for charts, so the seats are drawn in SVG.
 
 ## Putting it online
 Stet's pages are experimental, and `stet doc KNOWN.pages` lists their known bugs.
