@@ -28,6 +28,9 @@ pub fn config() -> http.Config {
   }
 }
 
+// The usual limits would refuse a full roll that lists everyone for a hundred buildings.
+const roll_options = http.Options { memory: 2 << 30, cpu: 60s }
+
 // A file's add_routes serves its queries and mutations.
 pub fn add(edit router: backend.Router) {
   account.add_routes(edit router)
@@ -39,7 +42,7 @@ pub fn add(edit router: backend.Router) {
   profile.add_routes(edit router)
   questions.add_routes(edit router)
   reset.add_routes(edit router)
-  roll.add_routes(edit router)
+  router.with(roll_options, group => roll.add_routes(edit group))
   room.add_routes(edit router)
   seats.add_routes(edit router)
   volunteering.add_routes(edit router)

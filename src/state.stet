@@ -164,4 +164,5 @@ pub const store_options: saved_state.Options = saved_state.Options {
     names: :confirmed_emails,
     top_role: Role.admin.rank(),  // so that an admin who leaves can be removed by another
   },
+  max_change_bytes: 1 << 30,  // A whole roll is saved in one change.
 }
