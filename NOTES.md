@@ -1,8 +1,8 @@
 # Notes
 
 ## Open questions for the owner
-- A roll separates buildings by semicolons, so it can't name a building whose own name has one. Should such names be refused, or should buildings be renamable? Today a manager has to list it again under another name.
-- If accounts share a mailbox and none has the roll's exact address, its call for volunteers goes to the roll's address and says how to join, though joining there is refused. The mail also says to ask an admin, who can put one account's address on the roll. Is that enough?
+- The ticket lets anyone whose invitation ran out accept late, but their seat may have gone down the line by then, and a group never holds more than its seats. That rule is kept, so they can accept late only while their group has an empty seat. Is that enough, or should they come before a reserve who hasn't answered yet? That would cut short the reserve's time to answer.
+- Someone who is disabled after their invitation ran out can't accept late, and isn't counted among those who were disabled while holding an invitation or a seat, since they held neither. Should they be counted?
 
 ## Rules that must always hold
 
@@ -41,7 +41,9 @@
 - A seat stays empty only if its group has nobody left or voting has ended, and it never goes to another group.
 - No account holds two seats on a panel, and nobody who has passed is asked again.
 - Nobody accepts or declines for someone else.
-- Everyone who is invited gets the whole time to answer, unless voting ends first. Nobody answers after their deadline.
+- Everyone who is invited gets the whole time to answer, unless voting ends first. Nobody answers after their deadline, except to accept late.
+- Only the person whose invitation ran out can accept it late, and only while the panel is sitting. Whoever declined or stepped down stays out.
+- Accepting late takes only an empty seat, and never one that someone else holds, has been offered or is next in line for. It moves no deadline, and changes no vote.
 
 ### The vote
 - No post or edit lets voting end more than 366 days after posting.
@@ -66,6 +68,7 @@
 - An admin may post questions, so that a small campus can run the app with one account.
 - A question has 2 to 6 options with different titles, and up to 12 seats for each group. A group may have none, but the panel needs at least one.
 - Two options, or two buildings, can't differ only in case, spacing or invisible marks. Questions' titles are compared in the same way.
+- A new building's name can't have a semicolon, since a roll separates buildings by them. One that an earlier release saved stays listed, and can have questions.
 - A question can be posted again once it has finished or been withdrawn. Two that were saved alike before that was refused can still be postponed or otherwise edited.
 - Questions with the same building and title link to each other's pages, whatever their stage.
 - Voting ends no sooner than the time to answer after the draw.
@@ -79,7 +82,9 @@
 - A question's page says how many times admins removed one of its tickets, and how many times they moved one, whether by changing an account or by loading a roll. The ticket's owner is mailed each time, even if they're disabled.
 - Once a panel has finished, its page also says how many people were disabled at any time while they held an invitation, or a seat from which they hadn't voted. That includes a reserve who was still disabled when their turn came.
 - Those three counts name no person or ticket, and a count of zero is left out. A question that was saved before the app kept them starts at zero.
-- Each question sets a time to answer an invitation. After that, silence counts as declining.
+- Each question sets a time to answer an invitation. After that it has run out, and the seat is passed on as if they had declined. They have no part in the panel, and it doesn't wait for them.
+- While the panel is sitting and their group has an empty seat, someone whose invitation ran out is offered "Accept late" on the question's page. It needn't be the seat that they missed, and if several could take it, the first to accept does. While the group has none, the page says so. A later roll or a promotion makes no difference.
+- Whoever accepts late is seated like anyone else, and no longer counts as having passed up a seat. Nobody is mailed about it. Pressing "Accept the seat" after the deadline, on a page that was left open, is accepting late.
 - Someone who has accepted can step down until they vote. That counts as declining.
 - A panelist who is disabled or promoted keeps their seat. A disabled one can't answer or vote, and a seat that they had accepted isn't passed on. A promoted one still votes, and sees the panel's names and discussion.
 - An invitation ends when voting does, if that's sooner than the time to answer.
@@ -88,5 +93,5 @@
 - One vote is enough for a decision, and the result says how many of the seats voted. A tie is published as a tie.
 - Reasons are published as they were written, under the option that they were given for, with no name or group. They aren't taken down. Whoever runs the server can still find out who voted for what, and a small or unanimous panel gives it away.
 - People are emailed when a question is posted about a building that they use or is moved to one, when they're offered a seat, and when a question that they volunteered for ends, or has its draw or the end of its voting put off. Its manager is emailed when the panel finishes. If the relay is down or refuses a mail, an invitation is tried again for as long as it's open, and the others for three days.
-- With a roll, the call for volunteers goes once to each person whom it lists for the building: at their account's address, or else at the roll's, saying how to join. A disabled account gets none, and nor does someone who is dropped while the mail waits. Moving a question is a new call, to everyone listed for its new building. Loading a roll sends no call.
+- With a roll, the call for volunteers goes once to each person whom it lists for the building: at their account's address, or else at the roll's, saying how to join. That includes a mailbox whose accounts all lack the roll's exact address, where joining is refused and they have to ask an admin. A disabled account gets none, and nor does someone who is dropped while the mail waits. Moving a question is a new call, to everyone listed for its new building. Loading a roll sends no call.
 - A panelist can write up to 100 messages in the discussion, and can't edit them. Someone who steps down can no longer read it, though their messages stay.
