@@ -100,15 +100,22 @@ pub fn held_seat(user: User, saved: Question, now: Moment) -> Offer {
   offer = saved.panel.offer_to(user.id)
     else fail calls.forbidden("You haven't been offered a seat on this panel.")
   if offer.standing is :declined { fail calls.forbidden("You gave up this seat.") }
-  if offer.standing is :lapsed or (offer.standing is :invited and now >= offer.reply_by) {
-    fail calls.forbidden("Your time to answer has run out.")
-  }
-
+  if offer.has_run_out(now) { fail calls.forbidden("Your time to answer has run out.") }
   if saved.stage is not :sitting or now >= saved.terms.decide_by {
     fail calls.forbidden("This panel has finished.")
   }
 
   offer
+}
+
+// For someone whose invitation ran out. `saved` has to be up to date with the clock.
+pub fn check_late_seat(saved: Question, offer: Offer) {
+  if saved.stage is not :sitting { fail calls.forbidden("This panel has finished.") }
+  if not saved.has_empty_seat(offer.group) {
+    fail calls.forbidden(
+      "Your time to answer has run out, and your group's seats are all taken or offered to others."
+    )
+  }
 }
 
 // This is the only way to a seed, so not even the server's own code sees one early. It takes a Tx

@@ -439,6 +439,14 @@ pub fn answers_in_time(before: State, after: State, tx: Tx) -> Bool {
   )
 }
 
+pub fn latecomers_last(before: State, after: State, tx: Tx) -> Bool {
+  every_panel(
+    before,
+    after,
+    (was, now, line) => fairness.keeps_latecomers_last(was, now.panel, line, tx.now),
+  )
+}
+
 pub fn finishes_when_done(before: State, after: State, tx: Tx) -> Bool {
   after.questions.all_changes(before.questions, (id, was, new_row) => {
     now = new_row else return true

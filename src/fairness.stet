@@ -59,7 +59,7 @@ pub fn has_own_answers(was: Panel, now: Panel, user_id: Str, at: Moment) -> Bool
     is_fine = match (was.offers.get(k)?.standing, offer.standing) {
       (none, standing) => standing is :invited
       (some(:invited), :lapsed) => at >= was.offers[k].reply_by
-      (some(:invited), :seated) | (some(:invited | :seated), :declined) =>
+      (some(:invited | :lapsed), :seated) | (some(:invited | :seated), :declined) =>
         offer.member_id == user_id
       else => offer == was.offers[k]
     }
@@ -87,12 +87,25 @@ pub fn gives_full_time(was: Panel, now: Panel, terms: Terms, at: Moment) -> Bool
   true
 }
 
-// Nobody answers an invitation after its deadline, or takes or leaves a seat once voting has ended.
+// Nobody declines an invitation after its deadline, or takes or leaves a seat once voting has ended.
 pub fn has_timely_answers(was: Panel, now: Panel, terms: Terms, at: Moment) -> Bool {
   for k, offer in now.offers {
     earlier = was.offers.get(k) else continue
     if offer.standing == earlier.standing or offer.standing is :lapsed { continue }
-    if at >= terms.decide_by or (earlier.standing is :invited and at >= earlier.reply_by) {
+    is_overdue = earlier.standing is :invited and at >= earlier.reply_by
+    if at >= terms.decide_by or (is_overdue and offer.standing is not :seated) { return false }
+  }
+
+  true
+}
+
+// Whoever accepts after their deadline comes behind everyone else of their group in the line.
+pub fn keeps_latecomers_last(was: Panel, now: Panel, line: [Ticket], at: Moment) -> Bool {
+  for k, offer in now.offers {
+    earlier = was.offers.get(k) else continue
+    is_late = earlier.standing is :lapsed or (earlier.standing is :invited and at >= earlier.reply_by)
+    if is_late and offer.standing is :seated
+        and line.any(ticket => ticket.group == offer.group and not now.has_asked(ticket.member_id)) {
       return false
     }
   }

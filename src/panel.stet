@@ -13,6 +13,11 @@ pub data Offer { member_id: Text, group: Group, standing: Standing, reply_by: Mo
 // A seat is kept for someone while they decide whether to take it.
 pub fn Offer.holds_seat(self) -> Bool { @standing is :invited | :seated }
 
+// This goes by the clock as well as the standing, since a lapse may run a little late.
+pub fn Offer.has_run_out(self, now: Moment) -> Bool {
+  @standing is :lapsed or (@standing is :invited and now >= @reply_by)
+}
+
 // Every offer that has been made, oldest first. Those that were turned down stay, so that nobody is
 // asked twice.
 pub data Panel { offers: List<Offer> = [] }
@@ -100,6 +105,14 @@ pub fn Panel.set_standing(edit self, member_id: Str, standing: Standing) {
   if @offers.find_where(offer => offer.member_id == member_id) is some(i)
       and @offers[i].holds_seat() {
     @offers[i].standing = standing
+  }
+}
+
+// Seats someone whose invitation has lapsed. The caller checks that their group has room.
+pub fn Panel.seat_late(edit self, member_id: Str) {
+  if @offers.find_where(offer => offer.member_id == member_id) is some(i)
+      and @offers[i].standing is :lapsed {
+    @offers[i].standing = :seated
   }
 }
 

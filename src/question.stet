@@ -1,4 +1,5 @@
 // A question as it's saved, and the stages that it goes through.
+import ../share/groups { Group }
 import ../share/terms { Reason, Terms }
 import ./panel { Panel, Ticket }
 
@@ -57,6 +58,11 @@ pub fn Question.keeps_seat_for(self, member_id: Str, now: Moment) -> Bool {
     :seated => now < @terms.decide_by
     :declined | :lapsed => false
   }
+}
+
+// A seat that's on offer isn't empty.
+pub fn Question.has_empty_seat(self, group: Group) -> Bool {
+  @panel.seats_held(group) < @terms.seats.for_group(group)
 }
 
 pub fn Question.ended_at(self) -> Moment? {

@@ -274,10 +274,16 @@ pub State is saved_state.Stored {
     proved require full_time_to_answer
 
     answers_in_time = tx.keeps_rule(
-      "nobody accepts or declines after their deadline",
+      "nobody declines after their deadline, or answers once voting has ended",
       conditions.answers_in_time(before, after, tx),
     )
     proved require answers_in_time
+
+    latecomers_last = tx.keeps_rule(
+      "nobody accepts after their deadline while someone of their group is waiting",
+      conditions.latecomers_last(before, after, tx),
+    )
+    proved require latecomers_last
 
     finishes_when_done = tx.keeps_rule(
       "a panel finishes only when every seat has voted or is empty, or voting has ended",

@@ -36,7 +36,6 @@ test "only someone with a seat on offer can answer, and each other is told why" 
     wait(12h + 1m)
     refusals = [
       (copy line[0], "You gave up this seat."),
-      (copy line[1], "Your time to answer has run out."),
       (stranger, "You haven't been offered a seat on this panel."),
       (copy campus.mo, "You haven't been offered a seat on this panel."),
     ]
@@ -45,6 +44,12 @@ test "only someone with a seat on offer can answer, and each other is told why" 
       expect person.send(Server.seats.accept(campus.id)) fails e and e.message == message
       expect person.send(Server.seats.decline(campus.id)) fails e and e.message == message
     }
+
+    expect line[1].send(Server.seats.accept(campus.id)) fails e
+      and e.message
+        == "Your time to answer has run out, and your group's seats are all taken or offered to others."
+    expect line[1].send(Server.seats.decline(campus.id)) fails e
+      and e.message == "Your time to answer has run out."
   })
 }
 

@@ -460,7 +460,7 @@ test "an invitation runs for the whole time to answer, or until voting ends" {
   expect broken_by_offers("", late, at: friday).contains("full time")
 }
 
-test "nobody answers after their deadline, even if the server hasn't yet acted on it" {
+test "a seat is the next person's after its deadline, even if the server hasn't yet acted on it" {
   (ann, deadline) = (offer("ann", :seated), tuesday + 12h)
   accepted = [copy ann, offer("bo", :seated)]
   expect broken_by_offers("bo", accepted, at: deadline - 1ms) == ""
@@ -472,7 +472,48 @@ test "nobody answers after their deadline, even if the server hasn't yet acted o
     .contains("after their deadline")
 }
 
-// The same, for a change that also finishes that panel.
+// Everyone in the line has been asked. Ann is seated, and Cy has declined.
+fn all_asked(bo: Standing, di: Standing = :declined) -> State {
+  var db = sample()
+  change(edit db, "drawn", it => {
+    it.panel.offers = [
+      offer("ann", :seated),
+      offer("bo", bo),
+      offer("cy", :declined),
+      offer("di", di),
+    ]
+  })
+
+  db
+}
+
+fn seat_bo(edit db: State) {
+  change(edit db, "drawn", it => { it.panel.offers[1].standing = :seated })
+}
+
+test "only someone whose invitation ran out accepts late, for themselves and before voting ends" {
+  before = all_asked(each(:lapsed, :invited))
+  expect broken_by("bo", at: friday - 1ms, before: before, seat_bo) == ""
+  expect broken_by("bo", at: friday, before: before, seat_bo).contains("voting has ended")
+  expect broken_by("cy", at: friday - 1ms, before: before, seat_bo).contains("for someone else")
+  expect broken_by("bo", at: friday - 1ms, before: all_asked(:declined), seat_bo)
+    .contains("for someone else")
+}
+
+test "accepting late adds no seat, takes nobody's, and doesn't reopen a panel" {
+  (at, taken) = (tuesday + 1h, all_asked(:lapsed, di: each(:invited, :seated)))
+  expect broken_by("bo", at: at, before: taken, seat_bo).contains("more than its seats")
+  expect broken_by("bo", at: at, before: taken, db => {
+    seat_bo(edit db)
+    change(edit db, "drawn", it => { it.panel.offers[3].standing = :lapsed })
+  }).contains("for someone else")
+
+  var finished = all_asked(:lapsed)
+  change(edit finished, "drawn", it => { it.stage = :finished(at) })
+  expect broken_by("bo", at: at, before: finished, seat_bo).contains("once it has ended")
+}
+
+// Like `broken_by`, for a change that also finishes the panel of "drawn".
 fn broken_by_finishing(user_id: Str, at: Moment, make_edit: fn(edit State)) -> Text {
   broken_by(user_id, :manager, at, db => {
     make_edit(edit db)

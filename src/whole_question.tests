@@ -45,6 +45,20 @@ const draw_at = monday + 24h
 const decide_by = draw_at + 30h
 
 test "a whole question agrees with a plain model" (seed: Text, steps: Steps) {
+  compare(seed, steps)
+}
+
+// Few of the runs above keep a panel sitting until invitations have run out down to its last
+// reserve.
+test "so does a panel whose first invitations mostly ran out" (
+  seed: Text,
+  punctual: Person,
+  steps: Steps,
+) {
+  compare(seed, [Step.accept(punctual), Step.deadline, Step.tick] + steps)
+}
+
+fn compare(seed: Str, steps: [Step]) {
   var db = posted(seed)
   for person in Person.all {
     (user, seen) = (backend.fake_user(person.name), Seen.of(the_terms()))
@@ -149,9 +163,27 @@ fn Model.may_act(self, who: Person) -> Bool {
 
 // Accepting twice does no harm.
 fn Model.accept(edit self, who: Person) -> Bool {
-  if not @may_act(who) { return false }
+  if not @may_act(who) { return @accept_late(who) }
   if @asked.get(who) is some(:invited(_)) { @record(who, :seated) }
   true
+}
+
+// It's judged as if the server had kept up with the clock, and a refusal changes nothing.
+fn Model.accept_late(edit self, who: Person) -> Bool {
+  var punctual = copy self
+  punctual.catch_up()
+  if not punctual.may_accept_late(who) { return false }
+  self = punctual
+  @record(who, :seated)
+  true
+}
+
+fn Model.may_accept_late(self, who: Person) -> Bool {
+  taken =
+    @asked.count((other, part) => other.group == who.group and part is not :declined | :lapsed)
+  @asked.get(who) == :lapsed
+    and not @is_finished
+    and taken < if who.group is :student { 2 } else { 1 }
 }
 
 fn Model.decline(edit self, who: Person) -> Bool {
