@@ -19,6 +19,7 @@ pub type Part =
   | missed_vote
   | declined
   | lapsed
+  | may_accept_late
   | not_drawn
 
 pub data OwnPart { part: Part, ticket: Int? = none }
@@ -61,6 +62,7 @@ fn part_on_panel(saved: Question, offer: Offer) -> Part {
     :invited => :invited(offer.reply_by)
     :seated => if saved.stage is :sitting { :seated } else { :missed_vote }
     :declined => :declined
+    :lapsed if saved.stage is :sitting and saved.has_empty_seat(offer.group) => :may_accept_late
     :lapsed => :lapsed
   }
 }

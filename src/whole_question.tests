@@ -232,6 +232,7 @@ fn Model.next_deadline(self) -> Moment {
 fn Model.part_of(self, who: Person) -> Part {
   match (@asked.get(who), @is_finished) {
     (some(:seated), true) => :missed_vote
+    (some(:lapsed), _) if @may_accept_late(who) => :may_accept_late
     (some(part), _) => part
     (none, true) => :not_drawn
     (none, false) => {

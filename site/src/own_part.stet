@@ -86,6 +86,19 @@ pub view OwnPartCard(report: Report, own: OwnPart) {
     </PartCard>
     :lapsed => <PartCard title="Your invitation ran out" ticket={own.ticket}>
       <p>"You were drawn, but didn't answer in time."</p>
+      if report.stage is :sitting {
+        <p>
+          "Your group's seats are all taken or offered to others. If one is left empty while the panel is sitting, you can accept it here."
+        </p>
+      }
+    </PartCard>
+    :may_accept_late => <PartCard title="Your invitation ran out" ticket={own.ticket}>
+      <p>
+        "You were drawn, but didn't answer in time. Your group has an empty seat, so you can still take it while the panel is sitting. If you do, the others on the panel will see your name."
+      </p>
+      <div>
+        <button class="primary" on.click={await Server.seats.accept(report.id)}>"Accept late"</button>
+      </div>
     </PartCard>
     :not_drawn => <PartCard title="Your turn didn't come" ticket={own.ticket}>
       <p>"Thank you for volunteering. Every question has a fresh draw."</p>
