@@ -16,6 +16,15 @@ pub fn by_name(db: State) -> List<Building> {
 
 export mutation add(user: User, edit db: State, edit tx: Tx, name: BuildingName) {
   access.check_manager(user)
+
+  // This isn't in BuildingName, since an earlier release may have saved such a name.
+  if name.has(';') {
+    fail calls.invalid(
+      "A name can't have a semicolon, since a roll separates buildings by semicolons.",
+      field: "name",
+    )
+  }
+
   if db.buildings.all().values().any(other => names.key(other) == names.key(name)) {
     fail calls.invalid("That building is already listed.", field: "name")
   }

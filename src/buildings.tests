@@ -1,9 +1,12 @@
 import test_tabs { css }
 import server/scenarios
 import ./account { joined, signed_in }
-import ./main { play }
+import ./campus { library_terms }
+import ./main { play, play_with_building }
+import ./manage
 import ./people { invited }
 import ./profile
+import ./questions
 
 // Has the admin add a building, and returns its id.
 pub fn added_building(name: Str) -> Text {
@@ -27,6 +30,30 @@ test "a manager lists buildings, each once, and removes one" with scenarios, tes
     tab.click("Remove gym")
     tab.click("Remove it")
     expect tab.texts(css(".list li > div")) == ["Main Library"]
+  })
+}
+
+test "a new name can't have a semicolon, and the manager is told why" with scenarios, test_tabs {
+  play(() => {
+    tab = invited("mo", :manager).0.open_tab("/buildings")
+    tab.type("New building", "Arts; Crafts")
+    tab.click("Add")
+    expect tab.is_visible(
+      "A name can't have a semicolon, since a roll separates buildings by semicolons."
+    )
+    tab.type("New building", "Arts, Crafts")
+    tab.click("Add")
+    expect tab.texts(css(".list li > div")) == ["Arts, Crafts"]
+  })
+}
+
+test "a name that was saved with a semicolon stays listed, and can have a question" with scenarios {
+  play_with_building("Arts; Crafts", () => {
+    (mo, _) = invited("mo", :manager)
+    [listed] = mo.send(Server.buildings.list()) else panic("there's one building")
+    id = mo.send(Server.manage.post(library_terms(listed.id)))
+    expect listed.name == "Arts; Crafts"
+      and mo.send(Server.questions.get(id)).building == listed.name
   })
 }
 
