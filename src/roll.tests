@@ -166,6 +166,17 @@ test "an admin previews a roll, confirms it, and downloads it" {
   })
 }
 
+test "on a wide screen, a preview's three numbers are side by side" {
+  test_tabs.browser_only()
+  play(() => {
+    (_, tab) = (two_buildings(), signed_in("admin").open_tab("/roll"))
+    tab.resize(each(640, 1280), 800)
+    choose_file(tab, roll_a)
+    [added, dropped, changed] = tab.bounding_boxes(css(".stats dd")) else panic("there are three")
+    expect added.y == dropped.y and dropped.y == changed.y
+  })
+}
+
 test "a refused roll's problems are listed, and it can't be confirmed" {
   play(() => {
     (_, tab) = (two_buildings(), signed_in("admin").open_tab("/roll"))

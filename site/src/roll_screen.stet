@@ -111,7 +111,7 @@ view Problems(refusal: Refusal) {
 
 view Confirmation(changes: Changes, is_first: Bool, is_loading: Bool, on.confirm, on.cancel) {
   <form on.submit={on.confirm()}>
-    <dl class="stats">
+    <dl class="stats roll-changes">
       <div><dt>"Added"</dt><dd>{changes.added.with_commas()}</dd></div>
       <div><dt>"Dropped"</dt><dd>{changes.dropped.with_commas()}</dd></div>
       <div><dt>"Changed"</dt><dd>{changes.changed.with_commas()}</dd></div>
