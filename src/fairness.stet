@@ -87,7 +87,7 @@ pub fn gives_full_time(was: Panel, now: Panel, terms: Terms, at: Moment) -> Bool
   true
 }
 
-// Nobody declines an invitation after its deadline, or takes or leaves a seat once voting has ended.
+// Nobody declines after their deadline, or takes or leaves a seat once voting has ended.
 pub fn has_timely_answers(was: Panel, now: Panel, terms: Terms, at: Moment) -> Bool {
   for k, offer in now.offers {
     earlier = was.offers.get(k) else continue
@@ -103,9 +103,13 @@ pub fn has_timely_answers(was: Panel, now: Panel, terms: Terms, at: Moment) -> B
 pub fn keeps_latecomers_last(was: Panel, now: Panel, line: [Ticket], at: Moment) -> Bool {
   for k, offer in now.offers {
     earlier = was.offers.get(k) else continue
-    is_late = earlier.standing is :lapsed or (earlier.standing is :invited and at >= earlier.reply_by)
-    if is_late and offer.standing is :seated
-        and line.any(ticket => ticket.group == offer.group and not now.has_asked(ticket.member_id)) {
+    is_late =
+      earlier.standing is :lapsed or (earlier.standing is :invited and at >= earlier.reply_by)
+    if is_late
+        and offer.standing is :seated
+        and line.any(
+          ticket => ticket.group == offer.group and not now.has_asked(ticket.member_id)
+        ) {
       return false
     }
   }

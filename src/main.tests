@@ -8,7 +8,10 @@ pub fn play(scene: fn()) { scenarios.run(main, settings: scene_settings(), scene
 
 // The same, on data in which an earlier release has listed this building.
 pub fn play_with_building(name: state.BuildingName, scene: fn()) {
-  scenarios.run(() => { save_building(name); main() }, settings: scene_settings(), scene)
+  scenarios.run(() => {
+    save_building(name)
+    main()
+  }, settings: scene_settings(), scene)
 }
 
 // Only a manager's or an admin's change may list a building, so this adds the admin along with it.

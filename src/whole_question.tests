@@ -48,9 +48,8 @@ test "a whole question agrees with a plain model" (seed: Text, steps: Steps) {
   compare(seed, steps)
 }
 
-// Few of the runs above keep a panel sitting until invitations have run out down to its last
-// reserve.
-test "so does a panel whose first invitations mostly ran out" (
+// Starting here gives accepting late many more turns than the test above does.
+test "a panel whose first invitations mostly ran out agrees with the model" (
   seed: Text,
   punctual: Person,
   steps: Steps,

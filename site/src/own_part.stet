@@ -97,7 +97,9 @@ pub view OwnPartCard(report: Report, own: OwnPart) {
         "You were drawn, but didn't answer in time. Your group has an empty seat, so you can still take it while the panel is sitting. If you do, the others on the panel will see your name."
       </p>
       <div>
-        <button class="primary" on.click={await Server.seats.accept(report.id)}>"Accept late"</button>
+        <button class="primary" on.click={await Server.seats.accept(report.id)}>
+          "Accept late"
+        </button>
       </div>
     </PartCard>
     :not_drawn => <PartCard title="Your turn didn't come" ticket={own.ticket}>
