@@ -13,8 +13,10 @@ Joining and inviting give each mailbox one account, so ann@ can't join again as 
 
 A question can't have the building and title of another that's under way, since a second panel would be a redraw. If it's posted again later, the two pages link to each other. Rewording the title gets round both.
 
+Someone whose invitation ran out can press "Accept late" on the question's page, as long as the panel is sitting and their group has an empty seat. If the seat has gone to a reserve, it stays theirs.
+
 ## The campus's roll
-Until an admin loads a roll, people state their own group and buildings. From then on those come from the roll alone, only people on it can volunteer, and everyone whom it lists for a building is mailed when a question is posted there, even if they haven't joined. List the buildings first, and then give the Roll screen a CSV file of 1 to 30,000 people, like this:
+Until an admin loads a roll, people state their own group and buildings. From then on those come from the roll alone, only people on it can volunteer, and everyone whom it lists for a building is mailed when a question is posted there, even if they haven't joined. List the buildings first, with no semicolons in their names, and then give the Roll screen a CSV file of 1 to 30,000 people, like this:
 
     Name,Group,Email,Buildings
     "Lee, Ann",student,ann@example.com,Library; Pool
@@ -32,7 +34,8 @@ Accounts are matched by mailbox, so ann+lot@ gets Ann's line. A person listed un
 - **Tickets.** People volunteer only themselves, in their own group, and for a building that they've ticked, or that the roll lists for them once there is one. A manager or an admin can't volunteer, and whoever posted a question never holds a ticket for it, or changes or removes anyone else's. Each ticket gets the next number and keeps it, so no two in a draw share one. Nobody joins or leaves a draw after its time. A change that removes someone else's ticket, or moves it to another group, raises its question's count of that, and neither count ever goes down. That each rises by exactly one for each ticket is only tested.
 - **The draw.** A question's seal is its seed's, and neither ever changes. The draw has every ticket once and no others, in the order that this seed gives. It's never made early, and is never redrawn, edited or removed.
 - **Seats.** No account is offered two seats on one panel, and no group holds more than its seats. A seat is offered only to someone in the drawn order, once everyone of their group who is ahead of them has been asked. From the draw until voting ends, no seat is left empty while someone of its group is waiting.
-- **Invitations.** Each runs for the question's whole time to answer, or until voting ends if that's sooner. Its deadline never moves, it doesn't lapse before then, and it can't be answered afterward. Nobody accepts or declines for someone else.
+- **Invitations.** Each runs for the question's whole time to answer, or until voting ends if that's sooner. Its deadline never moves, it doesn't lapse before then, and it can't be declined afterward. Nobody accepts or declines for someone else, and whoever declined or stepped down stays out.
+- **Accepting late.** Only the person whose invitation ran out can, while the panel is sitting and before voting ends. It never gives their group more than its seats, takes anyone's seat or invitation, or passes over someone who is still in line. It moves no deadline and changes no vote. That it's offered and allowed whenever there's an empty seat is only tested.
 - **Votes.** A vote is cast only by someone in a seat, for themselves, for one of the options and in time. It's never changed or removed, and its voter keeps the seat. A panel doesn't finish until every seat has voted or is empty, or voting has ended.
 - **Discussions.** Only someone seated writes there, in their own name and before voting ends. A message is never edited or removed.
 - **People and buildings.** Only an admin sets someone else's name or group, or changes a group once it's chosen. Only a manager or an admin changes the list of buildings. Nobody ticks or unticks a listed building for someone else. An admin whose own question is under way isn't given the permission to disable, enable or promote an account. Inviting someone doesn't ask for it, and relies on Stet's refusing an address that's in use.
@@ -58,7 +61,7 @@ These are proved of what the server sends:
 - No two tickets in a draw have the same lot, which would take a collision in SHA-256.
 
 ## What's only tested
-Everything else, including that the order is evenly random, that draws and deadlines happen on time and survive a restart, that outsiders can't tell who is on a panel or how they voted, that only admins can see other people's lines of the roll, that a crash leaves a load whole or undone, what admins do to accounts, the links between questions, the mail, and what each screen shows. src/whole_question.tests compares generated runs of a panel with a plain model, src/roll_tickets.tests does the same for loads of the roll, and src/state.tests tries to break each rule. test/large_roll.py takes the largest roll through the built server, and needs Python 3.
+Everything else, including that the order is evenly random, that draws and deadlines happen on time and survive a restart, that outsiders can't tell who is on a panel or how they voted, that only admins can see other people's lines of the roll, that a crash leaves a load whole or undone, what admins do to accounts, the links between questions, that a new building's name has no semicolon, the mail, and what each screen shows. src/whole_question.tests compares generated runs of a panel with a plain model, src/roll_tickets.tests does the same for loads of the roll, and src/state.tests tries to break each rule. test/large_roll.py takes the largest roll through the built server, and needs Python 3. The test of the roll preview's layout needs Chromium, and only runs with `stet test --browser`.
 
 Whoever can read the server's data can see a seed before its draw, and who voted for what.
 
