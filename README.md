@@ -28,32 +28,36 @@ It needs the columns email, group and buildings, in any order, and ignores the r
 Accounts are matched by mailbox, so ann+lot@ gets Ann's line. A person listed under two mailboxes counts as two.
 
 ## What's proved
-`stet prove` shows these for every change that the server can save (src/rules.stet). Each save is also checked as it runs.
+`stet prove` shows that the server never saves a change that breaks these rules. Most are in src/rules.stet, which also checks each save as it runs.
 
 - **Questions.** Only its manager edits or withdraws a question, and only before the draw. Once anyone has volunteered, the only edit is to postpone it. No post or edit lets voting end more than 366 days after posting. No post or edit gives a question the building and title of another that's under way. Which titles count as the same is only tested. A question that has ended never changes.
-- **Tickets.** People volunteer only themselves, in their own group, and for a building that they've ticked, or that the roll lists for them once there is one. A manager or an admin can't volunteer, and whoever posted a question never holds a ticket for it, or changes or removes anyone else's. Each ticket gets the next number and keeps it, so no two in a draw share one. Nobody joins or leaves a draw after its time. A change that removes someone else's ticket, or moves it to another group, raises its question's count of that, and neither count ever goes down. That each rises by exactly one for each ticket is only tested.
-- **The draw.** A question's seal is its seed's, and neither ever changes. The draw has every ticket once and no others, in the order that this seed gives. It's never made early, and is never redrawn, edited or removed.
-- **Seats.** No account is offered two seats on one panel, and no group holds more than its seats. A seat is offered only to someone in the drawn order, once everyone of their group who is ahead of them has been asked. From the draw until voting ends, no seat is left empty while someone of its group is waiting.
-- **Invitations.** Each runs for the question's whole time to answer, or until voting ends if that's sooner. Its deadline never moves, it doesn't lapse before then, and it can't be declined afterward. Nobody accepts or declines for someone else, and whoever declined or stepped down stays out.
-- **Accepting late.** Only the person whose invitation ran out can, while the panel is sitting and before voting ends. It never gives their group more than its seats, takes anyone's seat or invitation, or passes over someone who is still in line. It moves no deadline and changes no vote. That it's offered and allowed whenever there's an empty seat is only tested.
+- **Volunteering.** People volunteer only themselves, in their own group, and for a building that they use. Until there's a roll, looking up their group and buildings is only tested. A manager or an admin can't volunteer. Whoever posted a question never holds a ticket for it, and never changes or removes anyone else's.
+- **Tickets.** Each ticket gets the next number and keeps it, so no two in a draw share one. Nobody joins or leaves a draw after its time. Removing someone else's ticket, or moving it to another group, raises its question's count of that, and neither count ever goes down. That a count rises by exactly one for each ticket is only tested.
+- **The draw.** A question's secret seed never changes, and nor does its seal, which is the seed's public hash. The draw has every ticket once and no others, in the order that this seed gives. It's never made early, and is never redrawn, edited or removed.
+- **Seats.** No account is offered two seats on one panel, and no group holds more than its seats. A seat is offered only to someone in the drawn order, once everyone of their group who is ahead of them has been asked. From the draw until voting ends, no seat is left empty while someone of its group hasn't been asked.
+- **Invitations to a seat.** Each runs for the question's whole time to answer, or until voting ends if that's sooner. Its deadline never moves, it doesn't run out before then, and it can't be declined afterward. Nobody accepts or declines for someone else, and whoever declined or stepped down stays out.
+- **Accepting late.** Only the person whose invitation ran out can, while the panel is sitting and before voting ends. It never gives their group more than its seats, takes anyone's seat or invitation, or passes over someone who is still in line. It moves no deadline and changes no vote.
 - **Votes.** A vote is cast only by someone in a seat, for themselves, for one of the options and in time. It's never changed or removed, and its voter keeps the seat. A panel doesn't finish until every seat has voted or is empty, or voting has ended.
 - **Discussions.** Only someone seated writes there, in their own name and before voting ends. A message is never edited or removed.
-- **People and buildings.** Only an admin sets someone else's name or group, or changes a group once it's chosen. Only a manager or an admin changes the list of buildings. Nobody ticks or unticks a listed building for someone else. An admin whose own question is under way isn't given the permission to disable, enable or promote an account. Inviting someone doesn't ask for it, and relies on Stet's refusing an address that's in use.
-- **The roll.** Only an admin's load changes what it says, never while a question of theirs is under way, and there's no going back to having none. Once there is one, nobody sets a group or ticks a building by hand. Every ticket for a draw still to come then belongs to the one account that's matched with a line listing that group and that building. A load changes no question or ticket whose draw's time has come, or that was withdrawn, and nothing then changes what that question says of the roll. Reading the file, choosing each line's account, and that a load keeps the tickets that do fit are only tested.
+- **People and buildings.** Only an admin sets someone else's name or group, or changes a group once it's chosen. Only a manager or an admin changes the list of buildings. Nobody ticks or unticks a listed building for someone else.
+- **An admin whose question is under way** can't disable or enable an account, or change its role, except by an invitation to join. Those aren't covered: the admin can still send one with any role, and replace or delete one that hasn't been accepted. That an invitation can't touch an account that's in use is left to Stet.
+- **The roll.** Only an admin's load changes it, and never while a question of theirs is under way. Once there's a roll, there's always one, and nobody sets a group or ticks a building by hand. Every ticket for a draw still to come then has its own line on the roll, with that group and that building. Once a question's draw is due, or it's withdrawn, no load changes it or its tickets, and what it says of the roll is fixed. Reading the file, choosing each line's account, and that a load keeps the tickets that do fit are only tested.
 
 These are proved of what the server sends:
-- **The decision** that's sent for a question's page is the count of its saved ballots, and isn't sent until the panel has finished. An option is chosen exactly when it has more votes than any other, and a tie names just the options that share the lead. The reasons under each option, and the results in the lists of questions, are only tested.
-- **The counts of admins' changes** that are sent for a question's page are the saved ones, whoever asks. The count of people who were disabled in their seats is sent exactly when the panel has finished, and never goes down. Finding those people is only tested.
-- **The roll's totals and count of loads** that are sent for a question's page are the ones saved with it. That they're counted right is only tested.
-- **The order is secret until the draw.** A seed is 32 random bytes, and only the draw is ever given a saved one, once its time has come. With any other saved seed, each query that's listed in src/secrecy.stet would send the same reply or refusal. That's all of them but the admins' list of people.
-- **Ballots and discussions** can be opened only by three functions in src/access.stet, and by the rules, which just allow or refuse a change. The three give a ballot only to its voter or once the panel has finished, and a discussion only to someone seated on that panel. That nothing else in a reply gives them away is only tested.
+- **The decision** on a question's page is the count of its saved votes, and isn't sent until the panel has finished. An option is chosen exactly when it has more votes than any other, and a tie names just the options that share the lead.
+- **The counts of admins' changes** on a question's page are the saved ones, whoever asks. The count of people who were disabled in their seats is sent exactly when the panel has finished, and never goes down. Finding those people is only tested.
+- **The roll's totals and count of loads** on a question's page are the ones saved with it. That they're counted right is only tested.
+- **The order is secret until the draw.** A seed is 32 random bytes. Once it's saved, only the draw is given it, and only when its time has come. What a screen is sent before then would be the same with any other saved seed (src/secrecy.stet). That proof leaves out the admins' list of people, the mail and the log.
+- **Votes and discussions are private.** The only code that can open them for a reply is in src/access.stet. It gives a vote only to its voter, or once the panel has finished, and a discussion only to someone seated on that panel. That nothing else in a reply gives them away is only tested.
 
 ### Where the proofs stop
-- They take Stet's store, its sign-in and the clock on trust, and say nothing about the page, or about how long a reply takes.
-- They're about accounts, and not people. Someone with two accounts can hold two seats, and an admin who didn't post a question can remove its tickets before the draw, though its page then says so.
-- The rules say what's never saved. That a fair request is accepted, and that a draw, a lapse or a finish does happen, is only tested.
+- They say what's never saved. It's only tested that a fair request is accepted, such as accepting late when a seat is empty, and that draws and deadlines do happen. So is that what's saved is what was sent, such as the option that a voter chose.
+- The rest of what a visitor is sent is only tested: the panel's makeup and empty seats, the drawn order, the reasons under each option, and the results in the lists of questions.
+- They're about accounts, and not people, so someone with two accounts can hold two seats.
+- They don't stop an admin from swaying a panel. One who didn't post the question can remove its tickets or disable its panelists, though its page then says so. Keeping someone from volunteering in the first place isn't counted. REVIEWS.md has the cases.
+- They take Stet's store, its sign-in and the clock on trust, and say nothing about the code in the browser, or about how long a reply takes.
 - They go by the app's own functions for a seal and a lot. That those are SHA-256, as the page says, is only tested. That a seal doesn't give its seed away rests on SHA-256.
-- Some rest on the saved rows' agreeing with each other (src/consistency.stet). Every change is proved to keep that true. Rows from an earlier release are checked when a new one first starts, and it doesn't start if they fail.
+- Some need the saved rows to agree with each other (src/consistency.stet). Every change is proved to keep that true. Rows from an earlier release are checked when a new one first starts, and it doesn't start if they fail.
 
 ## What's checked on every save, but not proved
 - Joining or inviting never adds an account at a mailbox that has one. ADMIN_EMAIL can, and accounts that already share one stay. Which addresses are one mailbox is only tested.
