@@ -51,3 +51,48 @@ You've settled these before, and they still work as described:
 - "Roof" gets a second panel while "Roof?" is under way, and the same goes for "Roof ?".
 - An outage from the draw until voting ends gives "Nobody voted".
 - Disabling one of two panelists lets the other decide alone, though the page then counts it.
+
+## 2027-01-09, a second review, of 0447c23
+I looked where the review above didn't, with the built server, a scene and Chromium. I found four more bugs, and none of them is in the drawn order, the passing on of seats, accepting late or the count. The code hasn't changed, so the first review's four are still open.
+
+These all held up:
+- A draw of 29,990 volunteers, whose order I worked out again myself. Its page checked it in under a second, 500 people then declined in turn, and everyone was mailed the result.
+- The largest panel, with 36 seats, six options and 3,600 messages of 2,000 characters. Its page opened in about 3 s.
+- Data from three earlier builds, with a panel sitting and mail waiting. Each upgrade kept the draws, votes and discussion, and took a roll. A data file that was cut short stopped the server, which said why.
+- Editing a question whose draw is in the hour that clocks repeat, editing from two tabs, and a reload after removing an option.
+- Typing while a message is being sent, and saving a roll's file again between its preview and its load.
+- Markup and control characters in a title, on the page and in mail, and reasons that are only Unicode spaces.
+- A relay that puts off some addresses with 450 or 452. With one in twenty of 30,000 put off, the rest had their call within a minute, and invitations weren't held up. With one in three, the call took about nine minutes.
+
+### Bugs, worst first
+**1. Someone on the roll whose domain has an accent is off it once they've joined.**
+- *Input.* The roll lists ida@bücher.example for the Library, and a question is posted there. In Chromium, she does as her call says, and creates an account by typing exactly that address.
+- *Right answer.* She can volunteer. NOTES.md says that an account is matched by its mailbox, and her mail said "You're on the campus's roll" and to "give this email address".
+- *What it did.* Her account was saved as ida@xn--bcher-kva.example. The question's page said "You aren't on the campus's roll, so you can't volunteer", and the admins' list had her as off it. Unlike the first review's bug 3, this takes no odd spelling, and would happen to everyone at that domain who joins in that browser.
+
+**2. Someone on the roll whose address has an accent before the @ can't join, be invited or sign in.**
+- *Input.* The roll lists zoë@example.com for the Library, and a question is posted there. In Chromium, she does as her call says.
+- *Right answer.* She joins and volunteers. The roll took her address as a good one, and the server mailed her there to say how to join. If the app can't serve such an address, the roll should be refused at her line.
+- *What it did.* The form said "A part followed by '@' should not contain the symbol 'ë'", and no code was mailed. Her mail says to ask an admin, whose "Invite someone" was refused in the same words. When I made her account by calling the server directly, it could volunteer, but "Sign in" and "Forgot your password?" refused her too.
+
+**3. A reserve who is disabled when their turn comes is never mailed their invitation, even once they're enabled.**
+- *Input.* A question has one student seat, two volunteers and 12 hours to answer. After the draw, an admin disables the reserve, the first student declines, and a minute later the admin enables the reserve again.
+- *Right answer.* The reserve is mailed, since nearly all of their 12 hours are left. NOTES.md says that people are emailed "when they're offered a seat", and leaves out a disabled account only for the call for volunteers. A reserve's page says "we'll email you".
+- *What it did.* The seat was kept for them, but no mail came. The invitation ran out, and the question ended as "Nobody voted". Their next mail was "A panel has finished". The page did count one person as disabled.
+
+**4. A title with an invisible mark gets a second panel, and neither page links to the other.**
+- *Input.* While "Roof" is under way for the Library, post "Roof" followed by U+2800, the blank Braille pattern.
+- *Right answer.* It's refused, as it is with U+200B. NOTES.md says that titles "can't differ only in case, spacing or invisible marks". README.md allows for rewording, but a reader can see that.
+- *What it did.* Both were drawn, and they decided differently. Their titles look the same in Chromium, and neither question lists the other as a namesake. The same mark got a second option "Close" and a second building "Library". "Rоof" with a Cyrillic о was accepted too, and also looks the same.
+
+### Gaps for the owner to decide
+I tried each of these, and each could hurt someone.
+
+- **Two panelists can write under one name.** A student joined as "Dr Cy Young", which was the teacher's name, and their messages looked alike. Once the student had stepped down, the discussion listed only the teacher, above both messages. The rule that nobody writes under another's name holds only of accounts.
+- **A question whose manager has left can't be called off.** I disabled its manager, with the draw 200 days away. An admin could neither withdraw it nor post the same title.
+- **Disabling an admin leaves their invitations open.** One invited a second address as an admin, and was then disabled. The link still worked, and gave an admin's account.
+- **A draw can be brought forward with no mail.** Before anyone had volunteered, I moved one from a week away to two minutes away. The call gives no date, so whoever had read the page and meant to come back would miss it.
+- **The first review's bug 3 may not need a domain with an accent.** With no roll, ann@example.com joined again as ann@ｅxample.com and ann@exａmple.com, which have full-width letters. The relay was given those as they were written, so they reach her only if it maps them to example.com, as IDNA does. My relay didn't test that.
+- **The first review's bug 2 also happens if the last column has a name.** Under `email,group,buildings,note`, the line `ann@example.com,student,Library,Pool` lost the Pool and her ticket. That's a valid file, and the preview doesn't say who is changed, or how.
+- **Two stray quotes hide the people between them.** With `"new` in one row's note and `27"` two rows down, a roll of three loaded as one person. That's valid CSV too.
+- **One Windows-1252 byte changes how a whole UTF-8 roll is read,** even if it has a byte-order mark. After I appended a row for René in that encoding, zoë@example.com was loaded as zoÃ«@example.com.
