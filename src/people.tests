@@ -1,12 +1,13 @@
 import test_tabs { css }
 import server/scenarios { TestClient, anonymous, checkpoint, day, wait }
-import ./account { mailed_code, signed_in }
-import ./campus { Campus }
+import ./account { joined, mailed_code, signed_in }
+import ./campus { Campus, library_terms }
 import ./main { play }
 import ./people
 import ./reset
 import ./roles { Role }
-import ./buildings
+import ./roll { load_roll }
+import ./buildings { added_building }
 import ./manage
 import ./seats
 
@@ -118,4 +119,56 @@ test "that admin is told why, can still invite, and has their say again once it 
 
     campus.mo.send(Server.people.set_disabled(id_of(campus.mo, "ann"), true))
   })
+}
+
+test "an admin can't keep anyone out of their own draw by an invitation" with scenarios {
+  play(() => {
+    (library, admin, (al, _)) =
+      (added_building("Library"), signed_in("admin"), invited("al", :admin))
+    load_roll("email,group,buildings\ndi@example.com,student,Library")
+    invited_at = checkpoint()
+    admin.send(Server.people.invite("Gil", "gil@example.com", :manager))
+    link = mailed_code("gil", invited_at)
+    campus = Campus {
+      mo: admin,
+      library,
+      id: admin.send(Server.manage.post(library_terms(library))),
+    }
+
+    wait(1m)
+
+    (everyone, since) = (admin.send(Server.people.list()), checkpoint())
+    for attempt in [
+      Server.people.invite("Di", "di@example.com", :manager),
+      Server.people.invite("Di", "di+2@example.com", :member),
+      Server.people.invite("Gil", "gil@example.com", :admin),
+      Server.people.withdraw(id_of(admin, "gil")),
+    ] {
+      expect admin.send(attempt) fails e
+        and e.kind is :forbidden
+        and e.message.contains("under way")
+    }
+
+    wait(1m)
+    expect admin.send(Server.people.list()) == everyone and since.outgoing_calls("MAIL").is_empty()
+    joined("di").send(campus.entering())
+    anonymous().send(Server.reset.set_password(link, "a-password"))
+    expect signed_in("gil").send(Server.account.me()) is some(gil)
+      and gil.is_manager
+      and not gil.is_admin
+
+    invite_and_delete(al)
+    if each(true, false) {
+      admin.send(Server.manage.withdraw(campus.id, "No need."))
+    } else {
+      wait(day * 2)
+    }
+
+    invite_and_delete(admin)
+  })
+}
+
+fn invite_and_delete(admin: TestClient) {
+  admin.send(Server.people.invite("Hal", "hal@example.com", :member))
+  admin.send(Server.people.withdraw(id_of(admin, "hal")))
 }
