@@ -14,10 +14,19 @@ import ./state { State }
 
 fn is_by(tx: Tx, least: Role) -> Bool { tx.role >= least.rank() }
 
+fn has_no_question(db: State, tx: Tx) -> Bool {
+  db.questions.all_by(it => it.current).values().all(it => it.manager_id != tx.user_id)
+}
+
 // ## People and buildings
 
 pub fn own_names(before: State, after: State, tx: Tx) -> Bool {
   after.names.all_changes(before.names, (id, _, _) => id == tx.user_id or is_by(tx, :admin))
+}
+
+// Each account has a row in `names`, even one that's only been invited.
+pub fn accounts_left_alone(before: State, after: State, tx: Tx) -> Bool {
+  after.names.all_changes(before.names, (id, _, _) => id == tx.user_id or has_no_question(before, tx))
 }
 
 // An account gets its name as it's added. Only ADMIN_EMAIL's is added by itself and as an admin.
@@ -59,8 +68,7 @@ pub fn roll_by_admins(before: State, after: State, tx: Tx) -> Bool {
 }
 
 pub fn loader_has_no_question(before: State, after: State, tx: Tx) -> Bool {
-  not is_load(before, after)
-    or before.questions.all_by(it => it.current).values().all(it => it.manager_id != tx.user_id)
+  not is_load(before, after) or has_no_question(before, tx)
 }
 
 pub fn nothing_by_hand(before: State, after: State) -> Bool {

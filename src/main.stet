@@ -33,13 +33,8 @@ claim never uses private_rows.read_as except [
 // Only the draw itself is ever given a saved seed.
 claim never uses access.seed_for_draw except [proceedings.advance]
 
-// Nobody's account is changed without `access.over_accounts`. The other two touch only invitations,
-// which the library refuses for an account that has been used.
-claim never uses members.as_staff except [
-  access.over_accounts,
-  people.Invitation.save,
-  people.withdraw,
-]
+// Nobody invites anyone, or changes or removes another's account, without `access.over_accounts`.
+claim never uses members.as_staff except [access.over_accounts]
 
 claim never uses members.allowed_by_app
 

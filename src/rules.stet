@@ -38,6 +38,12 @@ pub State is saved_state.Stored {
     )
     proved require own_names
 
+    accounts_left_alone = tx.keeps_rule(
+      "nobody adds, renames or removes another's account while a question of theirs is under way",
+      conditions.accounts_left_alone(before, after, tx),
+    )
+    proved require accounts_left_alone
+
     // This isn't proved, since a proof can't follow what Stet does to its own list of accounts.
     tx.guard_rule(
       "nobody joins or is invited at a mailbox that has an account",

@@ -85,6 +85,16 @@ test "only an admin can set someone else's name" {
   expect broken_by("mo", :manager, db => db.names.put("ann", "Ann")).contains("someone else's name")
 }
 
+test "an admin whose question is under way adds, renames and removes nobody else" {
+  var before = sample()
+  before.names.put("ann", "Ann")
+  expect broken_by("mo", :admin, db => db.names.put("mo", "Mo")) == ""
+  expect broken_by("mo", :admin, before: before, db => db.names.put(each("ann", "ed"), "Someone"))
+    .contains("another's account")
+  expect broken_by("mo", :admin, before: before, db => db.names.remove("ann"))
+    .contains("another's account")
+}
+
 // Returns whether the rules allow a new account, when ann@example.com has one. `by` is who adds it,
 // or none if it adds itself.
 fn allows_account(address: Str, role: Role, by: Str? = none) -> Bool {
