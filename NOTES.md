@@ -10,7 +10,7 @@
 - **A visitor** sees every question, its panel's makeup and empty seats, the drawn order by ticket number, and in the end the decision with its reasons. They change nothing.
 - **A member** is a student, a teacher or one of the staff. They volunteer for questions about the buildings that they use. If they're drawn, they accept or decline, and then vote and give their reasons.
 - **A facilities manager** lists buildings and posts questions. They can edit or withdraw only their own, and only before the draw. They can't volunteer, and see no more of a panel than a visitor does, unless they were in its draw before they were promoted.
-- **An admin** can do what a manager can. They also invite people, give roles, correct groups, load the roll and disable accounts. A manager can do none of that, since it would let them knock someone off a panel. For the same reason, an admin who has posted a question can only invite people, and read or preview a roll, until it has ended.
+- **An admin** can do what a manager can. They also invite people, give roles, correct groups, load the roll and disable accounts. A manager can do none of that, since it would let them knock someone off a panel. For the same reason, an admin whose question is under way can't add, change or remove anyone else's account, or load a roll. That includes sending, resending or deleting an invitation, though those that they sent earlier still work. They can list people, and read or preview a roll.
 
 ### Accounts
 - Nobody gets a second account by joining or being invited at a mailbox that has one, even a disabled or invited one. Two addresses are one mailbox if they match when case, and everything from the first + up to the @, are ignored.

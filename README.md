@@ -7,7 +7,7 @@ When repairs force a choice, a campus's facilities manager posts the options, an
 
 Sign in as that admin, add a building, and post a question. Others join with a code by email, which `stet run` prints. Make facilities managers on the People screen. There's no button for the draw, so to try one, set it a few minutes ahead. `stet run` and `stet test` need Node 22.15 or later.
 
-Admins can disable any account, including each other's, so give that role to someone outside the maintenance department. An admin who posts a question can't change accounts or load a roll until it has ended. A question's page counts the tickets that other admins removed or moved, and in the end the people who were disabled in their seats.
+Admins can disable any account, including each other's, so give that role to someone outside the maintenance department. An admin who posts a question can't change accounts, send or delete invitations, or load a roll until it has ended. So make a second admin before you post one. A question's page counts the tickets that other admins removed or moved, and in the end the people who were disabled in their seats.
 
 Joining and inviting give each mailbox one account, so ann@ can't join again as ann+2@. Someone with two real mailboxes can still join twice.
 
@@ -40,7 +40,7 @@ Accounts are matched by mailbox, so ann+lot@ gets Ann's line. A person listed un
 - **Votes.** A vote is cast only by someone in a seat, for themselves, for one of the options and in time. It's never changed or removed, and its voter keeps the seat. A panel doesn't finish until every seat has voted or is empty, or voting has ended.
 - **Discussions.** Only someone seated writes there, in their own name and before voting ends. A message is never edited or removed.
 - **People and buildings.** Only an admin sets someone else's name or group, or changes a group once it's chosen. Only a manager or an admin changes the list of buildings. Nobody ticks or unticks a listed building for someone else.
-- **An admin whose question is under way** can't disable or enable an account, or change its role, except by an invitation to join. Those aren't covered: the admin can still send one with any role, and replace or delete one that hasn't been accepted. That an invitation can't touch an account that's in use is left to Stet.
+- **An admin whose question is under way** can't invite anyone, resend or delete an invitation, disable or enable an account, or change its role or name.
 - **The roll.** Only an admin's load changes it, and never while a question of theirs is under way. Once there's a roll, there's always one, and nobody sets a group or ticks a building by hand. Every ticket for a draw still to come then has its own line on the roll, with that group and that building. Once a question's draw is due, or it's withdrawn, no load changes it or its tickets, and what it says of the roll is fixed. Reading the file, choosing each line's account, and that a load keeps the tickets that do fit are only tested.
 
 These are proved of what the server sends:

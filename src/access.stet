@@ -38,9 +38,9 @@ pub fn own_question(db: State, user: User, id: Str) -> Question {
   saved
 }
 
-// Returns the permission to change other people's accounts. An admin doesn't get it while a
-// question of theirs is under way, since they could pick its panel by shutting the others out. It's
-// withheld for every account, or a refusal would tell them who has volunteered.
+// Returns the permission to invite people and change their accounts. An admin doesn't get it while
+// a question of theirs is under way, since they could pick its panel by shutting the others out.
+// It's withheld for every account, or a refusal would tell them who has volunteered.
 pub fn over_accounts(db: State, tx: Tx, staff: Staff) -> members.Permission {
   claim succeeds == every id: Text {
     if db.questions.row(id) is some(saved) and saved.manager_id == tx.user_id {
@@ -50,7 +50,7 @@ pub fn over_accounts(db: State, tx: Tx, staff: Staff) -> members.Permission {
 
   if has_question_under_way(db, tx) {
     fail calls.forbidden(
-      "A question that you posted is under way, so another admin has to change accounts until it ends."
+      "A question that you posted is under way, so another admin has to change accounts and invitations until it ends."
     )
   }
 

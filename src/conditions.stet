@@ -26,7 +26,10 @@ pub fn own_names(before: State, after: State, tx: Tx) -> Bool {
 
 // Each account has a row in `names`, even one that's only been invited.
 pub fn accounts_left_alone(before: State, after: State, tx: Tx) -> Bool {
-  after.names.all_changes(before.names, (id, _, _) => id == tx.user_id or has_no_question(before, tx))
+  after.names.all_changes(
+    before.names,
+    (id, _, _) => id == tx.user_id or has_no_question(before, tx),
+  )
 }
 
 // An account gets its name as it's added. Only ADMIN_EMAIL's is added by itself and as an admin.

@@ -1,6 +1,6 @@
 // What admins do to other people's accounts. They can also demote or disable each other. Nobody can
 // change their own, so an admin is always left. An export that takes `Staff` is only for admins.
-// One who has a question under way can only invite people.
+// One who has a question under way can only list people.
 //
 // Nothing here sets a password or an address, since whoever can do that can sign in as anyone, and
 // read what's private to them. People choose their own passwords, by a link that's mailed to them.
@@ -75,7 +75,8 @@ data Invitation { name: UserName, email: Text, role: Role }
 
 Invitation is backend.Change {
   fn save(self, staff: Staff, edit db: State, edit tx: Tx) {
-    member = password_reset.invite(edit tx, @email, members.as_staff(staff), database)
+    permission = access.over_accounts(db, tx, staff)
+    member = password_reset.invite(edit tx, @email, permission, database)
 
     // Inviting someone again adds no account.
     if not db.names.has(member.id) {
@@ -83,15 +84,16 @@ Invitation is backend.Change {
       matching.rematch(edit db, member.name, [copy member])
     }
 
-    members.set_role(edit tx, member.id, @role.rank(), members.as_staff(staff), database)
+    members.set_role(edit tx, member.id, @role.rank(), permission, database)
     db.names.put(member.id, @name)
   }
 }
 
 // Removes someone who hasn't accepted, which ends their link and frees their address.
 export mutation withdraw(staff: Staff, edit db: State, edit tx: Tx, id: Text) {
+  permission = access.over_accounts(db, tx, staff)
   invitee = tx.members.get(id)
-  members.withdraw_invitation(edit tx, id, members.as_staff(staff), database)
+  members.withdraw_invitation(edit tx, id, permission, database)
   db.names.remove(id)
   db.groups.remove(id)
   if invitee is some(gone) {

@@ -101,15 +101,18 @@ test "an admin can't lock out someone who is drawn for their own question" with 
   })
 }
 
-test "that admin is told why, can still invite, and has their say again once it has ended"
-    with scenarios, test_tabs {
+test "that admin is told why, and has their say again once it has ended" with scenarios, test_tabs {
   play(() => {
     (campus, _) = (posted_by_an_admin(), invited("ann"))
     office = campus.mo.open_tab("/new")
     expect office.has_text(css(".alert"), "only another admin can change")
     for target in ["People", "Change ann@example.com", "Disable account"] { office.click(target) }
     expect office.screen().contains("A question that you posted is under way")
-    campus.mo.send(Server.people.invite("Bo", "bo@example.com", :manager))
+    for target in ["Done", "Invite someone"] { office.click(target) }
+    office.type("Their name", "Bo")
+    office.type("Their email", "bo@example.com")
+    office.click("Invite")
+    expect office.screen().contains("A question that you posted is under way")
 
     if each(true, false) {
       campus.mo.send(Server.manage.withdraw(campus.id, "No need."))

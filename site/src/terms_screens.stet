@@ -24,7 +24,7 @@ view NewQuestionScreen() at "/new" in Shell {
   </hgroup>
   if @me?.is_admin == true {
     <p class="alert terms">
-      "Until a question that you post has ended, only another admin can change people's groups and roles, or disable their accounts."
+      "Until a question that you post has ended, only another admin can change people's groups and roles, disable their accounts, or send and delete invitations."
     </p>
   }
   if @listed.is_empty() {
