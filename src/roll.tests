@@ -3,7 +3,7 @@ import test_tabs { BrowserTab, css }
 import server/scenarios { TestClient, anonymous, checkpoint, kill, start, wait }
 import ./account { joined, signed_in }
 import ./buildings { added_building }
-import ./campus { library_terms }
+import ./campus { Campus, library_terms }
 import ./main { play }
 import ./manage
 import ./people { invited }
@@ -101,6 +101,28 @@ test "a roll with a problem is refused whole, and nobody is mailed" {
       and e.message.starts_with("Line {lines[0]}: ")
     wait(1m)
     expect admin.send(Server.roll.download()) == before and since.outgoing_calls("MAIL").is_empty()
+  })
+}
+
+test "a building that has slipped into a cell with no column name costs nobody a ticket" {
+  play(() => {
+    ((_, pool), (mo, _), admin) = (two_buildings(), invited("mo", :manager), signed_in("admin"))
+    load_roll("email,group,buildings\nbo@example.com,student,Library; Pool")
+    campus = Campus { mo, library: pool, id: mo.send(Server.manage.post(library_terms(pool))) }
+    joined("bo").send(campus.entering())
+    file = upload(
+      each(
+        "email,group,buildings,\nbo@example.com,student,Library,Pool",
+        "email;group;buildings;\nbo@example.com;student;Library; Pool",
+        "email,group,buildings,,note\nbo@example.com,student,Library,Pool,",
+      )
+    )
+
+    expect admin.send(Server.roll.preview(file)) is :refused(refusal)
+      and refusal.problems.map(it => it.line) == [2]
+    seen = Seen.of(Changes { added: 0, dropped: 0, changed: 1 })
+    expect admin.send(Server.roll.load(file, seen)) fails e and e.message.starts_with("Line 2: ")
+    expect campus.volunteer_counts() == [1, 0, 0]
   })
 }
 

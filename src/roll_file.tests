@@ -59,6 +59,16 @@ test "other columns, blank lines, case, spaces and the separator make no differe
   ) == ["a@b.org staff lp"]
 }
 
+test "an empty cell needs no column name, and nor does one to the left of the buildings" {
+  expect read(
+    each(
+      "email,group,buildings,\nbo@b.org,student,Library; Pool,",
+      ",email,group,buildings\n1,bo@b.org,student,Library; Pool",
+    )
+  ) == ["bo@b.org student lp"]
+}
+
+expect read("email,group,buildings,note\nbo@b.org,student,Library,Pool") == ["bo@b.org student l"]
 expect read("{header}a@b.org,staff") == ["a@b.org staff "]
 
 test "a file in Windows-1252 keeps its accents and quotes" {
