@@ -71,6 +71,33 @@ test "an empty cell needs no column name, and nor does one to the left of the bu
 expect read("email,group,buildings,note\nbo@b.org,student,Library,Pool") == ["bo@b.org student l"]
 expect read("{header}a@b.org,staff") == ["a@b.org staff "]
 
+// A column besides the three. Its title or its value may be nothing but spaces.
+data Extra { is_named: Bool, is_filled: Bool, is_padded: Bool }
+
+fn Extra.cell(self, text: Str, has_text: Bool) -> Text {
+  if has_text { text } else if @is_padded { " \u{a0}" } else { "" }
+}
+
+test "however a roll is laid out, a value after the buildings is under a name or is refused" (
+  left: List<Extra>,
+  between: List<Extra>,
+  right: List<Extra>,
+  is_header_trimmed: Bool,
+) {
+  titles = [left, between, right].map(extras => extras.map(it => it.cell("note", it.is_named)))
+  values = [left, between, right].map(extras => extras.map(it => it.cell("Pool", it.is_filled)))
+  var top = titles[0] + ["email", "buildings"] + titles[1] + ["group"] + titles[2]
+  while is_header_trimmed and top.last() == "" { _ = top.pop() }
+  row = values[0] + ["a@b.org", "Library"] + values[1] + ["staff"] + values[2]
+  separator = each(",", ";", "\t")
+  file = "{top.join(separator)}\n{row.join(separator)}"
+  if (between + right).any(it => it.is_filled and not it.is_named) {
+    expect parse(file, listed()) fails e and e.problems.map(it => it.line) == [2]
+  } else {
+    expect read(file) == ["a@b.org staff l"]
+  }
+}
+
 test "a file in Windows-1252 keeps its accents and quotes" {
   expect read(concat([header, "a@b.org,staff,Zo", [0xeb, 0x92], "s  hall"])) == ["a@b.org staff z"]
 }
