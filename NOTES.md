@@ -60,7 +60,7 @@
 - Anyone with an email address may join. Until a roll is loaded, they state their own group and buildings, and nobody checks those. After that, someone who isn't on it has neither, can't volunteer, and is told to ask an admin.
 - A mailbox that has an account is refused just as an address in use is. Mail goes to an address with its + part. ADMIN_EMAIL can add an admin at any mailbox, and accounts that share one all work, so an invitation to one of them can be sent again.
 - With no roll, a member chooses their group once. After that, only an admin can change it.
-- A roll has 1 to 30,000 people. A missing column, a bad address, an unknown group, an unlisted building or a repeated mailbox refuses all of it. So does one of its three columns named twice, a value beyond the header's last column, or a quote that isn't closed. The first 100 problems are shown, each with the line of the file on which its row starts.
+- A roll has 1 to 30,000 people. A missing column, a bad address, an unknown group, an unlisted building or a repeated mailbox refuses all of it. So does one of its three columns named twice, a value to the right of the buildings column with no column name above it, or a quote that isn't closed. The first 100 problems are shown, each with the line of the file on which its row starts.
 - A roll's file may be up to 64 MB, in UTF-8 or Windows-1252, with commas, semicolons or tabs between its columns. A row of empty cells is a blank line, cells that a row leaves off are empty, and a building that's named twice on a line counts once.
 - A preview goes by mailbox. A person is changed if their group, their buildings or the + part of their address is. If another load has altered those three numbers by the time that the admin confirms, nothing is saved and they're shown the new ones.
 - The roll that an admin gets back has just the three columns, in order of mailbox.

@@ -23,7 +23,7 @@ Until an admin loads a roll, people state their own group and buildings. From th
     Cy,teacher,cy@example.com,Library
     Gil,staff,gil@example.com,
 
-It needs the columns email, group and buildings, in any order, and ignores the rest. You see how many people would be added, dropped and changed before you confirm. A load replaces the whole roll, so to correct one line, download the roll, edit it and load it again. In the draws that are still to come, a ticket that doesn't fit the new roll is removed or moved, counted and mailed, and a later load doesn't bring it back.
+It needs the columns email, group and buildings, in any order, and ignores the rest. A value to the right of the buildings that has no column name above it refuses the roll, since it may be a building. But a building that's typed under another column's name is lost, so keep each person's in one cell. You see how many people would be added, dropped and changed before you confirm. A load replaces the whole roll, so to correct one line, download the roll, edit it and load it again. In the draws that are still to come, a ticket that doesn't fit the new roll is removed or moved, counted and mailed, and a later load doesn't bring it back.
 
 Accounts are matched by mailbox, so ann+lot@ gets Ann's line. A person listed under two mailboxes counts as two.
 

@@ -75,8 +75,8 @@ fn has_email_column(text: Str, separator: csv.Separator) -> Bool {
 
 fn titles_in(header: [Text]) -> List<Text> { header.map(cell => unicode.trim(cell).lower_ascii()) }
 
-// Where the three columns are, and how many there are in all.
-data Columns { email: Int, group: Int, buildings: Int, count: Int }
+// Where the three columns are, and what each column is called.
+data Columns { email: Int, group: Int, buildings: Int, titles: List<Text> }
 
 type Reading {
   people: Map<Text, Entry> = Map(),
@@ -122,7 +122,12 @@ fn Reading.find_columns(edit self, header: [Text], line: Int) -> Columns? {
   email = @find_column(header, "email", line)
   group = @find_column(header, "group", line)
   buildings = @find_column(header, "buildings", line)
-  Columns { email: try email, group: try group, buildings: try buildings, count: header.size }
+  Columns {
+    email: try email,
+    group: try group,
+    buildings: try buildings,
+    titles: titles_in(header),
+  }
 }
 
 fn Reading.find_column(edit self, header: [Text], name: Str, line: Int) -> Int? {
@@ -137,11 +142,7 @@ fn Reading.find_column(edit self, header: [Text], name: Str, line: Int) -> Int? 
 }
 
 fn Reading.add_person(edit self, row: [Text], columns: Columns, line: Int) {
-  // With a comma for a semicolon, someone would otherwise lose a building unnoticed.
-  if row.size > columns.count and not are_blank(row[columns.count..]) {
-    @refusal.add(line, "There are more values than the header has columns.")
-  }
-
+  if stray_value(row, columns) is some(problem) { @refusal.add(line, problem) }
   (address, group_name) = (value_at(row, columns.email), value_at(row, columns.group))
   mailbox = @read_mailbox(address, line)
   group = Group.from_name(group_name.lower_ascii())
@@ -153,6 +154,20 @@ fn Reading.add_person(edit self, row: [Text], columns: Columns, line: Int) {
   if mailbox is some(key) and group is some(known) {
     @people[key] = Entry { address, group: known, building_ids }
   }
+}
+
+// With a comma for a semicolon, someone would otherwise lose a building unnoticed. A spreadsheet
+// pads the header with empty cells to the width of such a row.
+fn stray_value(row: [Text], columns: Columns) -> Text? {
+  for column in columns.buildings + 1..row.size {
+    value = unicode.trim(row[column])
+    if value.is_empty() { continue }
+    title =
+      columns.titles.get(column) else return "There are more values than the header has columns."
+    if title.is_empty() { return "{quoted(value)} is in a column that has no name." }
+  }
+
+  none
 }
 
 // A spreadsheet may leave off the empty cells at the end of a row.

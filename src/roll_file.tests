@@ -49,7 +49,7 @@ test "a roll is read whatever its line ends, with or without a byte-order mark" 
 test "other columns, blank lines, case, spaces and the separator make no difference" {
   expect read(
     each(
-      "\n,,\n BUILDINGS ,x,x,,\u{a0}Group, eMail\n \n,,,,,\n pool ;;LIB\u{200b}RARY; Pool;,1,2,3, STAFF , a@b.org \n",
+      "\n,,\n BUILDINGS ,x,x,,\u{a0}Group, eMail\n \n,,,,,\n pool ;;LIB\u{200b}RARY; Pool;,1,2,, STAFF , a@b.org \n",
       "email;group;buildings\na@b.org;staff;\"Pool; Library\"",
       "email\tgroup\tbuildings\na@b.org\tstaff\tPool; Library",
       "email,group,buildings,note\na@b.org, \"staff\" ,Pool;Library,6\" tall,,",
@@ -119,6 +119,9 @@ test "each problem is named with its line" {
       "8: The file can't be read from here on: a quote isn't closed.",
     ]
 }
+
+expect problems("email,group,buildings,\na@b.org,staff,Library, Pool")
+  == ["2: “Pool” is in a column that has no name."]
 
 test "an address has to be one that can join and be mailed" {
   address = each("ann", "ann@", "ann@b", "a n@b.org", "a@b@c.org", "Ann <a@b.org>", "a%c.org@b.org")
