@@ -1,4 +1,5 @@
 // Scenes get their users from `joined`, `signed_in` and `join_by_form`, and from people.tests.
+import smtp
 import test_tabs { BrowserTab, css, open_tab }
 import server/scenarios {
   Checkpoint, Reply, TestClient, anonymous, as_user, becomes_true, checkpoint, last_as_reply,
@@ -24,16 +25,19 @@ pub fn mailed_code(name: Str, since: Checkpoint) -> Text { code_at("{name}@examp
 // Returns the code in the newest mail to them, which starts with that or with a link that ends in
 // it.
 pub fn code_at(address: Str, since: Checkpoint) -> Text {
-  to_them: Text = "MAIL {address.lower_ascii()}"
+  recipient = smtp.Address.parse_international(address.lower_ascii()) else panic("not an address")
+  to_them: Text = "MAIL {recipient.with_ascii_domain().as_str()}"
   expect becomes_true(20s, () => not since.outgoing_calls(to_them).is_empty())
   line = copy last_as_reply(since.outgoing_calls(to_them)).body.lines()[0]
   Text(line.cut('#').1 else line)
 }
 
 // The settings in `play` add an admin, who is `signed_in("admin")`.
-pub fn signed_in(name: Str) -> TestClient {
-  signing_in = Server.account.sign_in("{name}@example.com", "a-password")
-  as_user(name).with_login(anonymous().post_call(signing_in))
+pub fn signed_in(name: Str) -> TestClient { signed_in_at("{name}@example.com") }
+
+pub fn signed_in_at(address: Str) -> TestClient {
+  reply = anonymous().post_call(Server.account.sign_in(address, "a-password"))
+  as_user(address.cut('@').0).with_login(reply)
 }
 
 pub fn join_by_form(tab: BrowserTab, name: Str) {

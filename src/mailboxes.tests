@@ -8,13 +8,13 @@ import ./reset
 with scenarios
 
 // Asks for a code at this address, and enters it.
-fn join_at(address: Str) {
+pub fn join_at(address: Str) {
   since = checkpoint()
   anonymous().send(Server.account.join("Someone", address, "a-password", none))
   anonymous().send(Server.account.join("Someone", address, "a-password", code_at(address, since)))
 }
 
-fn invite_at(address: Str) {
+pub fn invite_at(address: Str) {
   signed_in("admin").send(Server.people.invite("Someone", address, :member))
 }
 

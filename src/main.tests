@@ -1,7 +1,10 @@
 // Scenes run the real main on a simulated network, disk and clock.
+import unicode
 import server/scenarios
 import ./account { joined }  // so that stet eval has it
 import ./roles { Role }
+import ./roll_file { Entry }
+import ./state { RollLine, State }
 
 // Starts the server and runs a scene.
 pub fn play(scene: fn()) { scenarios.run(main, settings: scene_settings(), scene) }
@@ -9,13 +12,46 @@ pub fn play(scene: fn()) { scenarios.run(main, settings: scene_settings(), scene
 // The same, on data in which an earlier release has listed this building.
 pub fn play_with_building(name: state.BuildingName, scene: fn()) {
   scenarios.run(() => {
-    save_building(name)
+    save_as_admin((db, _) => db.buildings.insert("earlier", name))
     main()
   }, settings: scene_settings(), scene)
 }
 
-// Only a manager's or an admin's change may list a building, so this adds the admin along with it.
-fn save_building(name: state.BuildingName) {
+// The same as `play`, for a scene that calls `upgrade_with_roll`.
+pub fn play_with_upgrade(scene: fn()) {
+  scenarios.run(() => {
+    if Env.get("EARLIER_ROLL") is some(addresses) { save_roll(addresses) }
+    main()
+  }, settings: scene_settings(), scene)
+}
+
+// Restarts on a roll that an earlier release saved, which lists these students for every building.
+pub fn upgrade_with_roll(addresses: [Text]) {
+  scenarios.start(["ADMIN_EMAIL=earlier@example.com", "EARLIER_ROLL={addresses.join(" ")}"])
+}
+
+// That release ignored only an address's case and its + part.
+fn earlier_key(address: Str) -> Text {
+  (local, domain) = address.cut('@')
+  unicode.fold_simple("{local.cut('+').0}@{domain else ""}")
+}
+
+fn save_roll(addresses: Str) {
+  save_as_admin((db, everyone) => {
+    db.roll_loads += 1
+    for address in addresses.split(' ') {
+      accounts = everyone.filter(member => earlier_key(member.name) == earlier_key(address))
+      db.roll.put(earlier_key(address), RollLine {
+        entry: Entry { address, group: :student, building_ids: db.buildings.all().keys() },
+        member_id: accounts.first()?.id,
+      })
+    }
+  })
+}
+
+// Only a manager's or an admin's change may list a building or load a roll, so this adds the admin
+// along with it.
+fn save_as_admin(save: pure fn(edit State, [members.Member])) {
   with saved_state.Store = database.open(state.store_options) {
     members.add_admin_from_env_with(
       "ADMIN_EMAIL",
@@ -24,7 +60,7 @@ fn save_building(name: state.BuildingName) {
       Role.admin.rank(),
       (draft, admin) => {
         draft.state.names.insert(admin.id, "Admin")
-        draft.state.buildings.insert("earlier", name)
+        save(edit draft.state, draft.tx.members.list().items)
       },
     )
   }
