@@ -25,11 +25,16 @@ pub fn mailed_code(name: Str, since: Checkpoint) -> Text { code_at("{name}@examp
 // Returns the code in the newest mail to them, which starts with that or with a link that ends in
 // it.
 pub fn code_at(address: Str, since: Checkpoint) -> Text {
-  recipient = smtp.Address.parse_international(address.lower_ascii()) else panic("not an address")
-  to_them: Text = "MAIL {recipient.with_ascii_domain().as_str()}"
-  expect becomes_true(20s, () => not since.outgoing_calls(to_them).is_empty())
-  line = copy last_as_reply(since.outgoing_calls(to_them)).body.lines()[0]
+  expect becomes_true(20s, () => not mails_to(address, since).is_empty())
+  line = copy last_as_reply(mails_to(address, since)).body.lines()[0]
   Text(line.cut('#').1 else line)
+}
+
+// A domain is given to the relay in ASCII, if that makes the whole address so.
+fn mails_to(address: Str, since: Checkpoint) -> List<scenarios.OutgoingCall> {
+  recipient = smtp.Address.parse_international(address) else panic("that isn't an address")
+  to_them = "MAIL {recipient.with_ascii_domain().as_str()}".lower_ascii()
+  since.outgoing_calls("MAIL").filter(it => it.text.lower_ascii().starts_with(to_them))
 }
 
 // The settings in `play` add an admin, who is `signed_in("admin")`.

@@ -128,8 +128,17 @@ test "ADMIN_EMAIL may share a mailbox, and accounts that share one work as any o
 }
 
 // An address is put together from these, so the test knows its mailbox without parsing it.
-type Owner = ann | ann2
-type Domain = com | org
+table Owner | text: Str {
+  ann       | "ann"
+  ann2      | "ann2"
+  accented  | "änn"
+}
+
+table Domain | text: Str     | in_ascii: Str {
+  com        | "example.com" | "example.com"
+  org        | "example.org" | "example.org"
+  accented   | "exämple.com" | "xn--exmple-cua.com"
+}
 
 table Tag | text: Str {
   plain   | ""
@@ -146,6 +155,8 @@ data Arrival {
   tag: Tag,
   domain: Domain,
   is_upper: Bool,
+  is_in_ascii: Bool,
+  is_decomposed: Bool,
   is_then_disabled: Bool,
 }
 
@@ -158,9 +169,19 @@ test "however people arrive, each mailbox gets its first account and no other" (
   play(() => {
     admin = signed_in("admin")
     var first_at = Map<(Owner, Domain), Text>()
-    for Arrival { way, owner, tag, domain, is_upper, is_then_disabled } in arrivals {
-      address = "{owner.name}{tag.text}@example.{domain.name}"
-      typed = if is_upper { address.upper_ascii() } else { copy address }
+    for Arrival {
+      way,
+      owner,
+      tag,
+      domain,
+      is_upper,
+      is_in_ascii,
+      is_decomposed,
+      is_then_disabled,
+    } in arrivals {
+      address = "{owner.text}{tag.text}@{if is_in_ascii { domain.in_ascii } else { domain.text }}"
+      cased = if is_upper { unicode.upper(address) } else { copy address }
+      typed = if is_decomposed { unicode.nfd(cased) } else { cased }
       _ = (if way is :joins { join_at(typed) } else { invite_at(typed) }) catch e {
         expect first_at.has((owner, domain))
         expect e.code is some("taken" | "invited") or e.message == "That account has been disabled."
@@ -168,7 +189,7 @@ test "however people arrive, each mailbox gets its first account and no other" (
 
       _ = first_at.get_or_insert((owner, domain), address)
       accounts = admin.send(Server.people.list()).filter(person => person.may_change)
-      expect accounts.map(person => person.email.lower_ascii()) == first_at.values()
+      expect accounts.map(person => unicode.nfc(unicode.lower(person.email))) == first_at.values()
       if is_then_disabled and accounts.last() is some(newest) {
         admin.send(Server.people.set_disabled(newest.id, true))
       }

@@ -1,13 +1,15 @@
 // An address is one mailbox however it's spelled, also in data that an earlier release saved.
+import unicode
 import server/scenarios { TestClient, anonymous, checkpoint, start }
 import ./account { code_at, signed_in, signed_in_at }
 import ./campus { Campus }
+import ./mailboxes
 import ./mailboxes { invite_at, join_at }
 import ./main { play, play_with_upgrade, upgrade_with_roll }
 import ./people { Person }
 import ./profile
 import ./reset
-import ./roll { load_roll, upload }
+import ./roll { Changes, load_roll, previewed, upload }
 
 with scenarios
 
@@ -53,6 +55,87 @@ test "a roll can't list two spellings of one address" {
     _ = Campus()
     preview = signed_in("admin").send(Server.roll.preview(upload(roll_of([accented, ascii]))))
     expect preview is :refused(refusal) and refusal.problems.map(it => it.line) == [3]
+  })
+}
+
+// Each label has its accented and ASCII forms, as IDNA gives them.
+table Label | text: Str | in_ascii: Str {
+  plain     | "bucher"  | "bucher"
+  umlaut    | "bücher"  | "xn--bcher-kva"
+  sharp_s   | "straße"  | "xn--strae-oqa"
+  greek     | "σοφός"   | "xn--0xagbn4a"
+  hangul    | "한국"    | "xn--3e0b707e"
+  symbol    | "☃"       | "xn--n3h"
+}
+
+table Name | text: Str {
+  plain    | "zoe"
+  accented | "zoë"
+  stacked  | "việt"
+  dotted   | "İpek"
+}
+
+data Address { name: Name, first: Label, second: Label }
+
+data Spelling { is_first_ascii: Bool, is_second_ascii: Bool, is_upper: Bool, is_decomposed: Bool }
+
+fn Address.spelled(self, spelling: Spelling) -> Text {
+  first = if spelling.is_first_ascii { @first.in_ascii } else { @first.text }
+  second = if spelling.is_second_ascii { @second.in_ascii } else { @second.text }
+  var text = ""
+  for char in "{@name.text}@{first}.{second}.example".chars {
+    text.push_char(if spelling.is_upper { unicode.upper_char(char) } else { char })
+  }
+
+  if spelling.is_decomposed { unicode.nfd(text) } else { text }
+}
+
+test "two addresses are one mailbox just when they differ in spelling alone" (
+  a: Address,
+  b: Address,
+  first: Spelling,
+  second: Spelling,
+) {
+  expect mailboxes.key(a.spelled(first)) == mailboxes.key(a.spelled(second))
+  expect (mailboxes.key(a.spelled(first)) == mailboxes.key(b.spelled(second))) == (a == b)
+}
+
+data Spellings {
+  listed: Spelling,
+  joined: Spelling,
+  reset: Spelling,
+  signed_in: Spelling,
+  again: Spelling,
+}
+
+test "whichever spelling is used at each step, it's the same person" (
+  address: Address,
+  used: Spellings,
+  is_from_earlier_roll: Bool,
+) {
+  set_time_limit(3m)
+  play_with_upgrade(() => {
+    (campus, listed) = (Campus(), address.spelled(used.listed))
+    if is_from_earlier_roll {
+      upgrade_with_roll([copy listed])
+    } else {
+      load_roll(roll_of([copy listed]))
+    }
+
+    join_at(address.spelled(used.joined))
+
+    [saved] = on_roll() else panic("they aren't on the roll")
+    since = checkpoint()
+    anonymous().send(Server.reset.send_link(address.spelled(used.reset)))
+    anonymous().send(Server.reset.set_password(code_at(saved, since), "a-password"))
+    signed_in_at(address.spelled(used.signed_in)).send(campus.entering())
+
+    again = address.spelled(used.again)
+    expect invite_at(again) fails e and e.code == "taken"
+    expect previewed(signed_in("admin"), roll_of([copy again]))
+      == Changes { added: 0, dropped: 0, changed: 0 }
+    load_roll(roll_of([again]))
+    expect campus.volunteer_counts() == [1, 0, 0]
   })
 }
 
