@@ -13,13 +13,14 @@
 - **An admin** can do what a manager can. They also invite people, give roles, correct groups, load the roll and disable accounts. A manager can do none of that, since it would let them knock someone off a panel. For the same reason, an admin whose question is under way can't add, change or remove anyone else's account, or load a roll. That includes sending, resending or deleting an invitation, though those that they sent earlier still work. They can list people, and read or preview a roll.
 
 ### Accounts
-- Nobody gets a second account by joining or being invited at a mailbox that has one, even a disabled or invited one. Two addresses are one mailbox if they match when case, and everything from the first + up to the @, are ignored.
+- Nobody gets a second account by joining or being invited at a mailbox that has one, even a disabled or invited one, however its address is spelled. Two addresses are one mailbox if they differ only in spelling, or from the first + up to the @.
+- Spelling is case, whether an accent is encoded as one character or two, and whether a domain is in its accented form, its ASCII form or full-width letters. The accent itself counts, so bucher isn't bücher.
 - Only an admin, or someone who enters the code that was mailed there, learns that a mailbox has an account.
 
 ### The roll
 - Once there's a roll, groups and buildings come from it alone. Nobody chooses, ticks or corrects them by hand, and there's no going back to having none.
 - Once there's a roll, every ticket for a draw still to come belongs to someone whom it lists in that group and for that building, and no line of it has two tickets there.
-- An account is matched by its mailbox, whenever it joins. Where accounts share a mailbox, only one with the roll's exact address, ignoring case, is on the roll.
+- An account is matched by its mailbox, whenever it joins. Where accounts share a mailbox, at most one is on the roll. It has to have the roll's address, with the same + part, and one that has the roll's own spelling comes first.
 - A load replaces the whole roll, and is saved whole or not at all. It never changes a question whose draw's time has come, or that has been withdrawn.
 - The roll never changes a role, or enables or disables anyone. A building that it names stays listed.
 - Only admins see the roll. Anyone else learns just their own line and the totals. A preview says nothing about tickets.
@@ -59,6 +60,8 @@
 ## Other rules that a user would notice
 - Anyone with an email address may join. Until a roll is loaded, they state their own group and buildings, and nobody checks those. After that, someone who isn't on it has neither, can't volunteer, and is told to ask an admin.
 - A mailbox that has an account is refused just as an address in use is. Mail goes to an address with its + part. ADMIN_EMAIL can add an admin at any mailbox, and accounts that share one all work, so an invitation to one of them can be sent again.
+- Any spelling of an account's address signs in, resets its password or resends its invitation, but another + part doesn't. If several accounts have that address, each goes by its own spelling. An account keeps the spelling that it joined with.
+- A roll that an earlier release loaded stays as it is until the next load, which matches everyone afresh. If it lists one mailbox in two spellings, both lines are in its totals and its download, but only one is called to volunteer. If each has an account, only one of those is on the roll. The other can't volunteer, but keeps its tickets until that load, or until ADMIN_EMAIL adds an account.
 - With no roll, a member chooses their group once. After that, only an admin can change it.
 - A roll has 1 to 30,000 people. A missing column, a bad address, an unknown group, an unlisted building or a repeated mailbox refuses all of it. So does one of its three columns named twice, a value to the right of the buildings column with no column name above it, or a quote that isn't closed. The first 100 problems are shown, each with the line of the file on which its row starts.
 - A roll's file may be up to 64 MB, in UTF-8 or Windows-1252, with commas, semicolons or tabs between its columns. A row of empty cells is a blank line, cells that a row leaves off are empty, and a building that's named twice on a line counts once.
@@ -93,5 +96,5 @@
 - One vote is enough for a decision, and the result says how many of the seats voted. A tie is published as a tie.
 - Reasons are published as they were written, under the option that they were given for, with no name or group. They aren't taken down. Whoever runs the server can still find out who voted for what, and a small or unanimous panel gives it away.
 - People are emailed when a question is posted about a building that they use or is moved to one, when they're offered a seat, and when a question that they volunteered for ends, or has its draw or the end of its voting put off. Its manager is emailed when the panel finishes. If the relay is down or refuses a mail, an invitation is tried again for as long as it's open, and the others for three days.
-- With a roll, the call for volunteers goes once to each person whom it lists for the building: at their account's address, or else at the roll's, saying how to join. That includes a mailbox whose accounts all lack the roll's exact address, where joining is refused and they have to ask an admin. A disabled account gets none, and nor does someone who is dropped while the mail waits. Moving a question is a new call, to everyone listed for its new building. Loading a roll sends no call.
+- With a roll, the call for volunteers goes once to each person whom it lists for the building: at their account's address, or else at the roll's, saying how to join. That includes a mailbox whose accounts all lack the roll's address, where joining is refused and they have to ask an admin. A disabled account gets none, and nor does someone who is dropped while the mail waits. Moving a question is a new call, to everyone listed for its new building. Loading a roll sends no call.
 - A panelist can write up to 100 messages in the discussion, and can't edit them. Someone who steps down can no longer read it, though their messages stay.

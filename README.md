@@ -9,7 +9,7 @@ Sign in as that admin, add a building, and post a question. Others join with a c
 
 Admins can disable any account, including each other's, so give that role to someone outside the maintenance department. An admin who posts a question can't change accounts, send or delete invitations, or load a roll until it has ended. So make a second admin before you post one. A question's page counts the tickets that other admins removed or moved, and in the end the people who were disabled in their seats.
 
-Joining and inviting give each mailbox one account, so ann@ can't join again as ann+2@. Someone with two real mailboxes can still join twice.
+Joining and inviting give each mailbox one account, so ann@ can't join again as ann+2@, and ida@bücher.example can't as ida@xn--bcher-kva.example. Ida can sign in with either. Someone with two real mailboxes can still join twice.
 
 A question can't have the building and title of another that's under way, since a second panel would be a redraw. If it's posted again later, the two pages link to each other. Rewording the title gets round both.
 
@@ -25,7 +25,7 @@ Until an admin loads a roll, people state their own group and buildings. From th
 
 It needs the columns email, group and buildings, in any order, and ignores the rest. A value to the right of the buildings that has no column name above it refuses the roll, since it may be a building. But a building that's typed under another column's name is lost, so keep each person's in one cell. You see how many people would be added, dropped and changed before you confirm. A load replaces the whole roll, so to correct one line, download the roll, edit it and load it again. In the draws that are still to come, a ticket that doesn't fit the new roll is removed or moved, counted and mailed, and a later load doesn't bring it back.
 
-Accounts are matched by mailbox, so ann+lot@ gets Ann's line. A person listed under two mailboxes counts as two.
+Accounts are matched by mailbox, so ann+lot@ gets Ann's line. A person listed under two mailboxes counts as two. If an earlier release loaded your roll and it has addresses with accents, load it again, so that everyone is matched.
 
 ## What's proved
 `stet prove` shows that the server never saves a change that breaks these rules. Most are in src/rules.stet, which also checks each save as it runs.

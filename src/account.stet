@@ -43,14 +43,19 @@ export mutation join(
     member = user.to_member()
     mailboxes.check_joining(draft.tx.members, member)
     draft.state.names.insert(user.id, name)
-    matching.rematch(edit draft.state, member.name, [copy member])
+    matching.fill_line(edit draft.state, member.name, [copy member])
   })
 }
 
 export mutation sign_in(edit session: Session, email: Text, password: Password) by anyone {
   safe to repeat
 
-  backend.sign_in(edit session, email, password, database)
+  backend.sign_in(
+    edit session,
+    mailboxes.sign_in_name(database.members(), email),
+    password,
+    database,
+  )
 }
 
 export mutation change_password(

@@ -284,8 +284,8 @@ pub fn tickets_fit_roll(before: State, after: State, tx: Tx) -> Bool {
 fn fits_roll(db: State, key: (Text, Text), now: Moment) -> Bool {
   (some(ticket), some(saved)) = (db.tickets.get(key), db.questions.get(key.0)) else return true
   if not saved.is_open(now) { return true }
-  entry = db.entry_of(key.1) else return false
-  entry.group == ticket.group and entry.building_ids.has(saved.terms.building_id)
+  (_, line) = db.roll.find(it => it.member, key.1) else return false
+  line.entry.group == ticket.group and line.entry.building_ids.has(saved.terms.building_id)
 }
 
 // What's proved of all the tickets at once. A line has one account, which has one ticket in a draw,

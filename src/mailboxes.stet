@@ -1,20 +1,62 @@
 // A mailbox gets one account, so that its owner can't take several seats.
+import charset
 import error
 import unicode
+import server/account as server_account
 import server/members { Member, Members }
 
-// Two addresses have the same key if they differ only in case, or from the first + up to the @.
-pub fn key(address: Str) -> Text {
-  (local, domain) = address.cut('@')
-  unicode.fold_simple("{local.cut('+').0}@{domain else panic("an address has an @")}")
+// Two addresses have the same key if they differ only in spelling, or from the first + up to the @.
+pub fn key(address: Str) -> Text { "{untagged(address)}@{normal_domain(address)}" }
+
+pub fn is_same_address(a: Str, b: Str) -> Bool { normal_address(a) == normal_address(b) }
+
+fn normal_address(address: Str) -> Text {
+  "{caseless(address.cut('@').0)}@{normal_domain(address)}"
 }
 
-pub fn is_same_address(a: Str, b: Str) -> Bool { unicode.fold_simple(a) == unicode.fold_simple(b) }
+fn untagged(address: Str) -> Text { caseless(address.cut('@').0.cut('+').0) }
+
+// This is the accented form, since only that shows that σ and ς are one letter. NFKC turns
+// full-width letters into plain ones, as IDNA does.
+fn normal_domain(address: Str) -> Text {
+  domain = address.cut('@').1 else panic("an address has an @")
+  caseless(charset.host_to_unicode(unicode.nfkc(domain)))
+}
+
+// This ignores how accents are encoded too.
+fn caseless(text: Str) -> Text {
+  if text.is_ascii() { return text.lower_ascii() }
+  unicode.nfc(unicode.fold_simple(unicode.nfd(text)))
+}
+
+// Returns the account that has this address in any spelling. If several do, it's the one that has
+// this spelling.
+pub fn owner_of(address: Str, accounts: [Member]) -> Member? {
+  owners = accounts.filter(member => is_same_address(member.name, address))
+  spelling = unicode.nfc(address)
+  owners.first_where(member => unicode.equals_no_case(unicode.nfc(member.name), spelling))
+    else owners.first()
+}
+
+// Stet finds an account by the form of the domain that it was saved with, so this returns that.
+pub fn as_saved(everyone: Members, address: Str) -> Text? {
+  if not server_account.is_email(address) { return none }
+  owner_of(address, accounts_at(everyone, address))?.name
+}
+
+// The name to sign in with, or to reset the password of. Stet limits the tries at each name, so an
+// address has one name even if it has no account, or those limits would tell that it hasn't.
+pub fn sign_in_name(everyone: Members, address: Str) -> Text {
+  if not server_account.is_email(address) { return address }
+  as_saved(everyone, address) else normal_address(address)
+}
 
 // Returns the accounts at this address's mailbox, including any that are disabled or invited.
 pub fn accounts_at(everyone: Members, address: Str) -> List<Member> {
-  mailbox = key(address)
-  everyone.list().items.filter(member => key(member.name) == mailbox)
+  // Each sign-in calls this, and a domain is the slow part of a key.
+  (mailbox, user) = (key(address), untagged(address))
+  everyone.list().items
+    .filter(member => untagged(member.name) == user and key(member.name) == mailbox)
 }
 
 // The same for every mailbox that has an account.

@@ -10,32 +10,36 @@ import ./volunteering
 // Returns the id of the account that's on the roll, among all those at this entry's mailbox.
 pub fn holder(entry: Entry, accounts: [Member]) -> Text? {
   if accounts is [only] { return copy only.id }
-  accounts.first_where(account => mailboxes.is_same_address(account.name, entry.address))?.id
+  mailboxes.owner_of(entry.address, accounts)?.id
 }
 
-// Joining, inviting and deleting an invitation call this, with all the accounts now at that
-// mailbox.
-pub fn rematch(edit db: State, address: Str, accounts: [Member]) {
-  displaced = set_holder(edit db, address, accounts) else return
-  if not db.tickets.all_with_key(it => it.member, displaced).keys().is_empty() {
-    panic("only an invitee loses their line this way, and they have no tickets")
+// Matches this mailbox's line, unless it has an account already. Joining, inviting and deleting an
+// invitation call this, with all the accounts now at that mailbox.
+pub fn fill_line(edit db: State, address: Str, accounts: [Member]) {
+  (key, line) = db.line_at(mailboxes.key(address)) else return
+  if line.member_id is not none { return }
+  db.roll.put(key, RollLine { ..line, member_id: holder(line.entry, accounts) })
+}
+
+pub fn remove_invitee(edit db: State, member_id: Str) {
+  if not db.tickets.all_with_key(it => it.member, member_id).keys().is_empty() {
+    panic("an invitee has no tickets")
   }
+
+  vacate_line(edit db, member_id)
 }
 
 // ADMIN_EMAIL may come to share a volunteer's mailbox, which can take them off the roll.
 pub fn rematch_for_new_admin(edit db: State, edit tx: Tx, address: Str) {
   if not db.has_roll() { return }
   if not access.is_admin_with_no_question(db, tx) { panic("a new admin has posted nothing") }
-  _ = set_holder(edit db, address, mailboxes.accounts_at(tx.members, address))
+  accounts = mailboxes.accounts_at(tx.members, address)
+  for account in accounts { vacate_line(edit db, account.id) }
+  fill_line(edit db, address, accounts)
   volunteering.follow_roll(edit db, edit tx)
 }
 
-// Returns the account that has lost this mailbox's line, if any.
-fn set_holder(edit db: State, address: Str, accounts: [Member]) -> Text? {
-  mailbox = mailboxes.key(address)
-  was = try db.roll.get(mailbox)
-  member_id = holder(was.entry, accounts)
-  if member_id == was.member_id { return none }
-  db.roll.put(mailbox, RollLine { ..was, member_id })
-  was.member_id
+fn vacate_line(edit db: State, member_id: Str) {
+  (key, line) = db.roll.find(it => it.member, member_id) else return
+  db.roll.put(key, RollLine { ..line, member_id: none })
 }

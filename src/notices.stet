@@ -8,8 +8,9 @@ import server/mail
 import server/saved_state { Tx }
 import ../share/groups { Group }
 import ./mail_settings
+import ./mailboxes
 import ./question { Question }
-import ./state { database, State }
+import ./state { database, RollLine, State }
 
 pub type Occasion =
   | posted
@@ -27,8 +28,8 @@ fn Occasion.is_about_ticket(self) -> Bool {
   self is :ticket_removed | :ticket_moved | :removed_by_roll | :moved_by_roll
 }
 
-// A call to someone on the roll has their `mailbox` and an empty `member_id`, since they may join
-// while it waits.
+// A call to someone on the roll has their line's key as `mailbox`, and an empty `member_id`, since
+// they may join while it waits.
 data Notice { occasion: Occasion, question_id: Text, member_id: Text, mailbox: Text? = none }
 Notice is Json { is_saved = true }
 
@@ -86,7 +87,7 @@ data Recipient { address: Text, has_account: Bool }
 fn recipient_of(notice: Notice) -> Recipient? {
   var member_id = notice.member_id
   if notice.mailbox is some(mailbox) {
-    line = try database.state().roll.get(mailbox)
+    line = try called_line(database.state(), mailbox)
     member_id = line.member_id
       else return Recipient { address: line.entry.address, has_account: false }
   }
@@ -94,6 +95,13 @@ fn recipient_of(notice: Notice) -> Recipient? {
   member = try database.members().get(member_id)
   if member.disabled and not notice.occasion.is_about_ticket() { return none }
   Recipient { address: member.name, has_account: true }
+}
+
+// A load may have respelled the key since the call was queued. If an earlier release's roll has
+// several lines at one mailbox, only the one that counts is called.
+fn called_line(db: State, queued_key: Str) -> RollLine? {
+  (key, line) = try db.line_at(mailboxes.key(queued_key))
+  if key == queued_key or not db.roll.has(queued_key) { line } else { none }
 }
 
 fn send(mailer: mail_settings.Mailer, site_url: Href, notice: Notice, waited: Duration) {
@@ -136,7 +144,7 @@ fn is_worth_sending(notice: Notice, saved: Question, waited: Duration) -> Bool {
 fn is_for_user_of(notice: Notice, building_id: Str) -> Bool {
   db = database.state()
   mailbox = notice.mailbox else return db.uses_building(notice.member_id, building_id)
-  db.roll.get(mailbox) is some(line) and line.entry.building_ids.has(building_id)
+  called_line(db, mailbox) is some(line) and line.entry.building_ids.has(building_id)
 }
 
 // The server doesn't know the reader's time zone, so deadlines are left to the page.

@@ -76,12 +76,13 @@ data Invitation { name: UserName, email: Text, role: Role }
 Invitation is backend.Change {
   fn save(self, staff: Staff, edit db: State, edit tx: Tx) {
     permission = access.over_accounts(db, tx, staff)
-    member = password_reset.invite(edit tx, @email, permission, database)
+    address = mailboxes.as_saved(tx.members, @email) else @email
+    member = password_reset.invite(edit tx, address, permission, database)
 
     // Inviting someone again adds no account.
     if not db.names.has(member.id) {
       mailboxes.check_inviting(tx.members, member)
-      matching.rematch(edit db, member.name, [copy member])
+      matching.fill_line(edit db, member.name, [copy member])
     }
 
     members.set_role(edit tx, member.id, @role.rank(), permission, database)
@@ -96,8 +97,9 @@ export mutation withdraw(staff: Staff, edit db: State, edit tx: Tx, id: Text) {
   members.withdraw_invitation(edit tx, id, permission, database)
   db.names.remove(id)
   db.groups.remove(id)
+  matching.remove_invitee(edit db, id)
   if invitee is some(gone) {
-    matching.rematch(edit db, gone.name, mailboxes.accounts_at(tx.members, gone.name))
+    matching.fill_line(edit db, gone.name, mailboxes.accounts_at(tx.members, gone.name))
   }
 }
 

@@ -68,12 +68,12 @@ fn building_names(db: State) -> Map<Text, Text> {
 }
 
 fn changes(db: State, people: Map<Text, Entry>) -> Changes {
-  kept = people.count((mailbox, _) => db.roll.has(mailbox))
+  kept = people.count((mailbox, _) => db.line_at(mailbox) is not none)
   Changes {
     added: people.size - kept,
     dropped: db.roll.size() - kept,
     changed: people.count(
-      (mailbox, now) => db.roll.get(mailbox) is some(was) and differ(was.entry, now)
+      (mailbox, now) => db.line_at(mailbox) is some((_, was)) and differ(was.entry, now)
     ),
   }
 }

@@ -1,15 +1,20 @@
 // An address is one mailbox however it's spelled, also in data that an earlier release saved.
 import unicode
-import server/scenarios { TestClient, anonymous, checkpoint, start }
+import server/members
+import server/saved_state
+import server/scenarios { TestClient, anonymous, checkpoint, start, wait }
+import ../share/terms { Terms }
 import ./account { code_at, signed_in, signed_in_at }
-import ./campus { Campus }
+import ./campus { Campus, library_terms, monday }
 import ./mailboxes
 import ./mailboxes { invite_at, join_at }
 import ./main { play, play_with_upgrade, upgrade_with_roll }
+import ./manage
 import ./people { Person }
 import ./profile
 import ./reset
 import ./roll { Changes, load_roll, previewed, upload }
+import ./state { database }
 
 with scenarios
 
@@ -48,6 +53,31 @@ test "another spelling gets no second account, but an address without the accent
 
     join_at("ida@bucher.example")
   })
+}
+
+test "an invitation is sent again to another spelling of its address" {
+  play(() => {
+    invite_at(ascii)
+    wait(1m)
+    since = checkpoint()
+    invite_at(accented)
+    anonymous().send(Server.reset.set_password(code_at(ascii, since), "a-password"))
+    expect everyone().map(it => copy it.email) == ["admin@example.com", ascii]
+  })
+}
+
+test "a domain's full-width letters are plain ones, and ß isn't ss" {
+  expect mailboxes.key("ann@ｅxａmple.com") == mailboxes.key("ann@example.com")
+  expect mailboxes.key("ann@straße.de") != mailboxes.key("ann@strasse.de")
+}
+
+test "an address is signed in to under one name, whether or not it has an account" {
+  var tx = saved_state.fake_tx("", monday)
+  if each(true, false) {
+    _ = members.add_account(edit tx, ascii, members.no_password(), database)
+  }
+
+  expect mailboxes.sign_in_name(tx.members, accented) == mailboxes.sign_in_name(tx.members, ascii)
 }
 
 test "a roll can't list two spellings of one address" {
@@ -179,5 +209,67 @@ test "accounts that turn out to share a mailbox keep their tickets, and one at m
     expect on_roll() == [listed] and campus.report().tickets_removed == 1
     expect both.filter(address => campus.part_of(signed_in_at(address)).ticket is not none)
       == [listed]
+  })
+}
+
+test "each of the accounts that share a mailbox signs in by its own spelling" {
+  play(() => {
+    campus = Campus()
+    both: List<Text> = each(
+      ["ann@example.com", "ann@ｅxample.com"],
+      ["İpek@example.com", "i\u{307}pek@example.com"],
+      ["zoë@example.com", "zoe\u{308}+2@example.com"],
+    )
+
+    for address in both { _ = earlier_volunteer(campus, address) }
+    expect both.map(address => campus.part_of(signed_in_at(address)).ticket) == [some(1), some(2)]
+  })
+}
+
+// The calls for volunteers that go out once the relay is up, if a question is posted while it's
+// down and then `meanwhile` happens. Each is whether it says how to join.
+fn calls_after(campus: Campus, meanwhile: fn()) -> List<Bool> {
+  scenarios.set_peer("smtp", :down)
+  _ = campus.mo.send(Server.manage.post(Terms { ..library_terms(campus.library), title: "Lifts?" }))
+  meanwhile()
+  wait(1m)
+  scenarios.set_peer("smtp", :ok)
+  since = checkpoint()
+  wait(1h)
+  since.outgoing_calls("MAIL").map(it => it.contains("To join"))
+}
+
+test "someone whom an admin listed again in their account's spelling stays on the roll, and is called once" {
+  play_with_upgrade(() => {
+    campus = Campus()
+    _ = earlier_volunteer(campus, ascii)
+    upgrade_with_roll([accented, ascii])
+    expect on_roll() == [ascii] and calls_after(campus, () => {}) == [false]
+  })
+}
+
+test "a call that's waiting outlasts a load that respells its line" {
+  play_with_upgrade(() => {
+    campus = Campus()
+    upgrade_with_roll([ascii])
+    expect calls_after(campus, () => load_roll(roll_of([ascii]))) == [true]
+  })
+}
+
+test "a mailbox that was listed twice is matched again as accounts come and go" {
+  play_with_upgrade(() => {
+    (_, admin) = (Campus(), signed_in("admin"))
+    (invitee, other) = each((accented, ascii), (ascii, accented))
+    invite_at(invitee)
+    start(["ADMIN_EMAIL={other}"])
+    upgrade_with_roll([accented, ascii])
+    start(["ADMIN_EMAIL={each("al@example.com", "ida+2@bücher.example")}"])
+    expect on_roll().size == 1
+    admin.send(
+      Server.people.withdraw(
+        (everyone().first_where(it => it.is_invited) else panic("not listed")).id
+      )
+    )
+    expect on_roll() == [other]
   })
 }

@@ -9,6 +9,7 @@ import server/store
 import ../share/groups { Group }
 import ./conditions
 import ./consistency
+import ./mailboxes
 import ./panel { Ticket }
 import ./question { Draw, Headcount, Question, Remark }
 import ./roles { Role }
@@ -32,6 +33,7 @@ pub type State {
 
   // The campus's roll, by mailbox, and how many times one has been loaded. Once there is one, it
   // takes the place of `groups` and `building_users`, so ask `group_of` and `uses_building`.
+  // An earlier release's keys may be spelled another way, so find a mailbox by `line_at`.
   pub roll: store.Table<Text, RollLine, store.InMemory, RollIndexes> = store.Table(),
   pub roll_loads: Size = 0,
 
@@ -58,16 +60,18 @@ pub State is store.Tables
 pub data RollLine { entry: Entry, member_id: Text? = none }
 
 pub data RollIndexes {
+  mailbox: store.Index<Text>,
   member: store.Index<Text>,
   building: store.Index<(Text, Text)>,  // by building and the group's name
 }
 
 pub RollIndexes is store.Indexes<Text, RollLine> {
-  fn add_keys(edit self, _mailbox: Text, line: RollLine) {
+  fn add_keys(edit self, _key: Text, line: RollLine) {
     claim every id: Text {
       @member.has(id) == ((old @member).has(id) or line.member_id == id)
     }
 
+    @mailbox.add(mailboxes.key(line.entry.address))
     if line.member_id is some(member_id) { @member.add_unique(member_id) }
     for id in line.entry.building_ids { @building.add((id, line.entry.group.name)) }
   }
@@ -112,6 +116,13 @@ pub fn State.takes_volunteers(self, question_id: Str, now: Moment) -> Bool {
 
 pub fn State.has_roll(self) -> Bool { @roll_loads > 0 }
 
+// Returns this mailbox's line, and its key. A roll that an earlier release loaded may list a
+// mailbox in several spellings, and then the first line that has an account is the one that counts.
+pub fn State.line_at(self, mailbox: Str) -> (Text, RollLine)? {
+  lines = @roll.all_with_key(it => it.mailbox, mailbox).to_list()
+  lines.first_where(((_, line)) => line.member_id is not none) else lines.first()
+}
+
 // What the roll says of this member, or none if they aren't on it.
 pub fn State.entry_of(self, member_id: Str) -> Entry? {
   claim if result is some(entry) {
@@ -120,8 +131,13 @@ pub fn State.entry_of(self, member_id: Str) -> Entry? {
     }
   }
 
-  (_, line) = try @roll.find(it => it.member, member_id)
-  line.entry
+  (key, line) = try @roll.find(it => it.member, member_id)
+  is_only_line = @roll.count_by(it => it.mailbox, key) == 1  // This saves working out its mailbox.
+  if is_only_line or @line_at(mailboxes.key(line.entry.address))?.0 == key {
+    line.entry
+  } else {
+    none
+  }
 }
 
 pub fn State.group_of(self, member_id: Str) -> Group? {
