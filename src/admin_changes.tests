@@ -9,6 +9,7 @@ import ./campus { Campus, library_terms, monday }
 import ./main { play }
 import ./notices { subjects }
 import ./panel { Offer, Panel, Standing }
+import ./parts
 import ./question { Question }
 import ./people { id_of, invited }
 import ./volunteering
@@ -159,6 +160,53 @@ test "once a panel has finished, its page tells of someone who was locked out of
     expect disclosed(campus).is_empty()
     second.send(Server.votes.cast(campus.id, 0, "Cost."))
     expect disclosed(campus) == ["1 person was disabled while holding an invitation or a seat."]
+  })
+}
+
+const drawn_subject = "You've been drawn for a panel"
+
+// The first in line has declined a panel's one seat at 10:00, while the reserve was disabled.
+// Returns the reserve's name.
+fn offered_while_disabled() -> (Campus, Text) {
+  campus = Campus(students: 1, teachers: 0, staff: 0)
+  everyone = campus.volunteers(students: 2, teachers: 0, staff: 0)
+  wait(day + 30m)
+  line = campus.in_line(everyone, :student)
+  (reserve, since) = ("student{campus.part_of(line[1]).ticket else 0}", checkpoint())
+  set_disabled(reserve, true)
+  wait(30m)
+  line[0].send(Server.seats.decline(campus.id))
+  expect subjects(reserve, since).is_empty()
+  (campus, reserve)
+}
+
+test "a reserve who was disabled when their turn came is told of it once they're enabled" {
+  play(() => {
+    ((campus, name), since) = (offered_while_disabled(), checkpoint())
+    kill()
+    start([])
+    wait(1h)
+    for _ in 0..2 {
+      set_disabled(name, false)
+      expect subjects(name, since) == [drawn_subject]
+    }
+
+    reserve = signed_in(name)
+    expect campus.part_of(reserve).part is :invited(reply_by)
+      and monday + day + 13h <= reply_by < monday + day + 13h + 1m
+    reserve.send(Server.seats.accept(campus.id))
+    reserve.send(Server.votes.cast(campus.id, 0, "Cost."))
+    expect disclosed(campus) == ["1 person was disabled while holding an invitation or a seat."]
+  })
+}
+
+test "one who is enabled too late is mailed no invitation, even if the server hasn't yet ended it" {
+  play(() => {
+    ((_, name), admin, since) = (offered_while_disabled(), signed_in("admin"), checkpoint())
+    enabling = Server.people.set_disabled(id_of(admin, name), false)
+    if each(true, false) { wait(12h + 1m) } else { scenarios.move_clock(12h + 1m) }
+    admin.send(enabling)
+    expect not subjects(name, since).has(drawn_subject)
   })
 }
 
