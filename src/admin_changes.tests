@@ -1,7 +1,7 @@
 // What's shown and mailed when an admin's change to an account touches a question.
 import tasks
 import test_tabs { css }
-import server/scenarios { anonymous, checkpoint, day, kill, start, wait }
+import server/scenarios { Checkpoint, anonymous, checkpoint, day, kill, start, wait }
 import ../share/groups { Group }
 import ../share/terms { Terms }
 import ./account { signed_in }
@@ -223,7 +223,25 @@ type Step =
 type Steps = List<Step> where it.size <= 8
 
 // What someone who watched the accounts and the drawn order all along would know, by place in line.
-type Watcher { disabled: Set<Int> = Set(), voted: Set<Int> = Set(), shut_out: Set<Int> = Set() }
+type Watcher {
+  since: Checkpoint,
+  disabled: Set<Int> = Set(),
+  voted: Set<Int> = Set(),
+  shut_out: Set<Int> = Set(),
+  could_answer: List<Bool> = [false, false, false],
+  mails_due: List<Int> = [0, 0, 0],
+}
+
+// Someone is mailed their invitation each time that they become able to answer it, and at no other.
+fn Watcher.check_mail(edit self, campus: Campus, line: [Text]) {
+  for place, standing in campus.standings(:student) {
+    can_answer = standing == :invited and not @disabled.has(place)
+    if can_answer and not @could_answer[place] { @mails_due[place] += 1 }
+    @could_answer[place] = can_answer
+  }
+
+  expect line.map(name => subjects(name, @since).count(it => it == drawn_subject)) == @mails_due
+}
 
 fn Watcher.look(edit self, campus: Campus) {
   if campus.report().stage is not :sitting { return }
@@ -258,12 +276,14 @@ fn Watcher.take_step(edit self, campus: Campus, line: [Text], step: Step) {
   }
 
   @look(campus)
+  @check_mail(campus, line)
 }
 
-// Takes these steps, lets the panel finish, and compares its page with what was watched.
+// Takes these steps, lets the panel finish, and compares its page and mail with what was watched.
 fn count_shut_out(seats: Int, steps: [Step]) -> Int {
+  var watcher = Watcher { since: checkpoint() }
   (campus, line) = drawn_from_three(seats)
-  var watcher = Watcher {}
+  watcher.check_mail(campus, line)
   for step in steps { watcher.take_step(campus, line, step) }
   if campus.report().stage is :sitting { expect disclosed(campus).is_empty() }
   while campus.report().stage is :sitting { watcher.take_step(campus, line, :five_hours) }
@@ -275,7 +295,7 @@ fn count_shut_out(seats: Int, steps: [Step]) -> Int {
   count
 }
 
-test "whatever happens to a panel, its page counts just those who were shut out of a seat" (
+test "whatever happens to a panel, just those who were shut out are counted, and all who can answer are told" (
   has_two_seats: Bool,
   steps: Steps,
 ) {
