@@ -90,6 +90,7 @@
 - Whoever accepts late is seated like anyone else, and no longer counts as having passed up a seat. Nobody is mailed about it. Pressing "Accept the seat" after the deadline, on a page that was left open, is accepting late.
 - Someone who has accepted can step down until they vote. That counts as declining.
 - A panelist who is disabled or promoted keeps their seat. A disabled one can't answer or vote, and a seat that they had accepted isn't passed on. A promoted one still votes, and sees the panel's names and discussion.
+- No invitation to a seat is mailed to a disabled account. Someone who goes from disabled to enabled while theirs is open is mailed it then, even if they've had it before. Their deadline doesn't move, and they're still counted as disabled.
 - An invitation ends when voting does, if that's sooner than the time to answer.
 - If the server is down at a deadline, it catches up when it starts. The ordering is the same either way. No deadline is extended, so if it's down from the draw until voting ends, the question ends as "Nobody voted".
 - A panelist can vote as soon as they've accepted. The panel finishes when every seat has voted or is empty, or else when voting ends.

@@ -210,6 +210,24 @@ test "one who is enabled too late is mailed no invitation, even if the server ha
   })
 }
 
+test "admins who enable someone at once mail them each of their invitations once" {
+  play(() => {
+    (roof, admins) = (Campus(), [signed_in("admin"), invited("al", :admin).0])
+    terms = Terms { ..library_terms(roof.library), title: "Lifts?" }
+    lifts = Campus { ..roof, id: roof.mo.send(Server.manage.post(terms)) }
+    roof.volunteer("ann", :student).send(lifts.entering())
+    wait(day + 1m)
+    set_disabled("ann", true)
+    (enabling, since) = (Server.people.set_disabled(id_of(admins[0], "ann"), false), checkpoint())
+    replies = tasks.map_index(4, i => admins[i % 2].post_call(enabling))
+    expect replies.all(reply => reply.status() == 200)
+    expect subjects("ann", since) == [drawn_subject, drawn_subject]
+    expect [roof.id, lifts.id].all(
+      id => since.outgoing_calls("MAIL ann@").any(it => it.contains(id))
+    )
+  })
+}
+
 type Place = Int where 0 <= it <= 2
 
 type Step =

@@ -131,6 +131,8 @@ export mutation set_disabled(
     volunteering.drop_open_tickets(edit db, edit tx, id)
     proceedings.record_shut_out(edit db, id, tx.now)
   } else {
+    was_disabled = tx.members.get(id)?.disabled == true
     members.enable(edit tx, id, permission, database)
+    if was_disabled { proceedings.mail_open_invitations(db, edit tx, id) }
   }
 }

@@ -88,3 +88,13 @@ pub fn record_shut_out(edit db: State, member_id: Str, now: Moment) {
     }
   }
 }
+
+// For a member who has just been enabled, since no invitation is mailed to a disabled account.
+pub fn mail_open_invitations(db: State, edit tx: Tx, member_id: Str) {
+  for key in db.tickets.all_with_key(it => it.member, member_id).keys() {
+    offer = access.question(db, key.0).panel.offer_to(member_id) else continue
+    if offer.standing is :invited and tx.now < offer.reply_by {
+      notices.queue(edit tx, :drawn, key.0, [copy key.1])
+    }
+  }
+}
