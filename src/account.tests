@@ -51,13 +51,17 @@ pub fn join_by_form(tab: BrowserTab, name: Str) {
     return sign_in_by_form(tab, name, "a-password")
   }
 
+  since = checkpoint()
+  ask_for_code(tab, name, "{name}@example.com")
+  tab.type("Code", mailed_code(name, since))
+  tab.click("Join")
+}
+
+pub fn ask_for_code(tab: BrowserTab, name: Str, address: Str) {
   tab.click("Create an account")
-  tab.type("Email", "{name}@example.com")
+  tab.type("Email", address)
   tab.type("Name", name)
   tab.type("Password", "a-password")
-  since = checkpoint()
-  tab.click("Join")
-  tab.type("Code", mailed_code(name, since))
   tab.click("Join")
 }
 

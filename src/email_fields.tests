@@ -1,0 +1,92 @@
+// The four forms that take an email address. `stet test --browser` tries them in Chromium.
+import test_tabs { BrowserTab, css, open_tab }
+import server/scenarios { checkpoint, wait }
+import ./account { ask_for_code, code_at, signed_in }
+import ./campus { Campus }
+import ./main { play }
+import ./roll { load_roll }
+
+with scenarios, test_tabs
+
+fn ask_for_link(tab: BrowserTab, address: Str) {
+  tab.click("Forgot your password?")
+  tab.type("Email", address)
+  tab.click("Send a link")
+}
+
+fn sign_in(tab: BrowserTab, address: Str, password: Str) {
+  tab.type("Email", address)
+  tab.type("Password", password)
+  tab.click(css("button", text: "Sign in"))
+}
+
+fn invite(office: BrowserTab, address: Str) {
+  office.click("Invite someone")
+  office.type("Their name", "Someone")
+  office.type("Their email", address)
+  office.click("Invite")
+}
+
+// Someone whom the roll lists at one spelling types another to join, or is invited at it. They
+// reset their password, sign in and volunteer.
+fn take_part(listed: Str, typed: Str, is_invited: Bool) {
+  campus = Campus()
+  load_roll("email,group,buildings\n{listed},student,Library")
+  (tab, address) = (open_tab("/sign-in"), typed.trim())
+  var since = checkpoint()
+  if is_invited {
+    invite(signed_in("admin").open_tab("/people"), typed)
+  } else {
+    ask_for_code(tab, "Someone", typed)
+    tab.type("Code", code_at(address, since))
+    tab.click("Join")
+    tab.click("Sign out")
+    tab.visit("/sign-in")
+    since = checkpoint()
+    ask_for_link(tab, typed)
+  }
+
+  tab.visit("/reset#{code_at(address, since)}")
+  tab.type("Password", "another-password")
+  tab.click("Set password")
+  tab.click("Sign in with it")
+  sign_in(tab, typed, "another-password")
+  tab.visit("/questions/{campus.id}")
+  tab.click("Volunteer")
+  expect tab.is_visible("You're in the draw")
+}
+
+test "someone with an accent in their address joins or is invited, signs in and volunteers" {
+  play(() => {
+    (listed, typed, is_invited) = each(
+      ("zoe\u{308}@example.com", "zo\u{eb}@example.com", false),
+      ("renée@example.com", "renée@example.com", true),
+      ("ida@bücher.example", "ida@bücher.example", false),
+    )
+
+    take_part(listed, typed, is_invited)
+  })
+}
+
+test "what isn't an address is refused with a reason, and nobody is mailed" {
+  play(() => {
+    form = each("join", "sign in", "reset", "invite")
+    tab = if form == "invite" {
+      signed_in("admin").open_tab("/people")
+    } else {
+      open_tab("/sign-in")
+    }
+
+    (typed, since) = (each("zoë", "zoë@example", "a@b.org, c@d.org"), checkpoint())
+    match form {
+      "join" => ask_for_code(tab, "Zoë", typed)
+      "sign in" => sign_in(tab, typed, "a-password")
+      "reset" => ask_for_link(tab, typed)
+      else => invite(tab, typed)
+    }
+
+    expect tab.is_visible("That isn't a valid email address.")
+    wait(1m)
+    expect since.outgoing_calls("MAIL").is_empty()
+  })
+}
