@@ -5,6 +5,7 @@ import ./account { ask_for_code, code_at, signed_in }
 import ./campus { Campus }
 import ./main { play }
 import ./roll { load_roll }
+import ./roll_file
 
 with scenarios, test_tabs
 
@@ -66,6 +67,43 @@ test "someone with an accent in their address joins or is invited, signs in and 
 
     take_part(listed, typed, is_invited)
   })
+}
+
+// Some of these change their size, or become another mark, when an address is normalized.
+table Piece  | text: Str {
+  capital    | "Ë"
+  decomposed | "e\u{308}"
+  han        | "用"
+  hebrew     | "א"
+  emoji      | "🙂"
+  dot        | "."
+  plus       | "+"
+  apostrophe | "'"
+  slash      | "/"
+  percent    | "%"
+  hyphen     | "-"
+  full_width | "ｅ"
+  greek_mark | "\u{37e}"
+  nukta      | "\u{958}".repeat(11)
+  long       | "x".repeat(58)
+}
+
+type Pieces = List<Piece> where it.size <= 2
+
+fn is_fit_for_roll(address: Str) -> Bool {
+  _ = roll_file.parse("email,group,buildings\n{address},student,", Map()) catch _ { return false }
+  true
+}
+
+test "any address that a roll accepts can be used on the page" (
+  user: Pieces,
+  domain: Pieces,
+  is_invited: Bool,
+) {
+  set_time_limit(5m)
+  address =
+    "a{user.map(it => Text(it.text)).join("")}@b{domain.map(it => Text(it.text)).join("")}.example"
+  if is_fit_for_roll(address) { play(() => take_part(address, address, is_invited)) }
 }
 
 test "what isn't an address is refused with a reason, and nobody is mailed" {
