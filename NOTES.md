@@ -59,6 +59,7 @@
 
 ## Other rules that a user would notice
 - Anyone with an email address may join. Until a roll is loaded, they state their own group and buildings, and nobody checks those. After that, someone who isn't on it has neither, can't volunteer, and is told to ask an admin.
+- Any address that a roll accepts can be typed to join, be invited, sign in or reset a password. Spaces around it are ignored, and what isn't an address is refused with a reason.
 - A mailbox that has an account is refused just as an address in use is. Mail goes to an address with its + part. ADMIN_EMAIL can add an admin at any mailbox, and accounts that share one all work, so an invitation to one of them can be sent again.
 - Any spelling of an account's address signs in, resets its password or resends its invitation, but another + part doesn't. If several accounts have that address, each goes by its own spelling. An account keeps the spelling that it joined with.
 - A roll that an earlier release loaded stays as it is until the next load, which matches everyone afresh. If it lists one mailbox in two spellings, both lines are in its totals and its download, but only one is called to volunteer. If each has an account, only one of those is on the roll. The other can't volunteer, but keeps its tickets until that load, or until ADMIN_EMAIL adds an account.

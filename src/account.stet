@@ -39,7 +39,8 @@ export mutation join(
 
   if not anyone_may_join { fail calls.forbidden("You need an invitation to join.") }
   account_mail.check_can_send()
-  backend.sign_up_with_code(edit session, email, password, code, database, (draft, user) => {
+  address = mailboxes.read_address(email)
+  backend.sign_up_with_code(edit session, address, password, code, database, (draft, user) => {
     member = user.to_member()
     mailboxes.check_joining(draft.tx.members, member)
     draft.state.names.insert(user.id, name)
@@ -50,12 +51,8 @@ export mutation join(
 export mutation sign_in(edit session: Session, email: Text, password: Password) by anyone {
   safe to repeat
 
-  backend.sign_in(
-    edit session,
-    mailboxes.sign_in_name(database.members(), email),
-    password,
-    database,
-  )
+  name = mailboxes.sign_in_name(database.members(), email)
+  backend.sign_in(edit session, name, password, database)
 }
 
 export mutation change_password(

@@ -33,7 +33,7 @@ pub fn code_at(address: Str, since: Checkpoint) -> Text {
 // A domain is given to the relay in ASCII, if that makes the whole address so.
 fn mails_to(address: Str, since: Checkpoint) -> List<scenarios.OutgoingCall> {
   recipient = smtp.Address.parse_international(address) else panic("that isn't an address")
-  to_them = "MAIL {recipient.with_ascii_domain().as_str()}".lower_ascii()
+  to_them = "MAIL {recipient.with_ascii_domain().smtp_text()}".lower_ascii()
   since.outgoing_calls("MAIL").filter(it => it.text.lower_ascii().starts_with(to_them))
 }
 

@@ -9,7 +9,6 @@ import ./campus { Campus, library_terms, monday }
 import ./main { play }
 import ./notices { subjects }
 import ./panel { Offer, Panel, Standing }
-import ./parts
 import ./question { Question }
 import ./people { id_of, invited }
 import ./volunteering

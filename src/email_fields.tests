@@ -63,6 +63,8 @@ test "someone with an accent in their address joins or is invited, signs in and 
       ("zoe\u{308}@example.com", "zo\u{eb}@example.com", false),
       ("renée@example.com", "renée@example.com", true),
       ("ida@bücher.example", "ida@bücher.example", false),
+      ("ann@example.com", " ann@example.com ", false),
+      ("ann@example.com", " ann@example.com ", true),
     )
 
     take_part(listed, typed, is_invited)

@@ -1,9 +1,27 @@
 // A mailbox gets one account, so that its owner can't take several seats.
+import calls
 import charset
 import error
+import smtp
 import unicode
 import server/account as server_account
 import server/members { Member, Members }
+
+// The roll and the forms share this test, so that whoever is listed can join and be mailed.
+pub fn is_address(text: Str) -> Bool {
+  server_account.is_email(text) and smtp.Address.parse_international(text) is not none
+}
+
+// For what's typed in a form, where a phone's keyboard may add a space.
+pub fn read_address(typed: Str) -> Text {
+  address = unicode.trim(typed)
+  if not is_address(address) { fail not_an_address() }
+  address
+}
+
+fn not_an_address() -> calls.CallError {
+  calls.invalid("That isn't a valid email address.", field: "email")
+}
 
 // Two addresses have the same key if they differ only in spelling, or from the first + up to the @.
 pub fn key(address: Str) -> Text { "{untagged(address)}@{normal_domain(address)}" }
@@ -40,14 +58,15 @@ pub fn owner_of(address: Str, accounts: [Member]) -> Member? {
 
 // Stet finds an account by the form of the domain that it was saved with, so this returns that.
 pub fn as_saved(everyone: Members, address: Str) -> Text? {
-  if not server_account.is_email(address) { return none }
   owner_of(address, accounts_at(everyone, address))?.name
 }
 
 // The name to sign in with, or to reset the password of. Stet limits the tries at each name, so an
 // address has one name even if it has no account, or those limits would tell that it hasn't.
-pub fn sign_in_name(everyone: Members, address: Str) -> Text {
-  if not server_account.is_email(address) { return address }
+pub fn sign_in_name(everyone: Members, typed: Str) -> Text {
+  // This asks less than `is_address`, since ADMIN_EMAIL may be one that can't be mailed.
+  address = unicode.trim(typed)
+  if not server_account.is_email(address) { fail not_an_address() }
   as_saved(everyone, address) else normal_address(address)
 }
 

@@ -68,7 +68,7 @@ export query list(staff: Staff) -> List<Person> {
 // and Invitation's `save` is the transaction.
 export mutation invite(_: Staff, name: UserName, email: Text, role: Role) -> After<Invitation, ()> {
   account_mail.check_can_send()
-  After(Invitation { name, email, role })
+  After(Invitation { name, email: mailboxes.read_address(email), role })
 }
 
 data Invitation { name: UserName, email: Text, role: Role }

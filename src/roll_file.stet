@@ -1,8 +1,6 @@
 // The campus's roll as a CSV file. There's no store here.
 import csv
-import smtp
 import unicode
-import server/account
 import ../share/groups { Group }
 import ./mailboxes
 import ./names
@@ -177,7 +175,7 @@ fn value_at(row: [Text], column: Int) -> Text {
 }
 
 fn Reading.read_mailbox(edit self, address: Str, line: Int) -> Text? {
-  if not account.is_email(address) or smtp.Address.parse_international(address) is none {
+  if not mailboxes.is_address(address) {
     @refusal.add(line, "{quoted(address)} isn't an email address.")
     return none
   }

@@ -74,3 +74,18 @@ fn current(path: Str) -> Literal? {
 // An input and its label. If what's typed is refused, Stet puts the reason after the label, inside
 // the div.
 pub view Field(label: Str, ...input) {<div><label>{label} <input .../></label></div>}
+
+// A browser's own email field refuses an accent before the @, and respells one after it. So this is
+// a text field, and the server says what's an address.
+pub view EmailField(label: Str, ...input) {
+  <Field
+    label={label}
+    name="email"
+    inputmode="email"
+    autocapitalize="none"
+    autocorrect="off"
+    spellcheck="false"
+    required
+    ...
+  />
+}

@@ -5,7 +5,7 @@ import widgets/dialog
 import ../../share/groups { Group }
 import ../../src/people { Person }
 import ../../src/roles { Role }
-import ./layout { Field, Shell }
+import ./layout { EmailField, Field, Shell }
 
 data PersonRow { id: Text, name: Text, email: Text, group: Text, role: Text, status: Text }
 PersonRow is fields.Fields
@@ -84,7 +84,7 @@ view InviteDialog(on.close) {
     >
       <h2>"Invite someone"</h2>
       <Field label="Their name" name="name" required autocomplete="off"/>
-      <Field label="Their email" name="email" type="email" required autocomplete="off"/>
+      <EmailField label="Their email" autocomplete="off"/>
       <label>
         "Their role"
         <select name="role">

@@ -3,7 +3,7 @@ import calls
 import router
 import ../../share/joining { anyone_may_join }
 import ../../src/account
-import ./layout { Field, Shell }
+import ./layout { EmailField, Field, Shell }
 
 // Once the person has signed in, this sends them back to their question, or to the first screen.
 view SignInScreen(question: Text? = none) at "/sign-in" in Shell {
@@ -28,7 +28,7 @@ pub view SignInForm() {
       <JoinForm/>
     } else {
       <form on.submit={await Server.account.sign_in(form)}>
-        <Field label="Email" name="email" type="email" required autocomplete="username"/>
+        <EmailField label="Email" autocomplete="username"/>
         <Field
           label="Password"
           name="password"
@@ -68,15 +68,7 @@ view JoinForm() {
   }
 
   <form on.submit={join(form)}>
-    <Field
-      label="Email"
-      name="email"
-      type="email"
-      required
-      readonly={@needs_code}
-      autocomplete="username"
-      autofocus
-    />
+    <EmailField label="Email" readonly={@needs_code} autocomplete="username" autofocus/>
     <Field label="Name" name="name" required autocomplete="name"/>
     <Field label="Password" name="password" type="password" required autocomplete="new-password"/>
     <fieldset name="code">
