@@ -17,18 +17,18 @@ pub fn play_with_building(name: state.BuildingName, scene: fn()) {
   }, settings: scene_settings(), scene)
 }
 
-// The same as `play`, for a scene that calls `upgrade_with_roll`.
-pub fn play_with_upgrade(scene: fn()) {
+// The same, for a scene that calls `upgrade`. The roll lists these students for every building.
+pub fn play_with_earlier_roll(addresses: [Text], scene: fn()) {
   scenarios.run(() => {
-    if Env.get("EARLIER_ROLL") is some(addresses) { save_roll(addresses) }
+    if Env.get("ADMIN_EMAIL") == earlier_admin { save_roll(addresses) }
     main()
   }, settings: scene_settings(), scene)
 }
 
-// Restarts on a roll that an earlier release saved, which lists these students for every building.
-pub fn upgrade_with_roll(addresses: [Text]) {
-  scenarios.start(["ADMIN_EMAIL=earlier@example.com", "EARLIER_ROLL={addresses.join(" ")}"])
-}
+const earlier_admin = "earlier@example.com"
+
+// Restarts with that roll saved as an earlier release would have loaded it.
+pub fn upgrade() { scenarios.start(["ADMIN_EMAIL={earlier_admin}"]) }
 
 // That release ignored only an address's case and its + part.
 fn earlier_key(address: Str) -> Text {
@@ -36,10 +36,10 @@ fn earlier_key(address: Str) -> Text {
   unicode.fold_simple("{local.cut('+').0}@{domain else ""}")
 }
 
-fn save_roll(addresses: Str) {
+fn save_roll(addresses: [Text]) {
   save_as_admin((db, everyone) => {
     db.roll_loads += 1
-    for address in addresses.split(' ') {
+    for address in addresses {
       accounts = everyone.filter(member => earlier_key(member.name) == earlier_key(address))
       db.roll.put(earlier_key(address), RollLine {
         entry: Entry { address, group: :student, building_ids: db.buildings.all().keys() },

@@ -8,7 +8,7 @@ import ./account { code_at, signed_in, signed_in_at }
 import ./campus { Campus, library_terms, monday }
 import ./mailboxes
 import ./mailboxes { invite_at, join_at }
-import ./main { play, play_with_upgrade, upgrade_with_roll }
+import ./main { play, play_with_earlier_roll, upgrade }
 import ./manage
 import ./people { Person }
 import ./profile
@@ -144,14 +144,10 @@ test "whichever spelling is used at each step, it's the same person" (
   is_from_earlier_roll: Bool,
 ) {
   set_time_limit(3m)
-  play_with_upgrade(() => {
-    (campus, listed) = (Campus(), address.spelled(used.listed))
-    if is_from_earlier_roll {
-      upgrade_with_roll([copy listed])
-    } else {
-      load_roll(roll_of([copy listed]))
-    }
-
+  listed = address.spelled(used.listed)
+  play_with_earlier_roll([copy listed], () => {
+    campus = Campus()
+    if is_from_earlier_roll { upgrade() } else { load_roll(roll_of([copy listed])) }
     join_at(address.spelled(used.joined))
 
     [saved] = on_roll() else panic("they aren't on the roll")
@@ -172,10 +168,10 @@ test "whichever spelling is used at each step, it's the same person" (
 // ## Data from an earlier release
 
 test "someone who was wrongly off the roll signs in as they did, and is on it once it's loaded again" {
-  play_with_upgrade(() => {
+  play_with_earlier_roll([accented], () => {
     campus = Campus()
     join_at(ascii)
-    upgrade_with_roll([accented])
+    upgrade()
     ida = signed_in_at(accented)
     load_roll(roll_of([accented]))
     ida.send(campus.entering())
@@ -196,11 +192,11 @@ fn earlier_volunteer(campus: Campus, address: Str) -> TestClient {
 }
 
 test "accounts that turn out to share a mailbox keep their tickets, and one at most is on the roll" {
-  play_with_upgrade(() => {
+  play_with_earlier_roll([accented, ascii], () => {
     (campus, both): (Campus, List<Text>) = (Campus(), [accented, ascii])
     for address in both { _ = earlier_volunteer(campus, address) }
     has_roll = each(true, false)
-    if has_roll { upgrade_with_roll(both) }
+    if has_roll { upgrade() }
     expect both.map(address => campus.part_of(signed_in_at(address)).ticket) == [some(1), some(2)]
     expect on_roll().size == if has_roll { 1 } else { 0 }
 
@@ -240,29 +236,29 @@ fn calls_after(campus: Campus, meanwhile: fn()) -> List<Bool> {
 }
 
 test "someone whom an admin listed again in their account's spelling stays on the roll, and is called once" {
-  play_with_upgrade(() => {
+  play_with_earlier_roll([accented, ascii], () => {
     campus = Campus()
     _ = earlier_volunteer(campus, ascii)
-    upgrade_with_roll([accented, ascii])
+    upgrade()
     expect on_roll() == [ascii] and calls_after(campus, () => {}) == [false]
   })
 }
 
 test "a call that's waiting outlasts a load that respells its line" {
-  play_with_upgrade(() => {
+  play_with_earlier_roll([ascii], () => {
     campus = Campus()
-    upgrade_with_roll([ascii])
+    upgrade()
     expect calls_after(campus, () => load_roll(roll_of([ascii]))) == [true]
   })
 }
 
 test "a mailbox that was listed twice is matched again as accounts come and go" {
-  play_with_upgrade(() => {
+  play_with_earlier_roll([accented, ascii], () => {
     (_, admin) = (Campus(), signed_in("admin"))
     (invitee, other) = each((accented, ascii), (ascii, accented))
     invite_at(invitee)
     start(["ADMIN_EMAIL={other}"])
-    upgrade_with_roll([accented, ascii])
+    upgrade()
     start(["ADMIN_EMAIL={each("al@example.com", "ida+2@bücher.example")}"])
     expect on_roll().size == 1
     admin.send(
