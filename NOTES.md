@@ -1,8 +1,7 @@
 # Notes
 
 ## Open questions for the owner
-- The ticket lets anyone whose invitation ran out accept late, but their seat may have gone down the line by then, and a group never holds more than its seats. That rule is kept, so they can accept late only while their group has an empty seat. Is that enough, or should they come before a reserve who hasn't answered yet? That would cut short the reserve's time to answer.
-- Someone who is disabled after their invitation ran out can't accept late, and isn't counted among those who were disabled while holding an invitation or a seat, since they held neither. Should they be counted?
+- A roll that an earlier release loaded may list one mailbox in two spellings, each with an account and a ticket. The ticket keeps every ticket, and allows only one such account on the roll. So the other is off the roll at once, but its ticket stays in the draw until the next load, and one person could get two seats. Should the upgrade remove that ticket instead? Loading the roll again after upgrading avoids this.
 
 ## Rules that must always hold
 
@@ -44,7 +43,7 @@
 - Nobody accepts or declines for someone else.
 - Everyone who is invited gets the whole time to answer, unless voting ends first. Nobody answers after their deadline, except to accept late.
 - Only the person whose invitation ran out can accept it late, and only while the panel is sitting. Whoever declined or stepped down stays out.
-- Accepting late takes only an empty seat, and never one that someone else holds, has been offered or is next in line for. It moves no deadline, and changes no vote.
+- Accepting late takes only an empty seat, and never one that someone else holds, has been offered or is next in line for. It moves no deadline, and changes no vote, so a reserve who has been invited keeps their whole time to answer.
 
 ### The vote
 - No post or edit lets voting end more than 366 days after posting.
@@ -84,7 +83,7 @@
 - Before a draw, a load removes a ticket whose owner is off the roll, doesn't use the building, or is now in a group with no seats. Otherwise the ticket follows its owner's group and keeps its number. A later load doesn't bring one back. Someone who is dropped after the draw's time keeps their place or seat.
 - A question's page says whether its volunteers are checked against a roll or state their own group. With a roll, it says how many of each group are listed for the building, even if that's 0, counting those who are disabled or haven't joined. It also says how many times a roll was loaded while it took volunteers, unless that's 0. Loading the same roll again counts.
 - A question's page says how many times admins removed one of its tickets, and how many times they moved one, whether by changing an account or by loading a roll. The ticket's owner is mailed each time, even if they're disabled.
-- Once a panel has finished, its page also says how many people were disabled at any time while they held an invitation, or a seat from which they hadn't voted. That includes a reserve who was still disabled when their turn came.
+- Once a panel has finished, its page also says how many people were disabled at any time while they held an invitation, or a seat from which they hadn't voted. That includes a reserve who was still disabled when their turn came, but not someone who is disabled after their invitation ran out.
 - Those three counts name no person or ticket, and a count of zero is left out. A question that was saved before the app kept them starts at zero.
 - Each question sets a time to answer an invitation. After that it has run out, and the seat is passed on as if they had declined. They have no part in the panel, and it doesn't wait for them.
 - While the panel is sitting and their group has an empty seat, someone whose invitation ran out is offered "Accept late" on the question's page. It needn't be the seat that they missed, and if several could take it, the first to accept does. While the group has none, the page says so. A later roll or a promotion makes no difference.

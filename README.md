@@ -41,7 +41,7 @@ Accounts are matched by mailbox, so ann+lot@ gets Ann's line. A person listed un
 - **Discussions.** Only someone seated writes there, in their own name and before voting ends. A message is never edited or removed.
 - **People and buildings.** Only an admin sets someone else's name or group, or changes a group once it's chosen. Only a manager or an admin changes the list of buildings. Nobody ticks or unticks a listed building for someone else.
 - **An admin whose question is under way** can't invite anyone, resend or delete an invitation, disable or enable an account, or change its role or name.
-- **The roll.** Only an admin's load changes it, and never while a question of theirs is under way. Once there's a roll, there's always one, and nobody sets a group or ticks a building by hand. Every ticket for a draw still to come then has its own line on the roll, with that group and that building. Once a question's draw is due, or it's withdrawn, no load changes it or its tickets, and what it says of the roll is fixed. Reading the file, choosing each line's account, and that a load keeps the tickets that do fit are only tested.
+- **The roll.** Only an admin's load changes it, and never while a question of theirs is under way. Once there's a roll, there's always one, and nobody sets a group or ticks a building by hand. Every ticket for a draw still to come then has its own line on the roll, with that group and that building. Once a question's draw is due, or it's withdrawn, no load changes it or its tickets, and what it says of the roll is fixed. Reading the file, choosing each line's account, that no two lines are one mailbox, and that a load keeps the tickets that do fit are only tested.
 
 These are proved of what the server sends:
 - **The decision** on a question's page is the count of its saved votes, and isn't sent until the panel has finished. An option is chosen exactly when it has more votes than any other, and a tie names just the options that share the lead.
@@ -65,14 +65,14 @@ These are proved of what the server sends:
 - No two tickets in a draw have the same lot, which would take a collision in SHA-256.
 
 ## What's only tested
-Everything else, including that the order is evenly random, that draws and deadlines happen on time and survive a restart, that outsiders can't tell who is on a panel or how they voted, that only admins can see other people's lines of the roll, that a crash leaves a load whole or undone, what admins do to accounts, the links between questions, that a new building's name has no semicolon, the mail, and what each screen shows. src/whole_question.tests compares generated runs of a panel with a plain model, src/roll_tickets.tests does the same for loads of the roll, and src/state.tests tries to break each rule. test/large_roll.py takes the largest roll through the built server, and needs Python 3. The test of the roll preview's layout needs Chromium, and only runs with `stet test --browser`.
+Everything else, including that the order is evenly random, that draws and deadlines happen on time and survive a restart, that outsiders can't tell who is on a panel or how they voted, that only admins can see other people's lines of the roll, that a crash leaves a load whole or undone, what admins do to accounts, that any spelling of an address signs in, that the forms take any address that a roll does, the links between questions, that a new building's name has no semicolon, the mail, and what each screen shows. src/whole_question.tests compares generated runs of a panel with a plain model, src/roll_tickets.tests does the same for loads of the roll, and src/state.tests tries to break each rule. test/large_roll.py takes the largest roll through the built server, and needs Python 3. The test of the roll preview's layout needs Chromium, and only runs with `stet test --browser`.
 
 Whoever can read the server's data can see a seed before its draw, and who voted for what.
 
 ## Finding your way
 - src/state.stet has what's saved, src/rules.stet what every change must keep, and src/access.stet who may see and do what.
 - share/lottery.stet orders the tickets, src/panel.stet fills the seats, src/tally.stet counts the votes, and src/proceedings.stet moves a question along.
-- src/roll_file.stet reads and writes a roll, src/roll.stet loads it, and src/matching.stet finds each line's account.
+- src/roll_file.stet reads and writes a roll, src/roll.stet loads it, and src/matching.stet finds each line's account. src/mailboxes.stet says which addresses are one mailbox.
 - site/ is the page, which starts in site/src/app.stet. The .tests files beside the server's code open it for several people at once.
 
 The page uses Stet's look, data tables, dialogs, uploads, avatars, icons and relative times. It leaves out the combobox, since a campus's buildings fit in a select or a list of checkboxes, and extra/sortable, since a question has at most six options. It has no toasts or tabs, as each result shows in place and a question reads as one page. There's no part for charts, so the seats are drawn in SVG.
