@@ -1,11 +1,11 @@
 // A mailbox gets one account, so that its owner can't take several seats.
 import calls
-import charset
 import error
 import smtp
 import unicode
 import server/account as server_account
 import server/members { Member, Members }
+import ./domains
 
 // The roll and the forms share this test, so that whoever is listed can join and be mailed.
 pub fn is_address(text: Str) -> Bool {
@@ -38,7 +38,7 @@ fn untagged(address: Str) -> Text { caseless(address.cut('@').0.cut('+').0) }
 // full-width letters into plain ones, as IDNA does.
 fn normal_domain(address: Str) -> Text {
   domain = address.cut('@').1 else panic("an address has an @")
-  caseless(charset.host_to_unicode(unicode.nfkc(domain)))
+  caseless(domains.accented(unicode.nfkc(domain)))
 }
 
 // This ignores how accents are encoded too.
