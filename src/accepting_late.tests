@@ -2,11 +2,11 @@
 import tasks
 import test_tabs { BrowserTab, css }
 import server/scenarios { TestClient, anonymous, checkpoint, day, kill, start, wait }
-import ./account { signed_in }
-import ./campus { Campus, monday }
+import ./helpers/accounts { id_of, signed_in }
+import ./helpers/campus { Campus, monday }
+import ./helpers/rolls { load_roll }
 import ./main { play }
-import ./people { id_of }
-import ./roll { load_roll }
+import ./people
 import ./room
 import ./seats
 import ./votes

@@ -5,13 +5,12 @@ import server/scenarios { Reply, TestClient, anonymous, checkpoint, day, wait }
 import server/two_worlds
 import ../share/lottery
 import ../share/terms { Terms }
-import ./account { joined, signed_in }
-import ./buildings { added_building }
-import ./campus { Campus, library_terms, monday }
+import ./helpers/accounts { id_of, invited, joined, signed_in }
+import ./helpers/campus { Campus, added_building, library_terms, monday }
+import ./helpers/rolls { loading, roll_a, upload }
 import ./main { play }
-import ./people { id_of, invited }
-import ./roll { Changes, loading, upload }
-import ./roll_file { roll_a }
+import ./people
+import ./roll { Changes }
 import ./votes
 import ./seats
 import ./room

@@ -4,13 +4,13 @@ import test_tabs { css }
 import server/scenarios { Checkpoint, anonymous, checkpoint, day, kill, start, wait }
 import ../share/groups { Group }
 import ../share/terms { Terms }
-import ./account { signed_in }
-import ./campus { Campus, library_terms, monday }
+import ./helpers/accounts { id_of, invited, signed_in }
+import ./helpers/campus { Campus, library_terms, monday }
+import ./helpers/inboxes { drawn_subject, moved_subject, removed_subject, subjects }
 import ./main { play }
-import ./notices { subjects }
 import ./panel { Offer, Panel, Standing }
 import ./question { Question }
-import ./people { id_of, invited }
+import ./people
 import ./volunteering
 import ./manage
 import ./seats
@@ -30,9 +30,6 @@ fn set_disabled(name: Str, is_disabled: Bool) {
   admin = signed_in("admin")
   admin.send(Server.people.set_disabled(id_of(admin, name), is_disabled))
 }
-
-pub const removed_subject = "Your ticket has been taken out of a draw"
-pub const moved_subject = "Your ticket has been moved to another group"
 
 test "an admin can't pick a panel unseen by disabling and enabling the other volunteers" {
   play(() => {
@@ -161,8 +158,6 @@ test "once a panel has finished, its page tells of someone who was locked out of
     expect disclosed(campus) == ["1 person was disabled while holding an invitation or a seat."]
   })
 }
-
-const drawn_subject = "You've been drawn for a panel"
 
 // The first in line has declined a panel's one seat at 10:00, while the reserve was disabled.
 // Returns the reserve's name.

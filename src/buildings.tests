@@ -1,20 +1,11 @@
 import test_tabs { css }
 import server/scenarios
-import ./account { joined, signed_in }
-import ./campus { library_terms }
+import ./helpers/accounts { invited, joined, signed_in }
+import ./helpers/campus { added_building, library_terms }
 import ./main { play, play_with_building }
 import ./manage
-import ./people { invited }
 import ./profile
 import ./questions
-
-// Has the admin add a building, and returns its id.
-pub fn added_building(name: Str) -> Text {
-  admin = signed_in("admin")
-  admin.send(Server.buildings.add(name))
-  copy (admin.send(Server.buildings.list()).first_where(it => it.name == name)
-    else panic("not listed")).id
-}
 
 test "a manager lists buildings, each once, and removes one" with scenarios, test_tabs {
   play(() => {

@@ -2,7 +2,7 @@ import test_tabs { css }
 import server/scenarios { anonymous, day, wait }
 import ../share/lottery
 import ../share/terms { Terms }
-import ./campus { Campus }
+import ./helpers/campus { Campus }
 import ./main { play }
 import ./seats
 import ./manage

@@ -1,10 +1,11 @@
 // The four forms that take an email address. `stet test --browser` tries them in Chromium.
 import test_tabs { BrowserTab, css, open_tab }
 import server/scenarios { checkpoint, wait }
-import ./account { ask_for_code, code_at, signed_in }
-import ./campus { Campus }
+import ./helpers/accounts { ask_for_code, signed_in }
+import ./helpers/campus { Campus }
+import ./helpers/inboxes { code_at }
+import ./helpers/rolls { load_roll }
 import ./main { play }
-import ./roll { load_roll }
 import ./roll_file
 
 with scenarios, test_tabs

@@ -1,22 +1,13 @@
 import tasks
 import server/scenarios { anonymous, checkpoint, start, wait }
-import ./account { code_at, joined, mailed_code, post_join, signed_in }
+import ./account
+import ./helpers/accounts { id_of, invite_at, join_at, joined, post_join, signed_in }
+import ./helpers/inboxes { mailed_code }
 import ./main { play }
-import ./people { id_of }
+import ./people
 import ./reset
 
 with scenarios
-
-// Asks for a code at this address, and enters it.
-pub fn join_at(address: Str) {
-  since = checkpoint()
-  anonymous().send(Server.account.join("Someone", address, "a-password", none))
-  anonymous().send(Server.account.join("Someone", address, "a-password", code_at(address, since)))
-}
-
-pub fn invite_at(address: Str) {
-  signed_in("admin").send(Server.people.invite("Someone", address, :member))
-}
 
 fn addresses() -> List<Text> {
   signed_in("admin").send(Server.people.list()).map(person => copy person.email)

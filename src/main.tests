@@ -1,7 +1,7 @@
 // Scenes run the real main on a simulated network, disk and clock.
 import unicode
 import server/scenarios
-import ./account { joined }  // so that stet eval has it
+import ./helpers/accounts { joined }  // so that stet eval has it
 import ./roles { Role }
 import ./roll_file { Entry }
 import ./state { RollLine, State }

@@ -2,11 +2,9 @@ import test_tabs { css }
 import server/scenarios { anonymous, day, wait }
 import ../share/groups { Seats }
 import ../share/terms { Option, Title }
-import ./account { joined }
-import ./buildings { added_building }
-import ./campus { Campus, library_terms, monday }
+import ./helpers/accounts { invited, joined }
+import ./helpers/campus { Campus, added_building, library_terms, monday }
 import ./main { play }
-import ./people { invited }
 import ./questions
 import ./buildings
 import ./state { BuildingName }

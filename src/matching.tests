@@ -2,14 +2,12 @@
 import test_tabs { css }
 import server/scenarios { TestClient, start }
 import ../share/groups { Group }
-import ./account { joined, signed_in }
-import ./buildings { added_building }
-import ./campus { Campus }
+import ./helpers/accounts { id_of, invited, joined, signed_in }
+import ./helpers/campus { Campus, added_building }
+import ./helpers/rolls { load_roll, roll_a, two_buildings }
 import ./main { play }
-import ./people { id_of, invited }
+import ./people
 import ./profile { Profile }
-import ./roll { load_roll, two_buildings }
-import ./roll_file { roll_a }
 
 with scenarios, test_tabs
 

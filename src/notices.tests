@@ -1,24 +1,21 @@
 import calls { Edit }
 import server/scenarios { Checkpoint, PeerResponse, checkpoint, day, kill, start, wait }
 import ../share/terms { Terms }
-import ./account { joined, signed_in }
-import ./buildings { added_building }
-import ./campus { Campus, library_terms, monday }
+import ./helpers/accounts { id_of, joined, signed_in }
+import ./helpers/campus { Campus, added_building, library_terms, monday }
+import ./helpers/inboxes {
+  call_subject, drawn_subject, finished_subject, moved_subject, postponed_subject, removed_subject,
+  subjects, withdrawn_subject,
+}
+import ./helpers/rolls { load_roll }
 import ./main { play }
 import ./manage
-import ./people { id_of }
+import ./people
 import ./profile
-import ./roll { load_roll }
 import ./seats
 import ./votes
 
 with scenarios
-
-// The subjects of the mail that someone has been sent.
-pub fn subjects(name: Str, since: Checkpoint) -> List<Text> {
-  wait(30s)
-  since.outgoing_calls("MAIL {name}@example.com").map(call => call.header("subject"))
-}
 
 // A second question about the library.
 fn lift_terms(campus: Campus) -> Terms {
@@ -30,8 +27,7 @@ test "a new question is mailed to the people who use its building, with a link" 
     campus = Campus()
     (_, _, since) = (campus.library_user("ann", :student), joined("bo"), checkpoint())
     id = campus.mo.send(Server.manage.post(lift_terms(campus)))
-    expect subjects("ann", since) == ["A panel needs volunteers"]
-      and subjects("bo", since).is_empty()
+    expect subjects("ann", since) == [call_subject] and subjects("bo", since).is_empty()
     expect since.outgoing_calls("MAIL ann@example.com")[0]
       .contains("https://app.example/questions/{id}")
   })
@@ -52,7 +48,7 @@ test "a question that's moved to another building is mailed to the people who us
     joined("bo").send(Server.profile.set_building(gym, true))
     since = checkpoint()
     move_to(campus, gym)
-    expect subjects("bo", since) == ["A panel needs volunteers"]
+    expect subjects("bo", since) == [call_subject]
   })
 }
 
@@ -94,15 +90,15 @@ test "each person is told when their turn comes, and everyone when the panel has
     wait(day)
     line = campus.in_line(everyone, :student)
     names = line.map(member => "student{campus.part_of(member).ticket else 0}")
-    (drawn, finished) = ("You've been drawn for a panel", "A panel has finished")
-    expect subjects(names[0], since) == [drawn] and subjects(names[1], since).is_empty()
+    expect subjects(names[0], since) == [drawn_subject] and subjects(names[1], since).is_empty()
 
     line[0].send(Server.seats.decline(campus.id))
-    expect subjects(names[1], since) == [drawn]
+    expect subjects(names[1], since) == [drawn_subject]
     line[1].send(Server.seats.accept(campus.id))
     line[1].send(Server.votes.cast(campus.id, 0, "Cost."))
-    expect subjects(names[1], since) == [drawn, finished]
-    expect subjects(names[2], since) == [finished] and subjects("mo", since) == [finished]
+    expect subjects(names[1], since) == [drawn_subject, finished_subject]
+    expect subjects(names[2], since) == [finished_subject]
+      and subjects("mo", since) == [finished_subject]
   })
 }
 
@@ -113,7 +109,7 @@ test "volunteers hear of a withdrawal, even if the server is killed just after i
     campus.mo.send(Server.manage.withdraw(campus.id, "It was only a gutter."))
     kill()
     start([])
-    expect subjects("ann", since).has("A question has been withdrawn")
+    expect subjects("ann", since).has(withdrawn_subject)
   })
 }
 
@@ -128,7 +124,7 @@ test "an invitation is still sent if the relay at first refuses it" {
     scenarios.set_peer("smtp", :ok)
     since = checkpoint()
     wait(1h)
-    expect subjects("ann", since) == ["You've been drawn for a panel"]
+    expect subjects("ann", since) == [drawn_subject]
   })
 }
 
@@ -173,14 +169,14 @@ fn sent_after_trouble(occasion: Occasion, trouble: PeerResponse, lasting: Durati
 test "every kind of notice outlasts every kind of trouble at the relay" {
   play(() => {
     (occasion, subject) = each(
-      (Occasion.posted, "A panel needs volunteers"),
-      (Occasion.drawn, "You've been drawn for a panel"),
-      (Occasion.ended, "A question has been withdrawn"),
-      (Occasion.ticket_removed, "Your ticket has been taken out of a draw"),
-      (Occasion.ticket_moved, "Your ticket has been moved to another group"),
-      (Occasion.postponed, "A question has been postponed"),
-      (Occasion.removed_by_roll, "Your ticket has been taken out of a draw"),
-      (Occasion.moved_by_roll, "Your ticket has been moved to another group"),
+      (Occasion.posted, call_subject),
+      (Occasion.drawn, drawn_subject),
+      (Occasion.ended, withdrawn_subject),
+      (Occasion.ticket_removed, removed_subject),
+      (Occasion.ticket_moved, moved_subject),
+      (Occasion.postponed, postponed_subject),
+      (Occasion.removed_by_roll, removed_subject),
+      (Occasion.moved_by_roll, moved_subject),
     )
     trouble: PeerResponse = each(:down, :status(451), :status(550), :status(552), :status(554))
     expect sent_after_trouble(occasion, trouble, lasting: day * 2) == [subject]
@@ -201,6 +197,6 @@ test "an invitation is tried for as long as it's open, and other mail for three 
       (Occasion.moved_by_roll, day * 4, 0),
     )
     sent = sent_after_trouble(occasion, each(:down, :status(550)), lasting)
-    expect sent.count(subject => subject != "A panel has finished") == count
+    expect sent.count(subject => subject != finished_subject) == count
   })
 }

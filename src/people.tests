@@ -1,28 +1,16 @@
 import test_tabs { css }
 import server/scenarios { TestClient, anonymous, checkpoint, day, wait }
-import ./account { joined, mailed_code, signed_in }
-import ./campus { Campus, library_terms }
+import ./account
+import ./helpers/accounts { id_of, invited, joined, signed_in }
+import ./helpers/campus { Campus, added_building, library_terms }
+import ./helpers/inboxes { mailed_code }
+import ./helpers/rolls { load_roll }
 import ./main { play }
 import ./people
 import ./reset
-import ./roles { Role }
-import ./roll { load_roll }
-import ./buildings { added_building }
+import ./buildings
 import ./manage
 import ./seats
-
-// Returns someone whom the admin has invited, and their account's id.
-pub fn invited(name: Str, role: Role = :member) -> (TestClient, Text) {
-  (admin, since) = (signed_in("admin"), checkpoint())
-  admin.send(Server.people.invite(name, "{name}@example.com", role))
-  anonymous().send(Server.reset.set_password(mailed_code(name, since), "a-password"))
-  (signed_in(name), id_of(admin, name))
-}
-
-pub fn id_of(admin: TestClient, name: Str) -> Text {
-  everyone = admin.send(Server.people.list())
-  copy (everyone.first_where(it => it.email == "{name}@example.com") else panic("not listed")).id
-}
 
 test "an admin invites a manager, demotes them, and disables them" with scenarios, test_tabs {
   play(() => {

@@ -2,10 +2,10 @@
 import calls { Edit }
 import server/scenarios { checkpoint, day, wait }
 import ../share/terms { Terms }
-import ./campus { Campus, monday }
+import ./helpers/campus { Campus, monday }
+import ./helpers/inboxes { postponed_subject, subjects }
 import ./main { play }
 import ./manage
-import ./notices { subjects }
 import ./volunteering
 
 with scenarios
@@ -39,8 +39,6 @@ test "an edit 20 days after posting can't take voting past a year from the posti
   })
 }
 
-const put_off = "A question has been postponed"
-
 test "each volunteer gets one mail about a postponement, and nobody else does" {
   play(() => {
     campus = Campus()
@@ -51,7 +49,7 @@ test "each volunteer gets one mail about a postponement, and nobody else does" {
     // The second save changes nothing.
     for _ in 0..2 {
       set_dates(campus, monday + day * 2, monday + day * 5)
-      for name in ["student1", "student2"] { expect subjects(name, since) == [put_off] }
+      for name in ["student1", "student2"] { expect subjects(name, since) == [postponed_subject] }
       expect since.outgoing_calls("MAIL").size == 2
     }
   })
@@ -96,7 +94,7 @@ test "whichever dates are put off, and however often, just those who hold a tick
     }
 
     for i, person in Person.all {
-      expect subjects(person.name, since) == List.filled(owed[i], Text(put_off))
+      expect subjects(person.name, since) == List.filled(owed[i], Text(postponed_subject))
     }
   })
 }

@@ -1,5 +1,5 @@
 import server/scenarios { anonymous, day, kill, power_loss, start, wait }
-import ./campus { Campus, monday }
+import ./helpers/campus { Campus }
 import ./main { play }
 import ./manage
 

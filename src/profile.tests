@@ -1,9 +1,10 @@
 import test_tabs { css }
 import server/scenarios
-import ./account { joined, signed_in }
-import ./buildings { added_building }
+import ./buildings
+import ./helpers/accounts { id_of, joined, signed_in }
+import ./helpers/campus { added_building }
 import ./main { play }
-import ./people { id_of }
+import ./people
 
 test "a member chooses their group and ticks their buildings" with scenarios, test_tabs {
   play(() => {

@@ -1,7 +1,7 @@
 import test_tabs { css }
 import server/scenarios { anonymous, day, wait }
-import ./account { joined, sign_in_by_form }
-import ./campus { Campus, library_terms, monday }
+import ./helpers/accounts { joined, sign_in_by_form }
+import ./helpers/campus { Campus, library_terms, monday }
 import ./main { play }
 import ./manage
 import ./seats

@@ -4,11 +4,10 @@ import tasks
 import test_tabs { css }
 import server/scenarios { anonymous, day, wait }
 import ../share/terms { Terms, Title }
-import ./buildings { added_building }
-import ./campus { Campus, library_terms, monday }
+import ./helpers/accounts { invited }
+import ./helpers/campus { Campus, added_building, library_terms, monday }
 import ./main { play }
 import ./manage
-import ./people { invited }
 import ./questions
 import ./votes
 

@@ -1,40 +1,16 @@
 import calls { ExportCall }
 import test_tabs { BrowserTab, css }
 import server/scenarios { TestClient, anonymous, checkpoint, kill, start, wait }
-import ./account { joined, signed_in }
-import ./buildings { added_building }
-import ./campus { Campus, library_terms }
+import ./buildings
+import ./helpers/accounts { invited, joined, signed_in }
+import ./helpers/campus { Campus, added_building, library_terms }
+import ./helpers/rolls {
+  bad_lines, load_roll, loading, previewed, roll_a, roll_b, two_buildings, upload,
+}
 import ./main { play }
 import ./manage
-import ./people { invited }
-import ./roll_file { bad_lines, roll_a }
 
 with scenarios, test_tabs
-
-// Roll A without Bo, with Cy as staff, and with Hal.
-pub const roll_b =
-  roll_a.replace("Bo,student,bo@", "Hal,student,hal@").replace("Cy,teacher", "Cy,staff")
-
-pub fn upload(csv: Str) -> RollUpload {
-  calls.Upload { client_file_name: "roll.csv", client_content_type: "text/csv", bytes: csv.bytes }
-}
-
-pub fn previewed(admin: TestClient, csv: Str) -> Changes {
-  :ready(found) = admin.send(Server.roll.preview(upload(csv))) else panic("the roll was refused")
-  found
-}
-
-pub fn loading(admin: TestClient, csv: Str) -> ExportCall<()> {
-  Server.roll.load(upload(csv), Seen.of(previewed(admin, csv)))
-}
-
-pub fn load_roll(csv: Str) {
-  admin = signed_in("admin")
-  admin.send(loading(admin, csv))
-}
-
-// Lists the Library and the Pool, and returns their ids.
-pub fn two_buildings() -> (Text, Text) { (added_building("Library"), added_building("Pool")) }
 
 const seven_added = Changes { added: 7, dropped: 0, changed: 0 }
 
@@ -158,12 +134,12 @@ test "an admin can't load a roll while their own question is under way, though a
 
 // ## The admin's screen
 
-pub fn choose_file(tab: BrowserTab, csv: [u8]) {
+fn choose_file(tab: BrowserTab, csv: [u8]) {
   tab.add_file("campus.csv", "text/csv", csv)
   tab.type(css("input[type=file]"), "campus.csv")
 }
 
-pub fn shown_changes(tab: BrowserTab) -> List<Text> {
+fn shown_changes(tab: BrowserTab) -> List<Text> {
   expect tab.texts(css(".stats dt")) == ["Added", "Dropped", "Changed"]
   tab.texts(css(".stats dd"))
 }

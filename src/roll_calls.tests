@@ -1,14 +1,14 @@
 // Who is asked to volunteer, once there's a roll.
 import test_tabs { open_tab }
 import server/scenarios { Checkpoint, checkpoint, wait }
-import ./account { join_by_form, joined, mailed_code, post_join, signed_in }
-import ./campus { library_terms }
+import ./helpers/accounts { id_of, invited, join_by_form, joined, post_join, signed_in }
+import ./helpers/campus { library_terms }
+import ./helpers/inboxes { call_subject, mailed_code }
+import ./helpers/rolls { load_roll, roll_a, roll_b, two_buildings }
 import ./main { play }
 import ./manage
-import ./people { id_of, invited }
+import ./people
 import ./profile
-import ./roll { load_roll, roll_b, two_buildings }
-import ./roll_file { roll_a }
 
 with scenarios, test_tabs
 
@@ -21,7 +21,7 @@ fn expect_calls(since: Checkpoint, members: [Text], newcomers: [Text]) {
   for name in members + newcomers {
     // An address is mailed in the case that the roll has it.
     theirs = mails.filter(it => it.text.lower_ascii().starts_with("mail {name}@example.com"))
-    expect theirs.map(it => it.header("subject")) == ["A panel needs volunteers"]
+    expect theirs.map(it => it.header("subject")) == [call_subject]
     expect theirs[0].contains("To join") == newcomers.has(name)
   }
 }

@@ -1,21 +1,4 @@
-pub const roll_a = """
-  Name,Group,Email,Buildings
-  "Lee, Ann",Student,Ann@Example.com,library; Pool
-  Bo,student,bo@example.com,Library
-  Cy,teacher,cy@example.com,Library
-  Di,staff,di@example.com,Library
-  Ed,student,ed@example.com,Pool
-  Flo,teacher,flo@example.com,Library
-  Gil,staff,gil@example.com,
-
-  """
-
-pub const bad_lines = """
-  Bo,student,BO+2@example.com,Pool
-  Hal,visitor,hal@example.com,Library
-  Ivy,staff,ivy@example.com,Gym
-
-  """
+import ./helpers/rolls { bad_lines, roll_a }
 
 const header = "email,group,buildings\n"
 

@@ -5,17 +5,16 @@ import test_tabs { css }
 import server/scenarios { TestClient, anonymous, checkpoint, day, start, wait }
 import ../share/groups { Group }
 import ../share/terms { Terms }
-import ./account { signed_in }
-import ./admin_changes { disclosed, moved_subject, removed_subject }
-import ./buildings { added_building }
-import ./campus { Campus, library_terms, monday }
+import ./admin_changes { disclosed }
+import ./helpers/accounts { id_of, invited, signed_in }
+import ./helpers/campus { Campus, added_building, library_terms, monday }
+import ./helpers/inboxes { moved_subject, removed_subject, subjects }
+import ./helpers/rolls { load_roll, loading, roll_a, roll_b }
 import ./manage
 import ./main { play }
-import ./notices { subjects }
-import ./people { id_of, invited }
+import ./people
 import ./profile
-import ./roll { load_roll, loading, roll_b }
-import ./roll_file { roll_a }
+import ./roll
 import ./seats
 import ./votes
 

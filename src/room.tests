@@ -1,9 +1,9 @@
 import test_tabs { css }
 import server/scenarios { anonymous, day, wait }
-import ./account { signed_in }
-import ./campus { Campus }
+import ./helpers/accounts { id_of, signed_in }
+import ./helpers/campus { Campus }
 import ./main { play }
-import ./people { id_of }
+import ./people
 import ./seats
 import ./votes
 

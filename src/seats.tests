@@ -2,8 +2,8 @@ import tasks
 import test_tabs { css }
 import server/scenarios { anonymous, day, wait }
 import ../share/groups { Group }
-import ./account { joined }
-import ./campus { Campus }
+import ./helpers/accounts { joined }
+import ./helpers/campus { Campus }
 import ./main { play }
 
 with scenarios

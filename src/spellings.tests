@@ -4,16 +4,17 @@ import server/members
 import server/saved_state
 import server/scenarios { TestClient, anonymous, checkpoint, start, wait }
 import ../share/terms { Terms }
-import ./account { code_at, signed_in, signed_in_at }
-import ./campus { Campus, library_terms, monday }
+import ./helpers/accounts { invite_at, join_at, signed_in, signed_in_at }
+import ./helpers/campus { Campus, library_terms, monday }
+import ./helpers/inboxes { code_at }
+import ./helpers/rolls { load_roll, previewed, upload }
 import ./mailboxes
-import ./mailboxes { invite_at, join_at }
 import ./main { play, play_with_earlier_roll, upgrade }
 import ./manage
 import ./people { Person }
 import ./profile
 import ./reset
-import ./roll { Changes, load_roll, previewed, upload }
+import ./roll { Changes }
 import ./state { database }
 
 with scenarios

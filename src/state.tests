@@ -2,7 +2,7 @@
 // would notice if a rule were weakened or removed.
 import ../share/lottery
 import ../share/terms { Terms }
-import ./campus { library_terms, monday }
+import ./helpers/campus { library_terms, monday }
 import ./panel { Offer, Panel, Standing }
 import ./question { Stage }
 

@@ -2,11 +2,10 @@ import calls { Edit }
 import tasks
 import test_tabs { css }
 import server/scenarios { anonymous, day, wait }
-import ./account { joined, sign_in_by_form, signed_in }
-import ./buildings { added_building }
-import ./campus { Campus, library_terms, monday }
+import ./helpers/accounts { id_of, joined, sign_in_by_form, signed_in }
+import ./helpers/campus { Campus, added_building, library_terms, monday }
 import ./main { play }
-import ./people { id_of }
+import ./people
 import ./profile
 import ./manage
 

@@ -1,8 +1,8 @@
 import tasks
 import test_tabs { css }
 import server/scenarios { anonymous, day, wait }
-import ./account { joined }
-import ./campus { Campus }
+import ./helpers/accounts { joined }
+import ./helpers/campus { Campus }
 import ./main { play }
 import ./seats
 

@@ -8,7 +8,7 @@ import server/saved_state
 import ../share/groups { Group }
 import ../share/lottery
 import ../share/terms { Terms }
-import ./campus { library_terms, monday }
+import ./helpers/campus { library_terms, monday }
 import ./parts
 import ./parts { Part }
 import ./proceedings

@@ -2,19 +2,26 @@
 import calls { ExportCall, Seen }
 import test_tabs { BrowserTab }
 import server/scenarios { TestClient, anonymous, day, wait }
-import ../share/groups { Group, Seats }
-import ../share/terms { Option, Terms }
-import ./account { joined }
-import ./buildings { added_building }
-import ./draws { Record }
-import ./manage
-import ./panel { Standing }
-import ./parts { OwnPart }
-import ./people { invited }
-import ./questions { Report }
-import ./profile
-import ./volunteering
-import ./seats
+import ../../share/groups { Group, Seats }
+import ../../share/terms { Option, Terms }
+import ../buildings
+import ../draws { Record }
+import ../manage
+import ../panel { Standing }
+import ../parts { OwnPart }
+import ../questions { Report }
+import ../profile
+import ../seats
+import ../volunteering
+import ./accounts { invited, joined, signed_in }
+
+// Has the admin add a building, and returns its id.
+pub fn added_building(name: Str) -> Text {
+  admin = signed_in("admin")
+  admin.send(Server.buildings.add(name))
+  copy (admin.send(Server.buildings.list()).first_where(it => it.name == name)
+    else panic("not listed")).id
+}
 
 // Mo has posted the question `id`, about the library.
 pub data Campus { mo: TestClient, library: Text, id: Text }
