@@ -3,7 +3,7 @@ import tasks
 import test_tabs { BrowserTab, css }
 import server/scenarios { TestClient, anonymous, checkpoint, day, kill, start, wait }
 import ./helpers/accounts { id_of, signed_in }
-import ./helpers/campus { Campus, monday }
+import ./helpers/campus { Campus, friday, wednesday }
 import ./helpers/rolls { load_roll }
 import ./main { play }
 import ./people
@@ -12,9 +12,6 @@ import ./seats
 import ./votes
 
 with scenarios, test_tabs
-
-const wednesday = monday + 48h
-const friday = monday + 96h  // when voting ends
 
 const finished = "This panel has finished."
 

@@ -6,7 +6,7 @@ import server/two_worlds
 import ../share/lottery
 import ../share/terms { Terms }
 import ./helpers/accounts { id_of, invited, joined, signed_in }
-import ./helpers/campus { Campus, added_building, library_terms, monday }
+import ./helpers/campus { Campus, added_building, library_terms, wednesday }
 import ./helpers/rolls { loading, roll_a, upload }
 import ./main { play }
 import ./people
@@ -69,7 +69,7 @@ test "nobody can tell before the draw who is ahead in line" with scenarios {
     )
     expect campus.part_of(ann).ticket == line[1] and campus.volunteer_counts() == [2, 0, 0]
     try_roll(signed_in("admin"))
-    post_again(campus)
+    try_posting(campus)
   })
 }
 
@@ -104,7 +104,7 @@ test "nobody else can tell how someone has voted while the panel is sitting" wit
       () => panel[0].post_call(Server.votes.cast(campus.id, 1, "Exams are coming.")),
     )
     try_roll(signed_in("admin"))
-    post_again(campus)
+    try_posting(campus)
   })
 }
 
@@ -121,7 +121,7 @@ test "a manager or a visitor can't tell who is on a panel, even when it has fini
       () => sit_alone(campus, bo),
     )
     expect campus.report().verdict?.outcome == :chosen(0)
-    post_again(campus)
+    try_posting(campus)
   })
 }
 
@@ -149,7 +149,7 @@ test "while a panel sits, nobody can tell that someone who was disabled is on it
       () => disable_briefly(admin, ids[0]),
       () => disable_briefly(admin, ids[1]),
     )
-    post_again(campus)
+    try_posting(campus)
     try_roll(al)
     al.send(Server.people.invite("Bo", "bo@example.com", :member))
     al.send(Server.people.withdraw(id_of(al, "bo")))
@@ -174,7 +174,7 @@ test "nobody outside a panel can tell that it has had a discussion" with scenari
       outsiders: [bo, copy campus.mo, anonymous()],
       () => ann.post_call(Server.room.say(campus.id, "Nights!")),
     )
-    post_again(campus)
+    try_posting(campus)
   })
 }
 
@@ -190,7 +190,7 @@ test "only admins can tell who else is on the roll, beyond its totals" with scen
       () => admin.post_call(loading(admin, roll_a)),
       () => admin.post_call(loading(admin, other_roll)),
     )
-    post_again(campus)
+    try_posting(campus)
   })
 }
 
@@ -206,7 +206,7 @@ test "previewing a roll doesn't tell an admin who has volunteered" with scenario
       () => bo.post_call(campus.entering()),
     )
     try_roll(admin)
-    _ = admin.send(Server.manage.post(Terms { ..library_terms(campus.library), title: "Lifts?" }))
+    _ = Campus { ..campus, mo: admin }.post_another()
   })
 }
 
@@ -223,13 +223,9 @@ fn try_roll(outsider: TestClient) {
 }
 
 // The test can't make up a question's terms, so the scene has to try posting for it.
-fn post_again(campus: Campus) {
+fn try_posting(campus: Campus) {
   try_roll(campus.mo)
-  _ = campus.mo.send(Server.manage.post(Terms {
-    ..library_terms(campus.library),
-    title: "Lifts?",
-    draw_at: monday + day * 2,
-  }))
+  _ = campus.post_another("Lifts?", it => { it.draw_at = wednesday })
 }
 
 // This is called for each of two users, on one server. If the test can't make an export work, it

@@ -3,7 +3,6 @@ import tasks
 import test_tabs { css }
 import server/scenarios { Checkpoint, anonymous, checkpoint, day, kill, start, wait }
 import ../share/groups { Group }
-import ../share/terms { Terms }
 import ./helpers/accounts { id_of, invited, signed_in }
 import ./helpers/campus { Campus, library_terms, monday }
 import ./helpers/inboxes { drawn_subject, moved_subject, removed_subject, subjects }
@@ -12,7 +11,6 @@ import ./panel { Offer, Panel, Standing }
 import ./question { Question }
 import ./people
 import ./volunteering
-import ./manage
 import ./seats
 import ./votes
 
@@ -99,8 +97,7 @@ test "volunteering again takes nothing off the count, and someone who stays disa
 test "each of someone's tickets is counted on its own question, and mailed even after an outage" {
   play(() => {
     (roof, admin) = (Campus(), signed_in("admin"))
-    terms = Terms { ..library_terms(roof.library, staff: 0), title: "Lifts?" }
-    lifts = Campus { ..roof, id: roof.mo.send(Server.manage.post(terms)) }
+    lifts = roof.post_another("Lifts?", it => { it.seats.staff = 0 })
     roof.volunteer("ann", :student).send(lifts.entering())
     scenarios.set_peer("smtp", :down)
     for group in [Group.teacher, Group.staff] {
@@ -207,8 +204,7 @@ test "one who is enabled too late is mailed no invitation, even if the server ha
 test "admins who enable someone at once mail them each of their invitations once" {
   play(() => {
     (roof, admins) = (Campus(), [signed_in("admin"), invited("al", :admin).0])
-    terms = Terms { ..library_terms(roof.library), title: "Lifts?" }
-    lifts = Campus { ..roof, id: roof.mo.send(Server.manage.post(terms)) }
+    lifts = roof.post_another()
     roof.volunteer("ann", :student).send(lifts.entering())
     wait(day + 1m)
     set_disabled("ann", true)

@@ -1,7 +1,6 @@
 import test_tabs { css }
 import server/scenarios { anonymous, day, wait }
 import ../share/lottery
-import ../share/terms { Terms }
 import ./helpers/campus { Campus }
 import ./main { play }
 import ./seats
@@ -39,7 +38,7 @@ test "the page shows the seal beforehand, and then the seed and the order"
 test "no reply or log has the seed before the draw, and each question has its own" with scenarios {
   play(() => {
     campus = Campus()
-    second = campus.mo.send(Server.manage.post(Terms { ..campus.report().terms, title: "Lifts?" }))
+    second = campus.post_another()
     since = scenarios.checkpoint()
     replies = [
       campus.mo.post_call(Server.draws.record(campus.id)),
@@ -50,6 +49,6 @@ test "no reply or log has the seed before the draw, and each question has its ow
     wait(day)
     seed = campus.record().drawn?.seed else panic("it's time")
     expect not replies.any(reply => reply.contains(seed)) and not since.was_logged(seed)
-    expect anonymous().send(Server.draws.record(second)).drawn?.seed != seed
+    expect second.record().drawn?.seed != seed
   })
 }

@@ -3,7 +3,7 @@ import server/scenarios { anonymous, day, wait }
 import ../share/groups { Seats }
 import ../share/terms { Option, Title }
 import ./helpers/accounts { invited, joined }
-import ./helpers/campus { Campus, added_building, library_terms, monday }
+import ./helpers/campus { Campus, added_building, library_terms, monday, wednesday }
 import ./main { play }
 import ./questions
 import ./buildings
@@ -61,11 +61,7 @@ test "each mistake in a question is explained" {
 // Returns whether a manager can offer both of these options.
 fn can_offer(campus: Campus, first: Title, second: Title) -> Bool {
   options: List<Option> = [Option { title: first }, Option { title: second }]
-  _ = campus.mo.send(Server.manage.post(Terms {
-    ..library_terms(campus.library),
-    title: "{first} or not?",
-    options,
-  })) catch e {
+  _ = campus.post_another("{first} or not?", it => { it.options = options }) catch e {
     expect e.message == "Another option has this title."
     return false
   }
@@ -182,10 +178,8 @@ test "a member can't post, and only its own manager can touch a question" {
 test "a question can't be edited or withdrawn once it's time for the draw" {
   play(() => {
     campus = Campus()
-    posted = library_terms(campus.library)
     wait(day)
-    postponing = Edit.of(posted, Terms { ..posted, draw_at: monday + day * 2 })
-    expect campus.mo.send(Server.manage.update(campus.id, postponing)) fails e
+    expect campus.revise(it => { it.draw_at = wednesday }) fails e
       and e.message.contains("out of your hands")
     expect campus.mo.send(Server.manage.withdraw(campus.id, "No need.")) fails e
       and e.message.contains("out of your hands")

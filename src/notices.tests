@@ -1,8 +1,6 @@
-import calls { Edit }
-import server/scenarios { Checkpoint, PeerResponse, checkpoint, day, kill, start, wait }
-import ../share/terms { Terms }
+import server/scenarios { PeerResponse, checkpoint, day, kill, start, wait }
 import ./helpers/accounts { id_of, joined, signed_in }
-import ./helpers/campus { Campus, added_building, library_terms, monday }
+import ./helpers/campus { Campus, added_building, monday }
 import ./helpers/inboxes {
   call_subject, drawn_subject, finished_subject, moved_subject, postponed_subject, removed_subject,
   subjects, withdrawn_subject,
@@ -17,29 +15,15 @@ import ./votes
 
 with scenarios
 
-// A second question about the library.
-fn lift_terms(campus: Campus) -> Terms {
-  Terms { ..library_terms(campus.library), title: "Lifts?" }
-}
-
 test "a new question is mailed to the people who use its building, with a link" {
   play(() => {
     campus = Campus()
     (_, _, since) = (campus.library_user("ann", :student), joined("bo"), checkpoint())
-    id = campus.mo.send(Server.manage.post(lift_terms(campus)))
+    id = campus.post_another().id
     expect subjects("ann", since) == [call_subject] and subjects("bo", since).is_empty()
     expect since.outgoing_calls("MAIL ann@example.com")[0]
       .contains("https://app.example/questions/{id}")
   })
-}
-
-// Has the manager say that the question is about this building.
-fn move_to(campus: Campus, building_id: Str) {
-  saved = campus.report().terms
-  _ = campus.mo.send(Server.manage.update(campus.id, Edit.of(saved, Terms {
-    ..saved,
-    building_id,
-  })))
 }
 
 test "a question that's moved to another building is mailed to the people who use that one" {
@@ -47,7 +31,7 @@ test "a question that's moved to another building is mailed to the people who us
     (campus, gym) = (Campus(), added_building("Gym"))
     joined("bo").send(Server.profile.set_building(gym, true))
     since = checkpoint()
-    move_to(campus, gym)
+    campus.revise(it => { it.building_id = gym })
     expect subjects("bo", since) == [call_subject]
   })
 }
@@ -68,8 +52,11 @@ test "however a question is edited, just the users of its building are asked to 
     }
 
     scenarios.set_peer("smtp", :down, optional: true)
-    campus = Campus { ..base, id: base.mo.send(Server.manage.post(lift_terms(base))) }
-    for site in moves { move_to(campus, ids[Int(site)]) }
+    campus = base.post_another()
+    for site in moves {
+      campus.revise(it => { it.building_id = ids[Int(site)] })
+    }
+
     scenarios.set_peer("smtp", :ok)
     since = checkpoint()
     wait(1h)
@@ -78,7 +65,7 @@ test "however a question is edited, just the users of its building are asked to 
 
     // An edit that leaves the building alone mails nobody again.
     later = checkpoint()
-    move_to(campus, campus.report().terms.building_id)
+    campus.revise(_ => {})
     expect Site.all.all(site => subjects(site.name, later).is_empty())
   })
 }
@@ -133,15 +120,13 @@ test "an invitation is still sent if the relay at first refuses it" {
 fn sent_after_trouble(occasion: Occasion, trouble: PeerResponse, lasting: Duration) -> List<Text> {
   base = Campus()
   ann = base.library_user("ann", :student)
-  terms = Terms {
-    ..lift_terms(base),
-    draw_at: monday + if occasion is :drawn { 1h } else { day * 10 },
-    reply_hours: 336,
-    decide_by: monday + day * 30,
-  }
-
   if occasion is :posted { scenarios.set_peer("smtp", trouble) }
-  campus = Campus { ..base, id: base.mo.send(Server.manage.post(terms)) }
+  campus = base.post_another("Lifts?", it => {
+    it.draw_at = monday + if occasion is :drawn { 1h } else { day * 10 }
+    it.reply_hours = 336
+    it.decide_by = monday + day * 30
+  })
+
   ann.send(campus.entering())
   wait(1m)
   scenarios.set_peer("smtp", trouble)
@@ -153,10 +138,7 @@ fn sent_after_trouble(occasion: Occasion, trouble: PeerResponse, lasting: Durati
     :ticket_moved => admin.send(Server.people.set_group(id_of(admin, "ann"), :teacher))
     :removed_by_roll => load_roll("email,group,buildings\nbo@example.com,student,Library")
     :moved_by_roll => load_roll("email,group,buildings\nann@example.com,teacher,Library")
-    :postponed => {
-      later = Terms { ..terms, decide_by: terms.decide_by + day }
-      _ = campus.mo.send(Server.manage.update(campus.id, Edit.of(terms, later)))
-    }
+    :postponed => campus.revise(it => { it.decide_by += day })
   }
 
   wait(lasting)

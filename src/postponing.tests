@@ -1,23 +1,11 @@
 // Putting off a question's draw, or the end of its voting.
-import calls { Edit }
 import server/scenarios { checkpoint, day, wait }
-import ../share/terms { Terms }
-import ./helpers/campus { Campus, monday }
+import ./helpers/campus { Campus, friday, monday, wednesday }
 import ./helpers/inboxes { postponed_subject, subjects }
 import ./main { play }
-import ./manage
 import ./volunteering
 
 with scenarios
-
-fn set_dates(campus: Campus, draw_at: Moment, decide_by: Moment) {
-  saved = campus.report().terms
-  _ = campus.mo.send(Server.manage.update(campus.id, Edit.of(saved, Terms {
-    ..saved,
-    draw_at,
-    decide_by,
-  })))
-}
 
 const april_first = monday + day * 31
 
@@ -27,12 +15,16 @@ const a_year_on = monday + day * 366
 test "an edit 20 days after posting can't take voting past a year from the posting" {
   play(() => {
     campus = Campus()
-    set_dates(campus, april_first, april_first + day * 7)
+    campus.revise(it => {
+      it.draw_at = april_first
+      it.decide_by = april_first + day * 7
+    })
+
     if each(true, false) { _ = campus.volunteer("ann", :student) }
     wait(day * 20)
-    set_dates(campus, april_first, a_year_on)
+    campus.revise(it => { it.decide_by = a_year_on })
     for late in [a_year_on + 1m, a_year_on + day * 14] {
-      expect set_dates(campus, april_first, late) fails e and e.field == "decide_by"
+      expect campus.revise(it => { it.decide_by = late }) fails e and e.field == "decide_by"
     }
 
     expect campus.report().terms.decide_by == a_year_on
@@ -48,7 +40,11 @@ test "each volunteer gets one mail about a postponement, and nobody else does" {
 
     // The second save changes nothing.
     for _ in 0..2 {
-      set_dates(campus, monday + day * 2, monday + day * 5)
+      campus.revise(it => {
+        it.draw_at = wednesday
+        it.decide_by = friday + day
+      })
+
       for name in ["student1", "student2"] { expect subjects(name, since) == [postponed_subject] }
       expect since.outgoing_calls("MAIL").size == 2
     }
@@ -80,12 +76,11 @@ test "whichever dates are put off, and however often, just those who hold a tick
           is_in[Int(person)] = false
         }
         :save(is_draw_later, is_end_later) => {
-          Terms { draw_at, decide_by, .. } = campus.report().terms
-          set_dates(
-            campus,
-            if is_draw_later { draw_at + 1m } else { draw_at },
-            if is_end_later { decide_by + 1m } else { decide_by },
-          )
+          campus.revise(it => {
+            if is_draw_later { it.draw_at += 1m }
+            if is_end_later { it.decide_by += 1m }
+          })
+
           for i in 0..2 {
             if is_in[i] and (is_draw_later or is_end_later) { owed[i] += 1 }
           }

@@ -1,4 +1,4 @@
-import server/scenarios { anonymous, day, kill, power_loss, start, wait }
+import server/scenarios { day, kill, power_loss, start, wait }
 import ./helpers/campus { Campus }
 import ./main { play }
 import ./manage

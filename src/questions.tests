@@ -1,22 +1,22 @@
 import test_tabs { css }
 import server/scenarios { anonymous, day, wait }
+import ../share/terms { Title }
 import ./helpers/accounts { joined, sign_in_by_form }
-import ./helpers/campus { Campus, library_terms, monday }
+import ./helpers/campus { Campus, monday }
 import ./main { play }
 import ./manage
 import ./seats
 
 with scenarios, test_tabs
 
-// Posts another question about the library, whose draw is this many days from Monday.
-fn post_another(campus: Campus, title: Str, days: Int) -> Text {
-  draw_at = monday + day * days
-  campus.mo.send(Server.manage.post(Terms {
-    ..library_terms(campus.library),
-    title,
-    draw_at,
-    decide_by: draw_at + day,
+// Posts these questions, each with its draw that many days from Monday, and withdraws the last.
+fn post_and_withdraw_last(campus: Campus, draws: [(Title, Int)]) {
+  posted = draws.map(((title, days)) => campus.post_another(title, it => {
+    it.draw_at = monday + day * days
+    it.decide_by = it.draw_at + day
   }))
+
+  campus.mo.send(Server.manage.withdraw(posted[posted.size - 1].id, "It's mended."))
 }
 
 fn titles_under(heading: Str) -> Text { css("section[aria-label=\"{heading}\"] h3") }
@@ -35,8 +35,7 @@ test "a new server's screens say that there's nothing yet" {
 test "the first screen sorts questions by stage, with the nearest draw first" {
   play(() => {
     campus = Campus()
-    (_, _) = (post_another(campus, "Lifts?", 5), post_another(campus, "Boiler?", 9))
-    campus.mo.send(Server.manage.withdraw(post_another(campus, "Gutter?", 3), "It's mended."))
+    post_and_withdraw_last(campus, [("Lifts?", 5), ("Boiler?", 9), ("Gutter?", 3)])
     panel = campus.seated(students: 2, teachers: 1)
     panel[0].send(Server.votes.cast(campus.id, 0, "Cost."))
     tab = panel[0].open_tab("/")
@@ -78,8 +77,7 @@ test "the first screen reminds someone until they've answered and voted" {
 test "the list of decisions has every ending, newest first" {
   play(() => {
     campus = Campus()
-    (_, _) = (post_another(campus, "Lifts?", 2), post_another(campus, "Boiler?", 9))
-    campus.mo.send(Server.manage.withdraw(post_another(campus, "Gutter?", 3), "It's mended."))
+    post_and_withdraw_last(campus, [("Lifts?", 2), ("Boiler?", 9), ("Gutter?", 3)])
     campus.seated(students: 2, teachers: 0)[0].send(Server.votes.cast(campus.id, 1, "Exams."))
     wait(day * 3)
     tab = anonymous().open_tab("/decisions")

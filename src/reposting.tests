@@ -1,11 +1,10 @@
 // Questions that have the same building and title.
-import calls { Edit }
 import tasks
 import test_tabs { css }
 import server/scenarios { anonymous, day, wait }
-import ../share/terms { Terms, Title }
+import ../share/terms { Terms }
 import ./helpers/accounts { invited }
-import ./helpers/campus { Campus, added_building, library_terms, monday }
+import ./helpers/campus { Campus, added_building, library_terms, wednesday }
 import ./main { play }
 import ./manage
 import ./questions
@@ -16,43 +15,28 @@ with scenarios
 test "a manager can't get a second panel by posting a question twice" {
   play(() => {
     campus = Campus()
-    expect campus.mo.send(Server.manage.post(campus.report().terms)) fails e and e.kind is :invalid
+    expect campus.post_another(campus.report().terms.title) fails e and e.kind is :invalid
     expect anonymous().send(Server.questions.current()).size == 1
   })
 }
 
 const under_way = "A question with this title is already under way for that building."
 
-// Has Mo post this title for a building. `draw_in` counts from Monday.
-fn post(campus: Campus, building_id: Str, title: Title, draw_in: Duration = day * 2) -> Campus {
-  terms = Terms { ..library_terms(building_id), title, draw_at: monday + draw_in }
-  Campus { ..campus, id: campus.mo.send(Server.manage.post(terms)) }
-}
-
-fn change(campus: Campus, building_id: Str, title: Title) {
-  saved = campus.report().terms
-  _ = campus.mo.send(Server.manage.update(campus.id, Edit.of(saved, Terms {
-    ..saved,
-    building_id,
-    title,
-  })))
-}
-
 test "no manager can post, rename or move a question to be like one that's under way" {
   play(() => {
     (other, pool) = (Campus(), added_building("Pool"))
-    first = post(other, other.library, "Roof repairs")
+    first = other.post_another("Roof repairs")
     for mo in [copy other.mo, invited("max", :manager).0] {
-      expect post(Campus { ..other, mo }, other.library, "roof  REPAIRS") fails e
-        and e.message == under_way
+      expect Campus { ..other, mo }.post_another("roof  REPAIRS") fails e and e.message == under_way
     }
 
-    expect change(other, other.library, "roof  REPAIRS") fails e and e.message == under_way
-    at_pool = post(other, pool, "roof  REPAIRS")
-    expect change(at_pool, other.library, "roof  REPAIRS") fails e and e.message == under_way
+    expect other.revise(it => { it.title = "roof  REPAIRS" }) fails e and e.message == under_way
+    at_pool = other.post_another("roof  REPAIRS", it => { it.building_id = pool })
+    expect at_pool.revise(it => { it.building_id = other.library }) fails e
+      and e.message == under_way
 
     // A question isn't in its own way.
-    change(first, other.library, "ROOF repairs")
+    first.revise(it => { it.title = "ROOF repairs" })
   })
 }
 
@@ -64,12 +48,14 @@ test "a title is taken while its panel sits, and free once it has finished or be
       campus.mo.send(Server.manage.withdraw(campus.id, "No need."))
     } else {
       [ann] = campus.seated(students: 1, teachers: 0) else panic("there's one")
-      expect post(campus, campus.library, title) fails e and e.message == under_way
+      expect campus.post_another(title, it => { it.draw_at = wednesday }) fails e
+        and e.message == under_way
       ann.send(Server.votes.cast(campus.id, 0, "Cost."))
     }
 
-    _ = post(campus, campus.library, title)
-    expect post(campus, campus.library, title) fails e and e.message == under_way
+    _ = campus.post_another(title, it => { it.draw_at = wednesday })
+    expect campus.post_another(title, it => { it.draw_at = wednesday }) fails e
+      and e.message == under_way
   })
 }
 
@@ -87,7 +73,7 @@ test "of managers who post the same question at once, one succeeds" {
 test "the form says that a title is taken, and keeps what was typed" with test_tabs {
   play(() => {
     campus = Campus()
-    tab = campus.mo.open_tab("/questions/{post(campus, campus.library, "Lifts?").id}/edit")
+    tab = campus.mo.open_tab("/questions/{campus.post_another().id}/edit")
     tab.type("Question", "How should the roof be replaced?")
     tab.click("Save")
     expect tab.is_visible(under_way) and tab.value("Question") == "How should the roof be replaced?"
@@ -109,18 +95,18 @@ test "questions with the same building and title link to each other, and to no o
     with test_tabs {
   play(() => {
     (other, pool) = (Campus(), added_building("Pool"))
-    (first, at_pool) =
-      (post(other, other.library, "Roof repairs"), post(other, pool, "Roof repairs"))
+    first = other.post_another("Roof repairs")
+    at_pool = other.post_another("Roof repairs", it => { it.building_id = pool })
     expect linked_from(first).is_empty()
     wait(day * 2)
-    second = post(other, other.library, "roof  REPAIRS", draw_in: day * 3)
+    second = other.post_another("roof  REPAIRS", it => { it.draw_at = wednesday + day })
     expect linked_from(first) == ["/questions/{second.id}"]
     expect linked_from(second) == ["/questions/{first.id}"]
     expect linked_from(at_pool).is_empty() and linked_from(other).is_empty()
 
     second.mo.send(Server.manage.withdraw(second.id, "Wrong dates."))
     wait(1h)
-    third = post(other, other.library, "Roof repairs", draw_in: day * 3)
+    third = other.post_another("Roof repairs", it => { it.draw_at = wednesday + day })
     tab = third.tab_of(anonymous())
     expect tab.texts(css(".namesakes li"))
       == ["Posted Mar 1, 2027, 9:00 AM · finished", "Posted Mar 3, 2027, 9:00 AM · withdrawn"]

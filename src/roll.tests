@@ -1,6 +1,5 @@
-import calls { ExportCall }
 import test_tabs { BrowserTab, css }
-import server/scenarios { TestClient, anonymous, checkpoint, kill, start, wait }
+import server/scenarios { anonymous, checkpoint, kill, start, wait }
 import ./buildings
 import ./helpers/accounts { invited, joined, signed_in }
 import ./helpers/campus { Campus, added_building, library_terms }

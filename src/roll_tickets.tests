@@ -1,13 +1,11 @@
 // What loading a roll does to the questions and their tickets.
-import calls { Edit }
 import tasks
 import test_tabs { css }
 import server/scenarios { TestClient, anonymous, checkpoint, day, start, wait }
 import ../share/groups { Group }
-import ../share/terms { Terms }
 import ./admin_changes { disclosed }
 import ./helpers/accounts { id_of, invited, signed_in }
-import ./helpers/campus { Campus, added_building, library_terms, monday }
+import ./helpers/campus { Campus, added_building, wednesday }
 import ./helpers/inboxes { moved_subject, removed_subject, subjects }
 import ./helpers/rolls { load_roll, loading, roll_a, roll_b }
 import ./manage
@@ -151,12 +149,6 @@ fn loaded(times: Str) -> Text {
 
 const totals_a = "2 students, 2 teachers and 1"
 
-// A second question about the library, which is drawn on Wednesday.
-fn post_lifts(campus: Campus) -> Campus {
-  terms = Terms { ..library_terms(campus.library), title: "Lifts?", draw_at: monday + day * 2 }
-  Campus { ..campus, id: campus.mo.send(Server.manage.post(terms)) }
-}
-
 test "a page gives the roll's totals and counts its loads, until the draw" {
   play(() => {
     (roof, everyone) = six_volunteers()
@@ -173,7 +165,7 @@ test "a page gives the roll's totals and counts its loads, until the draw" {
     wait(day)
     load_roll(roll_b)
     expect roll_facts(roof) == [were_checked(totals_a), loaded("2 times")]
-    lifts = post_lifts(roof)
+    lifts = roof.post_another("Lifts?", it => { it.draw_at = wednesday })
     expect roll_facts(lifts) == [checked("2 students, 1 teacher and 2")]
     everyone[5].send(lifts.entering())
     expect everyone[1].send(lifts.entering()) fails e
@@ -201,12 +193,7 @@ test "a question that's moved takes its new building's totals, which a withdrawa
   play(() => {
     (campus, pool) = (Campus(), added_building("Pool"))
     load_roll(roll_a)
-    terms = campus.report().terms
-    _ = campus.mo.send(Server.manage.update(campus.id, Edit.of(terms, Terms {
-      ..terms,
-      building_id: pool,
-    })))
-
+    campus.revise(it => { it.building_id = pool })
     campus.mo.send(Server.manage.withdraw(campus.id, "Mended."))
     load_roll(roll_a.replace("Library", "Pool"))
     expect roll_facts(campus) == [were_checked("2 students, 0 teachers and 0"), loaded("1 time")]

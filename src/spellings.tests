@@ -3,14 +3,12 @@ import unicode
 import server/members
 import server/saved_state
 import server/scenarios { TestClient, anonymous, checkpoint, start, wait }
-import ../share/terms { Terms }
 import ./helpers/accounts { invite_at, join_at, signed_in, signed_in_at }
-import ./helpers/campus { Campus, library_terms, monday }
+import ./helpers/campus { Campus, monday }
 import ./helpers/inboxes { code_at }
 import ./helpers/rolls { load_roll, previewed, upload }
 import ./mailboxes
 import ./main { play, play_with_earlier_roll, upgrade }
-import ./manage
 import ./people { Person }
 import ./profile
 import ./reset
@@ -227,7 +225,7 @@ test "each of the accounts that share a mailbox signs in by its own spelling" {
 // down and then `meanwhile` happens. Each is whether it says how to join.
 fn calls_after(campus: Campus, meanwhile: fn()) -> List<Bool> {
   scenarios.set_peer("smtp", :down)
-  _ = campus.mo.send(Server.manage.post(Terms { ..library_terms(campus.library), title: "Lifts?" }))
+  _ = campus.post_another()
   meanwhile()
   wait(1m)
   scenarios.set_peer("smtp", :ok)

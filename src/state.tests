@@ -2,12 +2,9 @@
 // would notice if a rule were weakened or removed.
 import ../share/lottery
 import ../share/terms { Terms }
-import ./helpers/campus { library_terms, monday }
+import ./helpers/campus { friday, library_terms, monday, tuesday }
 import ./panel { Offer, Panel, Standing }
 import ./question { Stage }
-
-const tuesday = monday + 24h
-const friday = monday + 96h  // when voting ends
 
 // Ann, Bo, Cy and Di are students with tickets 1 to 4 for Mo's two questions, each of which has two
 // seats. "open" is taking volunteers until Tuesday. "drawn" has its panel, where Ann is seated and

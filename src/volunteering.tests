@@ -75,12 +75,7 @@ test "nobody volunteers for wording that they haven't seen" {
   play(() => {
     campus = Campus()
     (ann, stale) = (campus.library_user("ann", :student), campus.entering())
-    posted = library_terms(campus.library)
-    _ = campus.mo.send(Server.manage.update(campus.id, Edit.of(posted, Terms {
-      ..posted,
-      title: "Demolish it?",
-    })))
-
+    campus.revise(it => { it.title = "Demolish it?" })
     expect ann.send(stale) fails e and e.code == "changed_elsewhere"
   })
 }

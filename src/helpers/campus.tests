@@ -1,9 +1,9 @@
 // The people and the question that most scenes begin with.
-import calls { ExportCall, Seen }
+import calls { Edit, ExportCall, Seen }
 import test_tabs { BrowserTab }
 import server/scenarios { TestClient, anonymous, day, wait }
 import ../../share/groups { Group, Seats }
-import ../../share/terms { Option, Terms }
+import ../../share/terms { Option, Terms, Title }
 import ../buildings
 import ../draws { Record }
 import ../manage
@@ -28,6 +28,9 @@ pub data Campus { mo: TestClient, library: Text, id: Text }
 
 // A scene starts just after this.
 pub const monday = Moment.epoch() + 1_803_891_600s
+pub const tuesday = monday + day
+pub const wednesday = monday + day * 2
+pub const friday = monday + day * 4
 
 // The draw is on Tuesday morning, there are 12 hours to answer, and voting ends on Friday morning.
 pub fn library_terms(
@@ -45,9 +48,9 @@ pub fn library_terms(
       Option { title: "Wait for summer" },
     ],
     seats: Seats { students, teachers, staff },
-    draw_at: monday + day,
+    draw_at: tuesday,
     reply_hours: 12,
-    decide_by: monday + day * 4,
+    decide_by: friday,
   }
 }
 
@@ -55,6 +58,28 @@ pub fn Campus.new(students: Int = 2, teachers: Int = 1, staff: Int = 1) -> Campu
   ((mo, _), library) = (invited("mo", :manager), added_building("Library"))
   id = mo.send(Server.manage.post(library_terms(library, students, teachers, staff)))
   Campus { mo, library, id }
+}
+
+// Has Mo post another question. Apart from its title, it has `library_terms`, as `adjust` leaves
+// them.
+pub fn Campus.post_another(
+  self,
+  title: Title = "Lifts?",
+  adjust: fn(edit Terms) = change_nothing,
+) -> Campus {
+  var terms = Terms { ..library_terms(@library), title }
+  adjust(edit terms)
+  Campus { ..self, id: @mo.send(Server.manage.post(terms)) }
+}
+
+pub fn change_nothing(edit _terms: Terms) {}
+
+// Has Mo edit the question.
+pub fn Campus.revise(self, adjust: fn(edit Terms)) {
+  saved = @report().terms
+  var typed = copy saved
+  adjust(edit typed)
+  _ = @mo.send(Server.manage.update(@id, Edit.of(saved, typed)))
 }
 
 // What a visitor is told.
