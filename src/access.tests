@@ -5,7 +5,7 @@ import server/scenarios { Reply, TestClient, anonymous, checkpoint, day, wait }
 import server/two_worlds
 import ../share/lottery
 import ../share/terms { Terms }
-import ./helpers/accounts { id_of, invited, joined, signed_in }
+import ./helpers/accounts { id_of, invited, joined, name_of, signed_in }
 import ./helpers/campus { Campus, added_building, library_terms, wednesday }
 import ./helpers/rolls { loading, roll_a, upload }
 import ./main { play }
@@ -139,7 +139,7 @@ test "while a panel sits, nobody can tell that someone who was disabled is on it
     everyone = campus.volunteers(students: 2, teachers: 0, staff: 0)
     wait(day)
     line = campus.in_line(everyone, :student)
-    ids = line.map(member => id_of(admin, "student{campus.part_of(member).ticket else 0}"))
+    ids = line.map(member => id_of(admin, name_of(member)))
     (al, _) = invited("al", :admin)
 
     // Only those two can tell, since one of them is signed out.

@@ -7,9 +7,9 @@ import ./main { play }
 test "signing in takes the right password, which its owner can change" with scenarios, test_tabs {
   play(() => {
     (_, tab) = (joined("ann"), open_tab("/sign-in"))
-    sign_in_by_form(tab, "ann", "a-wrong-one")
+    sign_in_by_form(tab, "ann@example.com", "a-wrong-one")
     expect tab.is_visible("Those details don't match an account.")
-    sign_in_by_form(tab, "ann", "a-password")
+    sign_in_by_form(tab, "ann@example.com")
     tab.visit("/account")
     tab.type("Current password", "a-password")
     tab.type("New password", "another-password")

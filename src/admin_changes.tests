@@ -1,9 +1,9 @@
 // What's shown and mailed when an admin's change to an account touches a question.
 import tasks
-import test_tabs { css }
-import server/scenarios { Checkpoint, anonymous, checkpoint, day, kill, start, wait }
+import test_tabs
+import server/scenarios { Checkpoint, checkpoint, day, kill, start, wait }
 import ../share/groups { Group }
-import ./helpers/accounts { id_of, invited, signed_in }
+import ./helpers/accounts { id_of, invited, name_of, signed_in }
 import ./helpers/campus { Campus, library_terms, monday }
 import ./helpers/inboxes { drawn_subject, moved_subject, removed_subject, subjects }
 import ./main { play }
@@ -15,14 +15,6 @@ import ./seats
 import ./votes
 
 with scenarios, test_tabs
-
-// What a visitor reads about admins on the question's page.
-pub fn disclosed(campus: Campus) -> List<Text> {
-  tab = campus.tab_of(anonymous())
-  lines = tab.texts(css(".admin-changes p"))
-  tab.close()
-  lines
-}
 
 fn set_disabled(name: Str, is_disabled: Bool) {
   admin = signed_in("admin")
@@ -38,7 +30,7 @@ test "an admin can't pick a panel unseen by disabling and enabling the other vol
     }
 
     wait(day)
-    expect disclosed(campus) == ["Admins removed 4 tickets."]
+    expect campus.disclosed(:admin_changes) == ["Admins removed 4 tickets."]
     for n in 1..=4 { expect subjects("student{n}", since) == [removed_subject] }
   })
 }
@@ -47,7 +39,7 @@ test "an admin can't pick a panel unseen by disabling and enabling the other vol
 fn after_six_changes() -> Campus {
   (campus, admin) = (Campus(staff: 0), signed_in("admin"))
   everyone = campus.volunteers(students: 6, teachers: 0, staff: 0)
-  expect disclosed(campus).is_empty()
+  expect campus.disclosed(:admin_changes).is_empty()
   since = checkpoint()
   for is_disabled in [true, false] { set_disabled("student1", is_disabled) }
   admin.send(Server.people.set_role(id_of(admin, "student2"), :manager))
@@ -69,16 +61,16 @@ test "a visitor sees what admins removed and moved, also after a restart and the
       "Admins removed 3 tickets.",
       "Admins moved a ticket to another group 1 time.",
     ]
-    expect disclosed(campus) == lines
+    expect campus.disclosed(:admin_changes) == lines
     kill()
     start([])
-    expect disclosed(campus) == lines
+    expect campus.disclosed(:admin_changes) == lines
     wait(day)
-    expect campus.record().drawn is not none and disclosed(campus) == lines
+    expect campus.record().drawn is not none and campus.disclosed(:admin_changes) == lines
 
     // Once it's drawn, a ticket stays as it is.
     set_disabled("student4", true)
-    expect disclosed(campus) == lines
+    expect campus.disclosed(:admin_changes) == lines
   })
 }
 
@@ -86,10 +78,10 @@ test "volunteering again takes nothing off the count, and someone who stays disa
   play(() => {
     campus = after_six_changes()
     signed_in("student1").send(campus.entering())
-    expect disclosed(campus)[0] == "Admins removed 3 tickets."
+    expect campus.disclosed(:admin_changes)[0] == "Admins removed 3 tickets."
     since = checkpoint()
     set_disabled("student1", true)
-    expect disclosed(campus)[0] == "Admins removed 4 tickets."
+    expect campus.disclosed(:admin_changes)[0] == "Admins removed 4 tickets."
     expect subjects("student1", since) == [removed_subject]
   })
 }
@@ -105,9 +97,9 @@ test "each of someone's tickets is counted on its own question, and mailed even 
     }
 
     set_disabled("ann", true)
-    expect disclosed(roof)
+    expect roof.disclosed(:admin_changes)
       == ["Admins removed 1 ticket.", "Admins moved a ticket to another group 2 times."]
-    expect disclosed(lifts)
+    expect lifts.disclosed(:admin_changes)
       == ["Admins removed 1 ticket.", "Admins moved a ticket to another group 1 time."]
 
     wait(day * 2)
@@ -127,7 +119,7 @@ test "admins who act at once count each ticket once" {
     replies =
       tasks.map_index(6, i => admins[i % 2].post_call(Server.people.set_disabled(ids[i % 3], true)))
     expect replies.all(reply => reply.status() == 200)
-    expect disclosed(campus) == ["Admins removed 3 tickets."]
+    expect campus.disclosed(:admin_changes) == ["Admins removed 3 tickets."]
     for n in 1..=3 { expect subjects("student{n}", since) == [removed_subject] }
   })
 }
@@ -137,10 +129,9 @@ test "admins who act at once count each ticket once" {
 // A panel with this many seats has just been drawn from three students. Returns them in its order.
 fn drawn_from_three(seats: Int) -> (Campus, List<Text>) {
   campus = Campus(students: seats, teachers: 0, staff: 0)
-  _ = campus.volunteers(students: 3, teachers: 0, staff: 0)
+  everyone = campus.volunteers(students: 3, teachers: 0, staff: 0)
   wait(day)
-  places = campus.record().drawn?.places else panic("it's time")
-  (campus, places.map(place => "student{place.ticket}"))
+  (campus, campus.in_line(everyone, :student).map(member => name_of(member)))
 }
 
 test "once a panel has finished, its page tells of someone who was locked out of their seat" {
@@ -150,9 +141,10 @@ test "once a panel has finished, its page tells of someone who was locked out of
     wait(12h)
     second = signed_in(line[1])
     second.send(Server.seats.accept(campus.id))
-    expect disclosed(campus).is_empty()
+    expect campus.disclosed(:admin_changes).is_empty()
     second.send(Server.votes.cast(campus.id, 0, "Cost."))
-    expect disclosed(campus) == ["1 person was disabled while holding an invitation or a seat."]
+    expect campus.disclosed(:admin_changes)
+      == ["1 person was disabled while holding an invitation or a seat."]
   })
 }
 
@@ -163,7 +155,7 @@ fn offered_while_disabled() -> (Campus, Text) {
   everyone = campus.volunteers(students: 2, teachers: 0, staff: 0)
   wait(day + 30m)
   line = campus.in_line(everyone, :student)
-  (reserve, since) = ("student{campus.part_of(line[1]).ticket else 0}", checkpoint())
+  (reserve, since) = (name_of(line[1]), checkpoint())
   set_disabled(reserve, true)
   wait(30m)
   line[0].send(Server.seats.decline(campus.id))
@@ -187,7 +179,8 @@ test "a reserve who was disabled when their turn came is told of it once they're
       and monday + day + 13h <= reply_by < monday + day + 13h + 1m
     reserve.send(Server.seats.accept(campus.id))
     reserve.send(Server.votes.cast(campus.id, 0, "Cost."))
-    expect disclosed(campus) == ["1 person was disabled while holding an invitation or a seat."]
+    expect campus.disclosed(:admin_changes)
+      == ["1 person was disabled while holding an invitation or a seat."]
   })
 }
 
@@ -293,12 +286,12 @@ fn count_shut_out(seats: Int, steps: [Step]) -> Int {
   (campus, line) = drawn_from_three(seats)
   watcher.check_mail(campus, line)
   for step in steps { watcher.take_step(campus, line, step) }
-  if campus.report().stage is :sitting { expect disclosed(campus).is_empty() }
+  if campus.report().stage is :sitting { expect campus.disclosed(:admin_changes).is_empty() }
   while campus.report().stage is :sitting { watcher.take_step(campus, line, :five_hours) }
 
   count = watcher.shut_out.size
   people = count.with_noun("person was", "people were")
-  expect disclosed(campus)
+  expect campus.disclosed(:admin_changes)
     == if count == 0 { [] } else { ["{people} disabled while holding an invitation or a seat."] }
   count
 }
@@ -336,7 +329,8 @@ test "someone who was disabled while the draw was overdue is counted" {
     admin.send(disabling)
     expect campus.record().drawn is none
     wait(day)
-    expect disclosed(campus) == ["1 person was disabled while holding an invitation or a seat."]
+    expect campus.disclosed(:admin_changes)
+      == ["1 person was disabled while holding an invitation or a seat."]
   })
 }
 

@@ -1,7 +1,7 @@
 // The four forms that take an email address. `stet test --browser` tries them in Chromium.
-import test_tabs { BrowserTab, css, open_tab }
+import test_tabs { BrowserTab, open_tab }
 import server/scenarios { checkpoint, wait }
-import ./helpers/accounts { ask_for_code, signed_in }
+import ./helpers/accounts { ask_for_code, sign_in_by_form, signed_in }
 import ./helpers/campus { Campus }
 import ./helpers/inboxes { code_at }
 import ./helpers/rolls { load_roll }
@@ -14,12 +14,6 @@ fn ask_for_link(tab: BrowserTab, address: Str) {
   tab.click("Forgot your password?")
   tab.type("Email", address)
   tab.click("Send a link")
-}
-
-fn sign_in(tab: BrowserTab, address: Str, password: Str) {
-  tab.type("Email", address)
-  tab.type("Password", password)
-  tab.click(css("button", text: "Sign in"))
 }
 
 fn invite(office: BrowserTab, address: Str) {
@@ -52,7 +46,7 @@ fn take_part(listed: Str, typed: Str, is_invited: Bool) {
   tab.type("Password", "another-password")
   tab.click("Set password")
   tab.click("Sign in with it")
-  sign_in(tab, typed, "another-password")
+  sign_in_by_form(tab, typed, "another-password")
   tab.visit("/questions/{campus.id}")
   tab.click("Volunteer")
   expect tab.is_visible("You're in the draw")
@@ -121,7 +115,7 @@ test "what isn't an address is refused with a reason, and nobody is mailed" {
     (typed, since) = (each("zoë", "zoë@example", "a@b.org, c@d.org"), checkpoint())
     match form {
       "join" => ask_for_code(tab, "Zoë", typed)
-      "sign in" => sign_in(tab, typed, "a-password")
+      "sign in" => sign_in_by_form(tab, typed)
       "reset" => ask_for_link(tab, typed)
       else => invite(tab, typed)
     }

@@ -1,5 +1,5 @@
 import server/scenarios { PeerResponse, checkpoint, day, kill, start, wait }
-import ./helpers/accounts { id_of, joined, signed_in }
+import ./helpers/accounts { id_of, joined, name_of, signed_in }
 import ./helpers/campus { Campus, added_building, monday }
 import ./helpers/inboxes {
   call_subject, drawn_subject, finished_subject, moved_subject, postponed_subject, removed_subject,
@@ -76,7 +76,7 @@ test "each person is told when their turn comes, and everyone when the panel has
     (everyone, since) = (campus.volunteers(students: 3, teachers: 0, staff: 0), checkpoint())
     wait(day)
     line = campus.in_line(everyone, :student)
-    names = line.map(member => "student{campus.part_of(member).ticket else 0}")
+    names = line.map(member => name_of(member))
     expect subjects(names[0], since) == [drawn_subject] and subjects(names[1], since).is_empty()
 
     line[0].send(Server.seats.decline(campus.id))

@@ -104,7 +104,7 @@ test "someone who follows their mail while signed out is brought back to their i
     wait(day)
     tab = campus.tab_of(anonymous())
     tab.click("Sign in to see where you stand")
-    sign_in_by_form(tab, "ann", "a-password")
+    sign_in_by_form(tab, "ann@example.com")
     expect tab.is_visible("Accept the seat")
   })
 }

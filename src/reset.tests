@@ -17,7 +17,7 @@ test "a mailed link replaces a forgotten password, and works once" with scenario
     tab.type("Password", "another-password")
     tab.click("Set password")
     tab.click("Sign in with it")
-    sign_in_by_form(tab, "ann", "another-password")
+    sign_in_by_form(tab, "ann@example.com", "another-password")
     expect tab.is_visible("Sign out")
     expect old_session.send(Server.account.me()) is none
     expect anonymous().send(Server.reset.set_password(code, "a-third-password")) fails _

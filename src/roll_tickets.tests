@@ -1,17 +1,14 @@
 // What loading a roll does to the questions and their tickets.
 import tasks
-import test_tabs { css }
-import server/scenarios { TestClient, anonymous, checkpoint, day, start, wait }
+import test_tabs
+import server/scenarios { TestClient, checkpoint, day, start, wait }
 import ../share/groups { Group }
-import ./admin_changes { disclosed }
-import ./helpers/accounts { id_of, invited, signed_in }
+import ./helpers/accounts { invited, signed_in }
 import ./helpers/campus { Campus, added_building, wednesday }
 import ./helpers/inboxes { moved_subject, removed_subject, subjects }
 import ./helpers/rolls { load_roll, loading, roll_a, roll_b }
 import ./manage
 import ./main { play }
-import ./people
-import ./profile
 import ./roll
 import ./seats
 import ./votes
@@ -88,25 +85,11 @@ test "once a draw's time has come, someone who is dropped or regrouped still sit
   })
 }
 
-// Only ADMIN_EMAIL can still make an account like those that an earlier release let share a
-// mailbox.
-pub fn older_account(name: Str) -> TestClient {
-  start(["ADMIN_EMAIL={name}@example.com"])
-  admin = signed_in("admin")
-  admin.send(Server.people.set_role(id_of(admin, name), :member))
-  signed_in(name)
-}
-
 test "of older accounts at one mailbox, only the one with the roll's address keeps a ticket" {
   play(() => {
     (campus, _) = (Campus(), added_building("Pool"))
-    everyone = ["bo+2", "bo", "cy+1", "cy+2"].map(name => older_account(name))
-    for member in everyone {
-      member.send(Server.profile.choose_group(:student))
-      member.send(Server.profile.set_building(campus.library, true))
-      member.send(campus.entering())
-    }
-
+    everyone =
+      ["bo+2", "bo", "cy+1", "cy+2"].map(name => campus.earlier_volunteer("{name}@example.com"))
     load_roll(roll_a)
     expect everyone.map(it => it.post_call(campus.entering()).status()) == [403, 200, 403, 403]
     expect tickets(campus, everyone) == [none, 2, none, none]
@@ -127,14 +110,6 @@ test "someone whom ADMIN_EMAIL takes off the roll loses their ticket, and is tol
 
 // ## A question's page
 
-// What a visitor reads about the roll.
-fn roll_facts(campus: Campus) -> List<Text> {
-  tab = campus.tab_of(anonymous())
-  lines = tab.texts(css(".roll-facts p"))
-  tab.close()
-  lines
-}
-
 fn checked(totals: Str) -> Text {
   "Volunteers are checked against the campus's roll. It lists {totals} of the staff for this building."
 }
@@ -152,11 +127,12 @@ const totals_a = "2 students, 2 teachers and 1"
 test "a page gives the roll's totals and counts its loads, until the draw" {
   play(() => {
     (roof, everyone) = six_volunteers()
-    expect roll_facts(roof) == ["Volunteers state their own group, with no roll to check it."]
+    expect roof.disclosed(:roll_facts)
+      == ["Volunteers state their own group, with no roll to check it."]
     for times in ["1 time", "2 times"] {
       load_roll(roll_a)
-      expect roll_facts(roof) == [checked(totals_a), loaded(times)]
-      expect disclosed(roof) == [
+      expect roof.disclosed(:roll_facts) == [checked(totals_a), loaded(times)]
+      expect roof.disclosed(:admin_changes) == [
         "Admins removed 3 tickets, by loading a roll or changing an account.",
         "Admins moved a ticket to another group 1 time, by loading a roll or changing an account.",
       ]
@@ -164,9 +140,9 @@ test "a page gives the roll's totals and counts its loads, until the draw" {
 
     wait(day)
     load_roll(roll_b)
-    expect roll_facts(roof) == [were_checked(totals_a), loaded("2 times")]
+    expect roof.disclosed(:roll_facts) == [were_checked(totals_a), loaded("2 times")]
     lifts = roof.post_another("Lifts?", it => { it.draw_at = wednesday })
-    expect roll_facts(lifts) == [checked("2 students, 1 teacher and 2")]
+    expect lifts.disclosed(:roll_facts) == [checked("2 students, 1 teacher and 2")]
     everyone[5].send(lifts.entering())
     expect everyone[1].send(lifts.entering()) fails e
       and e.message.contains("aren't on the campus's roll")
@@ -185,7 +161,8 @@ test "a question that was drawn or withdrawn before the first load says so for g
     before = campus.report()
     load_roll(roll_a)
     expect campus.report() == before
-    expect roll_facts(campus) == ["Volunteers stated their own group, with no roll to check it."]
+    expect campus.disclosed(:roll_facts)
+      == ["Volunteers stated their own group, with no roll to check it."]
   })
 }
 
@@ -196,7 +173,8 @@ test "a question that's moved takes its new building's totals, which a withdrawa
     campus.revise(it => { it.building_id = pool })
     campus.mo.send(Server.manage.withdraw(campus.id, "Mended."))
     load_roll(roll_a.replace("Library", "Pool"))
-    expect roll_facts(campus) == [were_checked("2 students, 0 teachers and 0"), loaded("1 time")]
+    expect campus.disclosed(:roll_facts)
+      == [were_checked("2 students, 0 teachers and 0"), loaded("1 time")]
   })
 }
 

@@ -2,7 +2,7 @@
 import unicode
 import server/members
 import server/saved_state
-import server/scenarios { TestClient, anonymous, checkpoint, start, wait }
+import server/scenarios { anonymous, checkpoint, start, wait }
 import ./helpers/accounts { invite_at, join_at, signed_in, signed_in_at }
 import ./helpers/campus { Campus, monday }
 import ./helpers/inboxes { code_at }
@@ -10,7 +10,6 @@ import ./helpers/rolls { load_roll, previewed, upload }
 import ./mailboxes
 import ./main { play, play_with_earlier_roll, upgrade }
 import ./people { Person }
-import ./profile
 import ./reset
 import ./roll { Changes }
 import ./state { database }
@@ -178,22 +177,10 @@ test "someone who was wrongly off the roll signs in as they did, and is on it on
   })
 }
 
-// An earlier release let them join at any spelling. Only ADMIN_EMAIL still does.
-fn earlier_volunteer(campus: Campus, address: Str) -> TestClient {
-  start(["ADMIN_EMAIL={address}"])
-  signed_in("admin")
-    .send(Server.people.set_role((everyone().last() else panic("just added")).id, :member))
-  member = signed_in_at(address)
-  member.send(Server.profile.choose_group(:student))
-  member.send(Server.profile.set_building(campus.library, true))
-  member.send(campus.entering())
-  member
-}
-
 test "accounts that turn out to share a mailbox keep their tickets, and one at most is on the roll" {
   play_with_earlier_roll([accented, ascii], () => {
     (campus, both): (Campus, List<Text>) = (Campus(), [accented, ascii])
-    for address in both { _ = earlier_volunteer(campus, address) }
+    for address in both { _ = campus.earlier_volunteer(address) }
     has_roll = each(true, false)
     if has_roll { upgrade() }
     expect both.map(address => campus.part_of(signed_in_at(address)).ticket) == [some(1), some(2)]
@@ -216,7 +203,7 @@ test "each of the accounts that share a mailbox signs in by its own spelling" {
       ["zoë@example.com", "zoe\u{308}+2@example.com"],
     )
 
-    for address in both { _ = earlier_volunteer(campus, address) }
+    for address in both { _ = campus.earlier_volunteer(address) }
     expect both.map(address => campus.part_of(signed_in_at(address)).ticket) == [some(1), some(2)]
   })
 }
@@ -237,7 +224,7 @@ fn calls_after(campus: Campus, meanwhile: fn()) -> List<Bool> {
 test "someone whom an admin listed again in their account's spelling stays on the roll, and is called once" {
   play_with_earlier_roll([accented, ascii], () => {
     campus = Campus()
-    _ = earlier_volunteer(campus, ascii)
+    _ = campus.earlier_volunteer(ascii)
     upgrade()
     expect on_roll() == [ascii] and calls_after(campus, () => {}) == [false]
   })

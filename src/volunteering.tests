@@ -16,7 +16,7 @@ test "a visitor signs in, says who they are, volunteers, and changes their mind"
     (campus, _) = (Campus(), joined("ann"))
     tab = anonymous().open_tab("/questions/{campus.id}")
     tab.click("Sign in to volunteer")
-    sign_in_by_form(tab, "ann", "a-password")
+    sign_in_by_form(tab, "ann@example.com")
     for button in ["Teacher", "Save my group", "Yes, I use it", "Volunteer"] { tab.click(button) }
     expect tab.is_visible("You're in the draw") and tab.is_visible("Ticket 1")
     expect campus.volunteer_counts() == [0, 1, 0]

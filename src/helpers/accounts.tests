@@ -52,6 +52,10 @@ pub fn id_of(admin: TestClient, name: Str) -> Text {
   copy (everyone.first_where(it => it.email == "{name}@example.com") else panic("not listed")).id
 }
 
+pub fn name_of(member: TestClient) -> Text {
+  member.send(Server.account.me())?.name else panic("they're signed out")
+}
+
 // ## Through the page
 
 pub fn join_by_form(tab: BrowserTab, name: Str) {
@@ -69,8 +73,8 @@ pub fn ask_for_code(tab: BrowserTab, name: Str, address: Str) {
   tab.click("Join")
 }
 
-pub fn sign_in_by_form(tab: BrowserTab, name: Str, password: Str) {
-  tab.type("Email", "{name}@example.com")
+pub fn sign_in_by_form(tab: BrowserTab, address: Str, password: Str = "a-password") {
+  tab.type("Email", address)
   tab.type("Password", password)
   tab.click(css("button", text: "Sign in"))
 }

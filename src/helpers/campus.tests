@@ -1,7 +1,7 @@
 // The people and the question that most scenes begin with.
 import calls { Edit, ExportCall, Seen }
-import test_tabs { BrowserTab }
-import server/scenarios { TestClient, anonymous, day, wait }
+import test_tabs { BrowserTab, css }
+import server/scenarios { TestClient, anonymous, day, start, wait }
 import ../../share/groups { Group, Seats }
 import ../../share/terms { Option, Terms, Title }
 import ../buildings
@@ -9,11 +9,12 @@ import ../draws { Record }
 import ../manage
 import ../panel { Standing }
 import ../parts { OwnPart }
-import ../questions { Report }
+import ../people
 import ../profile
+import ../questions { Report }
 import ../seats
 import ../volunteering
-import ./accounts { invited, joined, signed_in }
+import ./accounts { invited, joined, signed_in, signed_in_at }
 
 // Has the admin add a building, and returns its id.
 pub fn added_building(name: Str) -> Text {
@@ -94,9 +95,13 @@ pub fn Campus.part_of(self, member: TestClient) -> OwnPart {
 
 pub fn Campus.library_user(self, name: Str, group: Group) -> TestClient {
   member = joined(name)
+  @use_library(member, group)
+  member
+}
+
+fn Campus.use_library(self, member: TestClient, group: Group) {
   member.send(Server.profile.choose_group(group))
   member.send(Server.profile.set_building(@library, true))
-  member
 }
 
 pub fn Campus.entering(self) -> ExportCall<()> {
@@ -105,6 +110,19 @@ pub fn Campus.entering(self) -> ExportCall<()> {
 
 pub fn Campus.volunteer(self, name: Str, group: Group) -> TestClient {
   member = @library_user(name, group)
+  member.send(@entering())
+  member
+}
+
+// A student who volunteers from an address that may share a mailbox, as an earlier release allowed.
+// Only ADMIN_EMAIL can still make such an account.
+pub fn Campus.earlier_volunteer(self, address: Str) -> TestClient {
+  start(["ADMIN_EMAIL={address}"])
+  admin = signed_in("admin")
+  newest = copy (admin.send(Server.people.list()).last() else panic("just added"))
+  admin.send(Server.people.set_role(newest.id, :member))
+  member = signed_in_at(address)
+  @use_library(member, :student)
   member.send(@entering())
   member
 }
@@ -144,6 +162,20 @@ pub fn Campus.in_line(self, everyone: [TestClient], group: Group) -> List<TestCl
 }
 
 pub fn Campus.tab_of(self, person: TestClient) -> BrowserTab { person.open_tab("/questions/{@id}") }
+
+// The parts of a question's page that tell of what could sway its panel.
+pub table Disclosure | selector: Str {
+  admin_changes      | ".admin-changes p"
+  roll_facts         | ".roll-facts p"
+}
+
+// What a visitor reads there.
+pub fn Campus.disclosed(self, part: Disclosure) -> List<Text> {
+  tab = @tab_of(anonymous())
+  lines = tab.texts(css(part.selector))
+  tab.close()
+  lines
+}
 
 // Has no more people volunteer than there are seats, waits for the draw, and has them all accept.
 pub fn Campus.seated(self, students: Int, teachers: Int) -> List<TestClient> {
