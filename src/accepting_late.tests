@@ -4,6 +4,7 @@ import test_tabs { BrowserTab, css }
 import server/scenarios { TestClient, anonymous, checkpoint, day, kill, start, wait }
 import ./helpers/accounts { id_of, signed_in }
 import ./helpers/campus { Campus, friday, wednesday }
+import ./helpers/inboxes { finished_subject, subjects }
 import ./helpers/rolls { load_roll }
 import ./main { play }
 import ./people
@@ -182,6 +183,25 @@ test "someone who accepted late and is then disabled is counted as any other pan
     admin.send(Server.people.set_disabled(id_of(admin, "cy"), true))
     wait_until(friday + 1m)
     expect scene.campus.report().shut_out == 1
+  })
+}
+
+test "someone who was promoted can accept late, and a vote stands if its voter is disabled" {
+  play(() => {
+    (Sitting { campus, ann, bo, cy: _ }, admin) = (sitting(), signed_in("admin"))
+    ann.send(Server.votes.cast(campus.id, 0, "Cost."))
+    wait_until(wednesday)
+    admin.send(Server.people.set_role(id_of(admin, "cy"), :manager))
+    admin.send(Server.people.set_disabled(id_of(admin, "ann"), true))
+
+    (cy, since) = (signed_in("cy"), checkpoint())
+    campus.tab_of(cy).click("Accept late")
+    cy.send(Server.votes.cast(campus.id, 0, "Dust."))
+    bo.send(Server.votes.cast(campus.id, 1, "Exams."))
+    report = campus.report()
+    expect report.verdict?.outcome == :chosen(0) and report.votes_cast == 3 and report.shut_out == 0
+    for name in ["bo", "cy"] { expect subjects(name, since) == [finished_subject] }
+    expect subjects("ann", since).is_empty()
   })
 }
 

@@ -1,5 +1,7 @@
 // Scenes run the real main on a simulated network, disk and clock.
 import unicode
+import server/jobs
+import server/marks
 import server/scenarios
 import ./helpers/accounts { joined }  // so that stet eval has it
 import ./roles { Role }
@@ -25,9 +27,18 @@ pub fn play_with_earlier_roll(addresses: [Text], scene: fn()) {
   }, settings: scene_settings(), scene)
 }
 
+// The same, but `upgrade` replaces the waiting calls for volunteers with calls to these lines of
+// the roll, as an earlier release would have queued them.
+pub fn play_with_earlier_calls(line_keys: [Text], scene: fn()) {
+  scenarios.run(() => {
+    if Env.get("ADMIN_EMAIL") == earlier_admin { save_calls(line_keys) }
+    main()
+  }, settings: scene_settings(), scene)
+}
+
 const earlier_admin = "earlier@example.com"
 
-// Restarts with that roll saved as an earlier release would have loaded it.
+// Restarts on data as an earlier release would have saved it.
 pub fn upgrade() { scenarios.start(["ADMIN_EMAIL={earlier_admin}"]) }
 
 // That release ignored only an address's case and its + part.
@@ -37,7 +48,8 @@ fn earlier_key(address: Str) -> Text {
 }
 
 fn save_roll(addresses: [Text]) {
-  save_as_admin((db, everyone) => {
+  save_as_admin((db, tx) => {
+    everyone = tx.members.list().items
     db.roll_loads += 1
     for address in addresses {
       accounts = everyone.filter(member => earlier_key(member.name) == earlier_key(address))
@@ -49,9 +61,23 @@ fn save_roll(addresses: [Text]) {
   })
 }
 
+data EarlierNotices {}
+EarlierNotices is jobs.Queue { name = "notices" }
+
+fn save_calls(line_keys: [Text]) {
+  save_as_admin((db, tx) => {
+    [id] = db.questions.all().keys() else panic("there's one question")
+    EarlierNotices {}.remove_for(edit tx, "posted")
+    for key in line_keys {
+      saved = `{"occasion":"posted","question_id":"ID","member_id":"","mailbox":"KEY"}`
+      EarlierNotices {}.add(edit tx, "posted", saved.replace("ID", id).replace("KEY", key))
+    }
+  })
+}
+
 // Only a manager's or an admin's change may list a building or load a roll, so this adds the admin
 // along with it.
-fn save_as_admin(save: pure fn(edit State, [members.Member])) {
+fn save_as_admin(save: pure fn(edit State, edit saved_state.Tx) allowing marks.Rows) {
   with saved_state.Store = database.open(state.store_options) {
     members.add_admin_from_env_with(
       "ADMIN_EMAIL",
@@ -60,7 +86,7 @@ fn save_as_admin(save: pure fn(edit State, [members.Member])) {
       Role.admin.rank(),
       (draft, admin) => {
         draft.state.names.insert(admin.id, "Admin")
-        save(edit draft.state, draft.tx.members.list().items)
+        save(edit draft.state, edit draft.tx)
       },
     )
   }

@@ -1,4 +1,4 @@
-import test_tabs { css }
+import test_tabs { BrowserTab, css }
 import server/scenarios { anonymous, day, wait }
 import ../share/groups { Seats }
 import ../share/terms { Option, Title }
@@ -8,6 +8,7 @@ import ./main { play }
 import ./questions
 import ./buildings
 import ./state { BuildingName }
+import ./volunteering
 
 with scenarios
 
@@ -197,6 +198,24 @@ test "a withdrawn question stays public, and keeps its building listed" {
   })
 }
 
+test "nobody leaves, enters, postpones or withdraws a withdrawn question" with test_tabs {
+  play(() => {
+    campus = Campus()
+    (ann, bo) = (campus.volunteer("ann", :student), campus.library_user("bo", :student))
+    withdrawing = Server.manage.withdraw(campus.id, "No need.")
+    campus.mo.send(withdrawing)
+
+    refusal = "This question has been withdrawn."
+    expect ann.send(Server.volunteering.leave(campus.id)) fails e and e.message == refusal
+    expect bo.send(campus.entering()) fails e and e.message == refusal
+    expect campus.revise(it => { it.draw_at = wednesday }) fails e and e.message == refusal
+    expect campus.mo.send(withdrawing) fails e and e.message == refusal
+    expect anonymous()
+      .open_tab("/questions/{campus.id}/draw")
+      .is_visible("This question was withdrawn, so there was no draw.")
+  })
+}
+
 // ## Through the page
 
 test "a manager posts a question once, whatever the network does" with test_tabs {
@@ -220,6 +239,52 @@ test "a manager posts a question once, whatever the network does" with test_tabs
       == ["Until Mar 8, 2027, 10:00 AM", "Drawn by lot at that time", "By Mar 15, 2027, 10:00 AM"]
     posted = anonymous().send(Server.questions.current())
     expect posted.map(it => it.terms.seats) == [Seats { students: 3, teachers: 1, staff: 2 }]
+  })
+}
+
+// Opens the form, and fills it in with a question that's at every limit.
+fn form_at_limits() -> BrowserTab {
+  (_, (mo, _)) = (added_building("Library"), invited("mo", :manager))
+  tab = mo.open_tab("/new")
+  tab.type("Building", "Library")
+  tab.type("Question", "\u{e9}".repeat(140))
+  for _ in 0..4 { tab.click("Add an option") }
+  for letter in ["A", "B", "C", "D", "E", "F"] { tab.type("Option {letter}", "Plan {letter}") }
+  for group in ["Students", "Teachers", "Staff"] { tab.type(group, "12") }
+  tab.type("The draw", "2027-03-02T09:00")
+  tab.type("Hours to answer", "336")
+  tab.type("Voting ends", "2027-03-16T09:00")
+  tab
+}
+
+test "a question may be at every limit at once" with test_tabs {
+  play(() => {
+    form_at_limits().click("Post the question")
+    [posted] = anonymous().send(Server.questions.current()) else panic("it was refused")
+    Terms { title, options, seats, draw_at, reply_hours, decide_by, .. } = posted.terms
+    expect title == "\u{e9}".repeat(140) and options.size == 6 and seats.total() == 36
+    expect reply_hours == 336 and decide_by == draw_at + 336h
+  })
+}
+
+test "a step past any one limit is refused, with its reason" with test_tabs {
+  play(() => {
+    hours_refusal = "Choose from 1 to 336 hours, which is two weeks."
+    (changes, refusal): (List<(Text, Text)>, Text) = each(
+      ([("Question", "\u{e9}".repeat(141))], "Enter up to 140 characters."),
+      ([("Students", "13")], "Choose a number from 0 to 12."),
+      ([("Hours to answer", "0")], hours_refusal),
+      ([("Hours to answer", "337"), ("Voting ends", "2027-03-17T09:00")], hours_refusal),
+      (
+        [("Voting ends", "2027-03-16T08:59")],
+        "Leave the panel at least its time to answer after the draw.",
+      ),
+    )
+
+    tab = form_at_limits()
+    for (field, typed) in changes { tab.type(field, typed) }
+    tab.click("Post the question")
+    expect tab.is_visible(refusal) and anonymous().send(Server.questions.current()).is_empty()
   })
 }
 

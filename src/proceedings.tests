@@ -1,5 +1,7 @@
-import server/scenarios { day, kill, power_loss, start, wait }
+import test_tabs { css }
+import server/scenarios { anonymous, checkpoint, day, kill, power_loss, start, wait }
 import ./helpers/campus { Campus }
+import ./helpers/inboxes { finished_subject, subjects }
 import ./main { play }
 import ./manage
 
@@ -35,6 +37,25 @@ test "a restart doesn't redraw, and a draw that was missed is made at the next s
     start([])
     wait(1h)
     expect campus.record() == first
+  })
+}
+
+test "if the server is down until voting has ended, nobody is invited" with test_tabs {
+  play(() => {
+    campus = Campus()
+    (everyone, since) = (campus.volunteers(students: 2, teachers: 0, staff: 0), checkpoint())
+    kill()
+    wait(day * 5)
+    start([])
+    for name in ["student1", "student2", "mo"] {
+      expect subjects(name, since) == [finished_subject]
+    }
+
+    tab = campus.tab_of(anonymous())
+    expect tab.texts(css(".decision h2")) == ["Nobody voted"]
+    tab.click("See the drawn order")
+    expect tab.texts(css("tbody .status")) == ["Not asked", "Not asked"]
+    expect campus.tab_of(everyone[0]).is_visible("Your turn didn't come")
   })
 }
 

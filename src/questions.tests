@@ -2,10 +2,11 @@ import test_tabs { css }
 import server/scenarios { anonymous, day, wait }
 import ../share/terms { Title }
 import ./helpers/accounts { joined, sign_in_by_form }
-import ./helpers/campus { Campus, monday }
+import ./helpers/campus { Campus, monday, wednesday }
 import ./main { play }
 import ./manage
 import ./seats
+import ./votes
 
 with scenarios, test_tabs
 
@@ -86,6 +87,29 @@ test "the list of decisions has every ending, newest first" {
       "Lifts? | Library | Nobody voted | 0 of 4 | Mar 3, 2027",
       "Gutter? | Library | Withdrawn | 0 of 4 | Mar 1, 2027",
     ]
+  })
+}
+
+test "the first screen has just the last four endings, and the list of decisions has them all" {
+  play(() => {
+    campus = Campus()
+    for option, member in campus.seated(students: 2, teachers: 0) {
+      member.send(Server.votes.cast(campus.id, option, "Mine is best."))
+    }
+
+    for title in ["Q1", "Q2", "Q3", "Q4"] {
+      wait(1m)
+      posted = campus.post_another(title, it => { it.draw_at = wednesday })
+      campus.mo.send(Server.manage.withdraw(posted.id, "No need."))
+    }
+
+    tab = anonymous().open_tab("/")
+    expect tab.texts(titles_under("Recently ended")) == ["Q4", "Q3", "Q2", "Q1"]
+    tab.click("Decisions")
+    rows = tab.texts(css("tbody td")).chunks(5).map(cells => cells[..4].join(" | "))
+    expect rows
+      == ["Q4", "Q3", "Q2", "Q1"].map(title => "{title} | Library | Withdrawn | 0 of 4")
+        + ["How should the roof be replaced? | Library | Tied | 2 of 4"]
   })
 }
 

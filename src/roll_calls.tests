@@ -1,11 +1,11 @@
 // Who is asked to volunteer, once there's a roll.
 import test_tabs { open_tab }
-import server/scenarios { Checkpoint, checkpoint, wait }
+import server/scenarios { Checkpoint, checkpoint, kill, wait }
 import ./helpers/accounts { id_of, invited, join_by_form, joined, post_join, signed_in }
-import ./helpers/campus { library_terms }
+import ./helpers/campus { added_building, library_terms }
 import ./helpers/inboxes { call_subject, mailed_code }
 import ./helpers/rolls { load_roll, roll_a, roll_b, two_buildings }
-import ./main { play }
+import ./main { play, play_with_earlier_calls, upgrade }
 import ./manage
 import ./people
 import ./profile
@@ -94,5 +94,23 @@ test "a call that has waited goes by the roll and the accounts as they are when 
     } else {
       expect_calls(since, members: ["cy"], newcomers: [])
     }
+  })
+}
+
+test "the calls that an earlier release left waiting go out once" {
+  play_with_earlier_calls(["bo@example.com", "flo@example.com"], () => {
+    (library, (mo, _), _) = (added_building("Library"), invited("mo", :manager), joined("bo"))
+    load_roll(
+      "email,group,buildings\nbo@example.com,student,Library\nflo@example.com,staff,Library"
+    )
+    scenarios.set_peer("smtp", :down)
+    _ = mo.send(Server.manage.post(library_terms(library)))
+    kill()
+
+    scenarios.set_peer("smtp", :ok)
+    since = checkpoint()
+    upgrade()
+    wait(1h)
+    expect_calls(since, members: ["bo"], newcomers: ["flo"])
   })
 }

@@ -1,5 +1,6 @@
 import ./helpers/rolls { bad_lines, roll_a }
 
+
 const header = "email,group,buildings\n"
 
 fn listed() -> Map<Text, Text> {

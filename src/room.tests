@@ -45,6 +45,23 @@ test "nobody reads or writes there without a seat that they've accepted and kept
   })
 }
 
+test "someone who steps down leaves their message behind, and can't read it" with test_tabs {
+  play(() => {
+    campus = Campus()
+    [leaver, stayer] = campus.seated(students: 2, teachers: 0) else panic("there are two")
+    leaver.send(Server.room.say(campus.id, "Nights!"))
+    leaver.send(Server.seats.decline(campus.id))
+
+    tab = campus.tab_of(stayer)
+    expect tab.texts(css(".remark strong")) == ["student1"]
+      and tab.texts(css(".remark p")) == ["Nights!"]
+    expect tab.has_text(css(".audience"), "student2")
+      and not tab.has_text(css(".audience"), "student1")
+    expect leaver.send(Server.room.get(campus.id)) is none
+      and not campus.tab_of(leaver).is_visible("Nights!")
+  })
+}
+
 test "each panelist has a limit of their own, and a finished panel's room can only be read" {
   play(() => {
     campus = Campus()

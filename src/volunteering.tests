@@ -60,6 +60,22 @@ test "people who volunteer at once, some twice, get one ticket each" {
   })
 }
 
+test "unticking a building keeps a ticket, and whoever leaves and comes back gets a new one"
+    with test_tabs {
+  play(() => {
+    campus = Campus()
+    (ann, _) = (campus.volunteer("ann", :student), campus.volunteer("bo", :student))
+    ann.send(Server.profile.set_building(campus.library, false))
+    expect campus.part_of(ann).ticket == 1
+    ann.send(Server.volunteering.leave(campus.id))
+    expect ann.send(campus.entering()) fails e
+      and e.message == "Only people who use this building can volunteer."
+    ann.send(Server.profile.set_building(campus.library, true))
+    ann.send(campus.entering())
+    expect campus.part_of(ann).ticket == 3 and campus.disclosed(:admin_changes).is_empty()
+  })
+}
+
 test "nobody joins or leaves the draw once its time has come" {
   play(() => {
     campus = Campus()
