@@ -1,9 +1,11 @@
 // Joining, signing in, and a user's own account.
-import calls
+import error
 import server/backend { Password, Session, User }
+import server/members { Member, Members }
 import ./access
 import ./account_mail
-import ./mailboxes
+import ./directory
+import ./email_fields
 import ./matching
 import ./state { database, State }
 
@@ -37,19 +39,36 @@ export mutation join(
   safe to repeat
 
   account_mail.check_can_send()
-  address = mailboxes.read_address(email)
+  address = email_fields.address_to_mail(email)
   backend.sign_up_with_code(edit session, address, password, code, database, (draft, user) => {
     member = user.to_member()
-    mailboxes.check_joining(draft.tx.members, member)
+    check_mailbox_free(draft.tx.members, member)
     draft.state.names.insert(user.id, name)
     matching.fill_line(edit draft.state, member.name, [copy member])
   })
 }
 
+// A mailbox that has an account is refused in the words that Stet has for an address in use.
+fn check_mailbox_free(everyone: Members, newcomer: Member) {
+  holder = directory.shared_with(everyone, newcomer).first() else return
+  if not holder.invited {
+    fail error.bad_request(
+      "That email address already has an account. If it's yours, sign in.",
+      code: "taken",
+    )
+  }
+
+  if holder.disabled { fail error.forbidden("That account has been disabled.") }
+  fail error.bad_request(
+    "You've already been invited. To choose a password, open the link in your invitation. If that's lost or has expired, ask to be invited again.",
+    code: "invited",
+  )
+}
+
 export mutation sign_in(edit session: Session, email: Text, password: Password) by anyone {
   safe to repeat
 
-  name = mailboxes.sign_in_name(database.members(), email)
+  name = directory.sign_in_name(database.members(), email_fields.address_to_sign_in(email))
   backend.sign_in(edit session, name, password, database)
 }
 

@@ -4,8 +4,8 @@ import server/private_rows
 import server/saved_state { Tx }
 import ../share/lottery
 import ../share/terms { Terms }
+import ./directory
 import ./fairness
-import ./mailboxes
 import ./names
 import ./panel { Panel, Ticket }
 import ./question { Question }
@@ -37,7 +37,7 @@ pub fn one_account_each(before: State, after: State, tx: Tx) -> Bool {
   after.names.all_changes(before.names, (id, was, _) => {
     if was is not none or (id == tx.user_id and is_by(tx, :admin)) { return true }
     member = tx.members.get(id) else return true
-    mailboxes.shared_with(tx.members, member).is_empty()
+    directory.shared_with(tx.members, member).is_empty()
   })
 }
 

@@ -125,3 +125,9 @@ test "what isn't an address is refused with a reason, and nobody is mailed" {
     expect since.outgoing_calls("MAIL").is_empty()
   })
 }
+
+test "an address that can't be mailed is good only for signing in" {
+  typed = " ann@-example.com "
+  expect address_to_sign_in(typed) == "ann@-example.com"
+  expect address_to_mail(typed) fails e and e.field == "email"
+}

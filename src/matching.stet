@@ -2,6 +2,7 @@
 import server/members { Member }
 import server/saved_state { Tx }
 import ./access
+import ./directory
 import ./mailboxes
 import ./roll_file { Entry }
 import ./state { RollLine, State }
@@ -10,7 +11,7 @@ import ./volunteering
 // Returns the id of the account that's on the roll, among all those at this entry's mailbox.
 pub fn holder(entry: Entry, accounts: [Member]) -> Text? {
   if accounts is [only] { return copy only.id }
-  mailboxes.owner_of(entry.address, accounts)?.id
+  directory.owner_of(entry.address, accounts)?.id
 }
 
 // Matches this mailbox's line, unless it has an account already. Joining, inviting and deleting an
@@ -33,7 +34,7 @@ pub fn remove_invitee(edit db: State, member_id: Str) {
 pub fn rematch_for_new_admin(edit db: State, edit tx: Tx, address: Str) {
   if not db.has_roll() { return }
   if not access.is_admin_with_no_question(db, tx) { panic("a new admin has posted nothing") }
-  accounts = mailboxes.accounts_at(tx.members, address)
+  accounts = directory.accounts_at(tx.members, address)
   for account in accounts { vacate_line(edit db, account.id) }
   fill_line(edit db, address, accounts)
   volunteering.follow_roll(edit db, edit tx)

@@ -1,7 +1,10 @@
 import server/scenarios { PeerResponse, checkpoint, day, kill, start, wait }
 import ./helpers/accounts { id_of, joined, name_of, signed_in }
 import ./helpers/campus { Campus, added_building, monday }
-import ./helpers/inboxes { call_subject, drawn_subject, finished_subject, moved_subject, postponed_subject, removed_subject, subjects, withdrawn_subject }
+import ./helpers/inboxes {
+  call_subject, drawn_subject, finished_subject, moved_subject, postponed_subject, removed_subject,
+  subjects, withdrawn_subject,
+}
 import ./helpers/rolls { load_roll }
 import ./main { play }
 import ./manage

@@ -5,15 +5,17 @@
 // Nothing here sets a password or an address, since whoever can do that can sign in as anyone, and
 // read what's private to them. People choose their own passwords, by a link that's mailed to them.
 import calls
+import error
 import server/backend { After, Staff, Tx }
-import server/members
+import server/members { Member, Members }
 import server/password_reset
 import ../share/groups { Group }
 import ./access
 import ./account
 import ./account { UserName }
 import ./account_mail
-import ./mailboxes
+import ./directory
+import ./email_fields
 import ./matching
 import ./proceedings
 import ./roles
@@ -68,7 +70,7 @@ export query list(staff: Staff) -> List<Person> {
 // and Invitation's `save` is the transaction.
 export mutation invite(_: Staff, name: UserName, email: Text, role: Role) -> After<Invitation, ()> {
   account_mail.check_can_send()
-  After(Invitation { name, email: mailboxes.read_address(email), role })
+  After(Invitation { name, email: email_fields.address_to_mail(email), role })
 }
 
 data Invitation { name: UserName, email: Text, role: Role }
@@ -76,17 +78,24 @@ data Invitation { name: UserName, email: Text, role: Role }
 Invitation is backend.Change {
   fn save(self, staff: Staff, edit db: State, edit tx: Tx) {
     permission = access.over_accounts(db, tx, staff)
-    address = mailboxes.as_saved(tx.members, @email) else @email
+    address = directory.as_saved(tx.members, @email) else @email
     member = password_reset.invite(edit tx, address, permission, database)
 
     // Inviting someone again adds no account.
     if not db.names.has(member.id) {
-      mailboxes.check_inviting(tx.members, member)
+      check_mailbox_free(tx.members, member)
       matching.fill_line(edit db, member.name, [copy member])
     }
 
     members.set_role(edit tx, member.id, @role.rank(), permission, database)
     db.names.put(member.id, @name)
+  }
+}
+
+// A mailbox that has an account is refused in the words that Stet has for an address in use.
+fn check_mailbox_free(everyone: Members, invitee: Member) {
+  if not directory.shared_with(everyone, invitee).is_empty() {
+    fail error.conflict("That name or email address already has an account.", code: "taken")
   }
 }
 
@@ -99,7 +108,7 @@ export mutation withdraw(staff: Staff, edit db: State, edit tx: Tx, id: Text) {
   db.groups.remove(id)
   matching.remove_invitee(edit db, id)
   if invitee is some(gone) {
-    matching.fill_line(edit db, gone.name, mailboxes.accounts_at(tx.members, gone.name))
+    matching.fill_line(edit db, gone.name, directory.accounts_at(tx.members, gone.name))
   }
 }
 

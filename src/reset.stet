@@ -2,13 +2,14 @@
 import server/backend { Password, Session }
 import server/backend_password_reset
 import ./account_mail
-import ./mailboxes
+import ./directory
+import ./email_fields
 import ./state { database }
 
 // This succeeds whether or not the address has an account, so it can't be used to look for members.
 export mutation send_link(edit session: Session, email: Text) by anyone {
   account_mail.check_can_send()
-  name = mailboxes.sign_in_name(database.members(), mailboxes.read_address(email))
+  name = directory.sign_in_name(database.members(), email_fields.address_to_mail(email))
   backend_password_reset.request(session, name, database)
 }
 

@@ -3,6 +3,7 @@ import calls { Seen }
 import server/backend { Request, Staff, Tx }
 import server/members { Members }
 import ./access
+import ./directory
 import ./mailboxes
 import ./matching
 import ./question { Question }
@@ -89,7 +90,7 @@ fn replace_lines(edit db: State, people: Map<Text, Entry>, everyone: Members) {
     if not people.has(mailbox) { db.roll.remove(mailbox) }
   }
 
-  accounts = mailboxes.all_accounts(everyone)
+  accounts = directory.all_accounts(everyone)
   for mailbox, entry in people {
     line = RollLine { entry, member_id: matching.holder(entry, accounts.get(mailbox) else []) }
     if db.roll.get(mailbox) != line { db.roll.put(mailbox, line) }

@@ -3,7 +3,9 @@ import server/scenarios { anonymous, checkpoint, kill, start, wait }
 import ./buildings
 import ./helpers/accounts { invited, joined, signed_in }
 import ./helpers/campus { Campus, added_building, library_terms }
-import ./helpers/rolls { bad_lines, load_roll, loading, previewed, roll_a, roll_b, two_buildings, upload }
+import ./helpers/rolls {
+  bad_lines, load_roll, loading, previewed, roll_a, roll_b, two_buildings, upload,
+}
 import ./main { play }
 import ./manage
 

@@ -1,6 +1,5 @@
 import ./helpers/rolls { bad_lines, roll_a }
 
-
 const header = "email,group,buildings\n"
 
 fn listed() -> Map<Text, Text> {

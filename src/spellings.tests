@@ -3,6 +3,7 @@ import unicode
 import server/members
 import server/saved_state
 import server/scenarios { anonymous, checkpoint, start, wait }
+import ./directory
 import ./helpers/accounts { invite_at, join_at, signed_in, signed_in_at }
 import ./helpers/campus { Campus, monday }
 import ./helpers/inboxes { code_at }
@@ -75,7 +76,7 @@ test "an address is signed in to under one name, whether or not it has an accoun
     _ = members.add_account(edit tx, ascii, members.no_password(), database)
   }
 
-  expect mailboxes.sign_in_name(tx.members, accented) == mailboxes.sign_in_name(tx.members, ascii)
+  expect directory.sign_in_name(tx.members, accented) == directory.sign_in_name(tx.members, ascii)
 }
 
 test "a roll can't list two spellings of one address" {
