@@ -281,6 +281,8 @@ pub fn tickets_fit_roll(before: State, after: State, tx: Tx) -> Bool {
     })
 }
 
+// This reads the owner's own line, as `is_listed_volunteer` does, and doesn't ask `entry_of`. That
+// leaves out a spare line (roll_lines.stet), whose account keeps its tickets until the next load.
 fn fits_roll(db: State, key: (Text, Text), now: Moment) -> Bool {
   (some(ticket), some(saved)) = (db.tickets.get(key), db.questions.get(key.0)) else return true
   if not saved.is_open(now) { return true }
@@ -301,8 +303,8 @@ pub spec fn is_listed_volunteer(db: State, key: (Text, Text), now: Moment) -> Bo
       and db.questions.row(key.0) is some(saved)
       and saved.stage is :volunteering
       and now < saved.terms.draw_at {
-    any mailbox: Text {
-      db.roll.row(mailbox) is some(line)
+    any line_key: Text {
+      db.roll.row(line_key) is some(line)
         and line.member_id == ticket.member_id
         and line.entry.group == ticket.group
         and line.entry.building_ids.has(saved.terms.building_id)

@@ -17,9 +17,9 @@ pub fn holder(entry: Entry, accounts: [Member]) -> Text? {
 // Matches this mailbox's line, unless it has an account already. Joining, inviting and deleting an
 // invitation call this, with all the accounts now at that mailbox.
 pub fn fill_line(edit db: State, address: Str, accounts: [Member]) {
-  (key, line) = db.line_at(mailboxes.key(address)) else return
+  (line_key, line) = db.line_at(mailboxes.key(address)) else return
   if line.member_id is not none { return }
-  db.roll.put(key, RollLine { ..line, member_id: holder(line.entry, accounts) })
+  db.roll.put(line_key, RollLine { ..line, member_id: holder(line.entry, accounts) })
 }
 
 pub fn remove_invitee(edit db: State, member_id: Str) {
@@ -41,6 +41,6 @@ pub fn rematch_for_new_admin(edit db: State, edit tx: Tx, address: Str) {
 }
 
 fn vacate_line(edit db: State, member_id: Str) {
-  (key, line) = db.roll.find(it => it.member, member_id) else return
-  db.roll.put(key, RollLine { ..line, member_id: none })
+  (line_key, line) = db.roll.find(it => it.member, member_id) else return
+  db.roll.put(line_key, RollLine { ..line, member_id: none })
 }

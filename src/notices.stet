@@ -8,9 +8,8 @@ import server/mail
 import server/saved_state { Tx }
 import ../share/groups { Group }
 import ./mail_settings
-import ./mailboxes
 import ./question { Question }
-import ./state { database, RollLine, State }
+import ./state { database, State }
 
 pub type Occasion =
   | posted
@@ -87,7 +86,7 @@ data Recipient { address: Text, has_account: Bool }
 fn recipient_of(notice: Notice) -> Recipient? {
   var member_id = notice.member_id
   if notice.mailbox is some(mailbox) {
-    line = try called_line(database.state(), mailbox)
+    line = try database.state().follow_line(mailbox)
     member_id = line.member_id
       else return Recipient { address: line.entry.address, has_account: false }
   }
@@ -95,13 +94,6 @@ fn recipient_of(notice: Notice) -> Recipient? {
   member = try database.members().get(member_id)
   if member.disabled and not notice.occasion.is_about_ticket() { return none }
   Recipient { address: member.name, has_account: true }
-}
-
-// A load may have respelled the key since the call was queued. If an earlier release's roll has
-// several lines at one mailbox, only the one that counts is called.
-fn called_line(db: State, queued_key: Str) -> RollLine? {
-  (key, line) = try db.line_at(mailboxes.key(queued_key))
-  if key == queued_key or not db.roll.has(queued_key) { line } else { none }
 }
 
 fn send(mailer: mail_settings.Mailer, site_url: Href, notice: Notice, waited: Duration) {
@@ -144,7 +136,7 @@ fn is_worth_sending(notice: Notice, saved: Question, waited: Duration) -> Bool {
 fn is_for_user_of(notice: Notice, building_id: Str) -> Bool {
   db = database.state()
   mailbox = notice.mailbox else return db.uses_building(notice.member_id, building_id)
-  called_line(db, mailbox) is some(line) and line.entry.building_ids.has(building_id)
+  db.follow_line(mailbox) is some(line) and line.entry.building_ids.has(building_id)
 }
 
 // The server doesn't know the reader's time zone, so deadlines are left to the page.

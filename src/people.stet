@@ -52,16 +52,19 @@ pub data Person {
 
 export query list(staff: Staff) -> List<Person> {
   db = database.state()
-  database.members().list().items.map(member => Person {
-    id: member.id,
-    name: account.name_of(db, member.id),
-    email: member.name,
-    role: roles.with_rank(member.role),
-    group: db.group_of(member.id),
-    is_on_roll: if db.has_roll() { db.entry_of(member.id) is not none } else { none },
-    is_invited: member.invited,
-    is_disabled: member.disabled,
-    may_change: member.id != staff.id,
+  database.members().list().items.map(member => {
+    group = db.group_of(member.id)  // With a roll, just those who are on it have one.
+    Person {
+      id: member.id,
+      name: account.name_of(db, member.id),
+      email: member.name,
+      role: roles.with_rank(member.role),
+      group,
+      is_on_roll: if db.has_roll() { group is not none } else { none },
+      is_invited: member.invited,
+      is_disabled: member.disabled,
+      may_change: member.id != staff.id,
+    }
   })
 }
 

@@ -69,14 +69,14 @@ fn building_names(db: State) -> Map<Text, Text> {
 }
 
 fn changes(db: State, people: Map<Text, Entry>) -> Changes {
-  kept = people.count((mailbox, _) => db.line_at(mailbox) is not none)
-  Changes {
-    added: people.size - kept,
-    dropped: db.roll.size() - kept,
-    changed: people.count(
-      (mailbox, now) => db.line_at(mailbox) is some((_, was)) and differ(was.entry, now)
-    ),
+  var kept = 0, changed = 0
+  for mailbox, now in people {
+    (_, was) = db.line_at(mailbox) else continue
+    kept += 1
+    if differ(was.entry, now) { changed += 1 }
   }
+
+  Changes { added: people.size - kept, dropped: db.roll.size() - kept, changed }
 }
 
 fn differ(was: Entry, now: Entry) -> Bool {
@@ -86,8 +86,9 @@ fn differ(was: Entry, now: Entry) -> Bool {
 }
 
 fn replace_lines(edit db: State, people: Map<Text, Entry>, everyone: Members) {
-  for mailbox in db.roll.all().keys() {
-    if not people.has(mailbox) { db.roll.remove(mailbox) }
+  // Each new line's key is its mailbox, so this also removes those that were filed another way.
+  for line_key in db.roll.all().keys() {
+    if not people.has(line_key) { db.roll.remove(line_key) }
   }
 
   accounts = directory.all_accounts(everyone)

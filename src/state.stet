@@ -1,5 +1,7 @@
 // What the server saves. Rows are held in memory, and each change is synced to a log on disk before
-// the reply is sent. rules.stet has the rules that every change has to follow.
+// the reply is sent. rules.stet has the rules that every change has to follow, and roll_lines.stet
+// finds the lines of the roll.
+part roll_lines
 part rules
 
 import server/members
@@ -31,9 +33,8 @@ pub type State {
   // By building and member. The row is when they said that they use it.
   pub building_users: store.Table<(Text, Text), Moment> = store.Table(),
 
-  // The campus's roll, by mailbox, and how many times one has been loaded. Once there is one, it
+  // The campus's roll, by line key, and how many times one has been loaded. Once there is one, it
   // takes the place of `groups` and `building_users`, so ask `group_of` and `uses_building`.
-  // An earlier release's keys may be spelled another way, so find a mailbox by `line_at`.
   pub roll: store.Table<Text, RollLine, store.InMemory, RollIndexes> = store.Table(),
   pub roll_loads: Size = 0,
 
@@ -115,30 +116,6 @@ pub fn State.takes_volunteers(self, question_id: Str, now: Moment) -> Bool {
 }
 
 pub fn State.has_roll(self) -> Bool { @roll_loads > 0 }
-
-// Returns this mailbox's line, and its key. A roll that an earlier release loaded may list a
-// mailbox in several spellings, and then the first line that has an account is the one that counts.
-pub fn State.line_at(self, mailbox: Str) -> (Text, RollLine)? {
-  lines = @roll.all_with_key(it => it.mailbox, mailbox).to_list()
-  lines.first_where(((_, line)) => line.member_id is not none) else lines.first()
-}
-
-// What the roll says of this member, or none if they aren't on it.
-pub fn State.entry_of(self, member_id: Str) -> Entry? {
-  claim if result is some(entry) {
-    any mailbox: Text {
-      @roll.row(mailbox) is some(own) and own.member_id == member_id and own.entry == entry
-    }
-  }
-
-  (key, line) = try @roll.find(it => it.member, member_id)
-  is_only_line = @roll.count_by(it => it.mailbox, key) == 1  // This saves working out its mailbox.
-  if is_only_line or @line_at(mailboxes.key(line.entry.address))?.0 == key {
-    line.entry
-  } else {
-    none
-  }
-}
 
 pub fn State.group_of(self, member_id: Str) -> Group? {
   if @has_roll() { @entry_of(member_id)?.group } else { @groups.get(member_id) }

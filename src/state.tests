@@ -188,6 +188,16 @@ test "no ticket for a draw to come is left at odds with the roll" {
   }).contains("lists each volunteer")
 }
 
+test "a spare line puts nobody on the roll, but its account's ticket still fits it" {
+  var db = with_roll()
+  db.roll.remove("bo@example.com")
+  db.roll.put("ann@ｅxample.com", RollLine { ..student_line("ann"), member_id: "bo" })
+  expect db.entry_of("ann") is not none and db.entry_of("bo") is none
+  expect db.follow_line("ann@example.com") is not none
+    and db.follow_line("ann@ｅxample.com") is none
+  expect broken_by("al", :admin, it => { it = copy db }) == ""
+}
+
 test "a load leaves a closed question alone, and nothing changes what that says of the roll" {
   (id, at) = each(("drawn", monday), ("open", tuesday))
   expect broken_by("al", :admin, at, db => {
