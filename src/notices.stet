@@ -27,10 +27,30 @@ fn Occasion.is_about_ticket(self) -> Bool {
   self is :ticket_removed | :ticket_moved | :removed_by_roll | :moved_by_roll
 }
 
-// A call to someone on the roll has their line's key as `mailbox`, and an empty `member_id`, since
-// they may join while it waits.
-data Notice { occasion: Occasion, question_id: Text, member_id: Text, mailbox: Text? = none }
-Notice is Json { is_saved = true }
+// A call to someone on the roll is for their line, since they may join while it waits.
+type Addressee = member(id: Text) | line(line_key: Text)
+Addressee is Json
+
+data Notice { occasion: Occasion, question_id: Text, to: Addressee }
+
+Notice is Json {
+  is_saved = true
+  version = 2
+
+  fn upgrade(take old: NoticeV1) -> Notice {
+    to: Addressee = if old.mailbox is some(line_key) {
+      :line(line_key)
+    } else {
+      :member(old.member_id)
+    }
+
+    Notice { occasion: old.occasion, question_id: old.question_id, to }
+  }
+}
+
+// What an earlier release may have left waiting. Its `mailbox` is a line key.
+data NoticeV1 { occasion: Occasion, question_id: Text, member_id: Text, mailbox: Text? = none }
+NoticeV1 is Json
 
 data Notices {}
 
@@ -43,7 +63,7 @@ Notices is jobs.Queue {
 // mailing.
 pub fn queue(edit tx: Tx, occasion: Occasion, question_id: Str, member_ids: [Text]) {
   for member_id in member_ids {
-    Notices {}.add(edit tx, occasion.name, Notice { occasion, question_id, member_id })
+    Notices {}.add(edit tx, occasion.name, Notice { occasion, question_id, to: :member(member_id) })
   }
 }
 
@@ -54,8 +74,8 @@ pub fn call_for_volunteers(db: State, edit tx: Tx, question_id: Str, building_id
   }
 
   for group in Group.all {
-    for mailbox in db.roll.all_with_key(it => it.building, (building_id, group.name)).keys() {
-      notice = Notice { occasion: :posted, question_id, member_id: "", mailbox }
+    for line_key in db.roll.all_with_key(it => it.building, (building_id, group.name)).keys() {
+      notice = Notice { occasion: :posted, question_id, to: :line(line_key) }
       Notices {}.add(edit tx, notice.occasion.name, notice)
     }
   }
@@ -84,11 +104,12 @@ data Recipient { address: Text, has_account: Bool }
 
 // Returns none if there's no longer anyone to tell.
 fn recipient_of(notice: Notice) -> Recipient? {
-  var member_id = notice.member_id
-  if notice.mailbox is some(mailbox) {
-    line = try database.state().follow_line(mailbox)
-    member_id = line.member_id
-      else return Recipient { address: line.entry.address, has_account: false }
+  member_id = match notice.to {
+    :member(id) => copy id
+    :line(line_key) => {
+      line = try database.state().follow_line(line_key)
+      line.member_id else return Recipient { address: line.entry.address, has_account: false }
+    }
   }
 
   member = try database.members().get(member_id)
@@ -126,17 +147,20 @@ fn is_worth_sending(notice: Notice, saved: Question, waited: Duration) -> Bool {
   match notice.occasion {
     :posted => saved.stage is :volunteering
       and waited < longest_delay
-      and is_for_user_of(notice, saved.terms.building_id)
-    :drawn => saved.panel.offer_to(notice.member_id)?.standing == :invited
+      and uses_building(notice.to, saved.terms.building_id)
+    :drawn => notice.to is :member(id) and saved.panel.offer_to(id)?.standing == :invited
     :ended | :ticket_removed | :ticket_moved | :postponed | :removed_by_roll | :moved_by_roll =>
       waited < longest_delay
   }
 }
 
-fn is_for_user_of(notice: Notice, building_id: Str) -> Bool {
+fn uses_building(addressee: Addressee, building_id: Str) -> Bool {
   db = database.state()
-  mailbox = notice.mailbox else return db.uses_building(notice.member_id, building_id)
-  db.follow_line(mailbox) is some(line) and line.entry.building_ids.has(building_id)
+  match addressee {
+    :member(id) => db.uses_building(id, building_id)
+    :line(line_key) =>
+      db.follow_line(line_key) is some(line) and line.entry.building_ids.has(building_id)
+  }
 }
 
 // The server doesn't know the reader's time zone, so deadlines are left to the page.

@@ -182,3 +182,14 @@ test "an invitation is tried for as long as it's open, and other mail for three 
     expect sent.count(subject => subject != finished_subject) == count
   })
 }
+
+test "a notice that an earlier release left waiting is for the same member or line" {
+  (fields, to): (Text, Addressee) = each(
+    (`"member_id":"ann"`, :member("ann")),
+    (`"member_id":"ann","mailbox":null`, :member("ann")),
+    (`"member_id":"","mailbox":"flo@example.com"`, :line("flo@example.com")),
+  )
+
+  saved = `{"occasion":"posted","question_id":"q",` + fields + "}"
+  expect json.decode_saved<Notice>(saved) == Notice { occasion: :posted, question_id: "q", to }
+}
