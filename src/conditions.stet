@@ -232,24 +232,6 @@ pub fn admin_changes_stay(before: State, after: State) -> Bool {
   })
 }
 
-// Each question is as it was, apart from counts of admins' changes that have gone up.
-pub spec fn only_counts_rose(before: State, after: State) -> Bool {
-  every id: Text {
-    match (before.questions.row(id), after.questions.row(id)) {
-      (some(was), some(now)) => now == Question {
-        ..was,
-        tickets_removed: now.tickets_removed,
-        tickets_moved: now.tickets_moved,
-        shut_out_ids: now.shut_out_ids,
-      }
-        and now.tickets_removed >= was.tickets_removed
-        and now.tickets_moved >= was.tickets_moved
-        and now.shut_out_ids.size >= was.shut_out_ids.size
-      (was, now) => was is none and now is none
-    }
-  }
-}
-
 pub fn tickets_eligible(before: State, after: State) -> Bool {
   after.tickets.all_changes(before.tickets, (key, _, new_row) => {
     ticket = new_row else return true

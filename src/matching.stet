@@ -2,11 +2,11 @@
 import server/members { Member }
 import server/saved_state { Tx }
 import ./access
+import ./admin_changes
 import ./directory
 import ./mailboxes
 import ./roll_file { Entry }
 import ./state { RollLine, State }
-import ./volunteering
 
 // Returns the id of the account that's on the roll, among all those at this entry's mailbox.
 pub fn holder(entry: Entry, accounts: [Member]) -> Text? {
@@ -37,7 +37,7 @@ pub fn rematch_for_new_admin(edit db: State, edit tx: Tx, address: Str) {
   accounts = directory.accounts_at(tx.members, address)
   for account in accounts { vacate_line(edit db, account.id) }
   fill_line(edit db, address, accounts)
-  volunteering.follow_roll(edit db, edit tx)
+  admin_changes.follow_roll(edit db, edit tx)
 }
 
 fn vacate_line(edit db: State, member_id: Str) {

@@ -14,14 +14,13 @@ import ./access
 import ./account
 import ./account { UserName }
 import ./account_mail
+import ./admin_changes
 import ./directory
 import ./email_fields
 import ./matching
-import ./proceedings
 import ./roles
 import ./roles { Role }
 import ./state { database, State }
-import ./volunteering
 
 // If the role went to whoever joined first, a stranger could take over a new server. If no admin
 // can sign in, a new ADMIN_EMAIL adds another, who can then disable the old ones.
@@ -118,7 +117,7 @@ export mutation withdraw(staff: Staff, edit db: State, edit tx: Tx, id: Text) {
 export mutation set_role(staff: Staff, edit db: State, edit tx: Tx, id: Text, role: Role) {
   permission = access.over_accounts(db, tx, staff)
   members.set_role(edit tx, id, role.rank(), permission, database)
-  if role is not :member { volunteering.drop_open_tickets(edit db, edit tx, id) }
+  if role is not :member { admin_changes.drop_open_tickets(edit db, edit tx, id) }
 }
 
 export mutation set_group(staff: Staff, edit db: State, edit tx: Tx, id: Text, group: Group) {
@@ -126,7 +125,7 @@ export mutation set_group(staff: Staff, edit db: State, edit tx: Tx, id: Text, g
   access.check_no_roll(db)
   if not db.names.has(id) { fail calls.not_found("That account is gone.") }
   db.groups.put(id, group)
-  volunteering.regroup_open_tickets(edit db, edit tx, id, group)
+  admin_changes.regroup_open_tickets(edit db, edit tx, id, group)
 }
 
 // For someone who has left. They're signed out and can't sign in, and they leave any draw to come.
@@ -140,11 +139,11 @@ export mutation set_disabled(
   permission = access.over_accounts(db, tx, staff)
   if is_disabled {
     members.disable(edit tx, id, permission, database)
-    volunteering.drop_open_tickets(edit db, edit tx, id)
-    proceedings.record_shut_out(edit db, id, tx.now)
+    admin_changes.drop_open_tickets(edit db, edit tx, id)
+    admin_changes.record_shut_out(edit db, id, tx.now)
   } else {
     was_disabled = tx.members.get(id)?.disabled == true
     members.enable(edit tx, id, permission, database)
-    if was_disabled { proceedings.mail_open_invitations(db, edit tx, id) }
+    if was_disabled { admin_changes.mail_open_invitations(db, edit tx, id) }
   }
 }

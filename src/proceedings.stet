@@ -73,28 +73,3 @@ pub fn settle(edit db: State, edit tx: Tx, id: Str, take saved: Question) {
 
   db.questions.put(id, saved)
 }
-
-// Records a member who has just been disabled, on each panel that's waiting for their answer or
-// vote.
-pub fn record_shut_out(edit db: State, member_id: Str, now: Moment) {
-  for key in db.tickets.all_with_key(it => it.member, member_id).keys() {
-    invariant conditions.only_counts_rose(old db, db)
-
-    var saved = access.question(db, key.0)
-    is_awaited = saved.keeps_seat_for(member_id, now) and not db.ballots.has(key)
-    if is_awaited and not saved.shut_out_ids.has(member_id) {
-      saved.shut_out_ids.push(member_id)
-      db.questions.put(key.0, saved)
-    }
-  }
-}
-
-// For a member who has just been enabled, since no invitation is mailed to a disabled account.
-pub fn mail_open_invitations(db: State, edit tx: Tx, member_id: Str) {
-  for key in db.tickets.all_with_key(it => it.member, member_id).keys() {
-    offer = access.question(db, key.0).panel.offer_to(member_id) else continue
-    if offer.standing is :invited and tx.now < offer.reply_by {
-      notices.queue(edit tx, :drawn, key.0, [copy key.1])
-    }
-  }
-}

@@ -3,6 +3,7 @@ import calls { Seen }
 import server/backend { Request, Staff, Tx }
 import server/members { Members }
 import ./access
+import ./admin_changes
 import ./directory
 import ./mailboxes
 import ./matching
@@ -10,7 +11,6 @@ import ./question { Question }
 import ./roll_file
 import ./roll_file { Entry, Refusal }
 import ./state { database, RollLine, State }
-import ./volunteering
 
 // A request needs some limit. This leaves over 2,000 bytes for each person on the largest roll.
 pub type RollUpload = calls.Upload<64_000_000>
@@ -60,8 +60,8 @@ export mutation load(
 
   replace_lines(edit db, people, tx.members)
   db.roll_loads += 1
-  record_load(edit db, tx.now)
-  volunteering.follow_roll(edit db, edit tx)
+  admin_changes.record_load(edit db, tx.now)
+  admin_changes.follow_roll(edit db, edit tx)
 }
 
 fn building_names(db: State) -> Map<Text, Text> {
@@ -95,31 +95,5 @@ fn replace_lines(edit db: State, people: Map<Text, Entry>, everyone: Members) {
   for mailbox, entry in people {
     line = RollLine { entry, member_id: matching.holder(entry, accounts.get(mailbox) else []) }
     if db.roll.get(mailbox) != line { db.roll.put(mailbox, line) }
-  }
-}
-
-// Puts the new roll's totals on each question that's taking volunteers, and counts the load there.
-fn record_load(edit db: State, now: Moment) {
-  for id in db.questions.all().keys() {
-    invariant only_figures_changed(old db, db, now)
-
-    var saved = db.questions.get(id) else panic("the key was just listed")
-    if not saved.is_open(now) { continue }
-    saved.on_roll = db.headcount(saved.terms.building_id)
-    saved.roll_loads += 1
-    db.questions.put(id, saved)
-  }
-}
-
-// Each question is as it was, apart from what one that's taking volunteers says of the roll.
-spec fn only_figures_changed(before: State, after: State, at: Moment) -> Bool {
-  every id: Text {
-    if after.questions.row(id) != before.questions.row(id) {
-      before.questions.row(id) is some(was)
-        and after.questions.row(id) is some(now)
-        and was.is_open(at)
-        and now == Question { ..was, on_roll: now.on_roll, roll_loads: now.roll_loads }
-        and now.roll_loads > was.roll_loads
-    }
   }
 }
