@@ -2,7 +2,7 @@
 import calls
 import server/backend { Tx, User }
 import ./access
-import ./names
+import ./likeness
 import ./state { BuildingName, State }
 
 pub data Building { key id: Text, name: Text }
@@ -11,7 +11,7 @@ export query list(_user: User?, db: State) -> List<Building> by anyone { by_name
 
 pub fn by_name(db: State) -> List<Building> {
   buildings = db.buildings.all().map(row => Building { id: row.key(), name: row.value() })
-  buildings.sorted_by(building => names.key(building.name))
+  buildings.sorted_by(building => likeness.key(building.name))
 }
 
 export mutation add(user: User, edit db: State, edit tx: Tx, name: BuildingName) {
@@ -25,7 +25,7 @@ export mutation add(user: User, edit db: State, edit tx: Tx, name: BuildingName)
     )
   }
 
-  if db.buildings.all().values().any(other => names.key(other) == names.key(name)) {
+  if db.buildings.all().values().any(other => likeness.key(other) == likeness.key(name)) {
     fail calls.invalid("That building is already listed.", field: "name")
   }
 

@@ -1,12 +1,13 @@
-// What each rule in rules.stet asks of a change. They look only at the rows that it touched, each
-// of which is none before it's added and after it's removed.
+// What each rule in rules.stet asks of a change. Most go through the rows that it touched, each of
+// which is none before it's added and after it's removed. Some read many more: `one_panel_each`
+// reads every question that's under way, and after a load `tickets_fit_roll` reads every ticket.
 import server/private_rows
 import server/saved_state { Tx }
 import ../share/lottery
 import ../share/terms { Terms }
 import ./directory
 import ./fairness
-import ./names
+import ./likeness
 import ./panel { Panel, Ticket }
 import ./question { Question }
 import ./roles { Role }
@@ -150,12 +151,12 @@ fn is_postponement(was: Terms, now: Terms) -> Bool {
 pub fn one_panel_each(before: State, after: State) -> Bool {
   after.questions.all_changes(before.questions, (id, was, new_row) => {
     now = new_row else return true
-    topic = names.topic(now.terms)
-    if was is some(saved) and names.topic(saved.terms) == topic { return true }
+    topic = likeness.topic(now.terms)
+    if was is some(saved) and likeness.topic(saved.terms) == topic { return true }
     after.questions
       .all_by(it => it.current)
       .to_list()
-      .all(((other_id, other)) => other_id == id or names.topic(other.terms) != topic)
+      .all(((other_id, other)) => other_id == id or likeness.topic(other.terms) != topic)
   })
 }
 

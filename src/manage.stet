@@ -8,7 +8,7 @@ import ../share/terms { max_options, min_options, Reason, Terms }
 import ./access
 import ./buildings
 import ./buildings { Building }
-import ./names
+import ./likeness
 import ./notices
 import ./question { Question }
 import ./state { State }
@@ -122,7 +122,7 @@ fn open_question(db: State, user: User, id: Str, now: Moment) -> Question {
 fn check_edit(db: State, saved: Question, typed: Terms, now: Moment) {
   if saved.tickets_issued == 0 {
     check_terms(db, typed, saved.posted_at, now)
-    if names.topic(typed) != names.topic(saved.terms) { check_topic(db, typed) }
+    if likeness.topic(typed) != likeness.topic(saved.terms) { check_topic(db, typed) }
   } else if typed.only_postpones(saved.terms) {
     // The rest is locked, so the manager couldn't mend a fault that a later release finds in it.
     check_dates(typed, saved.posted_at, now)
@@ -148,9 +148,9 @@ fn check_terms(db: State, terms: Terms, posted_at: Moment, now: Moment) {
 
 // A second panel on the same question would be a redraw.
 fn check_topic(db: State, terms: Terms) {
-  topic = names.topic(terms)
+  topic = likeness.topic(terms)
   under_way = db.questions.all_by(it => it.current).values()
-  if under_way.any(other => names.topic(other.terms) == topic) {
+  if under_way.any(other => likeness.topic(other.terms) == topic) {
     fail calls.invalid(
       "A question with this title is already under way for that building.",
       field: "title",
@@ -165,7 +165,7 @@ fn check_options(terms: Terms) {
 
   var titles = Set<Text>()
   for i, option in terms.options {
-    if not titles.add(names.key(option.title)) {
+    if not titles.add(likeness.key(option.title)) {
       fail calls.invalid("Another option has this title.", field: "options[{i}].title")
     }
   }

@@ -1,10 +1,11 @@
 // What anyone can read about the questions, whether or not they're signed in.
+import fields
 import server/backend { User }
 import ../share/groups { Group }
 import ../share/terms { Terms }
 import ./access
 import ./account
-import ./names
+import ./likeness
 import ./question { Headcount, Question, Stage }
 import ./state { State }
 import ./votes
@@ -71,11 +72,11 @@ pub data Namesake { key id: Text, posted_at: Moment, stage: Stage }
 // The other questions that have this one's building and title, oldest first.
 export query namesakes(_user: User?, db: State, id: Text) -> List<Namesake> by anyone {
   terms = access.question(db, id).terms
-  topic = names.topic(terms)
+  topic = likeness.topic(terms)
   var found = List<Namesake>()
   for row in db.questions.all_with_key(it => it.building, terms.building_id) {
     other = row.value()
-    if row.key() != id and names.topic(other.terms) == topic {
+    if row.key() != id and likeness.topic(other.terms) == topic {
       found.push(Namesake { id: row.key(), posted_at: other.posted_at, stage: other.stage })
     }
   }
@@ -106,6 +107,8 @@ pub data Ending {
   seats: Int,
   ended_at: Moment,
 }
+
+pub Ending is fields.Fields  // for the page's table
 
 export query archive(_user: User?, db: State) -> List<Ending> by anyone {
   db.questions.all_by(it => it.ended).map(row => ending(db, row.key(), row.value()))

@@ -7,7 +7,6 @@ import ./admin_changes
 import ./directory
 import ./mailboxes
 import ./matching
-import ./question { Question }
 import ./roll_file
 import ./roll_file { Entry, Refusal }
 import ./state { database, RollLine, State }

@@ -3,7 +3,7 @@ import csv
 import unicode
 import ../share/groups { Group }
 import ./mailboxes
-import ./names
+import ./likeness
 
 pub const max_people = 30_000
 const max_problems = 100
@@ -26,7 +26,7 @@ fn Refusal.add(edit self, line: Int, text: Str) {
 pub fn parse(bytes: [u8], buildings: Map<Text, Text>) -> Map<Text, Entry> fails Refusal {
   (strict, separator) = repair(decode(bytes))
   var rows = csv.reader(strict, separator), reading = Reading {}
-  for id, name in buildings { reading.ids_by_key[names.key(name)] = id }
+  for id, name in buildings { reading.ids_by_key[likeness.key(name)] = id }
   reading.add_rows(edit rows) catch e {
     reading.refusal.add(e.line, "The file can't be read from here on: {e.kind.message()}.")
   }
@@ -207,7 +207,7 @@ fn Reading.read_buildings(edit self, cell: Str, line: Int) -> List<Text> {
 
 fn Reading.building_id(edit self, name: Str) -> Text? {
   if @ids_by_spelling.get(name) is some(id) { return copy id }
-  found = copy try @ids_by_key.get(names.key(name))
+  found = copy try @ids_by_key.get(likeness.key(name))
   @ids_by_spelling[name] = found
   found
 }

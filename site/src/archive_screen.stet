@@ -1,26 +1,8 @@
 // Every question that has ended, to search and sort.
-import fields
 import locale
 import extra/data_table { DataTable }
-import ../../src/questions { Ending }
+import ../../src/questions
 import ./layout { Shell }
-
-data Row {
-  id: Text,
-  title: Text,
-  building: Text,
-  result: Text,
-  votes: Int,
-  seats: Int,
-  ended_at: Moment,
-}
-
-Row is fields.Fields
-
-fn row_of(ending: Ending) -> Row {
-  Ending { id, title, building, result, votes, seats, ended_at } = ending
-  Row { id, title, building, result, votes, seats, ended_at }
-}
 
 view ArchiveScreen() at "/decisions" in Shell {
   live endings = await Server.questions.archive()
@@ -31,8 +13,7 @@ view ArchiveScreen() at "/decisions" in Shell {
     data_table.column("votes", "Voted"),
     data_table.column("ended_at", "Date"),
   ]
-  live table =
-    data_table.table(@endings.map(row_of), row => row.id, @columns, default_sort: "-ended_at")
+  live table = data_table.table(@endings, row => row.id, @columns, default_sort: "-ended_at")
 
   <title>"Decisions"</title>
   <hgroup>

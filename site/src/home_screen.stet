@@ -1,11 +1,12 @@
 // The first screen: what's waiting for this person, and the questions that are under way.
 import icons { Icon }
+import ../../src/access { Obstacle }
 import ../../src/account
 import ../../src/parts { Part }
 import ../../src/questions { Report }
 import ./layout { Shell }
 import ./question_card { QuestionCard }
-import ./words { off_roll_text, when }
+import ./words { when }
 import ../../src/profile
 
 view HomeScreen() at "/" in Shell {
@@ -69,7 +70,9 @@ view BuildingsPrompt() {
   place = @mine else return
 
   if place.is_from_roll {
-    if place.group is none { <p class="card own-part">{off_roll_text}</p> }
+    if place.group is none {
+      <p class="card own-part">{Obstacle.is_off_roll.message}</p>
+    }
   } else if place.building_ids.is_empty() {
     <div class="card row own-part">
       <div>

@@ -9,7 +9,7 @@ import ../../src/questions { Report }
 import ../../src/volunteering
 import ./ballot_form { BallotForm }
 import ./profile_forms { GroupForm }
-import ./words { off_roll_text, when }
+import ./words { when }
 import ../../src/seats
 
 pub view OwnPartCard(report: Report, own: OwnPart) {
@@ -152,7 +152,7 @@ view ObstacleCard(report: Report, obstacle: Obstacle) {
     :has_no_seats => <PartCard title="This one is for others">
       <p>"This panel has no seats for your group."</p>
     </PartCard>
-    :is_off_roll => <PartCard title="Before you volunteer"><p>{off_roll_text}</p></PartCard>
+    :is_off_roll => <PartCard title="Before you volunteer"><p>{obstacle.message}</p></PartCard>
     :is_listed_elsewhere => <PartCard title="This one is for others">
       <p>
         "The campus's roll doesn't list you for {report.building}. If that's wrong, ask an admin."

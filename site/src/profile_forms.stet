@@ -1,9 +1,9 @@
 // Where a member says which group they're in, and which buildings they use.
 import locale
 import ../../share/groups { Group }
+import ../../src/access { Obstacle }
 import ../../src/buildings { Building }
 import ../../src/profile { Profile }
-import ./words { off_roll_text }
 
 pub view GroupForm() {
   <form on.submit={await Server.profile.choose_group(form)}>
@@ -57,7 +57,7 @@ pub view RollCard(mine: Profile, listed: List<Building>) {
       </p>
       <p class="muted">"If that's wrong, ask an admin to correct the roll."</p>
     } else {
-      <p>{off_roll_text}</p>
+      <p>{Obstacle.is_off_roll.message}</p>
     }
   </div>
 }

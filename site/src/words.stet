@@ -27,6 +27,3 @@ pub fn turnout_text(report: Report) -> Text {
   seats = report.makeup.sum(row => row.seats).with_noun("seat", "seats")
   "{report.votes_cast} of {seats} voted"
 }
-
-pub const off_roll_text =
-  "You aren't on the campus's roll, so you can't volunteer. Ask an admin to add you."

@@ -2,7 +2,8 @@
 import unicode
 import ../share/terms { Terms }
 
-// Two names have the same key if they differ only in case, spacing or invisible marks.
+// Two titles or buildings' names have the same key if they differ only in case, spacing or
+// invisible marks.
 pub fn key(name: Str) -> Text {
   var visible = ""
   for char in name.chars {
