@@ -48,7 +48,7 @@
 - Nobody sees another person's vote until the panel has finished.
 - The decision is the option with more votes than any other.
 - A panel never finishes while there's time left and someone who holds a seat hasn't voted. A finished panel never changes.
-- Nobody writes in a discussion from another's account.
+- Nobody writes in a discussion as someone else.
 - Until a panel has finished, nobody is told how many of its people were disabled.
 - Names of volunteers and panelists aren't shown to visitors or managers. Only those seated on a panel see each other's names, and its discussion.
 
@@ -100,4 +100,4 @@
 ### What an earlier release saved
 - Its roll may list one mailbox in two spellings. Until the next load, both lines are in the totals and the download, but only one is called to volunteer, and only one account there is on the roll. An upgrade removes no ticket, so the other account keeps its tickets until that load, or until ADMIN_EMAIL adds an account.
 - A question whose voting ends over 366 days after posting can be withdrawn, but an edit has to bring it within the limit, which can't be done once anyone has volunteered.
-- Two questions that are under way with the same building and title can each be edited.
+- If it kept no counts of admins' changes, its questions start at zero.

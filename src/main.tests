@@ -1,8 +1,10 @@
 // Scenes run the real main on a simulated network, disk and clock.
+import test_tabs { css, open_tab }
 import unicode
 import server/jobs
 import server/marks
-import server/scenarios
+import server/scenarios { wait }
+import ./helpers/accounts { join_by_form, sign_in_by_form }
 import ./helpers/accounts { joined }  // so that stet eval has it
 import ./roles { Role }
 import ./roll_file { Entry }
@@ -101,4 +103,43 @@ fn scene_settings() -> List<Text> {
     "MAIL_FROM=app@example.com",
     "SITE_URL=https://app.example",
   ]
+}
+
+test "README.md's steps lead from an empty server to a decision" with scenarios, test_tabs {
+  play(() => {
+    office = open_tab("/")
+    office.click("Sign in")
+    sign_in_by_form(office, "admin@example.com")
+    office.click("Buildings")
+    office.type("New building", "Library")
+    for target in ["Add", "Post"] { office.click(target) }
+    for (field, typed) in [
+      ("Building", "Library"),
+      ("Question", "Roof?"),
+      ("Option A", "Close"),
+      ("Option B", "Work nights"),
+      ("The draw", "2027-03-01T09:05"),
+    ] {
+      office.type(field, typed)
+    }
+
+    office.click("Post the question")
+
+    ann = open_tab("/", browser: "private")
+    ann.click("Sign in")
+    join_by_form(ann, "ann")
+    ann.click(css(".question-card"))
+    for target in ["Student", "Save my group", "Yes, I use it", "Volunteer"] { ann.click(target) }
+
+    expect ann.is_visible("Ticket 1")
+    wait(5m)
+    for target in ["Accept the seat", "B. Work nights"] { ann.click(target) }
+    ann.type("Your reason", "We study by day.")
+    for target in ["Vote", "Cast my vote"] { ann.click(target) }
+    wait(5s)
+    expect office.texts(css(".decision h2")) == ["Work nights"]
+      and office.is_visible("We study by day.")
+    office.click("See the drawn order")
+    expect office.texts(css("tbody .status")) == ["Seated"]
+  })
 }
